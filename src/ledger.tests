@@ -1,0 +1,63 @@
+fn ledger_of(
+  entries: [Str],
+  capacity: Capacity = Capacity { entries: 100, bytes: 1000 },
+) -> Ledger {
+  var ledger = Ledger.new(capacity)
+  for entry in entries { _ = ledger.admit(copy entry.bytes) }
+  ledger
+}
+
+fn answer(text: Str) -> Outcome { :tagged(copy text.bytes) }
+
+test "an answer waits for the entries before it" {
+  var ledger = ledger_of(["a", "b"])
+  ledger.settle(2, answer("B"))
+  expect ledger.release() is none
+
+  ledger.settle(1, answer("A"))
+  expect ledger.release() == Finished { number: 1, entry: ['a'], outcome: answer("A") }
+  expect ledger.release() == Finished { number: 2, entry: ['b'], outcome: answer("B") }
+  expect ledger.release() is none and ledger.is_empty()
+}
+
+test "a slow entry uses up the room, even if those behind it are done" {
+  var ledger = ledger_of(["a", "b"], Capacity { entries: 2, bytes: 1000 })
+  ledger.settle(2, answer("B"))
+  expect not ledger.has_room()
+
+  ledger.settle(1, answer("A"))
+  _ = ledger.release()
+  expect ledger.has_room()
+}
+
+test "long answers use up the room too, and give it back when they leave" {
+  var ledger = ledger_of(["a", "b"], Capacity { entries: 100, bytes: 10 })
+  expect ledger.has_room()
+  ledger.settle(2, answer("12345678"))
+  expect not ledger.has_room()
+
+  ledger.settle(1, :rejected(Complaint { reason: "hung", last_words: ['x'] }))
+  while ledger.release() is not none {}
+  expect ledger.has_room() and ledger.bytes == 0
+}
+
+test "entries leave in order, whichever is settled first" (picks: List<u8>) {
+  var ledger = Ledger.new(Capacity { entries: 4, bytes: 1000 })
+  var held = List<Size>(), admitted = 0, left = 0
+  for pick in picks {
+    while ledger.has_room() {
+      admitted += 1
+      held.push(ledger.admit(concat(["entry {admitted}"])))
+    }
+
+    number = held.remove(Int(pick) % held.size)
+    ledger.settle(number, answer("answer {number}"))
+    while ledger.release() is some(finished) {
+      left += 1
+      expect finished.number == left and finished.entry == "entry {left}".bytes
+      expect finished.outcome == answer("answer {left}")
+    }
+
+    expect left == (held.min() else admitted + 1) - 1
+  }
+}
