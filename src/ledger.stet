@@ -48,16 +48,25 @@ pub fn Ledger.has_room(self) -> Bool {
   @slots.size < @capacity.entries and @bytes < @capacity.bytes
 }
 
-// Records that the dictionary's next entry is going to a worker, and returns its number.
-pub fn Ledger.admit(edit self, take entry: List<u8>) -> Size {
+// The number that the next entry to be admitted will have.
+pub fn Ledger.next_number(self) -> Size { @released + @slots.size + 1 }
+
+pub fn Ledger.entry(self, number: Size) -> [u8] {
+  require @released < number < @next_number()
+  claim result == @history[number - 1]
+
+  @slots[number - @released - 1].entry
+}
+
+// Records that the dictionary's next entry is going to a worker.
+pub fn Ledger.admit(edit self, take entry: List<u8>) {
   require @has_room()
-  claim @history == old @history + [old entry] and result == @history.size
-  claim @released == old @released and @is_with_worker(result)
+  claim @history == old @history + [old entry]
+  claim @released == old @released and @is_with_worker(old @next_number())
 
   @history = proof_only(@history + [entry])
   @bytes += entry.size
   @slots.push_back(Slot { entry, stage: :with_worker })
-  @released + @slots.size
 }
 
 pub fn Ledger.is_with_worker(self, number: Int) -> Bool {

@@ -3,7 +3,7 @@ fn ledger_of(
   capacity: Capacity = Capacity { entries: 100, bytes: 1000 },
 ) -> Ledger {
   var ledger = Ledger.new(capacity)
-  for entry in entries { _ = ledger.admit(copy entry.bytes) }
+  for entry in entries { ledger.admit(copy entry.bytes) }
   ledger
 }
 
@@ -47,7 +47,8 @@ test "entries leave in order, whichever is settled first" (picks: List<u8>) {
   for pick in picks {
     while ledger.has_room() {
       admitted += 1
-      held.push(ledger.admit(concat(["entry {admitted}"])))
+      held.push(ledger.next_number())
+      ledger.admit(concat(["entry {admitted}"]))
     }
 
     number = held.remove(Int(pick) % held.size)

@@ -1,16 +1,108 @@
+// tagpool run -i ENTRIES -o OUTPUT -r REJECTS [OPTIONS] TAGGER [ARGUMENT...]
 // tagpool practice
 import cli
+import io
+import unix
+import ./ledger { Capacity }
+import ./pool
 import ./practice
+import ./results { Results }
+import ./tagger { Tagger }
 
 // Spreads dictionary entries across several running taggers.
 type Action =
-  | practice  // be a tagger to practice with, which misbehaves at entries such as !crash and !hang
+  | run(Options)  // tag a file of entries, one on each line
+  | practice      // be a tagger to practice with, which misbehaves at entries such as !crash
 
 Action is cli.Cli
+
+data Options {
+  entries: cli.File,         // the dictionary
+  output: cli.File,          // where to write the answers
+  rejects: cli.File,         // where to write the entries that bring the tagger down
+  overwrite: Bool,           // replace the results of an earlier run
+  workers: Count?,           // how many taggers to run (default: one for each CPU)
+  batch: Count = 8,          // how many entries to give a tagger at a time
+  backlog: Count = 10_000,   // how far to get ahead of the oldest unfinished entry
+  max_answer: Count = 1024,  // the longest line that a tagger may write, in KiB
+  probe: Probe = "word",     // a harmless entry, for checking that a tagger is well
+  tagger: cli.Setting,
+  arguments: cli.Rest,
+}
+
+Options is cli.Cli {
+  entries as "-i --entries FILE"
+  output as "-o --output FILE"
+  rejects as "-r --rejects FILE"
+  workers as "-j --workers N"
+  max_answer as "--max-answer KIB"
+  probe as "--probe ENTRY"
+  tagger as "TAGGER"
+  arguments as "ARGUMENT"
+}
+
+type Count = Int where 1 <= it <= 1_000_000_000
+type Probe = Text where not it.has('\n'), "has to be one line"
+
+// Long entries or answers fill the backlog once they add up to this much.
+const backlog_bytes = 64 << 20
+
+table Ending    | exit_code: u8 {
+  all_tagged    | 0
+  some_rejected | 1
+  not_started   | 2
+  stopped_early | 3
+}
+
+fn Options.pool_settings(self) -> pool.Settings {
+  pool.Settings {
+    tagger: Tagger { program: @tagger.text(), arguments: @arguments.texts() },
+    workers: @workers else Process.cpu_count(),
+    batch_size: @batch,
+    capacity: Capacity { entries: @backlog, bytes: backlog_bytes },
+    max_line_bytes: @max_answer * 1024,
+    probe: @probe,
+  }
+}
+
+fn tag_dictionary(options: Options) -> Ending {
+  paths = results.Paths {
+    entries: options.entries.path(),
+    output: options.output.path(),
+    rejects: options.rejects.path(),
+  }
+
+  dictionary = io.reader(paths.entries) catch e { return report("{e}", :not_started) }
+  var files = Results.open(paths, options.overwrite) catch e {
+    return match e {
+      results.Refusal(refusal) => report(refusal.message, :not_started)
+      io.Error(error) => report("{error}", :not_started)
+    }
+  }
+
+  {
+    pool.run(options.pool_settings(), dictionary, edit files)
+    files.sync()
+  } catch e {
+    return match e {
+      pool.Stopped(stopped) => report(stopped.message, :stopped_early)
+      io.Error(error) => report("{error}", :stopped_early)
+    }
+  }
+
+  ending: Ending = if files.rejected_count() == 0 { :all_tagged } else { :some_rejected }
+  report("{files.tagged_count()} tagged, {files.rejected_count()} rejected", ending)
+}
+
+fn report(message: LogLine, ending: Ending) -> Ending {
+  Log.line("tagpool: {message}")
+  ending
+}
 
 fn main() -> u8 {
   action = cli.read<Action>("tagpool") catch e { return cli.report(e) }
   match action {
+    :run(options) => tag_dictionary(options).exit_code
     :practice => practice.run()
   }
 }

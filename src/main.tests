@@ -1,5 +1,55 @@
-// These tests run the real main on a simulated machine.
-import server/scenarios { CommandResult, run_command }
+// These tests run the real main on a simulated machine. Its workers are simulated processes too,
+// which run the practice tagger.
+import exec
+import server/scenarios { CommandResult, read_file, run_command }
+
+// Runs the scene on a machine whose file `in` has these entries.
+fn with_entries(entries: [Str], scene: fn()) {
+  dictionary = entries.map(entry => "{entry}\n").join("")
+  scenarios.run(
+    main,
+    autostart: false,
+    files: [("in", dictionary.bytes)],
+    other_programs: _ => practice.run(),
+    scene,
+  )
+}
+
+fn run_pool(options: Str) -> CommandResult {
+  run_command("run -i in -o out -r bad {options} tagger")
+}
+
+test "answers are written in order, though the first is the slowest" with scenarios {
+  with_entries(["!slow", "quickly", "", "barked"], () => {
+    expect run_pool("-j 3 --batch 1") == CommandResult { stderr: "tagpool: 4 tagged, 0 rejected\n" }
+    expect read_file("out") == "1\t!slow/NOUN\n2\tquickly/ADV\n3\t\n4\tbarked/VERB\n"
+    expect read_file("bad") == "" and Exec.calls.size == 3
+  })
+}
+
+test "workers run side by side" with scenarios {
+  with_entries(["!slow"; 8], () => {
+    began = Clock.monotonic()
+    expect run_pool("-j 4 --batch 2").exit_code == 0
+    expect 2s <= Clock.monotonic() - began < 3s
+  })
+}
+
+test "an empty dictionary gives empty results" with scenarios {
+  with_entries([], () => {
+    expect run_pool("") == CommandResult { stderr: "tagpool: 0 tagged, 0 rejected\n" }
+    expect read_file("out") == "" and read_file("bad") == ""
+  })
+}
+
+test "a mistake in the command line touches no file" with scenarios {
+  with_entries(["cat"], () => {
+    expect run_command("run -i missing -o out -r bad tagger").exit_code == 2
+    expect run_command("run -i in -o in -r bad --overwrite tagger").exit_code == 2
+    expect run_pool("--batch 0").exit_code == 2
+    expect read_file("in") == "cat\n" and read_file("out") is none
+  })
+}
 
 fn practice_on(input: Str, expected: CommandResult) {
   scenarios.run(main, autostart: false, () => {

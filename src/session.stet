@@ -42,7 +42,7 @@ pub fn Session.new(max_line_bytes: Size) -> Session { Session { max_line_bytes }
 pub fn greeting(probe: Str) -> List<u8> { concat([probe_line(probe).repeat(greeting_probes)]) }
 
 // The bytes to send for these entries, of which the first has the number `first`.
-pub fn request(first: Size, entries: [List<u8>], probe: Str) -> List<u8> {
+pub fn request(first: Size, entries: [[u8]], probe: Str) -> List<u8> {
   var bytes = List<u8>()
   for i, entry in entries { bytes.extend(concat(["{first + i}\t", entry, "\n"])) }
   bytes.extend(probe_line(probe))

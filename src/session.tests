@@ -12,7 +12,7 @@ fn working() -> Session {
 }
 
 expect greeting("word") == "0\tword\n0\tword\n".bytes
-expect request(9, [['a'], []], "word") == "9\ta\n10\t\n0\tword\n".bytes
+expect request(9, ["a".bytes, "".bytes], "word") == "9\ta\n10\t\n0\tword\n".bytes
 
 test "a worker has started only once it has answered both probes" {
   var session = Session.new(max_line_bytes: 20)
