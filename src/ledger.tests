@@ -62,3 +62,13 @@ test "entries leave in order, whichever is settled first" (picks: List<u8>) {
     expect left == (held.min() else admitted + 1) - 1
   }
 }
+
+test "an entry that's put back waits for its kind of worker, and holds up the line" {
+  var ledger = ledger_of(["a", "b", "c"])
+  ledger.put_back(3, :any_worker)
+  ledger.put_back(2, :any_worker)
+  ledger.put_back(1, :fresh_worker)
+  expect ledger.start_retry(:any_worker) == 2 and ledger.start_retry(:any_worker) == 3
+  expect ledger.start_retry(:any_worker) is none and ledger.release() is none
+  expect ledger.start_retry(:fresh_worker) == 1 and ledger.is_with_worker(1)
+}

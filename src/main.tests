@@ -75,3 +75,38 @@ test "a poisoned practice tagger survives a probe, but not the next entry" with 
     stderr: "an earlier entry left me confused\n",
   })
 }
+
+test "a crash is blamed on its entry, and the neighbors are tagged" with scenarios {
+  with_entries(["cat", "!crash here", "dog"], () => {
+    stderr = """
+      tagpool: a worker exited with code 70 at entry 2, so its entries will be retried singly
+      tagpool: entry 2 is rejected: a fresh worker exited with code 70
+      tagpool: 2 tagged, 1 rejected
+
+      """
+    expect run_pool("-j 1") == CommandResult { exit_code: 1, stderr }
+    expect read_file("out") == "1\tcat/NOUN\n3\tdog/NOUN\n"
+    expect read_file("bad")
+      == "2\texited with code 70\tI can't make sense of !crash here\t!crash here\n"
+
+    // The second worker saw nothing but the culprit, and the third got the neighbors singly.
+    expect Exec.stdin_of(1) == "0\tword\n0\tword\n2\t!crash here\n0\tword\n"
+    expect Exec.stdin_of(2) == "0\tword\n0\tword\n1\tcat\n0\tword\n3\tdog\n0\tword\n"
+  })
+}
+
+test "an entry that only crashes a poisoned worker isn't blamed" with scenarios {
+  with_entries(["!poison", "cat", "dog"], () => {
+    expect run_pool("-j 1 --batch {each(1, 2, 3)}").exit_code == 0
+    expect read_file("out") == "1\t!poison/NOUN\n2\tcat/NOUN\n3\tdog/NOUN\n"
+  })
+}
+
+test "half an answer isn't taken for a whole one" with scenarios {
+  with_entries(["!spill", "cat"], () => {
+    expect run_pool("-j 1 --batch {each(1, 2)}").exit_code == 1
+    expect read_file("out") == "2\tcat/NOUN\n"
+    expect read_file("bad")
+      == "1\twrote something other than the next answer\tand another thing\t!spill\n"
+  })
+}

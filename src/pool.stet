@@ -1,11 +1,15 @@
 // The event loop. It owns the workers, hands entries to the idle ones and writes what comes back.
 import children { Children }
+import exec
 import io
+import system
 import tasks
 import ./ledger { Capacity, Ledger }
+import ./lines
 import ./results { Results }
 import ./session { Batch, Session }
 import ./tagger { Tagger }
+import ./worker { Fault, Worker }
 
 pub data Settings {
   tagger: Tagger,
@@ -18,7 +22,7 @@ pub data Settings {
 
 // Why a run ended before every entry was written, apart from an io.Error.
 pub table Stopped | message: LogLine {
-  no_workers      | "a worker went down"
+  no_workers      | "the tagger won't start"
 }
 
 // How long the workers have to exit once there's nothing left for them.
@@ -33,7 +37,7 @@ type Pool {
   next_entry: List<u8>?,
   ledger: Ledger,
   processes: Children<WorkerId>,
-  workers: Map<WorkerId, Session> = Map(),
+  workers: Map<WorkerId, Worker> = Map(),
   last_id: WorkerId = 0,
 }
 
@@ -67,26 +71,46 @@ fn Pool.start_worker(edit self) {
   @last_id += 1
   id = @last_id
   if not @processes.add(id, @settings.tagger.start()) { panic("no id is used twice") }
-  @workers[id] = Session.new(@settings.max_line_bytes)
+  @workers[id] = Worker { session: Session.new(@settings.max_line_bytes) }
   @send(id, session.greeting(@settings.probe))
 }
 
-fn Pool.worker(self, id: WorkerId) -> edit Session {
+fn Pool.worker(self, id: WorkerId) -> edit Worker {
   @workers.get(id) else panic("a worker is kept until its last event")
 }
 
 fn Pool.send(edit self, id: WorkerId, bytes: [u8]) {
-  if @processes.send(id, bytes) is not :queued { fail Stopped.no_workers }
+  match @processes.send(id, bytes) {
+    :queued => {}
+    // It has answered a batch before all of that was sent.
+    :full => @kill(id, :babbled(:out_of_turn))
+    // It has closed its input, so it's about to exit or to hang.
+    :closed => {}
+  }
+}
+
+// Its entries are dealt with once it has ended, since its last words may still be on their way.
+fn Pool.kill(edit self, id: WorkerId, fault: Fault) {
+  @worker(id).fault = fault
+  @processes.stop(id)
 }
 
 fn Pool.hand_out(edit self) {
   for id in @workers.keys() {
-    if not @worker(id).is_idle() { continue }
-    batch = @read_batch() else continue
-    @worker(id).begin(batch)
+    if not (@worker(id).is_available() and @processes.has(id)) { continue }
+    batch = @next_retry(@worker(id).session.is_fresh()) else @read_batch() else continue
+    @worker(id).session.begin(batch)
     entries = List.filled_by(batch.count, i => @ledger.entry(batch.first + i))
     @send(id, session.request(batch.first, entries, @settings.probe))
   }
+}
+
+// A worker's fall leaves at most one entry that needs a fresh worker, and brings one replacement.
+// Fresh workers take those entries before anything else, so there's always one for each.
+fn Pool.next_retry(edit self, is_fresh: Bool) -> Batch? {
+  trial = if is_fresh { @ledger.start_retry(:fresh_worker) } else { none }
+  number = try (trial else @ledger.start_retry(:any_worker))
+  Batch { first: number, count: 1, is_retry: true }
 }
 
 // Moves the next few entries to the ledger, unless the dictionary has ended or the ledger is full.
@@ -105,18 +129,48 @@ fn Pool.read_batch(edit self) -> Batch? {
 fn Pool.handle(edit self, event: children.Event<WorkerId>) {
   match event {
     :output(id, chunk) => @hear_output(id, chunk)
-    :error(id, chunk) => @worker(id).hear_error(chunk)
-    :exited(_, _) => fail Stopped.no_workers
+    :error(id, chunk) => @worker(id).session.hear_error(chunk)
+    :exited(id, result) => @replace_worker(id, result.status)
     :writable(_) => {}
   }
 }
 
 fn Pool.hear_output(edit self, id: WorkerId, chunk: [u8]) {
-  heard = @worker(id).hear_output(chunk) catch _ { fail Stopped.no_workers }
+  if @worker(id).fault is not none { return }
+  heard = @worker(id).session.hear_output(chunk) catch babble { return @kill(id, :babbled(babble)) }
   if heard is :answers(batch, answers) {
-    for i, answer in answers { @ledger.settle(batch.first + i, :tagged(answer)) }
+    for i, answer in answers { @ledger.tag(batch.first + i, answer) }
   }
 }
+
+fn Pool.replace_worker(edit self, id: WorkerId, status: exec.ExitStatus) {
+  var fallen = @workers.swap_remove(id) else panic("a worker ends only once")
+  complaint = fallen.complaint(status)
+  match fallen.session.verdict() {
+    :guilty(guilt) => {
+      log("entry {guilt.number} is rejected: a fresh worker {complaint.reason}")
+      @ledger.reject(guilt, complaint)
+    }
+    :unclear(batch, likeliest) => {
+      log("a worker {complaint.reason} at entry {likeliest}, so its entries will be retried singly")
+
+      // The others will probably pass, and needn't each cost a start.
+      for number in batch.first..batch.first + batch.count {
+        @ledger.put_back(number, if number == likeliest { :fresh_worker } else { :any_worker })
+      }
+    }
+    :held_nothing => {
+      log(
+        "a worker with no entries {complaint.reason}: {lines.escape(complaint.last_words.trim())}"
+      )
+      if fallen.session.is_fresh() { fail Stopped.no_workers }
+    }
+  }
+
+  @start_worker()
+}
+
+fn log(message: Str) { Log.line("tagpool: {system.unquoted_line(message)}") }
 
 // Closes each worker's input, which asks it to exit, and kills those that don't.
 fn Pool.dismiss_workers(edit self) {

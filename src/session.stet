@@ -10,8 +10,17 @@ import ./last_words { LastWords }
 // With a single probe, a tagger that exits after one answer would seem to have started.
 const greeting_probes = 2
 
-// The entries numbered `first`, `first + 1` and so on.
-pub data Batch { first: Size, count: Size } where first > 0, count > 0
+// The entries numbered `first`, `first + 1` and so on. A retry is always a single entry.
+pub data Batch { first: Size, count: Size, is_retry: Bool = false }
+  where first > 0, count > 0, count == 1 or not is_retry
+
+// Evidence that this entry brought down a fresh worker by itself. Only `verdict` makes one, and the
+// ledger rejects no entry without it.
+pub check Guilt { pub number: Size }
+
+// What a worker's fall says about the entries that it held. If that's unclear, `likeliest` is the
+// one that it had got to.
+pub type Verdict = held_nothing | guilty(Guilt) | unclear(Batch, likeliest: Int)
 
 // How a worker's output can break the protocol.
 pub type Babble = out_of_turn | too_long
@@ -24,10 +33,15 @@ pub type Session {
   // The batch that the worker holds. It has none while it's starting or idle.
   pub readonly batch: Batch? = none,
   pub readonly last_words: LastWords = LastWords.new(),
+  batch_count: Size = 0,
+  // Every batch that the worker has ever been given.
+  history: ProofOnly<List<Batch>> = proof_only([]),
   answers: List<List<u8>> = [],
   probes_due: Size = greeting_probes,
   partial_line: List<u8> = [],
 }
+  claim @batch_count == @history.size
+  claim if @batch is some(batch) { @history.last() == batch }
   // However much the worker writes, this keeps one bounded line for each entry that it holds, and
   // one more that's unfinished.
   claim @partial_line.size <= @max_line_bytes
@@ -36,7 +50,11 @@ pub type Session {
   // A batch's probe comes after all its entries.
   claim if @batch is some(batch) and @probes_due == 0 { @answers.size == batch.count }
 
-pub fn Session.new(max_line_bytes: Size) -> Session { Session { max_line_bytes } }
+pub fn Session.new(max_line_bytes: Size) -> Session {
+  claim result.history.size == 0 and result.max_line_bytes == max_line_bytes
+
+  Session { max_line_bytes }
+}
 
 // The bytes to send to a worker that has just started.
 pub fn greeting(probe: Str) -> List<u8> { concat([probe_line(probe).repeat(greeting_probes)]) }
@@ -53,13 +71,40 @@ fn probe_line(probe: Str) -> Text { "0\t{probe}\n" }
 
 pub fn Session.is_idle(self) -> Bool { @probes_due == 0 and @batch is none }
 
+// Whether the worker has never been given an entry.
+pub fn Session.is_fresh(self) -> Bool { @batch_count == 0 }
+
 // Records that the worker has been sent this batch.
 pub fn Session.begin(edit self, batch: Batch) {
   require @is_idle()
-  claim @batch == batch
+  claim @batch == batch and @history == old @history + [batch]
 
   @batch = batch
+  @batch_count += 1
+  @history = proof_only(@history + [batch])
   @probes_due = 1
+}
+
+// Judges the entries that the worker holds, now that it has gone down. None is blamed for its first
+// failure, even if it was alone, since the worker may have been killed by something else.
+pub fn Session.verdict(self) -> Verdict {
+  // An entry is blamed only if it's the one entry that this worker ever saw.
+  claim if result is :guilty(guilt) {
+    @history.size == 1 and @history[0].count == 1 and @history[0].first == guilt.number
+  }
+
+  // A retry on a fresh worker settles the matter, so no entry is retried forever.
+  claim (result is :guilty(_)) == (@batch is some(batch) and batch.is_retry and @history.size == 1)
+
+  // No entry that it holds is forgotten.
+  claim (result is :held_nothing) == (@batch is none)
+  claim if result is :unclear(batch, likeliest) {
+    @batch == batch and batch.first <= likeliest < batch.first + batch.count
+  }
+
+  batch = @batch else return :held_nothing
+  if batch.is_retry and @batch_count == 1 { return :guilty(Guilt { number: batch.first }) }
+  :unclear(batch, likeliest: batch.first + min(@answers.size, batch.count - 1))
 }
 
 pub fn Session.hear_error(edit self, chunk: [u8]) { @last_words.add(chunk) }
@@ -67,6 +112,8 @@ pub fn Session.hear_error(edit self, chunk: [u8]) { @last_words.add(chunk) }
 // Takes the next piece of the worker's standard output, which may end anywhere. Fails with Babble,
 // and the offending output is then among the last words.
 pub fn Session.hear_output(edit self, chunk: [u8]) -> Heard {
+  claim @history == old @history
+
   // A batch is either answered in full or still held.
   claim if succeeds and result is :answers(batch, answers) {
     old @batch == batch and answers.size == batch.count and @is_idle()

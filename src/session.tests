@@ -73,3 +73,25 @@ test "the last words have the errors and the stray output, but no answers" {
   expect session.hear_output("entation fault\n") fails :out_of_turn
   expect session.last_words.bytes == "warning\nSegmentation fault\n".bytes
 }
+
+test "the likeliest culprit is the entry that the worker had got to" {
+  var session = working()
+  expect session.verdict() is :unclear(Batch { first: 9, count: 2, .. }, likeliest: 9)
+  _ = session.hear_output("9\ta\n10\tb\n")
+  expect session.verdict() is :unclear(_, likeliest: 10)
+  _ = session.hear_output("0\tok\n")
+  expect session.verdict() is :held_nothing
+}
+
+test "only a retry on a fresh worker is blamed" {
+  is_retry = each(false, true)
+  is_fresh = each(false, true)
+  var session = greeted()
+  if not is_fresh {
+    session.begin(Batch { first: 1, count: 1 })
+    _ = session.hear_output("1\ta\n0\tok\n")
+  }
+
+  session.begin(Batch { first: 5, count: 1, is_retry })
+  expect (session.verdict() is :guilty(Guilt { number: 5 })) == (is_retry and is_fresh)
+}
