@@ -8,6 +8,7 @@ import ./pool
 import ./practice
 import ./results { Results }
 import ./tagger { Tagger }
+import ./worker { Timeouts }
 
 // Spreads dictionary entries across several running taggers.
 type Action =
@@ -17,15 +18,17 @@ type Action =
 Action is cli.Cli
 
 data Options {
-  entries: cli.File,         // the dictionary
-  output: cli.File,          // where to write the answers
-  rejects: cli.File,         // where to write the entries that bring the tagger down
-  overwrite: Bool,           // replace the results of an earlier run
-  workers: Count?,           // how many taggers to run (default: one for each CPU)
-  batch: Count = 8,          // how many entries to give a tagger at a time
-  backlog: Count = 10_000,   // how far to get ahead of the oldest unfinished entry
-  max_answer: Count = 1024,  // the longest line that a tagger may write, in KiB
-  probe: Probe = "word",     // a harmless entry, for checking that a tagger is well
+  entries: cli.File,            // the dictionary
+  output: cli.File,             // where to write the answers
+  rejects: cli.File,            // where to write the entries that bring the tagger down
+  overwrite: Bool,              // replace the results of an earlier run
+  workers: Count?,              // how many taggers to run (default: one for each CPU)
+  batch: Count = 8,             // how many entries to give a tagger at a time
+  backlog: Count = 10_000,      // how far to get ahead of the oldest unfinished entry
+  timeout: Timeout = 1m,        // how long a tagger may take over one entry
+  start_timeout: Timeout = 1m,  // how long a tagger may take to start
+  max_answer: Count = 1024,     // the longest line that a tagger may write, in KiB
+  probe: Probe = "word",        // a harmless entry, for checking that a tagger is well
   tagger: cli.Setting,
   arguments: cli.Rest,
 }
@@ -42,6 +45,7 @@ Options is cli.Cli {
 }
 
 type Count = Int where 1 <= it <= 1_000_000_000
+type Timeout = Duration where it > 0s
 type Probe = Text where not it.has('\n'), "has to be one line"
 
 // Long entries or answers fill the backlog once they add up to this much.
@@ -62,6 +66,7 @@ fn Options.pool_settings(self) -> pool.Settings {
     capacity: Capacity { entries: @backlog, bytes: backlog_bytes },
     max_line_bytes: @max_answer * 1024,
     probe: @probe,
+    timeouts: Timeouts { start: @start_timeout, entry: @timeout },
   }
 }
 

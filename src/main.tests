@@ -1,7 +1,7 @@
 // These tests run the real main on a simulated machine. Its workers are simulated processes too,
 // which run the practice tagger.
 import exec
-import server/scenarios { CommandResult, read_file, run_command }
+import server/scenarios { CommandResult, main_host, read_file, run_command, start_command, wait }
 
 // Runs the scene on a machine whose file `in` has these entries.
 fn with_entries(entries: [Str], scene: fn()) {
@@ -108,5 +108,46 @@ test "half an answer isn't taken for a whole one" with scenarios {
     expect read_file("out") == "2\tcat/NOUN\n"
     expect read_file("bad")
       == "1\twrote something other than the next answer\tand another thing\t!spill\n"
+  })
+}
+
+test "a worker that hangs is replaced, at the cost of two timeouts" with scenarios {
+  with_entries(["cat", "!hang", "dog"], () => {
+    began = Clock.monotonic()
+    expect run_pool("-j 2 --timeout 5s").exit_code == 1
+    expect 10s <= Clock.monotonic() - began < 12s
+    expect read_file("out") == "1\tcat/NOUN\n3\tdog/NOUN\n"
+    expect read_file("bad") == "2\tgave no answer for 5s\tlet me think about !hang\t!hang\n"
+  })
+}
+
+test "the timeout is for each entry, and not for the batch or for time spent idle" with scenarios {
+  with_entries(["!slow"; 5], () => {
+    expect run_pool("-j 2 --timeout 1500ms --start-timeout 1s")
+      == CommandResult { stderr: "tagpool: 5 tagged, 0 rejected\n" }
+  })
+}
+
+test "no more is handed out while slow work holds up the line" with scenarios {
+  with_entries(["!hang"] + List.filled(50, "cat"), () => {
+    process =
+      start_command("run -i in -o out -r bad -j 2 --batch 1 --backlog 10 --timeout 5s tagger")
+    wait(4s)
+    sent = Exec.stdin_of(0) + Exec.stdin_of(1)
+    expect sent.count("\tcat\n") == 9 and read_file("out") == ""
+
+    expect process.wait_for_exit(1m) == 1
+    expect read_file("out")?.lines().size == 50
+  })
+}
+
+test "time that the pool spends frozen doesn't count against a worker" with scenarios {
+  with_entries(["!hang"], () => {
+    process = start_command("run -i in -o out -r bad -j 1 --timeout 5s tagger")
+    wait(1s)
+    main_host().pause(1m)
+    wait(1s)
+    expect process.stderr() == ""
+    expect process.wait_for_exit(2m) == 1
   })
 }

@@ -9,7 +9,7 @@ import ./lines
 import ./results { Results }
 import ./session { Batch, Session }
 import ./tagger { Tagger }
-import ./worker { Fault, Worker }
+import ./worker { Fault, Timeouts, Worker }
 
 pub data Settings {
   tagger: Tagger,
@@ -18,6 +18,7 @@ pub data Settings {
   capacity: Capacity,
   max_line_bytes: Size,
   probe: Text,
+  timeouts: Timeouts,
 }
 
 // Why a run ended before every entry was written, apart from an io.Error.
@@ -27,6 +28,9 @@ pub table Stopped | message: LogLine {
 
 // How long the workers have to exit once there's nothing left for them.
 const time_to_exit = 5s
+
+// How often the workers are looked over.
+const tick = 100ms
 
 type WorkerId = Int
 
@@ -39,6 +43,7 @@ type Pool {
   processes: Children<WorkerId>,
   workers: Map<WorkerId, Worker> = Map(),
   last_id: WorkerId = 0,
+  next_tick: MonotonicTime,
 }
 
 // Tags the whole dictionary, or fails with Stopped or an io.Error.
@@ -51,13 +56,15 @@ pub fn run(settings: Settings, take dictionary: io.Reader, edit results: Results
     ledger: Ledger.new(settings.capacity),
     // A worker is sent one batch at a time, so nothing has to queue behind another.
     processes: Children<WorkerId>.new(max_queued_bytes: 0),
+    next_tick: Clock.monotonic() + tick,
   }
 
   for _ in 0..settings.workers { pool.start_worker() }
   while not pool.is_finished() {
     pool.hand_out()
-    pool.processes.wait()
+    tasks.limit_waits(pool.next_tick - Clock.monotonic(), () => pool.processes.wait())
     while pool.processes.next() is some(event) { pool.handle(event) }
+    if Clock.monotonic() >= pool.next_tick { pool.look_over_workers() }
     while pool.ledger.release() is some(finished) { results.add(finished) }
     results.flush()
   }
@@ -100,6 +107,7 @@ fn Pool.hand_out(edit self) {
     if not (@worker(id).is_available() and @processes.has(id)) { continue }
     batch = @next_retry(@worker(id).session.is_fresh()) else @read_batch() else continue
     @worker(id).session.begin(batch)
+    @worker(id).silence = 0s
     entries = List.filled_by(batch.count, i => @ledger.entry(batch.first + i))
     @send(id, session.request(batch.first, entries, @settings.probe))
   }
@@ -138,8 +146,23 @@ fn Pool.handle(edit self, event: children.Event<WorkerId>) {
 fn Pool.hear_output(edit self, id: WorkerId, chunk: [u8]) {
   if @worker(id).fault is not none { return }
   heard = @worker(id).session.hear_output(chunk) catch babble { return @kill(id, :babbled(babble)) }
+  if heard is not :part_of_a_line { @worker(id).silence = 0s }
   if heard is :answers(batch, answers) {
     for i, answer in answers { @ledger.tag(batch.first + i, answer) }
+  }
+}
+
+// Silence is counted in ticks and not by the clock. If the pool itself is held up, as by Ctrl-Z or
+// a slow disk, its workers may be blocked on their pipes, and that mustn't count against them.
+fn Pool.look_over_workers(edit self) {
+  @next_tick = Clock.monotonic() + tick
+  for id in @workers.keys() {
+    edit watched = @worker(id)
+    if watched.fault is not none { continue }
+
+    // The first tick may come at any moment, so it's left out of the comparison.
+    limit = watched.patience(@settings.timeouts)
+    if watched.silence >= limit { @kill(id, :hung(limit)) } else { watched.silence += tick }
   }
 }
 

@@ -5,11 +5,20 @@ import ./ledger { Complaint }
 import ./session { Babble, Session }
 
 // Why the pool is killing a worker.
-pub type Fault = babbled(Babble)
+pub type Fault = babbled(Babble) | hung(limit: Duration)
 
-pub data Worker { session: Session, fault: Fault? = none }
+pub data Timeouts { start: Duration, entry: Duration }
+
+pub data Worker { session: Session, fault: Fault? = none, silence: Duration = 0s }
 
 pub fn Worker.is_available(self) -> Bool { @fault is none and @session.is_idle() }
+
+// How long the worker may go without finishing a line that it owes. Nothing else counts as a sign
+// of life, since a worker that's stuck in a loop may write plenty.
+pub fn Worker.patience(self, timeouts: Timeouts) -> Duration {
+  if @session.is_idle() { return forever }
+  if @session.is_fresh() { timeouts.start } else { timeouts.entry }
+}
 
 // Says why the worker went down, once its process has ended with this status.
 pub fn Worker.complaint(edit self, status: exec.ExitStatus) -> Complaint {
@@ -21,6 +30,7 @@ pub fn Worker.complaint(edit self, status: exec.ExitStatus) -> Complaint {
 table describe_fault(fault: Fault) -> Text {
   :babbled(:out_of_turn) => "wrote something other than the next answer"
   :babbled(:too_long)    => "wrote too long a line"
+  :hung(limit)           => "gave no answer for {limit}"
 }
 
 fn describe_exit(status: exec.ExitStatus) -> Text {
