@@ -27,6 +27,7 @@ data Options {
   backlog: Count = 10_000,      // how far to get ahead of the oldest unfinished entry
   timeout: Timeout = 1m,        // how long a tagger may take over one entry
   start_timeout: Timeout = 1m,  // how long a tagger may take to start
+  memory: Count = 2048,         // how much memory a tagger may use, in MiB
   max_answer: Count = 1024,     // the longest line that a tagger may write, in KiB
   probe: Probe = "word",        // a harmless entry, for checking that a tagger is well
   tagger: cli.Setting,
@@ -38,6 +39,7 @@ Options is cli.Cli {
   output as "-o --output FILE"
   rejects as "-r --rejects FILE"
   workers as "-j --workers N"
+  memory as "--memory MIB"
   max_answer as "--max-answer KIB"
   probe as "--probe ENTRY"
   tagger as "TAGGER"
@@ -66,6 +68,7 @@ fn Options.pool_settings(self) -> pool.Settings {
     capacity: Capacity { entries: @backlog, bytes: backlog_bytes },
     max_line_bytes: @max_answer * 1024,
     probe: @probe,
+    memory_mib: @memory,
     timeouts: Timeouts { start: @start_timeout, entry: @timeout },
   }
 }

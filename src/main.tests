@@ -3,13 +3,14 @@
 import exec
 import server/scenarios { CommandResult, main_host, read_file, run_command, start_command, wait }
 
-// Runs the scene on a machine whose file `in` has these entries.
+// Runs the scene on a machine whose file `in` has these entries. Its /proc shows no process, so the
+// memory limit is tested in test/run.sh.
 fn with_entries(entries: [Str], scene: fn()) {
   dictionary = entries.map(entry => "{entry}\n").join("")
   scenarios.run(
     main,
     autostart: false,
-    files: [("in", dictionary.bytes)],
+    files: [("in", dictionary.bytes), ("/proc/uptime", [])],
     other_programs: _ => practice.run(),
     scene,
   )

@@ -6,6 +6,7 @@ import system
 import tasks
 import ./ledger { Capacity, Ledger }
 import ./lines
+import ./memory { Snapshot }
 import ./results { Results }
 import ./session { Batch, Session }
 import ./tagger { Tagger }
@@ -19,6 +20,7 @@ pub data Settings {
   max_line_bytes: Size,
   probe: Text,
   timeouts: Timeouts,
+  memory_mib: Size,
 }
 
 // Why a run ended before every entry was written, apart from an io.Error.
@@ -98,6 +100,7 @@ fn Pool.send(edit self, id: WorkerId, bytes: [u8]) {
 
 // Its entries are dealt with once it has ended, since its last words may still be on their way.
 fn Pool.kill(edit self, id: WorkerId, fault: Fault) {
+  if @worker(id).fault is not none { return }
   @worker(id).fault = fault
   @processes.stop(id)
 }
@@ -147,8 +150,11 @@ fn Pool.hear_output(edit self, id: WorkerId, chunk: [u8]) {
   if @worker(id).fault is not none { return }
   heard = @worker(id).session.hear_output(chunk) catch babble { return @kill(id, :babbled(babble)) }
   if heard is not :part_of_a_line { @worker(id).silence = 0s }
-  if heard is :answers(batch, answers) {
-    for i, answer in answers { @ledger.tag(batch.first + i, answer) }
+  match heard {
+    :part_of_a_line | :progress => {}
+    // If a tagger is too big from the start, its first entry mustn't get the blame.
+    :greeting => @check_memory(id, Snapshot.read())
+    :answers(batch, answers) => for i, answer in answers { @ledger.tag(batch.first + i, answer) }
   }
 }
 
@@ -156,13 +162,21 @@ fn Pool.hear_output(edit self, id: WorkerId, chunk: [u8]) {
 // a slow disk, its workers may be blocked on their pipes, and that mustn't count against them.
 fn Pool.look_over_workers(edit self) {
   @next_tick = Clock.monotonic() + tick
+  snapshot = Snapshot.read()
   for id in @workers.keys() {
-    edit watched = @worker(id)
-    if watched.fault is not none { continue }
+    @check_memory(id, snapshot)
 
-    // The first tick may come at any moment, so it's left out of the comparison.
-    limit = watched.patience(@settings.timeouts)
-    if watched.silence >= limit { @kill(id, :hung(limit)) } else { watched.silence += tick }
+    // A tick is added after the test, since the first may come just after the silence began.
+    limit = @worker(id).patience(@settings.timeouts)
+    if @worker(id).silence >= limit { @kill(id, :hung(limit)) }
+    @worker(id).silence += tick
+  }
+}
+
+fn Pool.check_memory(edit self, id: WorkerId, snapshot: Snapshot) {
+  child = @processes.child(id) else return
+  if snapshot.tree_bytes(Exec.pid(child)) > @settings.memory_mib << 20 {
+    @kill(id, :too_big(@settings.memory_mib))
   }
 }
 

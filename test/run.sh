@@ -2,4 +2,61 @@
 # Tests the built program, $PROGRAM, with real processes. It runs in an empty folder.
 set -eu
 
-test "$(printf '1\tquickly\n' | "$PROGRAM" practice)" = "$(printf '1\tquickly/ADV')"
+fail() { echo "$1"; cat err; exit 1; }
+
+# Tags the file `in`, and checks the exit code. The other arguments are options and the tagger.
+pool() {
+  expected_code=$1
+  shift
+  code=0
+  "$PROGRAM" run -i in -o out -r bad --overwrite "$@" 2> err || code=$?
+  [ "$code" = "$expected_code" ] || fail "$*: expected exit code $expected_code, but got $code"
+}
+
+# Checks a file's contents, which are given as a format for printf.
+expect_file() { printf "$2" | cmp -s - "$1" || fail "$1 has: $(cut -c1-200 "$1")"; }
+
+expect_text() { grep -qF -- "$2" "$1" || fail "expected '$2' in $1: $(cut -c1-200 "$1")"; }
+
+echo "Every kind of mischief is blamed on its own entry."
+printf '%s\n' cat '!crash' '!quit' '!skip' dog '!spill' '!hang' '!poison' eel '!babble' \
+  '!chatter' '!rant' '!slow' fox > in
+pool 1 -j 4 --batch 3 --timeout 4s "$PROGRAM" practice
+expect_file out '1\tcat/NOUN\n5\tdog/NOUN\n8\t!poison/NOUN\n9\teel/NOUN\n13\t!slow/NOUN\n14\tfox/NOUN\n'
+cut -f1,2,4 bad > reasons
+expect_file reasons '2\texited with code 70\t!crash
+3\texited with code 0\t!quit
+4\twrote something other than the next answer\t!skip
+6\twrote something other than the next answer\t!spill
+7\tgave no answer for 4s\t!hang
+10\twrote too long a line\t!babble
+11\twrote something other than the next answer\t!chatter
+12\tgave no answer for 4s\t!rant\n'
+for words in "I can't make sense of !crash" 'let me think' 'blah blah' 'grumble grumble'; do
+  expect_text bad "$words"
+done
+
+echo "The memory limit covers the processes that a worker starts."
+printf '%s\n' cat '!hog' dog > in
+pool 1 -j 2 --memory 100 sh -c '"$0" practice; exit' "$PROGRAM"
+expect_file out '1\tcat/NOUN\n3\tdog/NOUN\n'
+expect_file bad '2\tused more than 100 MiB of memory\tI need more memory\t!hog\n'
+
+echo "A tagger that's too big from the start gets no entry blamed."
+pool 3 -j 1 --memory 10 sh -c 'model=$(head -c 20000000 /dev/zero | tr "\0" x); cat; exit'
+expect_file bad ''
+expect_text err 'used more than 10 MiB'
+
+echo "A signal is named, and entries keep their odd bytes."
+printf 'caf\351\r\nbad \377\tone\nlast' > in
+pool 1 env LC_ALL=C sh -c 'ulimit -c 0; while IFS= read -r line; do
+  case $line in *bad*) printf "oh\tno\n" >&2; kill -SEGV $$;; esac
+  printf "%s\n" "$line"
+done'
+expect_file out '1\tcaf\351\n3\tlast\n'
+expect_file bad '2\twas killed by SIGSEGV\toh\\tno\tbad \377\tone\n'
+
+echo "Entries that are larger than a pipe don't jam it."
+for _ in 1 2 3 4 5 6; do head -c 900000 /dev/zero | tr '\0' x; echo; done > in
+pool 0 -j 2 cat
+cut -f2- out | cmp - in

@@ -1,0 +1,83 @@
+// Measures the workers' memory through /proc.
+//
+// A resource limit wouldn't do. It counts address space, which Java and Go reserve by the gigabyte,
+// it applies to each process separately, and a tagger can catch the failed allocation and give a
+// wrong answer.
+import io
+
+data Usage { parent: Int, bytes: Int }
+
+// What every process on the machine was using at one moment.
+pub type Snapshot { processes: Map<Int, Usage> = Map(), children: Map<Int, List<Int>> = Map() }
+
+pub fn Snapshot.read() -> Snapshot {
+  var snapshot = Snapshot {}
+  for name in io.list_names("/proc") {
+    pid = name.to_int() else continue
+
+    // A process may be hidden, or may exit at any step of this read, with various errors. Any
+    // that's missed is measured again in the next snapshot.
+    status = io.read("/proc/{pid}/status") catch _ { continue }
+    if parse_status(status) is some(usage) { snapshot.add(pid, usage) }
+  }
+
+  snapshot
+}
+
+fn Snapshot.add(edit self, pid: Int, usage: Usage) {
+  @processes[pid] = usage
+  @children.get_or_insert(usage.parent, []).push(pid)
+}
+
+// The bytes used by a child that was started as a tree, and by all that it has started. Its parent
+// is the tree's keeper, which adopts its orphans, so that's everything below the parent.
+pub fn Snapshot.tree_bytes(self, pid: Int) -> Int {
+  root = @processes.get(pid) else return 0
+
+  // A snapshot isn't instantaneous, so reused ids could make a cycle.
+  var total = 0, seen = Set.of([root.parent]), to_visit: List<Int> = [root.parent]
+  while to_visit.pop() is some(parent) {
+    for child in @children.get(parent) else continue {
+      if not seen.add(child) { continue }
+      total += (@processes.get(child) else panic("every child was added")).bytes
+      to_visit.push(child)
+    }
+  }
+
+  total
+}
+
+// Mapped files are left out, since the workers share them and the kernel can drop them at will.
+// Swap is counted, or a worker could grow without limit on a machine that's short of memory.
+fn parse_status(status: [u8]) -> Usage? {
+  var parent: Int? = none, kib = 0
+  for line in status.split('\n') {
+    (name, some(value)) = line.cut(':') else continue
+    if name == "PPid".bytes { parent = try value.trim().to_int() }
+    if name == "RssAnon".bytes or name == "RssShmem".bytes or name == "VmSwap".bytes {
+      kib += try value.trim().cut(' ').0.to_int()
+    }
+  }
+
+  Usage { parent: try parent, bytes: kib * 1024 }
+}
+
+test "a status counts private, shared and swapped memory" {
+  status = "Name:\tPPid: 9\nPPid:\t42\nRssAnon:\t  100 kB\nRssFile:\t 9000 kB\n"
+    + "RssShmem:\t 20 kB\nVmSwap:\t 3 kB\n"
+  expect parse_status(status) == Usage { parent: 42, bytes: 123 * 1024 }
+  expect parse_status("Name:\tzombie\nPPid:\t42\n") == Usage { parent: 42, bytes: 0 }
+  expect parse_status("") is none
+}
+
+test "a worker is charged for its descendants and orphans, and for nothing else" {
+  var snapshot = Snapshot {}
+  snapshot.add(10, Usage { parent: 2, bytes: 1000 })  // its keeper
+  snapshot.add(11, Usage { parent: 10, bytes: 1 })    // the worker
+  snapshot.add(12, Usage { parent: 11, bytes: 2 })    // its child
+  snapshot.add(13, Usage { parent: 10, bytes: 4 })    // its orphan
+  snapshot.add(20, Usage { parent: 2, bytes: 1000 })  // another keeper
+  snapshot.add(21, Usage { parent: 20, bytes: 8 })    // another worker
+  expect snapshot.tree_bytes(11) == 7 and snapshot.tree_bytes(21) == 8
+  expect snapshot.tree_bytes(99) == 0
+}
