@@ -1,6 +1,6 @@
 // These tests run the real main on a simulated machine. Its workers are simulated processes too,
 // which run the practice tagger.
-import exec
+import exec { Script }
 import server/scenarios { CommandResult, main_host, read_file, run_command, start_command, wait }
 
 // Runs the scene on a machine whose file `in` has these entries. Its /proc shows no process, so the
@@ -150,5 +150,51 @@ test "time that the pool spends frozen doesn't count against a worker" with scen
     wait(1s)
     expect process.stderr() == ""
     expect process.wait_for_exit(2m) == 1
+  })
+}
+
+const no_model = Script { steps: [:stderr("no model\n")], code: 1 }
+
+test "a tagger that never starts stops the run at once, and nothing is blamed" with scenarios {
+  with_entries(["cat"], () => {
+    (script, message) = each(
+      (no_model, "exited with code 1, saying: no model\n"),
+      (Script { runnable: false }, "isn't a program\n"),
+      (Script { steps: [:read_to_end] }, "gave no answer for 3s\n"),
+      (Script { steps: [:stdout("Welcome!\n"), :read_to_end] }, "next answer, saying: Welcome!\n"),
+      (Script { steps: [:read_until("\n"), :stdout("0\tok\n")] }, "exited with code 0\n"),
+    )
+    Exec.register("tagger", script)
+    outcome = run_pool("-j 2 --start-timeout 3s")
+    expect outcome.exit_code == 3 and outcome.stderr.count(message) == 2
+    expect read_file("out") == "" and read_file("bad") == ""
+  })
+}
+
+test "a worker that fails to start is tried again, while the others carry on" with scenarios {
+  with_entries(["!slow"; 4], () => {
+    Exec.register_once("tagger", no_model)
+    expect run_pool("-j 2 --batch 1").exit_code == 0
+    expect Exec.stdin_of(2).contains("!slow")
+  })
+}
+
+test "an outage in the night is waited out, and gets nothing blamed" with scenarios {
+  with_entries(["!slow", "!poison", "cat"], () => {
+    process = start_command("run -i in -o out -r bad -j 1 --batch 1 tagger")
+    wait(500ms)
+    for _ in 0..7 { Exec.register_once("tagger", no_model) }
+    expect process.wait_for_exit(3m) == 0
+    expect read_file("out") == "1\t!slow/NOUN\n2\t!poison/NOUN\n3\tcat/NOUN\n"
+  })
+}
+
+test "the run stops if an entry needs a fresh worker and none will start" with scenarios {
+  with_entries(["!slow", "!crash", "cat"], () => {
+    process = start_command("run -i in -o out -r bad -j {each(1, 2)} --batch 2 tagger")
+    wait(500ms)
+    Exec.register("tagger", no_model)
+    expect process.wait_for_exit(3m) == 3
+    expect process.stderr().count("failed to start") == 8 and read_file("bad") == ""
   })
 }

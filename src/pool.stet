@@ -4,7 +4,7 @@ import exec
 import io
 import system
 import tasks
-import ./ledger { Capacity, Ledger }
+import ./ledger { Capacity, Complaint, Ledger }
 import ./lines
 import ./memory { Snapshot }
 import ./results { Results }
@@ -25,7 +25,7 @@ pub data Settings {
 
 // Why a run ended before every entry was written, apart from an io.Error.
 pub table Stopped | message: LogLine {
-  no_workers      | "the tagger won't start"
+  no_workers      | "the tagger won't start (it has to answer each line at once, with the same number and a tab)"
 }
 
 // How long the workers have to exit once there's nothing left for them.
@@ -34,7 +34,13 @@ const time_to_exit = 5s
 // How often the workers are looked over.
 const tick = 100ms
 
+// How often to try to start a worker in one place. The pauses between add up to two minutes.
+const max_starts = 8
+
 type WorkerId = Int
+
+// A place in the pool whose worker failed to start, and when to try again.
+data Vacancy { failed_starts: Size, due: MonotonicTime }
 
 type Pool {
   settings: Settings,
@@ -44,6 +50,8 @@ type Pool {
   ledger: Ledger,
   processes: Children<WorkerId>,
   workers: Map<WorkerId, Worker> = Map(),
+  vacancies: List<Vacancy> = [],
+  has_ever_started: Bool = false,
   last_id: WorkerId = 0,
   next_tick: MonotonicTime,
 }
@@ -61,9 +69,12 @@ pub fn run(settings: Settings, take dictionary: io.Reader, edit results: Results
     next_tick: Clock.monotonic() + tick,
   }
 
-  for _ in 0..settings.workers { pool.start_worker() }
+  for _ in 0..settings.workers { pool.start_worker(failed_starts: 0) }
   while not pool.is_finished() {
+    pool.fill_vacancies()
     pool.hand_out()
+    if pool.is_stuck() { fail Stopped.no_workers }
+
     tasks.limit_waits(pool.next_tick - Clock.monotonic(), () => pool.processes.wait())
     while pool.processes.next() is some(event) { pool.handle(event) }
     if Clock.monotonic() >= pool.next_tick { pool.look_over_workers() }
@@ -76,11 +87,22 @@ pub fn run(settings: Settings, take dictionary: io.Reader, edit results: Results
 
 fn Pool.is_finished(self) -> Bool { @next_entry is none and @ledger.is_empty() }
 
-fn Pool.start_worker(edit self) {
+// Whether nothing more will happen, given that the idle workers have just been offered all there
+// is. A tagger that has never started is probably a mistake in the command, so it isn't waited for.
+fn Pool.is_stuck(self) -> Bool {
+  @workers.all((id, _) => @is_available(id)) and (@vacancies.is_empty() or not @has_ever_started)
+}
+
+// A process that has ended stays among the workers until its last output has been read.
+fn Pool.is_available(self, id: WorkerId) -> Bool {
+  @worker(id).fault is none and @worker(id).session.is_idle() and @processes.has(id)
+}
+
+fn Pool.start_worker(edit self, failed_starts: Size) {
   @last_id += 1
   id = @last_id
   if not @processes.add(id, @settings.tagger.start()) { panic("no id is used twice") }
-  @workers[id] = Worker { session: Session.new(@settings.max_line_bytes) }
+  @workers[id] = Worker { session: Session.new(@settings.max_line_bytes), failed_starts }
   @send(id, session.greeting(@settings.probe))
 }
 
@@ -107,8 +129,9 @@ fn Pool.kill(edit self, id: WorkerId, fault: Fault) {
 
 fn Pool.hand_out(edit self) {
   for id in @workers.keys() {
-    if not (@worker(id).is_available() and @processes.has(id)) { continue }
+    if not @is_available(id) { continue }
     batch = @next_retry(@worker(id).session.is_fresh()) else @read_batch() else continue
+    @has_ever_started = true
     @worker(id).session.begin(batch)
     @worker(id).silence = 0s
     entries = List.filled_by(batch.count, i => @ledger.entry(batch.first + i))
@@ -197,14 +220,38 @@ fn Pool.replace_worker(edit self, id: WorkerId, status: exec.ExitStatus) {
       }
     }
     :held_nothing => {
-      log(
-        "a worker with no entries {complaint.reason}: {lines.escape(complaint.last_words.trim())}"
-      )
-      if fallen.session.is_fresh() { fail Stopped.no_workers }
+      if fallen.session.is_fresh() { return @retry_start(fallen.failed_starts + 1, complaint) }
+      log("an idle worker {with_last_words(complaint)}")
     }
   }
 
-  @start_worker()
+  @start_worker(failed_starts: 0)
+}
+
+// A worker that falls before it's given an entry may be short of something that will come back,
+// such as memory or a network disk. So its place is tried again, less and less often.
+fn Pool.retry_start(edit self, failed_starts: Size, complaint: Complaint) {
+  log("a worker failed to start: it {with_last_words(complaint)}")
+  if failed_starts >= max_starts {
+    return log("giving up on that worker after {max_starts} tries")
+  }
+
+  @vacancies.push(Vacancy {
+    failed_starts,
+    due: Clock.monotonic() + 1s * (1 << (failed_starts - 1)),
+  })
+}
+
+fn Pool.fill_vacancies(edit self) {
+  now = Clock.monotonic()
+  for vacancy in replace(edit @vacancies, []) {
+    if vacancy.due <= now { @start_worker(vacancy.failed_starts) } else { @vacancies.push(vacancy) }
+  }
+}
+
+fn with_last_words(complaint: Complaint) -> Text {
+  words = lines.escape(complaint.last_words.trim())
+  if words.is_empty() { complaint.reason } else { "{complaint.reason}, saying: {words}" }
 }
 
 fn log(message: Str) { Log.line("tagpool: {system.unquoted_line(message)}") }

@@ -9,9 +9,13 @@ pub type Fault = babbled(Babble) | hung(limit: Duration) | too_big(limit_mib: In
 
 pub data Timeouts { start: Duration, entry: Duration }
 
-pub data Worker { session: Session, fault: Fault? = none, silence: Duration = 0s }
-
-pub fn Worker.is_available(self) -> Bool { @fault is none and @session.is_idle() }
+pub data Worker {
+  session: Session,
+  // How many workers in a row failed to start in this one's place.
+  failed_starts: Size,
+  fault: Fault? = none,
+  silence: Duration = 0s,
+}
 
 // How long the worker may go without finishing a line that it owes. Nothing else counts as a sign
 // of life, since a worker that's stuck in a loop may write plenty.
