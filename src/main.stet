@@ -2,6 +2,7 @@
 // tagpool practice
 import cli
 import io
+import sockets
 import unix
 import ./ledger { Capacity }
 import ./pool
@@ -88,18 +89,35 @@ fn tag_dictionary(options: Options) -> Ending {
     }
   }
 
-  {
-    pool.run(options.pool_settings(), dictionary, edit files)
-    files.sync()
-  } catch e {
+  ending = fill_files(options.pool_settings(), dictionary, edit files)
+  as_cleanup(() => files.sync()) catch e { return report("{e}", :stopped_early) }
+
+  tagged = files.tagged_count()
+  rejected = files.rejected_count()
+  if ending is :stopped_early {
+    Log.line(
+      "tagpool: stopped early, so entries from {tagged + rejected + 1} on are in neither file"
+    )
+  }
+
+  report("{tagged} tagged, {rejected} rejected", ending)
+}
+
+fn fill_files(settings: pool.Settings, take dictionary: io.Reader, edit files: Results) -> Ending {
+  pool.run(settings, dictionary, edit files) catch e {
     return match e {
       pool.Stopped(stopped) => report(stopped.message, :stopped_early)
       io.Error(error) => report("{error}", :stopped_early)
     }
   }
 
-  ending: Ending = if files.rejected_count() == 0 { :all_tagged } else { :some_rejected }
-  report("{files.tagged_count()} tagged, {files.rejected_count()} rejected", ending)
+  if files.rejected_count() == 0 { :all_tagged } else { :some_rejected }
+}
+
+fn tag_until_signal(options: Options) -> Ending {
+  (ending, received) = sockets.until_signal([:int, :term, :hup], 5s, () => tag_dictionary(options))
+  if received is some(signal) { Signals.exit_with_signal(signal) }
+  ending
 }
 
 fn report(message: LogLine, ending: Ending) -> Ending {
@@ -110,7 +128,7 @@ fn report(message: LogLine, ending: Ending) -> Ending {
 fn main() -> u8 {
   action = cli.read<Action>("tagpool") catch e { return cli.report(e) }
   match action {
-    :run(options) => tag_dictionary(options).exit_code
+    :run(options) => tag_until_signal(options).exit_code
     :practice => practice.run()
   }
 }

@@ -1,7 +1,9 @@
 // These tests run the real main on a simulated machine. Its workers are simulated processes too,
 // which run the practice tagger.
 import exec { Script }
-import server/scenarios { CommandResult, main_host, read_file, run_command, start_command, wait }
+import server/scenarios {
+  CommandResult, main_host, read_file, run_command, set_disk_fault, start_command, wait,
+}
 
 // Runs the scene on a machine whose file `in` has these entries. Its /proc shows no process, so the
 // memory limit is tested in test/run.sh.
@@ -196,5 +198,32 @@ test "the run stops if an entry needs a fresh worker and none will start" with s
     Exec.register("tagger", no_model)
     expect process.wait_for_exit(3m) == 3
     expect process.stderr().count("failed to start") == 8 and read_file("bad") == ""
+  })
+}
+
+test "a signal stops the run, which keeps what it wrote and says how far it got" with scenarios {
+  with_entries(["cat", "!crash", "!hang", "dog"], () => {
+    process = start_command("run -i in -o out -r bad -j 2 --batch 1 tagger")
+    wait(5s)
+    process.signal(:term)
+    expect process.wait_for_exit(1s) == 143
+    expect process.stderr().ends_with("""
+      tagpool: interrupted
+      tagpool: stopped early, so entries from 3 on are in neither file
+      tagpool: 1 tagged, 1 rejected
+
+      """)
+    expect read_file("out") == "1\tcat/NOUN\n"
+  })
+}
+
+test "a full disk stops the run" with scenarios {
+  with_entries(["cat", "!slow"], () => {
+    process = start_command("run -i in -o out -r bad -j 1 --batch 1 tagger")
+    wait(500ms)
+    set_disk_fault(:full)
+    expect process.wait_for_exit(5s) == 3
+    expect process.stderr().contains("entries from 2 on are in neither file")
+    expect read_file("out") == "1\tcat/NOUN\n"
   })
 }

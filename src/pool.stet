@@ -25,6 +25,7 @@ pub data Settings {
 
 // Why a run ended before every entry was written, apart from an io.Error.
 pub table Stopped | message: LogLine {
+  interrupted     | "interrupted"
   no_workers      | "the tagger won't start (it has to answer each line at once, with the same number and a tab)"
 }
 
@@ -69,20 +70,36 @@ pub fn run(settings: Settings, take dictionary: io.Reader, edit results: Results
     next_tick: Clock.monotonic() + tick,
   }
 
-  for _ in 0..settings.workers { pool.start_worker(failed_starts: 0) }
-  while not pool.is_finished() {
-    pool.fill_vacancies()
-    pool.hand_out()
-    if pool.is_stuck() { fail Stopped.no_workers }
+  pool.work(edit results) catch e {
+    pool.processes.stop_all()
 
-    tasks.limit_waits(pool.next_tick - Clock.monotonic(), () => pool.processes.wait())
-    while pool.processes.next() is some(event) { pool.handle(event) }
-    if Clock.monotonic() >= pool.next_tick { pool.look_over_workers() }
-    while pool.ledger.release() is some(finished) { results.add(finished) }
-    results.flush()
+    // A signal also makes reads fail, which isn't worth reporting.
+    if tasks.is_canceled() { fail Stopped.interrupted }
+    fail e
   }
 
   pool.dismiss_workers()
+}
+
+fn Pool.work(edit self, edit results: Results) {
+  for _ in 0..@settings.workers { @start_worker(failed_starts: 0) }
+  while not @is_finished() {
+    @fill_vacancies()
+    @hand_out()
+    if @is_stuck() { fail Stopped.no_workers }
+
+    tasks.limit_waits(@next_tick - Clock.monotonic(), () => @processes.wait())
+
+    // The same signal may have reached the workers, so their fall now says nothing about an entry.
+    if tasks.is_canceled() { fail Stopped.interrupted }
+    while @processes.next() is some(event) { @handle(event) }
+    if Clock.monotonic() >= @next_tick { @look_over_workers() }
+
+    as_cleanup(() => {
+      while @ledger.release() is some(finished) { results.add(finished) }
+      results.flush()
+    })
+  }
 }
 
 fn Pool.is_finished(self) -> Bool { @next_entry is none and @ledger.is_empty() }
