@@ -1,8 +1,9 @@
 // These tests run the real main on a simulated machine. Its workers are simulated processes too,
 // which run the practice tagger.
 import exec { Script }
+import sim
 import server/scenarios {
-  CommandResult, main_host, read_file, run_command, set_disk_fault, start_command, wait,
+  power_loss, CommandResult, main_host, read_file, run_command, set_disk_fault, start_command, wait,
 }
 
 // Runs the scene on a machine whose file `in` has these entries. Its /proc shows no process, so the
@@ -225,5 +226,109 @@ test "a full disk stops the run" with scenarios {
     expect process.wait_for_exit(5s) == 3
     expect process.stderr().contains("entries from 2 on are in neither file")
     expect read_file("out") == "1\tcat/NOUN\n"
+  })
+}
+
+// What the practice tagger does with each kind of entry when it's fresh and has nothing else.
+table Kind | entry: Str | is_guilty: Bool {
+  plain    | "cat"      | false
+  blank    | ""         | false
+  slow     | "!slow"    | false
+  poison   | "!poison"  | false
+  crash    | "!crash"   | true
+  quit     | "!quit"    | true
+  skip     | "!skip"    | true
+  spill    | "!spill"   | true
+  hang     | "!hang"    | true
+}
+
+type Kinds = List<Kind> where it.size <= 10
+type Few = Int where 1 <= it <= 4
+
+// Each entry is different, so that an answer in the wrong place shows.
+fn entries_of(kinds: [Kind]) -> List<Text> {
+  List.filled_by(kinds.size, i => if kinds[i] is :blank { "" } else { "{kinds[i].entry} w{i}" })
+}
+
+// Checks that the two files have exactly these entries, each where its kind says that it belongs.
+fn expect_files(entries: [Text], kinds: [Kind]) {
+  var output = "", rejects = List<Text>()
+  for i, entry in entries {
+    if kinds[i].is_guilty {
+      rejects.push("{i + 1} {entry}")
+    } else {
+      output.add("{i + 1}\t{entry.words().map(word => "{word}/NOUN").join(" ")}\n")
+    }
+  }
+
+  expect (read_file("out") else "") == output
+  expect written_lines("bad").map(line => "{line.cut('\t').0} {line.cut_last('\t').1 else "?"}")
+    == rejects
+}
+
+fn written_lines(path: Str) -> List<Text> {
+  (read_file(path) else "").lines().map(line => copy line)
+}
+
+test "the results are those of trying each entry alone, however the work is spread" (
+  kinds: Kinds,
+  workers: Few,
+  batch: Few,
+  backlog: Few,
+) with scenarios {
+  set_time_limit(120s)
+  entries = entries_of(kinds)
+  with_entries(entries.map(entry => entry[..]), () => {
+    outcome = run_pool("-j {workers} --batch {batch} --backlog {backlog * backlog} --timeout 2s")
+    expect outcome.exit_code == if kinds.any(kind => kind.is_guilty) { 1 } else { 0 }
+    expect_files(entries, kinds)
+  })
+}
+
+const one_crash: List<Kind> = [:plain, :crash, :plain, :plain]
+
+// Runs the pool with faults, and returns how many entries it wrote. Results are synced only at the
+// end, so a power cut in the middle of a run promises nothing.
+fn run_with_faults(except: [sim.FaultKind]) -> Int {
+  outcome = simulate(except: except + [:power_loss], () => {
+    run_pool("-j 2 --batch 2 --timeout 2s --start-timeout 2s")
+  })
+
+  count = written_lines("out").size + written_lines("bad").size
+  if outcome.exit_code is 0 | 1 {
+    expect count == one_crash.size and outcome.exit_code == 1
+    power_loss()
+  }
+
+  count
+}
+
+// Errors are left to the next test. One that hits a worker, and then another that hits the fresh
+// worker that retries its entry, look just like a guilty entry.
+test "after kills and delays, the files hold the first entries with no gap" with scenarios {
+  set_time_limit(120s)
+  entries = entries_of(one_crash)
+  with_entries(entries.map(entry => entry[..]), () => {
+    count = run_with_faults(except: [:error])
+    expect_files(entries[..count], one_crash)
+  })
+}
+
+test "whatever fails, no entry is lost or repeated, or blamed without a trial of its own"
+    with scenarios {
+  set_time_limit(120s)
+  entries = entries_of(one_crash)
+  with_entries(entries.map(entry => entry[..]), () => {
+    count = run_with_faults(except: [])
+    inputs = List.filled_by(Exec.calls.size, n => Exec.stdin_of(n))
+    var kinds = copy one_crash
+    for line in written_lines("bad") {
+      number = line.cut('\t').0.to_int() else panic("a line begins with its number")
+      expect inputs.has("0\tword\n0\tword\n{number}\t{entries[number - 1]}\n0\tword\n")
+      expect inputs.count(input => input.contains("\n{number}\t")) >= 2
+      kinds[number - 1] = :crash
+    }
+
+    expect_files(entries[..count], kinds)
   })
 }
