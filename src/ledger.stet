@@ -32,6 +32,7 @@ pub type Ledger {
   history: ProofOnly<List<List<u8>>> = proof_only([]),
 }
   claim @slots.size <= @capacity.entries
+  claim @bytes == @slots.items().sum(slot => slot.size_in_bytes())
   claim @waiting_count == @slots.count(slot => slot.stage is :waiting(_))
   // Each entry has either left or has exactly one slot, which holds its own text.
   claim @history.size == @released + @slots.size
@@ -65,7 +66,7 @@ pub fn Ledger.entry(self, number: Size) -> [u8] {
 
 // Records that the dictionary's next entry is going to a worker.
 pub fn Ledger.admit(edit self, take entry: List<u8>) {
-  require @has_room()
+  proved require @has_room()
   claim @history == old @history + [old entry]
   claim @released == old @released and @is_with_worker(old @next_number())
   claim every i, slot in old @slots { @slots[i] == slot }
@@ -163,6 +164,10 @@ pub fn Ledger.release(edit self) -> Finished? {
   @bytes -= entry.size + outcome.size_in_bytes()
   @released += 1
   Finished { number: @released, entry, outcome }
+}
+
+spec fn Slot.size_in_bytes(self) -> Int {
+  @entry.size + if @stage is :settled(outcome) { outcome.size_in_bytes() } else { 0 }
 }
 
 fn Outcome.size_in_bytes(self) -> Int {

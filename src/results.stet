@@ -12,6 +12,9 @@ pub table Refusal | message: LogLine {
   would_overwrite | "the output or the reject file isn't empty (--overwrite replaces them)"
 }
 
+// A whole backlog can be released at once, and shouldn't be copied into one buffer.
+const flush_bytes = 64 << 10
+
 pub type Results { output: LineFile, rejects: LineFile }
 
 // A file that's written a number of whole lines at a time.
@@ -44,7 +47,10 @@ pub fn Results.rejected_count(self) -> Size { @rejects.line_count }
 
 pub fn Results.add(edit self, finished: Finished) {
   match finished.outcome {
-    :tagged(answer) => @output.add(lines.tagged(finished.number, answer))
+    :tagged(answer) => {
+      @output.add(lines.tagged(finished.number, answer))
+      if @output.pending.size >= flush_bytes { @output.flush() }
+    }
     :rejected(complaint) => {
       @output.flush()
       @rejects.add(lines.rejected(finished.number, finished.entry, complaint))

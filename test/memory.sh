@@ -1,0 +1,49 @@
+#!/bin/sh
+# Checks that the memory of the built program, $PROGRAM, doesn't grow with its work.
+set -eu
+
+fail() { echo "$1"; cat err; exit 1; }
+
+# Tags the file `in`, and checks the exit code and the pool's own peak memory, in MiB.
+pool_within() {
+  expected_code=$1
+  limit=$2
+  shift 2
+  "$PROGRAM" run -i in -o out -r bad --overwrite "$@" 2> err &
+  pid=$!
+  peak=0
+  while kib=$(grep -s VmHWM "/proc/$pid/status"); do
+    peak=$(($(echo "$kib" | tr -dc 0-9) / 1024))
+    sleep 0.05
+  done
+
+  code=0
+  wait "$pid" || code=$?
+  echo "  peak: $peak MiB"
+  [ "$code" = "$expected_code" ] || fail "expected exit code $expected_code, but got $code"
+  [ "$peak" -le "$limit" ] || fail "that's over $limit MiB"
+}
+
+echo "A million entries, of which one hangs and ten crash."
+seq 1000000 | sed 's/.*00000$/!crash/; s/^5$/!hang/; s/$/ an entry of an ordinary length/' > in
+pool_within 1 20 -j 4 --batch 64 --timeout 4s "$PROGRAM" practice
+[ "$(wc -l < bad)" = 11 ] || fail "expected 11 rejects"
+seq 1000000 > numbers
+sort -mn out bad | cut -f1 | cmp - numbers
+awk '$2 != $1 "/NOUN" { exit 1 }' out || fail "an answer is on the wrong entry"
+
+echo "Workers that babble without end."
+printf '%s\n' '!babble' '!rant' '!chatter' '!rant' cat > in
+pool_within 1 20 -j 4 --batch 1 --timeout 4s "$PROGRAM" practice
+[ "$(wc -l < bad)" = 4 ] && [ "$(wc -c < bad)" -lt 12000 ] || fail "the rejects are wrong"
+
+echo "300 MB of long answers, behind an entry that hangs."
+seq 600 > in
+head -c 500000 /dev/zero | tr '\0' x > long
+echo >> long
+pool_within 1 100 -j 4 --batch 2 --timeout 4s sh -c 'while read -r number entry; do
+  if [ "$number" = 1 ]; then sleep 60; fi
+  printf "%s\t" "$number"
+  if [ "$number" = 0 ]; then echo; else cat long; fi
+done'
+[ "$(wc -l < out)" = 599 ] || fail "expected 599 answers"
