@@ -81,7 +81,7 @@ fn tag_dictionary(options: Options) -> Ending {
     rejects: options.rejects.path(),
   }
 
-  dictionary = io.reader(paths.entries) catch e { return report("{e}", :not_started) }
+  dictionary = open_dictionary(paths.entries) catch e { return report("{e}", :not_started) }
   var files = Results.open(paths, options.overwrite) catch e {
     return match e {
       results.Refusal(refusal) => report(refusal.message, :not_started)
@@ -101,6 +101,13 @@ fn tag_dictionary(options: Options) -> Ending {
   }
 
   report("{tagged} tagged, {rejected} rejected", ending)
+}
+
+// Reading the first byte finds a folder or a bad disk before any earlier results are overwritten.
+fn open_dictionary(path: Path) -> io.Reader {
+  var reader = io.reader(path)
+  _ = reader.fill(1)
+  reader
 }
 
 fn fill_files(settings: pool.Settings, take dictionary: io.Reader, edit files: Results) -> Ending {

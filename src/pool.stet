@@ -38,6 +38,9 @@ const tick = 100ms
 // How often to try to start a worker in one place. The pauses between add up to two minutes.
 const max_starts = 8
 
+// How much of a worker's last words to show in a line of the log.
+const logged_bytes = 300
+
 type WorkerId = Int
 
 // A place in the pool whose worker failed to start, and when to try again.
@@ -267,7 +270,7 @@ fn Pool.fill_vacancies(edit self) {
 }
 
 fn with_last_words(complaint: Complaint) -> Text {
-  words = lines.escape(complaint.last_words.trim())
+  words = lines.escape(complaint.last_words.trim().last_items(logged_bytes))
   if words.is_empty() { complaint.reason } else { "{complaint.reason}, saying: {words}" }
 }
 

@@ -60,3 +60,9 @@ echo "Entries that are larger than a pipe don't jam it."
 for _ in 1 2 3 4 5 6; do head -c 900000 /dev/zero | tr '\0' x; echo; done > in
 pool 0 -j 2 cat
 cut -f2- out | cmp - in
+
+echo "A dictionary that can't be read leaves earlier results alone."
+rm in
+mkdir in
+pool 2 cat
+[ -s out ] || fail "the output was emptied"
