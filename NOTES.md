@@ -7,6 +7,10 @@
   small wrapper.
 - **Should a run that was stopped be resumed?** The spec is about taggers that crash, and not about
   the pool itself, so there's no resuming. A stopped run keeps what it wrote, and says how far it got.
+- **Is one trial enough to blame an entry?** It takes two falls: the first, and then the retry on a
+  fresh worker. If both are for unrelated reasons, such as two kills from outside, that looks just
+  like guilt. So does a tagger that copes with probes but with no real entry. The reason in the
+  reject file is the only clue.
 
 ## Rules that must always hold
 1. Every entry ends up exactly once, in the output or in the reject file.
@@ -16,3 +20,27 @@
 5. Memory stays bounded, however long the dictionary is and however much a worker babbles. When slow
    work holds up the line, no more is handed out.
 6. A worker that dies, hangs or exceeds its memory limit is replaced, and none outlives the run.
+
+## Other rules
+- A blank line is an entry. An entry needn't be UTF-8, and loses only its LF or CR LF, or the file's
+  byte-order mark. Lines that are added to the dictionary during a run aren't read.
+- An entry may be any length, and is held in memory whole. The limit on answers still applies.
+- A batch's answers are used only if the worker then answers the probe that follows. So an entry that
+  is answered and then crashes the tagger, or is answered with two lines, is rejected. The tagger may
+  see an entry more than once.
+- An entry that only does harm later, to other entries, is tagged, and so are they.
+- Only a finished answer resets the timeout. Time while the pool itself is suspended or blocked
+  doesn't count.
+- A worker's memory is its private, shared and swapped pages, added up over its processes, without
+  mapped files. It can overshoot between two measurements. Pages that its processes share count for each.
+- A worker that's at fault is killed at once. At the end, workers see their input close and have 5 s
+  to exit, and their exit codes are ignored.
+- Last words are the end of the worker's standard error, together with any output that broke the
+  protocol. Tabs, line ends, backslashes and unprintable bytes are written as `\t`, `\n`, `\\` and `\xNN`.
+- A worker that falls before it's given an entry has failed to start, and gets nothing blamed. Its
+  place is tried 8 times over about two minutes, and is then left empty. The run stops if no worker
+  can go on, and at once if none has ever started and none is still trying.
+- The entries may come from a pipe, but the results can't go to one. The three files have to differ,
+  and two runs can't write to the same file.
+- Results are written as they come, and synced when the run ends. After a power cut or SIGKILL in the
+  middle of a run, start it again.
