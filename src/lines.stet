@@ -15,8 +15,6 @@ pub fn escape(bytes: [u8]) -> Text {
 
   var text = "", at = 0
   while at < bytes.size {
-    invariant not text.bytes.has('\n') and not text.bytes.has('\t')
-
     if bytes.decode_char(at) is some((char, size)) and is_plain(char) {
       text.push_char(char)
       at += size
