@@ -4,17 +4,18 @@ import exec { Script }
 import sim
 import server/scenarios {
   power_loss, CommandResult, main_host, read_file, run_command, set_disk_fault, start_command, wait,
+  write_file,
 }
+import ./simulated_tagger
 
-// Runs the scene on a machine whose file `in` has these entries. Its /proc shows no process, so the
-// memory limit is tested in test/run.sh.
-fn with_entries(entries: [Str], scene: fn()) {
+// Runs the scene on a machine whose file `in` has these entries.
+fn with_entries(entries: [Str], tagger_mib: Int = 10, scene: fn()) {
   dictionary = entries.map(entry => "{entry}\n").join("")
   scenarios.run(
     main,
     autostart: false,
     files: [("in", dictionary.bytes), ("/proc/uptime", [])],
-    other_programs: _ => practice.run(),
+    other_programs: _ => simulated_tagger.run(tagger_mib),
     scene,
   )
 }
@@ -125,6 +126,31 @@ test "a worker that hangs is replaced, at the cost of two timeouts" with scenari
   })
 }
 
+test "a worker that grows too big is replaced within a tick" with scenarios {
+  with_entries(["cat", "!hog", "dog"], () => {
+    began = Clock.monotonic()
+    expect run_pool("-j 2 --memory 1000").exit_code == 1
+    expect 2s <= Clock.monotonic() - began < 2300ms
+    expect read_file("out") == "1\tcat/NOUN\n3\tdog/NOUN\n"
+    expect read_file("bad") == "2\tused more than 1000 MiB of memory\tI need more memory\t!hog\n"
+  })
+}
+
+test "the memory limit is for each worker, which may use all of it" with scenarios {
+  with_entries(["!slow"; 3], tagger_mib: 100, () => {
+    expect run_pool("-j 3 --batch 1 --memory 100")
+      == CommandResult { stderr: "tagpool: 3 tagged, 0 rejected\n" }
+  })
+}
+
+test "a tagger that's too big from the start is given no entry" with scenarios {
+  with_entries(["cat"], tagger_mib: 101, () => {
+    outcome = run_pool("-j 1 --memory 100")
+    expect outcome.exit_code == 3 and outcome.stderr.contains("used more than 100 MiB")
+    expect Exec.stdin_of(0) == "0\tword\n0\tword\n" and read_file("bad") == ""
+  })
+}
+
 test "the timeout is for each entry, and not for the batch or for time spent idle" with scenarios {
   with_entries(["!slow"; 5], () => {
     expect run_pool("-j 2 --timeout 1500ms --start-timeout 1s")
@@ -230,17 +256,26 @@ test "a full disk stops the run" with scenarios {
 }
 
 // What the practice tagger does with each kind of entry when it's fresh and has nothing else.
-table Kind | entry: Str | is_guilty: Bool {
-  plain    | "cat"      | false
-  blank    | ""         | false
-  slow     | "!slow"    | false
-  poison   | "!poison"  | false
-  crash    | "!crash"   | true
-  quit     | "!quit"    | true
-  skip     | "!skip"    | true
-  spill    | "!spill"   | true
-  hang     | "!hang"    | true
+// A guilty one has the reason that it's rejected for, and a part of its last words.
+table Kind | entry: Str | reason: Str?                       | last_words: Str {
+  plain    | "cat"      | none                               | ""
+  blank    | ""         | none                               | ""
+  slow     | "!slow"    | none                               | ""
+  poison   | "!poison"  | none                               | ""
+  crash    | "!crash"   | "exited with code 70"              | "I can't make sense of !crash"
+  quit     | "!quit"    | "exited with code 0"               | ""
+  skip     | "!skip"    | out_of_turn                        | `0\tword/NOUN`
+  spill    | "!spill"   | out_of_turn                        | "and another thing"
+  hang     | "!hang"    | "gave no answer for 2s"            | "let me think about !hang"
+  hog      | "!hog"     | "used more than 500 MiB of memory" | "I need more memory"
+  babble   | "!babble"  | "wrote too long a line"            | "blah blah"
+  chatter  | "!chatter" | out_of_turn                        | "blah"
+  rant     | "!rant"    | "gave no answer for 2s"            | "grumble grumble"
 }
+
+const out_of_turn = "wrote something other than the next answer"
+
+fn Kind.is_guilty(self) -> Bool { @reason is not none }
 
 type Kinds = List<Kind> where it.size <= 10
 type Few = Int where 1 <= it <= 4
@@ -254,7 +289,7 @@ fn entries_of(kinds: [Kind]) -> List<Text> {
 fn expect_files(entries: [Text], kinds: [Kind]) {
   var output = "", rejects = List<Text>()
   for i, entry in entries {
-    if kinds[i].is_guilty {
+    if kinds[i].is_guilty() {
       rejects.push("{i + 1} {entry}")
     } else {
       output.add("{i + 1}\t{entry.words().map(word => "{word}/NOUN").join(" ")}\n")
@@ -265,6 +300,18 @@ fn expect_files(entries: [Text], kinds: [Kind]) {
   expect written_lines("bad").map(line => "{line.cut('\t').0} {line.cut_last('\t').1 else "?"}")
     == rejects
 }
+
+// Checks that each reject has its own reason and last words, and that a flood of those was cut.
+fn expect_complaints(kinds: [Kind]) {
+  guilty = kinds.filter(kind => kind.is_guilty())
+  for i, line in written_lines("bad") {
+    [_, reason, last_words, _] = line.split('\t').list() else panic("a reject has four columns")
+    expect guilty[i].reason == reason and last_words.contains(guilty[i].last_words)
+    expect last_words.replace(`\n`, " ").size <= 2048
+  }
+}
+
+const limits = "--timeout 2s --memory 500 --max-answer 4"
 
 fn written_lines(path: Str) -> List<Text> {
   (read_file(path) else "").lines().map(line => copy line)
@@ -279,9 +326,20 @@ test "the results are those of trying each entry alone, however the work is spre
   set_time_limit(120s)
   entries = entries_of(kinds)
   with_entries(entries.map(entry => entry[..]), () => {
-    outcome = run_pool("-j {workers} --batch {batch} --backlog {backlog * backlog} --timeout 2s")
-    expect outcome.exit_code == if kinds.any(kind => kind.is_guilty) { 1 } else { 0 }
+    outcome = run_pool("-j {workers} --batch {batch} --backlog {backlog * backlog} {limits}")
+    expect outcome.exit_code == if kinds.any(kind => kind.is_guilty()) { 1 } else { 0 }
     expect_files(entries, kinds)
+    expect_complaints(kinds)
+  })
+}
+
+test "every kind of entry gets its due in one run" with scenarios {
+  set_time_limit(120s)
+  entries = entries_of(Kind.all)
+  with_entries(entries.map(entry => entry[..]), () => {
+    expect run_pool("-j {each(1, 3)} --batch {each(1, 4)} {limits}").exit_code == 1
+    expect_files(entries, Kind.all)
+    expect_complaints(Kind.all)
   })
 }
 
@@ -294,13 +352,39 @@ fn run_with_faults(except: [sim.FaultKind]) -> Int {
     run_pool("-j 2 --batch 2 --timeout 2s --start-timeout 2s")
   })
 
+  for path in ["out", "bad"] { cut_as_told(path, outcome.stderr) }
   count = written_lines("out").size + written_lines("bad").size
+  if outcome.stderr.contains("in neither file") {
+    expect outcome.stderr.contains("entries from {count + 1} on")
+  }
+
   if outcome.exit_code is 0 | 1 {
     expect count == one_crash.size and outcome.exit_code == 1
     power_loss()
   }
 
   count
+}
+
+// If half a write can't be taken back, all that the pool can do is to say which lines to keep.
+fn cut_as_told(path: Str, stderr: Str) {
+  for message in stderr.lines() {
+    (cause, some(advice)) = message.cut_text(", so use only its first ") else continue
+    if not cause.starts_with("tagpool: \"{path}\"") { continue }
+    count = advice.cut(' ').0.to_int() else panic("the advice begins with a number")
+    write_file(path, written_lines(path)[..count].map(line => "{line}\n").join(""))
+  }
+}
+
+test "half a line that can't be taken back is reported" with scenarios {
+  with_entries(["cat"], () => {
+    faults = "cut_short(file_write, 1), error(Disk.resize, 1, failed(other))"
+    outcome = simulate(replay: faults, () => run_pool("-j 1"))
+    expect outcome.exit_code == 3 and read_file("out") == "1\tcat"
+    expect outcome.stderr.contains(
+      `"out": the system reported an error, so use only its first 0 lines`
+    )
+  })
 }
 
 // Errors are left to the next test. One that hits a worker, and then another that hits the fresh

@@ -5,7 +5,7 @@
 // wrong answer.
 import io
 
-data Usage { parent: Int, bytes: Int }
+data Usage { parent: Int, bytes: i128 }
 
 // What every process on the machine was using at one moment.
 pub type Snapshot { processes: Map<Int, Usage> = Map(), children: Map<Int, List<Int>> = Map() }
@@ -31,11 +31,11 @@ fn Snapshot.add(edit self, pid: Int, usage: Usage) {
 
 // The bytes used by a child that was started as a tree, and by all that it has started. Its parent
 // is the tree's keeper, which adopts its orphans, so that's everything below the parent.
-pub fn Snapshot.tree_bytes(self, pid: Int) -> Int {
+pub fn Snapshot.tree_bytes(self, pid: Int) -> i128 {
   root = @processes.get(pid) else return 0
 
   // A snapshot isn't instantaneous, so reused ids could make a cycle.
-  var total = 0, seen = Set.of([root.parent]), to_visit: List<Int> = [root.parent]
+  var total: i128 = 0, seen = Set.of([root.parent]), to_visit: List<Int> = [root.parent]
   while to_visit.pop() is some(parent) {
     for child in @children.get(parent) else continue {
       if not seen.add(child) { continue }
@@ -50,7 +50,7 @@ pub fn Snapshot.tree_bytes(self, pid: Int) -> Int {
 // Mapped files are left out, since the workers share them and the kernel can drop them at will.
 // Swap is counted, or a worker could grow without limit on a machine that's short of memory.
 fn parse_status(status: [u8]) -> Usage? {
-  var parent: Int? = none, kib = 0
+  var parent: Int? = none, kib: i128 = 0
   for line in status.split('\n') {
     (name, some(value)) = line.cut(':') else continue
     if name == "PPid".bytes { parent = try value.trim().to_int() }
@@ -68,6 +68,11 @@ test "a status counts private, shared and swapped memory" {
   expect parse_status(status) == Usage { parent: 42, bytes: 123 * 1024 }
   expect parse_status("Name:\tzombie\nPPid:\t42\n") == Usage { parent: 42, bytes: 0 }
   expect parse_status("") is none
+}
+
+test "an absurd size doesn't overflow" {
+  expect parse_status("PPid:1\nRssAnon:9223372036854775807")?.bytes
+    == 9223372036854775807 * i128(1024)
 }
 
 test "a worker is charged for its descendants and orphans, and for nothing else" {

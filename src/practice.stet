@@ -3,7 +3,7 @@
 import io
 import tasks
 
-type Mischief =
+pub type Mischief =
   | slow     // answers after a second
   | crash    // exits with an error
   | quit     // answers, and then exits as if all were well
@@ -17,10 +17,13 @@ type Mischief =
   | rant     // writes errors without end
 
 // The tagger exits early, with this code.
-type Quit { code: u8 }
+pub type Quit { code: u8 }
 
 // Answers the lines of standard input, and returns the exit code.
-pub fn run() -> u8 {
+pub fn run() -> u8 { run_with(misbehave) }
+
+// The same, but `act` carries out each mischief, given the entry and its proper answer.
+pub fn run_with(act: fn(Mischief, Str, [u8]) fails Quit | io.Error) -> u8 {
   var is_poisoned = false
   io.each_stdin_line(line => {
     (number, rest) = line.cut('\t')
@@ -30,7 +33,7 @@ pub fn run() -> u8 {
     answer = concat([number, "\t{tag(entry)}\n"])
     mischief = mischief_in(entry) else return io.write_stdout(answer)
     if mischief is :poison { is_poisoned = true }
-    misbehave(mischief, entry, answer)
+    act(mischief, entry, answer)
   }) catch e {
     return match e {
       Quit(quit) => quit.code
@@ -57,7 +60,7 @@ fn mischief_in(entry: Str) -> Mischief? {
   Mischief.from_name(try first_word.strip_prefix("!"))
 }
 
-fn misbehave(mischief: Mischief, entry: Str, answer: [u8]) {
+pub fn misbehave(mischief: Mischief, entry: Str, answer: [u8]) {
   match mischief {
     :slow => {
       _ = tasks.sleep(1s)

@@ -81,7 +81,10 @@ fn LineFile.flush(edit self) {
   if @pending.is_empty() { return }
   @file.write_at(@size, @pending) catch e {
     // A full disk may have taken half a line, which would look like a whole answer.
-    @file.resize(@size) catch other { Log.line("tagpool: its last line may be cut short: {other}") }
+    @file.resize(@size) catch other {
+      Log.line("tagpool: {other}, so use only its first {@line_count} lines")
+    }
+
     fail e
   }
 
