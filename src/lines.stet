@@ -1,16 +1,33 @@
 // How entries are written in the output and in the reject file, one line each.
 import ./ledger { Complaint }
 
-pub fn tagged(number: Size, answer: [u8]) -> List<u8> { concat(["{number}\t", answer, "\n"]) }
+pub fn tagged(number: Size, answer: [u8]) -> List<u8> {
+  claim result == "{number}\t".bytes + answer + ['\n']
+
+  concat(["{number}\t", answer, "\n"])
+}
 
 // The entry comes last, exactly as it was read, so that it can be cut out and tried again.
 pub fn rejected(number: Size, entry: [u8], complaint: Complaint) -> List<u8> {
-  concat(["{number}\t{complaint.reason}\t{escape(complaint.last_words.trim())}\t", entry, "\n"])
+  // Whatever a tagger says, and however it ends, it can't forge a line of the reject file.
+  claim result.last() == '\n' and result.count_of('\n') == 1 + entry.count_of('\n')
+
+  // Nor can it shift a column. Cutting at the first three tabs gives each part back.
+  claim result.cut('\t') is (number_column, some(after_number))
+    and after_number.cut('\t') is (reason_column, some(after_reason))
+    and after_reason.cut('\t') is (words_column, some(rest))
+    and number_column == "{number}".bytes
+    and reason_column == escape(complaint.reason).bytes
+    and words_column == escape(complaint.last_words.trim()).bytes
+    and rest == entry + ['\n']
+
+  reason = escape(complaint.reason)
+  words = escape(complaint.last_words.trim())
+  concat(["{number}\t{reason}\t{words}\t", entry, "\n"])
 }
 
 // Makes any bytes fit in one column, and safe to show in a terminal.
 pub fn escape(bytes: [u8]) -> Text {
-  // Whatever a tagger says, it can't forge a line or a column of the reject file.
   claim not result.bytes.has('\n') and not result.bytes.has('\t')
 
   var text = "", at = 0
@@ -38,14 +55,4 @@ fn escape_byte(byte: u8) -> Text {
     '\\' => `\\`
     else => `\x` + Int(byte).hex(2)
   }
-}
-
-expect tagged(12, "cat/NOUN") == "12\tcat/NOUN\n".bytes
-expect escape("naïve\tone\nC:\\two") == `naïve\tone\nC:\\two`
-expect escape([0x1b, '[', 0xff, 0, '\r']) == `\x1b[\xff\x00\x0d`
-
-test "a rejected entry keeps its bytes" {
-  complaint = Complaint { reason: "hung", last_words: concat(["oh\nno\n"]) }
-  expect rejected(3, [0xff, '\t', 'a'], complaint)
-    == concat(["3\thung\toh\\nno\t", [0xff], "\ta\n"])
 }
