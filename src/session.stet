@@ -7,6 +7,8 @@
 // that's simply broken never has one to blame.
 import ./last_words { LastWords }
 
+part proofs/session
+
 // With a single probe, a tagger that exits after one answer would seem to have started.
 const greeting_probes = 2
 
@@ -39,6 +41,11 @@ pub type Session {
   answers: List<List<u8>> = [],
   probes_due: Size = greeting_probes,
   partial_line: List<u8> = [],
+  // Once a line has been given up on, nothing that follows can be trusted.
+  has_lost_track: Bool = false,
+  // All that the worker has written since it was given its batch. Before the first batch, it's all
+  // since the start.
+  output: ProofOnly<List<u8>> = proof_only([]),
 }
   claim @batch_count == @history.size
   claim if @batch is some(batch) { @history.last() == batch }
@@ -49,6 +56,7 @@ pub type Session {
   claim every answer in @answers { answer.size <= @max_line_bytes }
   // A batch's probe comes after all its entries.
   claim if @batch is some(batch) and @probes_due == 0 { @answers.size == batch.count }
+  claim @has_lost_track or @has_taken_in(lines_of(@output))
 
 pub fn Session.new(max_line_bytes: Size) -> Session {
   claim result.history.size == 0 and result.max_line_bytes == max_line_bytes
@@ -77,12 +85,13 @@ pub fn Session.is_fresh(self) -> Bool { @batch_count == 0 }
 // Records that the worker has been sent this batch.
 pub fn Session.begin(edit self, batch: Batch) {
   require @is_idle()
-  claim @batch == batch and @history == old @history + [batch]
+  claim @batch == batch and @history == old @history + [batch] and @output == []
 
   @batch = batch
   @batch_count += 1
   @history = proof_only(@history + [batch])
   @probes_due = 1
+  @output = proof_only([])
 }
 
 // Judges the entries that the worker holds, now that it has gone down. None is blamed for its first
@@ -112,19 +121,45 @@ pub fn Session.hear_error(edit self, chunk: [u8]) { @last_words.add(chunk) }
 // Takes the next piece of the worker's standard output, which may end anywhere. Fails with Babble,
 // and the offending output is then among the last words.
 pub fn Session.hear_output(edit self, chunk: [u8]) -> Heard {
+  spec lines = lines_of(old @output + chunk)
   claim @history == old @history
 
   // A batch is either answered in full or still held.
   claim if succeeds and result is :answers(batch, answers) {
     old @batch == batch and answers.size == batch.count and @is_idle()
   } else {
-    @batch == old @batch
+    @batch == old @batch and (fails or @output == old @output + chunk)
   }
 
+  // Each answer is a whole line that the worker wrote, less its own entry's number and the tab.
+  claim if succeeds and result is :answers(batch, answers) {
+    lines.size == batch.count + 2
+      and every i, answer in answers { lines[i] == label(batch.first + i) + answer }
+  }
+
+  // A worker is faulted exactly when it breaks the protocol, however its output is cut up.
+  claim old @has_lost_track or fails == not (old self).allows(lines)
+  claim @has_lost_track == (old @has_lost_track or fails)
+
+  // Only a finished line is a sign of life, and the last one that's due delivers the answers.
+  claim if succeeds {
+    (result is :part_of_a_line) == not chunk.has('\n')
+      and (result is :answers(_, _) | :greeting)
+        == (chunk.has('\n') and lines.size > (old self).lines_due())
+      and (result is not :greeting or old @batch is none)
+  }
+
+  spec start = self
   var rest = chunk, has_heard_line = false
   while not rest.is_empty() {
+    invariant @output + rest == start.output + chunk
+    invariant chunk.has('\n') == (has_heard_line or rest.has('\n'))
+    invariant @has_lost_track == start.has_lost_track and not (has_heard_line and @has_lost_track)
+
     (piece, after) = rest.cut('\n')
+    spec heard = @output
     @hear_piece(piece, ends_line: after is not none) catch babble {
+      proof if after is some(more) { breach_is_final(self, heard + piece, more) }
       @give_up_on_line()
       @last_words.add(rest)
       fail babble
@@ -139,25 +174,71 @@ pub fn Session.hear_output(edit self, chunk: [u8]) -> Heard {
   batch = @batch else return :greeting
   answers = replace(edit @answers, [])
   @batch = none
+  @output = proof_only([])
   :answers(batch, answers)
+}
+
+// What a line about this entry begins with.
+spec fn label(number: Int) -> [u8] { signed_decimal(number) + ['\t'] }
+
+// The finished lines, and then the unfinished one, which may be empty.
+spec fn lines_of(output: [u8]) -> List<List<u8>> { output.parts('\n') }
+
+// The protocol: each line that's due has its own label, none is too long, and nothing follows them.
+spec fn Session.allows(self, lines: List<List<u8>>) -> Bool {
+  every i, line in lines {
+    line.size <= @max_line_bytes
+      and if i < lines.size - 1 {
+        i < @lines_due() and line.starts_with(label(@number_due(i)))
+      } else {
+        i < @lines_due() or line.size == 0
+      }
+  }
+}
+
+spec fn Session.lines_due(self) -> Int {
+  if @batch is some(batch) {
+    batch.count + 1
+  } else if @batch_count == 0 {
+    greeting_probes
+  } else {
+    0
+  }
+}
+
+spec fn Session.number_due(self, line_index: Int) -> Int {
+  if @batch is some(batch) and line_index < batch.count { batch.first + line_index } else { 0 }
 }
 
 // Adds a line that will never be finished to the last words.
 pub fn Session.give_up_on_line(edit self) {
   @last_words.add(@partial_line)
   @partial_line.clear()
+  @has_lost_track = true
 }
 
 fn Session.hear_piece(edit self, piece: [u8], ends_line: Bool) {
-  if @probes_due == 0 { fail Babble.out_of_turn }
-  if piece.size > @max_line_bytes - @partial_line.size { fail Babble.too_long }
-  if not ends_line { return @partial_line.extend(piece) }
+  spec extended = old @output + piece + if ends_line { ['\n'] } else { [] }
+  proved require not piece.has('\n') and (ends_line or piece.size > 0)
+  claim fails == (old @has_lost_track or not (old self).allows(lines_of(extended)))
+  claim if fails { identical(self, old self) } else { @output == extended }
 
-  line = concat([@partial_line, piece])
-  number = @awaited_entry()
-  answer = answer_in(line, number else 0) else fail Babble.out_of_turn
-  if number is none { @probes_due -= 1 } else { @answers.push(answer) }
-  @partial_line.clear()
+  spec before = lines_of(@output)
+  proof last_line_grows(@output, piece)
+  proof parts_join(@output + piece, '\n', [])
+  if @probes_due == 0 or @has_lost_track { fail Babble.out_of_turn }
+  if piece.size > @max_line_bytes - @partial_line.size { fail Babble.too_long }
+  if ends_line {
+    line = concat([@partial_line, piece])
+    number = @awaited_entry()
+    answer = answer_in(line, number else 0) else fail Babble.out_of_turn
+    if number is none { @probes_due -= 1 } else { @answers.push(answer) }
+    @partial_line.clear()
+  } else {
+    @partial_line.extend(piece)
+  }
+
+  @output = proof_only(extended)
 }
 
 // The number of the entry whose answer comes next, or none if they've all been answered.

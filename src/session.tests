@@ -59,6 +59,12 @@ test "an idle worker has to be silent" {
   expect session.hear_output("0") fails :out_of_turn
 }
 
+test "a worker can't make up for a bad line" {
+  var session = working()
+  expect session.hear_output("oops\n") fails :out_of_turn
+  expect session.hear_output("9\ta\n10\tb\n0\tok\n") fails :out_of_turn
+}
+
 test "a line may be as long as the limit, and no longer" {
   var session = working()
   expect session.hear_output("9\t{"a".repeat(18)}\n") == :progress
