@@ -1,6 +1,6 @@
-// The ledger keeps each entry from when it's first handed out until it's written. Workers finish in
+// The ledger keeps each entry from when it's read until it's written. Workers finish in
 // any order, and entries leave the ledger in the dictionary's.
-import ./session { Guilt }
+import ./session { Batch, Guilt }
 
 // Why a worker went down, and the end of what it said.
 pub data Complaint { reason: Text, last_words: List<u8> }
@@ -13,7 +13,7 @@ pub data Finished { number: Size, entry: List<u8>, outcome: Outcome }
 // The kind of worker that an entry is to be retried on.
 pub type Need = any_worker | fresh_worker
 
-type Stage = with_worker | waiting(Need) | settled(Outcome)
+pub type Stage = unsent | with_worker | waiting(Need) | settled(Outcome)
 
 data Slot { entry: List<u8>, stage: Stage }
 
@@ -28,12 +28,18 @@ pub type Ledger {
   bytes: Int = 0,
   // This saves a search for retries when there are none, as is usual.
   waiting_count: Size = 0,
+  pub readonly unsent_count: Size = 0,
   // Every entry that has ever been admitted, in order.
-  history: ProofOnly<List<List<u8>>> = proof_only([]),
+  pub readonly history: ProofOnly<List<List<u8>>> = proof_only([]),
 }
   claim @slots.size <= @capacity.entries
   claim @bytes == @slots.items().sum(slot => slot.size_in_bytes())
   claim @waiting_count == @slots.count(slot => slot.stage is :waiting(_))
+  // Entries are first sent in order, so the unsent ones are the newest.
+  claim @unsent_count <= @slots.size
+  claim every i in 0..@slots.size {
+    (@slots[i].stage is :unsent) == (i >= @slots.size - @unsent_count)
+  }
   // Each entry has either left or has exactly one slot, which holds its own text.
   claim @history.size == @released + @slots.size
   claim every i in 0..@slots.size { @slots[i].entry == @history[@released + i] }
@@ -64,16 +70,91 @@ pub fn Ledger.entry(self, number: Size) -> [u8] {
   @slots[number - @released - 1].entry
 }
 
-// Records that the dictionary's next entry is going to a worker.
+// Where an entry stands, or none if it has left or hasn't come in yet.
+pub spec fn Ledger.stage(self, number: Int) -> Stage? {
+  if @released < number <= @released + @slots.size {
+    @slots[number - @released - 1].stage
+  } else {
+    none
+  }
+}
+
+// Takes in the dictionary's next entry.
 pub fn Ledger.admit(edit self, take entry: List<u8>) {
   proved require @has_room()
-  claim @history == old @history + [old entry]
-  claim @released == old @released and @is_with_worker(old @next_number())
-  claim every i, slot in old @slots { @slots[i] == slot }
+  claim @history == old @history + [old entry] and @released == old @released
+  claim every number: Int {
+    @stage(number) == if number == @history.size { :unsent } else { (old self).stage(number) }
+  }
 
   @history = proof_only(@history + [entry])
   @bytes += entry.size
-  @slots.push_back(Slot { entry, stage: :with_worker })
+  @slots.push_back(Slot { entry, stage: :unsent })
+  @unsent_count += 1
+}
+
+// All the entries that no worker has been sent yet.
+pub fn Ledger.unsent_batch(self) -> Batch? {
+  claim (result is none) == (@unsent_count == 0)
+  claim if result is some(batch) { not batch.is_retry and @can_hand_over(batch) }
+
+  if @unsent_count == 0 { return none }
+  Batch { first: @next_number() - @unsent_count, count: @unsent_count }
+}
+
+// The oldest entry that's waiting for this kind of worker, as a batch of its own.
+pub fn Ledger.next_retry(self, need: Need) -> Batch? {
+  claim if result is some(batch) {
+    batch.is_retry and @stage(batch.first) == :waiting(need)
+  } else {
+    every number: Int { @stage(number) != :waiting(need) }
+  }
+
+  if @waiting_count == 0 { return none }
+  for i in 0..@slots.size {
+    if @slots[i].stage == :waiting(need) {
+      return Batch { first: @released + i + 1, count: 1, is_retry: true }
+    }
+  }
+
+  none
+}
+
+pub spec fn Ledger.can_hand_over(self, batch: Batch) -> Bool {
+  if batch.is_retry {
+    @stage(batch.first) is some(:waiting(_))
+  } else {
+    batch.count == @unsent_count and batch.first + batch.count == @history.size + 1
+  }
+}
+
+// Records that a worker has been sent this batch.
+pub fn Ledger.hand_over(edit self, batch: Batch) {
+  proved require @can_hand_over(batch)
+  claim @history == old @history and @released == old @released
+  claim every number: Int {
+    @stage(number) == if batch.has(number) { :with_worker } else { (old self).stage(number) }
+  }
+
+  spec start = self
+  for next in batch.first..batch.first + batch.count {
+    invariant @history == start.history and @released == start.released
+    invariant every number: Int {
+      @stage(number)
+        == if batch.first <= number < next { :with_worker } else { start.stage(number) }
+    }
+
+    @hand_over_entry(next)
+  }
+}
+
+fn Ledger.hand_over_entry(edit self, number: Size) {
+  proved require @stage(number) is some(:waiting(_) | :unsent) and @stage(number - 1) != :unsent
+  claim @only_moved(old self, number, :with_worker)
+
+  edit slot = @slots[number - @released - 1]
+  if slot.stage is :unsent { @unsent_count -= 1 } else { @waiting_count -= 1 }
+  slot.stage = :with_worker
 }
 
 pub fn Ledger.is_with_worker(self, number: Int) -> Bool {
@@ -110,28 +191,6 @@ pub fn Ledger.put_back(edit self, number: Size, need: Need) {
 
   @slots[number - @released - 1].stage = :waiting(need)
   @waiting_count += 1
-}
-
-// Records that the oldest entry that's waiting for this kind of worker is going to one, and returns
-// its number.
-pub fn Ledger.start_retry(edit self, need: Need) -> Size? {
-  claim if result is some(number) {
-    @only_moved(old self, number, :with_worker)
-      and (old @slots)[number - @released - 1].stage == :waiting(need)
-  } else {
-    identical(self, old self) and every slot in @slots { slot.stage != :waiting(need) }
-  }
-
-  if @waiting_count == 0 { return none }
-  for i in 0..@slots.size {
-    if @slots[i].stage == :waiting(need) {
-      @slots[i].stage = :with_worker
-      @waiting_count -= 1
-      return @released + i + 1
-    }
-  }
-
-  none
 }
 
 // Whether the only change since `before` is that this entry has reached this stage.

@@ -1,10 +1,24 @@
+// Admits an entry and hands it over, if there's room.
+fn Ledger.send(edit self, entry: Str) {
+  if not @has_room() { return }
+  @admit(copy entry.bytes)
+  if @unsent_batch() is some(batch) { @hand_over(batch) }
+}
+
 fn ledger_of(
   entries: [Str],
   capacity: Capacity = Capacity { entries: 100, bytes: 1000 },
 ) -> Ledger {
   var ledger = Ledger.new(capacity)
-  for entry in entries { ledger.admit(copy entry.bytes) }
+  for entry in entries { ledger.send(entry) }
   ledger
+}
+
+// Hands over the next retry of this kind, and returns its number.
+fn Ledger.start_retry(edit self, need: Need) -> Size? {
+  batch = try @next_retry(need)
+  @hand_over(batch)
+  batch.first
 }
 
 fn answer(text: Str) -> Outcome { :tagged(copy text.bytes) }
@@ -48,7 +62,7 @@ test "entries leave in order, whichever is settled first" (picks: List<u8>) {
     while ledger.has_room() {
       admitted += 1
       held.push(ledger.next_number())
-      ledger.admit(concat(["entry {admitted}"]))
+      ledger.send("entry {admitted}")
     }
 
     number = held.remove(Int(pick) % held.size)
@@ -71,4 +85,15 @@ test "an entry that's put back waits for its kind of worker, and holds up the li
   expect ledger.start_retry(:any_worker) == 2 and ledger.start_retry(:any_worker) == 3
   expect ledger.start_retry(:any_worker) is none and ledger.release() is none
   expect ledger.start_retry(:fresh_worker) == 1 and ledger.is_with_worker(1)
+}
+
+test "entries are on offer until a worker takes them" {
+  var ledger = ledger_of(["a"])
+  ledger.admit(['b'])
+  expect ledger.unsent_batch() == Batch { first: 2, count: 1 } and not ledger.is_with_worker(2)
+
+  ledger.admit(['c'])
+  expect ledger.unsent_batch() == Batch { first: 2, count: 2 }
+  ledger.hand_over(Batch { first: 2, count: 2 })
+  expect ledger.unsent_batch() is none and ledger.is_with_worker(2) and ledger.is_with_worker(3)
 }

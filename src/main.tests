@@ -200,6 +200,29 @@ test "a tagger that never starts stops the run at once, and nothing is blamed" w
   })
 }
 
+// This worker answers its probes without reading them. If they fill its pipe, it takes no more.
+const deaf = Script { steps: [:stdout("0\tok\n0\tok\n"), :sleep(1h)] }
+const long_probe = "--probe {"x".repeat(40_000)}"
+
+test "an entry isn't blamed for a worker that it was never sent to" with scenarios {
+  with_entries(["cat", "dog"], () => {
+    Exec.register("tagger", deaf)
+    outcome = run_pool("-j {each(1, 2)} --batch 1 {long_probe}")
+    expect outcome.exit_code == 3 and outcome.stderr.contains("failed to start")
+    expect read_file("out") == "" and read_file("bad") == ""
+  })
+}
+
+test "a trial that a worker won't take waits for the next fresh one" with scenarios {
+  with_entries(["!slow", "!poison", "cat"], () => {
+    process = start_command("run -i in -o out -r bad -j 1 --batch 1 {long_probe} tagger")
+    wait(500ms)
+    Exec.register_once("tagger", deaf)
+    expect process.wait_for_exit(1m) == 0 and Exec.calls.size == 3
+    expect read_file("out") == "1\t!slow/NOUN\n2\t!poison/NOUN\n3\tcat/NOUN\n"
+  })
+}
+
 test "a worker that fails to start is tried again, while the others carry on" with scenarios {
   with_entries(["!slow"; 4], () => {
     Exec.register_once("tagger", no_model)

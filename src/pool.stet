@@ -123,21 +123,13 @@ fn Pool.start_worker(edit self, failed_starts: Size) {
   id = @last_id
   if not @processes.add(id, @settings.tagger.start()) { panic("no id is used twice") }
   @workers[id] = Worker { session: Session.new(@settings.max_line_bytes), failed_starts }
-  @send(id, session.greeting(@settings.probe))
+
+  // If the process couldn't be started, its last event will say why.
+  _ = @processes.send(id, session.greeting(@settings.probe))
 }
 
 fn Pool.worker(self, id: WorkerId) -> edit Worker {
   @workers.get(id) else panic("a worker is kept until its last event")
-}
-
-fn Pool.send(edit self, id: WorkerId, bytes: [u8]) {
-  match @processes.send(id, bytes) {
-    :queued => {}
-    // It has answered a batch before all of that was sent.
-    :full => @kill(id, :babbled(:out_of_turn))
-    // It has closed its input, so it's about to exit or to hang.
-    :closed => {}
-  }
 }
 
 // Its entries are dealt with once it has ended, since its last words may still be on their way.
@@ -151,33 +143,43 @@ fn Pool.hand_out(edit self) {
   for id in @workers.keys() {
     if not @is_available(id) { continue }
     batch = @next_retry(@worker(id).session.is_fresh()) else @read_batch() else continue
-    @has_ever_started = true
-    @worker(id).session.begin(batch)
-    @worker(id).silence = 0s
-    entries = List.filled_by(batch.count, i => @ledger.entry(batch.first + i))
-    @send(id, session.request(batch.first, entries, @settings.probe))
+    @offer(id, batch)
+  }
+}
+
+// A batch that the worker can't take stays where it was, so that it's not held against its entries.
+fn Pool.offer(edit self, id: WorkerId, batch: Batch) {
+  proved require @ledger.can_hand_over(batch)
+
+  entries = List.filled_by(batch.count, i => @ledger.entry(batch.first + i))
+  match @processes.send(id, session.request(batch.first, entries, @settings.probe)) {
+    :queued => {
+      @has_ever_started = true
+      @ledger.hand_over(batch)
+      @worker(id).session.begin(batch)
+      @worker(id).silence = 0s
+    }
+    // It has answered its last request before all of that was sent.
+    :full => @kill(id, :babbled(:out_of_turn))
+    :closed => @kill(id, :closed_input)
   }
 }
 
 // A worker's fall leaves at most one entry that needs a fresh worker, and brings one replacement.
 // Fresh workers take those entries before anything else, so there's always one for each.
-fn Pool.next_retry(edit self, is_fresh: Bool) -> Batch? {
-  trial = if is_fresh { @ledger.start_retry(:fresh_worker) } else { none }
-  number = try (trial else @ledger.start_retry(:any_worker))
-  Batch { first: number, count: 1, is_retry: true }
+fn Pool.next_retry(self, is_fresh: Bool) -> Batch? {
+  trial = if is_fresh { @ledger.next_retry(:fresh_worker) } else { none }
+  trial else @ledger.next_retry(:any_worker)
 }
 
 // Moves the next few entries to the ledger, unless the dictionary has ended or the ledger is full.
 fn Pool.read_batch(edit self) -> Batch? {
-  first = @ledger.next_number()
-  var count = 0
-  while count < @settings.batch_size and @ledger.has_room() {
+  while @ledger.unsent_count < @settings.batch_size and @ledger.has_room() {
     @ledger.admit(@next_entry.take() else break)
     @next_entry = @dictionary.read_line()
-    count += 1
   }
 
-  if count == 0 { none } else { Batch { first, count } }
+  @ledger.unsent_batch()
 }
 
 fn Pool.handle(edit self, event: children.Event<WorkerId>) {

@@ -16,6 +16,8 @@ const greeting_probes = 2
 pub data Batch { first: Size, count: Size, is_retry: Bool = false }
   where first > 0, count > 0, count == 1 or not is_retry
 
+pub spec fn Batch.has(self, number: Int) -> Bool { @first <= number < @first + @count }
+
 // Evidence that this entry brought down a fresh worker by itself. Only `verdict` makes one, and the
 // ledger rejects no entry without it.
 pub check Guilt { pub number: Size }

@@ -5,7 +5,7 @@ import ./ledger { Complaint }
 import ./session { Babble, Session }
 
 // Why the pool is killing a worker.
-pub type Fault = babbled(Babble) | hung(limit: Duration) | too_big(limit_mib: Int)
+pub type Fault = babbled(Babble) | closed_input | hung(limit: Duration) | too_big(limit_mib: Int)
 
 pub data Timeouts { start: Duration, entry: Duration }
 
@@ -34,6 +34,7 @@ pub fn Worker.complaint(edit self, status: exec.ExitStatus) -> Complaint {
 table describe_fault(fault: Fault) -> Text {
   :babbled(:out_of_turn) => "wrote something other than the next answer"
   :babbled(:too_long)    => "wrote too long a line"
+  :closed_input          => "closed its input"
   :hung(limit)           => "gave no answer for {limit}"
   :too_big(limit_mib)    => "used more than {limit_mib} MiB of memory"
 }

@@ -47,6 +47,12 @@ pool 3 -j 1 --memory 10 sh -c 'model=$(head -c 20000000 /dev/zero | tr "\0" x); 
 expect_file bad ''
 expect_text err 'used more than 10 MiB'
 
+echo "Nor does one that closes its input before it can be sent an entry."
+pool 3 -j 1 --timeout 2s --probe "$(head -c 100000 /dev/zero | tr '\0' x)" \
+  sh -c 'exec 0<&-; sleep 1; printf "0\tok\n0\tok\n"; sleep 60'
+expect_file bad ''
+expect_text err 'failed to start: it closed its input'
+
 echo "A signal is named, and entries keep their odd bytes."
 printf 'caf\351\r\nbad \377\tone\nlast' > in
 pool 1 env LC_ALL=C sh -c 'ulimit -c 0; while IFS= read -r line; do
