@@ -70,6 +70,12 @@ pub fn Ledger.entry(self, number: Size) -> [u8] {
   @slots[number - @released - 1].entry
 }
 
+pub spec fn Ledger.texts(self, batch: Batch) -> List<List<u8>> {
+  require batch.first + batch.count <= @history.size + 1
+
+  @history[batch.first - 1..batch.first - 1 + batch.count]
+}
+
 // Where an entry stands, or none if it has left or hasn't come in yet.
 pub spec fn Ledger.stage(self, number: Int) -> Stage? {
   if @released < number <= @released + @slots.size {

@@ -1,5 +1,6 @@
 // tagpool run -i ENTRIES -o OUTPUT -r REJECTS [OPTIONS] TAGGER [ARGUMENT...]
 // tagpool practice
+import children { Children }
 import cli
 import io
 import sockets
@@ -8,8 +9,13 @@ import ./ledger { Capacity }
 import ./pool
 import ./practice
 import ./results { Results }
+import ./session { Probe }
 import ./tagger { Tagger }
-import ./worker { Timeouts }
+import ./worker { Timeouts, Worker }
+
+// A tagger is started and written to only through its own Worker, which keeps the record.
+claim never uses Children.send except [Worker.start, Worker.offer]
+claim never uses Children.add except [Worker.start]
 
 // Spreads dictionary entries across several running taggers.
 type Action =
@@ -49,7 +55,6 @@ Options is cli.Cli {
 
 type Count = Int where 1 <= it <= 1_000_000_000
 type Timeout = Duration where it > 0s
-type Probe = Text where not it.has('\n'), "has to be one line"
 
 // Long entries or answers fill the backlog once they add up to this much.
 const backlog_bytes = 64 << 20

@@ -8,9 +8,9 @@ import ./ledger { Capacity, Complaint, Ledger }
 import ./lines
 import ./memory { Snapshot }
 import ./results { Results }
-import ./session { Batch, Session }
+import ./session { Batch, Probe }
 import ./tagger { Tagger }
-import ./worker { Fault, Timeouts, Worker }
+import ./worker { Timeouts, Worker, WorkerId }
 
 pub data Settings {
   tagger: Tagger,
@@ -18,7 +18,7 @@ pub data Settings {
   batch_size: Size,
   capacity: Capacity,
   max_line_bytes: Size,
-  probe: Text,
+  probe: Probe,
   timeouts: Timeouts,
   memory_mib: Size,
 }
@@ -40,8 +40,6 @@ const max_starts = 8
 
 // How much of a worker's last words to show in a line of the log.
 const logged_bytes = 300
-
-type WorkerId = Int
 
 // A place in the pool whose worker failed to start, and when to try again.
 data Vacancy { failed_starts: Size, due: MonotonicTime }
@@ -110,58 +108,33 @@ fn Pool.is_finished(self) -> Bool { @next_entry is none and @ledger.is_empty() }
 // Whether nothing more will happen, given that the idle workers have just been offered all there
 // is. A tagger that has never started is probably a mistake in the command, so it isn't waited for.
 fn Pool.is_stuck(self) -> Bool {
-  @workers.all((id, _) => @is_available(id)) and (@vacancies.is_empty() or not @has_ever_started)
-}
-
-// A process that has ended stays among the workers until its last output has been read.
-fn Pool.is_available(self, id: WorkerId) -> Bool {
-  @worker(id).fault is none and @worker(id).session.is_idle() and @processes.has(id)
+  @workers.all((_, worker) => worker.is_available(@processes))
+    and (@vacancies.is_empty() or not @has_ever_started)
 }
 
 fn Pool.start_worker(edit self, failed_starts: Size) {
   @last_id += 1
-  id = @last_id
-  if not @processes.add(id, @settings.tagger.start()) { panic("no id is used twice") }
-  @workers[id] = Worker { session: Session.new(@settings.max_line_bytes), failed_starts }
-
-  // If the process couldn't be started, its last event will say why.
-  _ = @processes.send(id, session.greeting(@settings.probe))
-}
-
-fn Pool.worker(self, id: WorkerId) -> edit Worker {
-  @workers.get(id) else panic("a worker is kept until its last event")
-}
-
-// Its entries are dealt with once it has ended, since its last words may still be on their way.
-fn Pool.kill(edit self, id: WorkerId, fault: Fault) {
-  if @worker(id).fault is not none { return }
-  @worker(id).fault = fault
-  @processes.stop(id)
+  @workers[@last_id] = Worker.start(
+    @last_id,
+    edit @processes,
+    @settings.tagger,
+    @settings.probe,
+    @settings.max_line_bytes,
+    failed_starts,
+  )
 }
 
 fn Pool.hand_out(edit self) {
-  for id in @workers.keys() {
-    if not @is_available(id) { continue }
-    batch = @next_retry(@worker(id).session.is_fresh()) else @read_batch() else continue
-    @offer(id, batch)
-  }
+  for id in @workers.keys() { @offer_work(id) }
 }
 
 // A batch that the worker can't take stays where it was, so that it's not held against its entries.
-fn Pool.offer(edit self, id: WorkerId, batch: Batch) {
-  proved require @ledger.can_hand_over(batch)
-
-  entries = List.filled_by(batch.count, i => @ledger.entry(batch.first + i))
-  match @processes.send(id, session.request(batch.first, entries, @settings.probe)) {
-    :queued => {
-      @has_ever_started = true
-      @ledger.hand_over(batch)
-      @worker(id).session.begin(batch)
-      @worker(id).silence = 0s
-    }
-    // It has answered its last request before all of that was sent.
-    :full => @kill(id, :babbled(:out_of_turn))
-    :closed => @kill(id, :closed_input)
+fn Pool.offer_work(edit self, id: WorkerId) {
+  if not @workers[id].is_available(@processes) { return }
+  batch = @next_retry(@workers[id].session.is_fresh()) else @read_batch() else return
+  if @workers[id].offer(edit @processes, batch, @ledger, @settings.probe) {
+    @ledger.hand_over(batch)
+    @has_ever_started = true
   }
 }
 
@@ -185,16 +158,14 @@ fn Pool.read_batch(edit self) -> Batch? {
 fn Pool.handle(edit self, event: children.Event<WorkerId>) {
   match event {
     :output(id, chunk) => @hear_output(id, chunk)
-    :error(id, chunk) => @worker(id).session.hear_error(chunk)
+    :error(id, chunk) => @workers[id].hear_error(chunk)
     :exited(id, result) => @replace_worker(id, result.status)
     :writable(_) => {}
   }
 }
 
 fn Pool.hear_output(edit self, id: WorkerId, chunk: [u8]) {
-  if @worker(id).fault is not none { return }
-  heard = @worker(id).session.hear_output(chunk) catch babble { return @kill(id, :babbled(babble)) }
-  if heard is not :part_of_a_line { @worker(id).silence = 0s }
+  heard = @workers[id].hear_output(edit @processes, chunk) else return
   match heard {
     :part_of_a_line | :progress => {}
     // If a tagger is too big from the start, its first entry mustn't get the blame.
@@ -210,18 +181,14 @@ fn Pool.look_over_workers(edit self) {
   snapshot = Snapshot.read()
   for id in @workers.keys() {
     @check_memory(id, snapshot)
-
-    // A tick is added after the test, since the first may come just after the silence began.
-    limit = @worker(id).patience(@settings.timeouts)
-    if @worker(id).silence >= limit { @kill(id, :hung(limit)) }
-    @worker(id).silence += tick
+    @workers[id].count_silence(edit @processes, @settings.timeouts, tick)
   }
 }
 
 fn Pool.check_memory(edit self, id: WorkerId, snapshot: Snapshot) {
   child = @processes.child(id) else return
   if snapshot.tree_bytes(Exec.pid(child)) > @settings.memory_mib << 20 {
-    @kill(id, :too_big(@settings.memory_mib))
+    @workers[id].kill(edit @processes, :too_big(@settings.memory_mib))
   }
 }
 

@@ -12,6 +12,8 @@ part proofs/session
 // With a single probe, a tagger that exits after one answer would seem to have started.
 const greeting_probes = 2
 
+pub type Probe = Text where not it.has('\n'), "has to be one line"
+
 // The entries numbered `first`, `first + 1` and so on. A retry is always a single entry.
 pub data Batch { first: Size, count: Size, is_retry: Bool = false }
   where first > 0, count > 0, count == 1 or not is_retry
@@ -39,7 +41,7 @@ pub type Session {
   pub readonly last_words: LastWords = LastWords.new(),
   batch_count: Size = 0,
   // Every batch that the worker has ever been given.
-  history: ProofOnly<List<Batch>> = proof_only([]),
+  pub readonly history: ProofOnly<List<Batch>> = proof_only([]),
   answers: List<List<u8>> = [],
   probes_due: Size = greeting_probes,
   partial_line: List<u8> = [],
@@ -67,22 +69,48 @@ pub fn Session.new(max_line_bytes: Size) -> Session {
 }
 
 // The bytes to send to a worker that has just started.
-pub fn greeting(probe: Str) -> List<u8> { concat([probe_line(probe).repeat(greeting_probes)]) }
+pub fn greeting(probe: Probe) -> List<u8> {
+  claim result == line_of(0, probe) + line_of(0, probe)
+
+  concat([probe_line(probe), probe_line(probe)])
+}
 
 // The bytes to send for these entries, of which the first has the number `first`.
-pub fn request(first: Size, entries: [[u8]], probe: Str) -> List<u8> {
+pub fn request(first: Size, entries: [[u8]], probe: Probe) -> List<u8> {
+  claim result == numbered(first, entries) + line_of(0, probe)
+
   var bytes = List<u8>()
-  for i, entry in entries { bytes.extend(concat(["{first + i}\t", entry, "\n"])) }
+  for i, entry in entries {
+    invariant bytes == numbered(first, entries[..i])
+
+    bytes.extend(concat(["{first + i}\t", entry, "\n"]))
+  }
+
   bytes.extend(probe_line(probe))
   bytes
 }
 
-fn probe_line(probe: Str) -> Text { "0\t{probe}\n" }
+fn probe_line(probe: Probe) -> Text { "0\t{probe}\n" }
+
+// What a line about this entry begins with.
+spec fn label(number: Int) -> [u8] { signed_decimal(number) + ['\t'] }
+
+pub spec fn line_of(number: Int, text: [u8]) -> [u8] { label(number) + text + ['\n'] }
+
+// A line for each entry, with numbers that count up from `first`.
+pub spec fn numbered(first: Int, entries: [[u8]]) -> [u8] {
+  last = entries.last() else return []
+  numbered(first, entries[..entries.size - 1]) + line_of(first + entries.size - 1, last)
+}
 
 pub fn Session.is_idle(self) -> Bool { @probes_due == 0 and @batch is none }
 
 // Whether the worker has never been given an entry.
-pub fn Session.is_fresh(self) -> Bool { @batch_count == 0 }
+pub fn Session.is_fresh(self) -> Bool {
+  claim result == (@history.size == 0)
+
+  @batch_count == 0
+}
 
 // Records that the worker has been sent this batch.
 pub fn Session.begin(edit self, batch: Batch) {
@@ -179,9 +207,6 @@ pub fn Session.hear_output(edit self, chunk: [u8]) -> Heard {
   @output = proof_only([])
   :answers(batch, answers)
 }
-
-// What a line about this entry begins with.
-spec fn label(number: Int) -> [u8] { signed_decimal(number) + ['\t'] }
 
 // The finished lines, and then the unfinished one, which may be empty.
 spec fn lines_of(output: [u8]) -> List<List<u8>> { output.parts('\n') }

@@ -1,25 +1,130 @@
 // What the pool knows about one running tagger, and the ways that it can go down.
+import children { Children }
 import exec
 import unix
-import ./ledger { Complaint }
-import ./session { Babble, Session }
+import ./ledger { Complaint, Ledger }
+import ./session { Babble, Batch, Heard, Probe, Session, line_of, numbered }
+import ./tagger { Tagger }
+
+pub type WorkerId = Int
 
 // Why the pool is killing a worker.
 pub type Fault = babbled(Babble) | closed_input | hung(limit: Duration) | too_big(limit_mib: Int)
 
 pub data Timeouts { start: Duration, entry: Duration }
 
-pub data Worker {
-  session: Session,
+// It can't be copied, so a process has one record, and no other module can write to that.
+pub unique type Worker {
+  pub readonly id: WorkerId,
+  pub readonly session: Session,
   // How many workers in a row failed to start in this one's place.
-  failed_starts: Size,
-  fault: Fault? = none,
+  pub readonly failed_starts: Size,
+  pub readonly fault: Fault? = none,
   silence: Duration = 0s,
+}
+  claim every method { @id == old @id }
+  claim every method except [offer] { @session.history == old @session.history }
+
+pub fn Worker.start(
+  id: WorkerId,
+  edit processes: Children<WorkerId>,
+  tagger: Tagger,
+  probe: Probe,
+  max_line_bytes: Size,
+  failed_starts: Size,
+) -> Worker {
+  // An empty record belongs to a new process, which has been sent nothing but probes.
+  claim result.id == id and result.session.history.size == 0
+  claim any Children<WorkerId>.add(_, key, _, _, _) returned true { key == id }
+  claim before Children<WorkerId>.send(_, key, bytes) {
+    key == id and bytes == line_of(0, probe) + line_of(0, probe)
+  }
+
+  if not processes.add(id, tagger.start()) { panic("no id is used twice") }
+
+  // If the process couldn't be started, its last event will say why.
+  _ = processes.send(id, session.greeting(probe))
+  Worker { id, session: Session.new(max_line_bytes), failed_starts }
+}
+
+// A process that has ended keeps its Worker until its last output has been read.
+pub fn Worker.is_available(self, processes: Children<WorkerId>) -> Bool {
+  @fault is none and @session.is_idle() and processes.has(@id)
+}
+
+// Sends a batch of the ledger's entries, and returns true. If the worker can't take it, it's
+// killed.
+pub fn Worker.offer(
+  edit self,
+  edit processes: Children<WorkerId>,
+  batch: Batch,
+  ledger: Ledger,
+  probe: Probe,
+) -> Bool {
+  // Its own process is sent the batch's entries, once, each under its own number, and then a probe.
+  claim Children.send.calls.size == 1
+  claim before Children<WorkerId>.send(_, key, bytes) {
+    key == old @id and bytes == numbered(batch.first, ledger.texts(batch)) + line_of(0, probe)
+  }
+
+  // The batch goes into the record exactly when that send was accepted.
+  claim result == (Children.send returned :queued)
+  claim @session.history
+    == if result { old @session.history + [batch] } else { old @session.history }
+  proved require ledger.can_hand_over(batch)
+
+  entries = List.filled_by(batch.count, i => ledger.entry(batch.first + i))
+  match processes.send(@id, session.request(batch.first, entries, probe)) {
+    :queued => {
+      @session.begin(batch)
+      @silence = 0s
+      return true
+    }
+    // It has answered its last request before all of that was sent.
+    :full => @kill(edit processes, :babbled(:out_of_turn))
+    :closed => @kill(edit processes, :closed_input)
+  }
+
+  false
+}
+
+// Its entries are dealt with once it has ended, since its last words may still be on their way.
+pub fn Worker.kill(edit self, edit processes: Children<WorkerId>, fault: Fault) {
+  if @fault is not none { return }
+  @fault = fault
+  processes.stop(@id)
+}
+
+// Returns none if the worker is at fault, whether for this output or already.
+pub fn Worker.hear_output(edit self, edit processes: Children<WorkerId>, chunk: [u8]) -> Heard? {
+  if @fault is not none { return none }
+  heard = @session.hear_output(chunk) catch babble {
+    @kill(edit processes, :babbled(babble))
+    return none
+  }
+
+  if heard is not :part_of_a_line { @silence = 0s }
+  heard
+}
+
+pub fn Worker.hear_error(edit self, chunk: [u8]) { @session.hear_error(chunk) }
+
+// Counts one more tick of silence, and kills the worker if it has had its time.
+pub fn Worker.count_silence(
+  edit self,
+  edit processes: Children<WorkerId>,
+  timeouts: Timeouts,
+  tick: Duration,
+) {
+  // The tick is added after the test, since the first may come just after the silence began.
+  limit = @patience(timeouts)
+  if @silence >= limit { @kill(edit processes, :hung(limit)) }
+  @silence += tick
 }
 
 // How long the worker may go without finishing a line that it owes. Nothing else counts as a sign
 // of life, since a worker that's stuck in a loop may write plenty.
-pub fn Worker.patience(self, timeouts: Timeouts) -> Duration {
+fn Worker.patience(self, timeouts: Timeouts) -> Duration {
   if @session.is_idle() { return forever }
   if @session.is_fresh() { timeouts.start } else { timeouts.entry }
 }
