@@ -1,6 +1,7 @@
 // The ledger keeps each entry from when it's read until it's written. Workers finish in
 // any order, and entries leave the ledger in the dictionary's.
 import ./session { Batch, Guilt }
+import ./worker { WorkerId }
 
 // Why a worker went down, and the end of what it said.
 pub data Complaint { reason: Text, last_words: List<u8> }
@@ -13,7 +14,7 @@ pub data Finished { number: Size, entry: List<u8>, outcome: Outcome }
 // The kind of worker that an entry is to be retried on.
 pub type Need = any_worker | fresh_worker
 
-pub type Stage = unsent | with_worker | waiting(Need) | settled(Outcome)
+pub type Stage = unsent | with_worker(WorkerId) | waiting(Need) | settled(Outcome)
 
 data Slot { entry: List<u8>, stage: Stage }
 
@@ -64,7 +65,7 @@ pub fn Ledger.has_room(self) -> Bool {
 pub fn Ledger.next_number(self) -> Size { @released + @slots.size + 1 }
 
 pub fn Ledger.entry(self, number: Size) -> [u8] {
-  require @released < number < @next_number()
+  proved require @released < number <= @history.size
   claim result == @history[number - 1]
 
   @slots[number - @released - 1].entry
@@ -135,48 +136,55 @@ pub spec fn Ledger.can_hand_over(self, batch: Batch) -> Bool {
 }
 
 // Records that a worker has been sent this batch.
-pub fn Ledger.hand_over(edit self, batch: Batch) {
+pub fn Ledger.hand_over(edit self, batch: Batch, holder: WorkerId) {
   proved require @can_hand_over(batch)
-  claim @history == old @history and @released == old @released
-  claim every number: Int {
-    @stage(number) == if batch.has(number) { :with_worker } else { (old self).stage(number) }
-  }
+  claim @keeps_all_but(old self, batch.first, batch.end())
+  claim every number in batch.first..batch.end() { @stage(number) == :with_worker(holder) }
 
   spec start = self
-  for next in batch.first..batch.first + batch.count {
-    invariant @history == start.history and @released == start.released
-    invariant every number: Int {
-      @stage(number)
-        == if batch.first <= number < next { :with_worker } else { start.stage(number) }
-    }
+  for next in batch.first..batch.end() {
+    invariant @keeps_all_but(start, batch.first, next)
+    invariant every number in batch.first..next { @stage(number) == :with_worker(holder) }
 
-    @hand_over_entry(next)
+    @hand_over_entry(next, holder)
   }
 }
 
-fn Ledger.hand_over_entry(edit self, number: Size) {
+fn Ledger.hand_over_entry(edit self, number: Size, holder: WorkerId) {
   proved require @stage(number) is some(:waiting(_) | :unsent) and @stage(number - 1) != :unsent
-  claim @only_moved(old self, number, :with_worker)
+  claim @only_moved(old self, number, :with_worker(holder))
 
   edit slot = @slots[number - @released - 1]
   if slot.stage is :unsent { @unsent_count -= 1 } else { @waiting_count -= 1 }
-  slot.stage = :with_worker
+  slot.stage = :with_worker(holder)
 }
 
-pub fn Ledger.is_with_worker(self, number: Int) -> Bool {
-  @released < number <= @released + @slots.size
-    and @slots[number - @released - 1].stage is :with_worker
+pub spec fn Ledger.is_with_worker(self, number: Int) -> Bool {
+  @stage(number) is some(:with_worker(_))
 }
 
-pub fn Ledger.tag(edit self, number: Size, take answer: List<u8>) {
-  require @is_with_worker(number)
-  claim @only_moved(old self, number, :settled(:tagged(old answer)))
+// Gives each of the batch's entries its answer.
+pub fn Ledger.tag(edit self, batch: Batch, answers: [List<u8>]) {
+  proved require answers.size == batch.count
+  proved require every number in batch.first..batch.end() { @is_with_worker(number) }
+  claim @keeps_all_but(old self, batch.first, batch.end())
+  claim every number in batch.first..batch.end() {
+    @stage(number) == :settled(:tagged(answers[number - batch.first]))
+  }
 
-  @settle(number, :tagged(answer))
+  spec start = self
+  for i, answer in answers {
+    invariant @keeps_all_but(start, batch.first, batch.first + i)
+    invariant every number in batch.first..batch.first + i {
+      @stage(number) == :settled(:tagged(answers[number - batch.first]))
+    }
+
+    @settle(batch.first + i, :tagged(answer))
+  }
 }
 
 pub fn Ledger.reject(edit self, guilt: Guilt, take complaint: Complaint) {
-  require @is_with_worker(guilt.number)
+  proved require @is_with_worker(guilt.number)
   claim @only_moved(old self, guilt.number, :settled(:rejected(old complaint)))
 
   @settle(guilt.number, :rejected(complaint))
@@ -184,15 +192,35 @@ pub fn Ledger.reject(edit self, guilt: Guilt, take complaint: Complaint) {
 
 // An entry gets an outcome only once, since it's then no longer with a worker.
 fn Ledger.settle(edit self, number: Size, take outcome: Outcome) {
-  require @is_with_worker(number)
+  proved require @is_with_worker(number)
+  claim @only_moved(old self, number, :settled(old outcome))
 
   @bytes += outcome.size_in_bytes()
   @slots[number - @released - 1].stage = :settled(outcome)
 }
 
-// Takes back an entry whose worker went down, to be retried by itself.
-pub fn Ledger.put_back(edit self, number: Size, need: Need) {
-  require @is_with_worker(number)
+// Takes back a batch whose worker went down, to be retried singly. Only the likeliest culprit waits
+// for a fresh worker. The others will probably pass, and needn't each cost a start.
+pub fn Ledger.put_back(edit self, batch: Batch, likeliest: Int) {
+  proved require every number in batch.first..batch.end() { @is_with_worker(number) }
+  claim @keeps_all_but(old self, batch.first, batch.end())
+  claim every number in batch.first..batch.end() {
+    @stage(number) == :waiting(if number == likeliest { :fresh_worker } else { :any_worker })
+  }
+
+  spec start = self
+  for next in batch.first..batch.end() {
+    invariant @keeps_all_but(start, batch.first, next)
+    invariant every number in batch.first..next {
+      @stage(number) == :waiting(if number == likeliest { :fresh_worker } else { :any_worker })
+    }
+
+    @put_back_entry(next, if next == likeliest { :fresh_worker } else { :any_worker })
+  }
+}
+
+fn Ledger.put_back_entry(edit self, number: Size, need: Need) {
+  proved require @is_with_worker(number)
   claim @only_moved(old self, number, :waiting(need))
 
   @slots[number - @released - 1].stage = :waiting(need)
@@ -201,33 +229,40 @@ pub fn Ledger.put_back(edit self, number: Size, need: Need) {
 
 // Whether the only change since `before` is that this entry has reached this stage.
 spec fn Ledger.only_moved(self, before: Ledger, number: Int, stage: Stage) -> Bool {
-  @history == before.history
-    and @released == before.released
-    and @released < number <= @history.size
-    and every i in 0..@slots.size {
-      @slots[i].stage == if @released + i + 1 == number { stage } else { before.slots[i].stage }
-    }
+  @keeps_all_but(before, number, number + 1) and @stage(number) == stage
+}
+
+// Whether nothing has changed since `before`, apart from the stages of the entries in first..end.
+spec fn Ledger.keeps_all_but(self, before: Ledger, first: Int, end: Int) -> Bool {
+  @history == before.history and @released == before.released and every number: Int {
+    first <= number < end or @stage(number) == before.stage(number)
+  }
 }
 
 // Removes the oldest entry, if it has its outcome.
 pub fn Ledger.release(edit self) -> Finished? {
   claim @history == old @history
-  claim (result is not none) == (old @slots.size > 0 and (old @slots)[0].stage is :settled(_))
+  claim (result is not none) == ((old self).stage(old @released + 1) is some(:settled(_)))
   claim if result is some(finished) {
     finished.number == old @released + 1
       and @released == finished.number
       and finished.entry == @history[finished.number - 1]
-      and (old @slots)[0].stage == :settled(finished.outcome)
-      and every i in 0..@slots.size { @slots[i] == (old @slots)[i + 1] }
+      and (old self).stage(finished.number) == :settled(finished.outcome)
+      and every number: Int {
+        number == finished.number or @stage(number) == (old self).stage(number)
+      }
   } else {
-    @released == old @released and @slots == old @slots
+    identical(self, old self)
   }
 
   if @slots.is_empty() or @slots[0].stage is not :settled(_) { return none }
+  prove @unsent_count < @slots.size
+  spec before = @slots
   Slot { entry, stage } = @slots.pop_front() else panic("there is a first slot")
   :settled(outcome) = stage else panic("the first slot is settled")
   @bytes -= entry.size + outcome.size_in_bytes()
   @released += 1
+  prove every i in 0..@slots.size { @slots[i] == before[i + 1] }
   Finished { number: @released, entry, outcome }
 }
 

@@ -2,7 +2,7 @@
 fn Ledger.send(edit self, entry: Str) {
   if not @has_room() { return }
   @admit(copy entry.bytes)
-  if @unsent_batch() is some(batch) { @hand_over(batch) }
+  if @unsent_batch() is some(batch) { @hand_over(batch, holder: 1) }
 }
 
 fn ledger_of(
@@ -17,7 +17,7 @@ fn ledger_of(
 // Hands over the next retry of this kind, and returns its number.
 fn Ledger.start_retry(edit self, need: Need) -> Size? {
   batch = try @next_retry(need)
-  @hand_over(batch)
+  @hand_over(batch, holder: 1)
   batch.first
 }
 
@@ -79,21 +79,20 @@ test "entries leave in order, whichever is settled first" (picks: List<u8>) {
 
 test "an entry that's put back waits for its kind of worker, and holds up the line" {
   var ledger = ledger_of(["a", "b", "c"])
-  ledger.put_back(3, :any_worker)
-  ledger.put_back(2, :any_worker)
-  ledger.put_back(1, :fresh_worker)
+  ledger.put_back(Batch { first: 1, count: 3 }, likeliest: 1)
   expect ledger.start_retry(:any_worker) == 2 and ledger.start_retry(:any_worker) == 3
   expect ledger.start_retry(:any_worker) is none and ledger.release() is none
-  expect ledger.start_retry(:fresh_worker) == 1 and ledger.is_with_worker(1)
+  expect ledger.start_retry(:fresh_worker) == 1 and ledger.slots[0].stage is :with_worker(_)
 }
 
 test "entries are on offer until a worker takes them" {
   var ledger = ledger_of(["a"])
   ledger.admit(['b'])
-  expect ledger.unsent_batch() == Batch { first: 2, count: 1 } and not ledger.is_with_worker(2)
+  expect ledger.unsent_batch() == Batch { first: 2, count: 1 } and ledger.slots[1].stage == :unsent
 
   ledger.admit(['c'])
   expect ledger.unsent_batch() == Batch { first: 2, count: 2 }
-  ledger.hand_over(Batch { first: 2, count: 2 })
-  expect ledger.unsent_batch() is none and ledger.is_with_worker(2) and ledger.is_with_worker(3)
+  ledger.hand_over(Batch { first: 2, count: 2 }, holder: 7)
+  expect ledger.unsent_batch() is none
+  expect ledger.slots[1].stage == :with_worker(7) and ledger.slots[2].stage == :with_worker(7)
 }

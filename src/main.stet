@@ -5,7 +5,7 @@ import cli
 import io
 import sockets
 import unix
-import ./ledger { Capacity }
+import ./ledger { Capacity, Ledger }
 import ./pool
 import ./practice
 import ./results { Results }
@@ -16,6 +16,10 @@ import ./worker { Timeouts, Worker }
 // A tagger is started and written to only through its own Worker, which keeps the record.
 claim never uses Children.send except [Worker.start, Worker.offer]
 claim never uses Children.add except [Worker.start]
+
+// An entry gets its outcome only in these two, whose claims say which.
+claim never uses Ledger.tag except [pool.Pool.hear_output]
+claim never uses Ledger.reject except [pool.Pool.replace_worker]
 
 // Spreads dictionary entries across several running taggers.
 type Action =

@@ -4,11 +4,11 @@ import exec
 import io
 import system
 import tasks
-import ./ledger { Capacity, Complaint, Ledger }
+import ./ledger { Capacity, Complaint, Finished, Ledger }
 import ./lines
 import ./memory { Snapshot }
 import ./results { Results }
-import ./session { Batch, Probe }
+import ./session { Batch, Probe, Session }
 import ./tagger { Tagger }
 import ./worker { Timeouts, Worker, WorkerId }
 
@@ -57,6 +57,17 @@ type Pool {
   last_id: WorkerId = 0,
   next_tick: MonotonicTime,
 }
+  claim every id, worker in @workers { worker.id == id and id <= @last_id }
+  // The ledger and the workers agree on who holds what. So no entry is with two workers, and none
+  // is waiting on a worker that has gone or doesn't know of it.
+  claim every id, worker in @workers {
+    every number: Int {
+      worker.holds(number) == (@ledger.stage(number) == :with_worker(id))
+    }
+  }
+  claim every number: Int {
+    if @ledger.stage(number) is some(:with_worker(id)) { @workers.has(id) }
+  }
 
 // Tags the whole dictionary, or fails with Stopped or an io.Error.
 pub fn run(settings: Settings, take dictionary: io.Reader, edit results: Results) {
@@ -95,13 +106,16 @@ fn Pool.work(edit self, edit results: Results) {
     if tasks.is_canceled() { fail Stopped.interrupted }
     while @processes.next() is some(event) { @handle(event) }
     if Clock.monotonic() >= @next_tick { @look_over_workers() }
-
-    as_cleanup(() => {
-      while @ledger.release() is some(finished) { results.add(finished) }
-      results.flush()
-    })
+    as_cleanup(() => @write_finished(edit results))
   }
 }
+
+fn Pool.write_finished(edit self, edit results: Results) {
+  while @release() is some(finished) { results.add(finished) }
+  results.flush()
+}
+
+fn Pool.release(edit self) -> Finished? { @ledger.release() }
 
 fn Pool.is_finished(self) -> Bool { @next_entry is none and @ledger.is_empty() }
 
@@ -133,7 +147,7 @@ fn Pool.offer_work(edit self, id: WorkerId) {
   if not @workers[id].is_available(@processes) { return }
   batch = @next_retry(@workers[id].session.is_fresh()) else @read_batch() else return
   if @workers[id].offer(edit @processes, batch, @ledger, @settings.probe) {
-    @ledger.hand_over(batch)
+    @ledger.hand_over(batch, id)
     @has_ever_started = true
   }
 }
@@ -165,12 +179,22 @@ fn Pool.handle(edit self, event: children.Event<WorkerId>) {
 }
 
 fn Pool.hear_output(edit self, id: WorkerId, chunk: [u8]) {
+  // The answers are the ones that this worker's session found in its output.
+  claim before Ledger.tag(_, batch, answers) {
+    last Session.hear_output(_, output) returned :answers(held, found)
+      and output == chunk
+      and held == batch
+      and found == answers
+      and (old @workers).get(id) is some(worker)
+      and worker.session.batch == batch
+  }
+
   heard = @workers[id].hear_output(edit @processes, chunk) else return
   match heard {
     :part_of_a_line | :progress => {}
     // If a tagger is too big from the start, its first entry mustn't get the blame.
     :greeting => @check_memory(id, Snapshot.read())
-    :answers(batch, answers) => for i, answer in answers { @ledger.tag(batch.first + i, answer) }
+    :answers(batch, answers) => @ledger.tag(batch, answers)
   }
 }
 
@@ -193,6 +217,12 @@ fn Pool.check_memory(edit self, id: WorkerId, snapshot: Snapshot) {
 }
 
 fn Pool.replace_worker(edit self, id: WorkerId, status: exec.ExitStatus) {
+  // An entry is rejected only if it's the one entry that the fallen worker was ever sent.
+  claim before Ledger.reject(_, guilt, _) {
+    (old @workers).get(id) is some(worker)
+      and worker.session.history == [Batch { first: guilt.number, count: 1, is_retry: true }]
+  }
+
   var fallen = @workers.swap_remove(id) else panic("a worker ends only once")
   complaint = fallen.complaint(status)
   match fallen.session.verdict() {
@@ -202,11 +232,7 @@ fn Pool.replace_worker(edit self, id: WorkerId, status: exec.ExitStatus) {
     }
     :unclear(batch, likeliest) => {
       log("a worker {complaint.reason} at entry {likeliest}, so its entries will be retried singly")
-
-      // The others will probably pass, and needn't each cost a start.
-      for number in batch.first..batch.first + batch.count {
-        @ledger.put_back(number, if number == likeliest { :fresh_worker } else { :any_worker })
-      }
+      @ledger.put_back(batch, likeliest)
     }
     :held_nothing => {
       if fallen.session.is_fresh() { return @retry_start(fallen.failed_starts + 1, complaint) }

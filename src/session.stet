@@ -18,7 +18,8 @@ pub type Probe = Text where not it.has('\n'), "has to be one line"
 pub data Batch { first: Size, count: Size, is_retry: Bool = false }
   where first > 0, count > 0, count == 1 or not is_retry
 
-pub spec fn Batch.has(self, number: Int) -> Bool { @first <= number < @first + @count }
+// The number after the batch's last.
+pub fn Batch.end(self) -> Int { @first + @count }
 
 // Evidence that this entry brought down a fresh worker by itself. Only `verdict` makes one, and the
 // ledger rejects no entry without it.

@@ -47,6 +47,10 @@ pub fn Worker.start(
   Worker { id, session: Session.new(max_line_bytes), failed_starts }
 }
 
+pub spec fn Worker.holds(self, number: Int) -> Bool {
+  @session.batch is some(batch) and batch.first <= number < batch.end()
+}
+
 // A process that has ended keeps its Worker until its last output has been read.
 pub fn Worker.is_available(self, processes: Children<WorkerId>) -> Bool {
   @fault is none and @session.is_idle() and processes.has(@id)
