@@ -86,10 +86,20 @@ pub spec fn Ledger.stage(self, number: Int) -> Stage? {
   }
 }
 
+pub spec fn Ledger.has_waiting(self, need: Need) -> Bool {
+  @slots.any(slot => slot.stage == :waiting(need))
+}
+
+// How many entries are waiting for a trial on a fresh worker.
+pub spec fn Ledger.trial_count(self) -> Int {
+  @slots.count(slot => slot.stage == :waiting(:fresh_worker))
+}
+
 // Takes in the dictionary's next entry.
 pub fn Ledger.admit(edit self, take entry: List<u8>) {
   proved require @has_room()
   claim @history == old @history + [old entry] and @released == old @released
+  claim @trial_count() == (old self).trial_count()
   claim every number: Int {
     @stage(number) == if number == @history.size { :unsent } else { (old self).stage(number) }
   }
@@ -111,11 +121,8 @@ pub fn Ledger.unsent_batch(self) -> Batch? {
 
 // The oldest entry that's waiting for this kind of worker, as a batch of its own.
 pub fn Ledger.next_retry(self, need: Need) -> Batch? {
-  claim if result is some(batch) {
-    batch.is_retry and @stage(batch.first) == :waiting(need)
-  } else {
-    every number: Int { @stage(number) != :waiting(need) }
-  }
+  claim (result is not none) == @has_waiting(need)
+  claim if result is some(batch) { batch.is_retry and @stage(batch.first) == :waiting(need) }
 
   if @waiting_count == 0 { return none }
   for i in 0..@slots.size {
@@ -140,9 +147,13 @@ pub fn Ledger.hand_over(edit self, batch: Batch, holder: WorkerId) {
   proved require @can_hand_over(batch)
   claim @keeps_all_but(old self, batch.first, batch.end())
   claim every number in batch.first..batch.end() { @stage(number) == :with_worker(holder) }
+  spec is_trial = (old self).stage(batch.first) == :waiting(:fresh_worker)
+  claim @trial_count() == (old self).trial_count() - if is_trial { 1 } else { 0 }
 
   spec start = self
   for next in batch.first..batch.end() {
+    invariant @trial_count()
+      == start.trial_count() - if is_trial and next > batch.first { 1 } else { 0 }
     invariant @keeps_all_but(start, batch.first, next)
     invariant every number in batch.first..next { @stage(number) == :with_worker(holder) }
 
@@ -153,6 +164,9 @@ pub fn Ledger.hand_over(edit self, batch: Batch, holder: WorkerId) {
 fn Ledger.hand_over_entry(edit self, number: Size, holder: WorkerId) {
   proved require @stage(number) is some(:waiting(_) | :unsent) and @stage(number - 1) != :unsent
   claim @only_moved(old self, number, :with_worker(holder))
+  claim @trial_count()
+    == (old self).trial_count()
+      - if (old self).stage(number) == :waiting(:fresh_worker) { 1 } else { 0 }
 
   edit slot = @slots[number - @released - 1]
   if slot.stage is :unsent { @unsent_count -= 1 } else { @waiting_count -= 1 }
@@ -172,8 +186,11 @@ pub fn Ledger.tag(edit self, batch: Batch, answers: [List<u8>]) {
     @stage(number) == :settled(:tagged(answers[number - batch.first]))
   }
 
+  claim @trial_count() == (old self).trial_count()
+
   spec start = self
   for i, answer in answers {
+    invariant @trial_count() == start.trial_count()
     invariant @keeps_all_but(start, batch.first, batch.first + i)
     invariant every number in batch.first..batch.first + i {
       @stage(number) == :settled(:tagged(answers[number - batch.first]))
@@ -194,6 +211,7 @@ pub fn Ledger.reject(edit self, guilt: Guilt, take complaint: Complaint) {
 fn Ledger.settle(edit self, number: Size, take outcome: Outcome) {
   proved require @is_with_worker(number)
   claim @only_moved(old self, number, :settled(old outcome))
+  claim @trial_count() == (old self).trial_count()
 
   @bytes += outcome.size_in_bytes()
   @slots[number - @released - 1].stage = :settled(outcome)
@@ -208,8 +226,11 @@ pub fn Ledger.put_back(edit self, batch: Batch, likeliest: Int) {
     @stage(number) == :waiting(if number == likeliest { :fresh_worker } else { :any_worker })
   }
 
+  claim @trial_count() <= (old self).trial_count() + 1
+
   spec start = self
   for next in batch.first..batch.end() {
+    invariant @trial_count() <= start.trial_count() + if next > likeliest { 1 } else { 0 }
     invariant @keeps_all_but(start, batch.first, next)
     invariant every number in batch.first..next {
       @stage(number) == :waiting(if number == likeliest { :fresh_worker } else { :any_worker })
@@ -222,6 +243,7 @@ pub fn Ledger.put_back(edit self, batch: Batch, likeliest: Int) {
 fn Ledger.put_back_entry(edit self, number: Size, need: Need) {
   proved require @is_with_worker(number)
   claim @only_moved(old self, number, :waiting(need))
+  claim @trial_count() == (old self).trial_count() + if need is :fresh_worker { 1 } else { 0 }
 
   @slots[number - @released - 1].stage = :waiting(need)
   @waiting_count += 1
@@ -239,10 +261,12 @@ spec fn Ledger.keeps_all_but(self, before: Ledger, first: Int, end: Int) -> Bool
   }
 }
 
+pub spec fn Ledger.can_release(self) -> Bool { @stage(@released + 1) is some(:settled(_)) }
+
 // Removes the oldest entry, if it has its outcome.
 pub fn Ledger.release(edit self) -> Finished? {
-  claim @history == old @history
-  claim (result is not none) == ((old self).stage(old @released + 1) is some(:settled(_)))
+  claim @history == old @history and @trial_count() == (old self).trial_count()
+  claim (result is not none) == (old self).can_release()
   claim if result is some(finished) {
     finished.number == old @released + 1
       and @released == finished.number

@@ -21,7 +21,7 @@ pub data Settings {
   probe: Probe,
   timeouts: Timeouts,
   memory_mib: Size,
-}
+} where workers > 0, batch_size > 0
 
 // Why a run ended before every entry was written, apart from an io.Error.
 pub table Stopped | message: LogLine {
@@ -41,8 +41,10 @@ const max_starts = 8
 // How much of a worker's last words to show in a line of the log.
 const logged_bytes = 300
 
-// A place in the pool whose worker failed to start, and when to try again.
+// A place in the pool that has no worker, and when to start one.
 data Vacancy { failed_starts: Size, due: MonotonicTime }
+
+fn Vacancy.new() -> Vacancy { Vacancy { failed_starts: 0, due: Clock.monotonic() } }
 
 type Pool {
   settings: Settings,
@@ -52,7 +54,9 @@ type Pool {
   ledger: Ledger,
   processes: Children<WorkerId>,
   workers: Map<WorkerId, Worker> = Map(),
-  vacancies: List<Vacancy> = [],
+  vacancies: List<Vacancy>,
+  // How many places have been left empty for good, since no worker would start there.
+  abandoned: Size = 0,
   has_ever_started: Bool = false,
   last_id: WorkerId = 0,
   next_tick: MonotonicTime,
@@ -68,6 +72,15 @@ type Pool {
   claim every number: Int {
     if @ledger.stage(number) is some(:with_worker(id)) { @workers.has(id) }
   }
+  // No place is forgotten, so a worker that falls is replaced.
+  claim @workers.size + @vacancies.size + @abandoned == @settings.workers
+  // Each entry that's waiting for a fresh worker has one to itself, which is running or will be
+  // started, unless that place has been abandoned.
+  claim @ledger.trial_count() <= fresh_count(@workers) + @vacancies.size + @abandoned
+
+spec fn fresh_count(workers: Map<WorkerId, Worker>) -> Int {
+  workers.entry_list().count(entry => entry.value.session.is_fresh())
+}
 
 // Tags the whole dictionary, or fails with Stopped or an io.Error.
 pub fn run(settings: Settings, take dictionary: io.Reader, edit results: Results) {
@@ -79,6 +92,7 @@ pub fn run(settings: Settings, take dictionary: io.Reader, edit results: Results
     ledger: Ledger.new(settings.capacity),
     // A worker is sent one batch at a time, so nothing has to queue behind another.
     processes: Children<WorkerId>.new(max_queued_bytes: 0),
+    vacancies: List.filled(settings.workers, Vacancy.new()),
     next_tick: Clock.monotonic() + tick,
   }
 
@@ -94,11 +108,20 @@ pub fn run(settings: Settings, take dictionary: io.Reader, edit results: Results
 }
 
 fn Pool.work(edit self, edit results: Results) {
-  for _ in 0..@settings.workers { @start_worker(failed_starts: 0) }
+  proved require not @ledger.can_release()
+
+  // No entry is ever stranded. The run gives up only on a tagger that won't start.
+  claim if fails Stopped.no_workers { @abandoned > 0 or not @has_ever_started }
+
   while not @is_finished() {
+    invariant not @ledger.can_release()
+
     @fill_vacancies()
     @hand_out()
-    if @is_stuck() { fail Stopped.no_workers }
+    if @is_stuck() {
+      proof stuck_only_if_abandoned(self)
+      fail Stopped.no_workers
+    }
 
     tasks.limit_waits(@next_tick - Clock.monotonic(), () => @processes.wait())
 
@@ -111,6 +134,8 @@ fn Pool.work(edit self, edit results: Results) {
 }
 
 fn Pool.write_finished(edit self, edit results: Results) {
+  claim if succeeds { not @ledger.can_release() }
+
   while @release() is some(finished) { results.add(finished) }
   results.flush()
 }
@@ -126,7 +151,13 @@ fn Pool.is_stuck(self) -> Bool {
     and (@vacancies.is_empty() or not @has_ever_started)
 }
 
-fn Pool.start_worker(edit self, failed_starts: Size) {
+fn Pool.fill_vacancies(edit self) {
+  now = Clock.monotonic()
+  while @vacancies.find_where(vacancy => vacancy.due <= now) is some(at) { @start_worker(at) }
+}
+
+fn Pool.start_worker(edit self, vacancy_index: Size) {
+  vacancy = @vacancies.swap_remove(vacancy_index)
   @last_id += 1
   @workers[@last_id] = Worker.start(
     @last_id,
@@ -134,16 +165,54 @@ fn Pool.start_worker(edit self, failed_starts: Size) {
     @settings.tagger,
     @settings.probe,
     @settings.max_line_bytes,
-    failed_starts,
+    vacancy.failed_starts,
   )
 }
 
 fn Pool.hand_out(edit self) {
-  for id in @workers.keys() { @offer_work(id) }
+  // No worker is left idle while there's work for it.
+  claim if succeeds and every _, worker in @workers { worker.is_available(@processes) } {
+    identical(self, old self) and every _, worker in @workers { not @has_work_for(worker) }
+  }
+
+  spec start = self
+  ids = @workers.keys()
+  for at, id in ids {
+    invariant every other in ids { @workers.has(other) }
+    invariant (any other in ids[..at] { not @workers[other].is_free() })
+      or (identical(self, start) and every other in ids[..at] {
+        not @workers[other].is_available(@processes) or not @has_work_for(@workers[other])
+      })
+
+    @offer_work(id)
+  }
+}
+
+spec fn Pool.has_work_for(self, worker: Worker) -> Bool {
+  (worker.session.is_fresh() and @ledger.trial_count() > 0)
+    or @ledger.has_waiting(:any_worker)
+    or @ledger.unsent_count > 0
+    or (@next_entry is not none and @ledger.has_room())
+}
+
+proof fn stuck_only_if_abandoned(pool: Pool) {
+  require pool.is_stuck() and not pool.is_finished() and not pool.ledger.can_release()
+  require every _, worker in pool.workers { not pool.has_work_for(worker) }
+  claim pool.abandoned > 0 or not pool.has_ever_started
 }
 
 // A batch that the worker can't take stays where it was, so that it's not held against its entries.
 fn Pool.offer_work(edit self, id: WorkerId) {
+  proved require @workers.has(id)
+  claim @workers.has(id) and every other: Int {
+    other == id or identical(@workers.get(other), (old @workers).get(other))
+  }
+
+  claim if succeeds and @workers[id].is_free() {
+    identical(self, old self)
+      and not (@workers[id].is_available(@processes) and @has_work_for(@workers[id]))
+  }
+
   if not @workers[id].is_available(@processes) { return }
   batch = @next_retry(@workers[id].session.is_fresh()) else @read_batch() else return
   if @workers[id].offer(edit @processes, batch, @ledger, @settings.probe) {
@@ -152,8 +221,7 @@ fn Pool.offer_work(edit self, id: WorkerId) {
   }
 }
 
-// A worker's fall leaves at most one entry that needs a fresh worker, and brings one replacement.
-// Fresh workers take those entries before anything else, so there's always one for each.
+// A fresh worker is used up by any entry, so it takes one that needs it before anything else.
 fn Pool.next_retry(self, is_fresh: Bool) -> Batch? {
   trial = if is_fresh { @ledger.next_retry(:fresh_worker) } else { none }
   trial else @ledger.next_retry(:any_worker)
@@ -161,6 +229,24 @@ fn Pool.next_retry(self, is_fresh: Bool) -> Batch? {
 
 // Moves the next few entries to the ledger, unless the dictionary has ended or the ledger is full.
 fn Pool.read_batch(edit self) -> Batch? {
+  claim @ledger.trial_count() == (old @ledger).trial_count()
+  claim identical(self, Pool {
+    ..old self,
+    ledger: @ledger,
+    next_entry: @next_entry,
+    dictionary: @dictionary,
+  })
+
+  claim if succeeds and result is some(batch) {
+    not batch.is_retry and @ledger.can_hand_over(batch)
+  }
+
+  claim if succeeds and result is none {
+    identical(self, old self)
+      and @ledger.unsent_count == 0
+      and not (@next_entry is not none and @ledger.has_room())
+  }
+
   while @ledger.unsent_count < @settings.batch_size and @ledger.has_room() {
     @ledger.admit(@next_entry.take() else break)
     @next_entry = @dictionary.read_line()
@@ -223,6 +309,12 @@ fn Pool.replace_worker(edit self, id: WorkerId, status: exec.ExitStatus) {
       and worker.session.history == [Batch { first: guilt.number, count: 1, is_retry: true }]
   }
 
+  // A place is abandoned only when an eighth worker there has failed to start.
+  claim @abandoned == old @abandoned
+    or ((old @workers).get(id) is some(worker)
+      and worker.session.is_fresh()
+      and worker.failed_starts >= 7)
+
   var fallen = @workers.swap_remove(id) else panic("a worker ends only once")
   complaint = fallen.complaint(status)
   match fallen.session.verdict() {
@@ -235,33 +327,29 @@ fn Pool.replace_worker(edit self, id: WorkerId, status: exec.ExitStatus) {
       @ledger.put_back(batch, likeliest)
     }
     :held_nothing => {
-      if fallen.session.is_fresh() { return @retry_start(fallen.failed_starts + 1, complaint) }
+      if fallen.session.is_fresh() {
+        retry = retry_start(fallen.failed_starts + 1, complaint)
+        if retry is some(vacancy) { @vacancies.push(vacancy) } else { @abandoned += 1 }
+        return
+      }
+
       log("an idle worker {with_last_words(complaint)}")
     }
   }
 
-  @start_worker(failed_starts: 0)
+  @vacancies.push(Vacancy.new())
 }
 
 // A worker that falls before it's given an entry may be short of something that will come back,
 // such as memory or a network disk. So its place is tried again, less and less often.
-fn Pool.retry_start(edit self, failed_starts: Size, complaint: Complaint) {
+fn retry_start(failed_starts: Size, complaint: Complaint) -> Vacancy? {
   log("a worker failed to start: it {with_last_words(complaint)}")
   if failed_starts >= max_starts {
-    return log("giving up on that worker after {max_starts} tries")
+    log("giving up on that worker after {max_starts} tries")
+    return none
   }
 
-  @vacancies.push(Vacancy {
-    failed_starts,
-    due: Clock.monotonic() + 1s * (1 << (failed_starts - 1)),
-  })
-}
-
-fn Pool.fill_vacancies(edit self) {
-  now = Clock.monotonic()
-  for vacancy in replace(edit @vacancies, []) {
-    if vacancy.due <= now { @start_worker(vacancy.failed_starts) } else { @vacancies.push(vacancy) }
-  }
+  Vacancy { failed_starts, due: Clock.monotonic() + 1s * (1 << (failed_starts - 1)) }
 }
 
 fn with_last_words(complaint: Complaint) -> Text {

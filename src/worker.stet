@@ -51,9 +51,11 @@ pub spec fn Worker.holds(self, number: Int) -> Bool {
   @session.batch is some(batch) and batch.first <= number < batch.end()
 }
 
+pub fn Worker.is_free(self) -> Bool { @fault is none and @session.is_idle() }
+
 // A process that has ended keeps its Worker until its last output has been read.
 pub fn Worker.is_available(self, processes: Children<WorkerId>) -> Bool {
-  @fault is none and @session.is_idle() and processes.has(@id)
+  @is_free() and processes.has(@id)
 }
 
 // Sends a batch of the ledger's entries, and returns true. If the worker can't take it, it's
@@ -75,6 +77,8 @@ pub fn Worker.offer(
   claim result == (Children.send returned :queued)
   claim @session.history
     == if result { old @session.history + [batch] } else { old @session.history }
+  claim @session.batch == if result { batch } else { old @session.batch }
+  claim not @is_free()
   proved require ledger.can_hand_over(batch)
 
   entries = List.filled_by(batch.count, i => ledger.entry(batch.first + i))
