@@ -21,20 +21,30 @@ data Slot { entry: List<u8>, stage: Stage }
 // No more is handed out once the ledger has this many entries, or this many bytes.
 pub data Capacity { entries: Size, bytes: Size } where entries > 0, bytes > 0
 
+// Outcomes still come in once the ledger is full. Its user promises that no more than this many
+// entries will be without one at a time, and that none will be larger than this.
+pub spec data Overrun { entries: Int, bytes_each: Int }
+
 pub type Ledger {
   pub readonly capacity: Capacity,
+  pub readonly overrun: ProofOnly<Overrun>,
   // How many entries have left, and so how many come before the first slot.
   pub readonly released: Size = 0,
   slots: Deque<Slot> = Deque(),
   bytes: Int = 0,
   // This saves a search for retries when there are none, as is usual.
-  waiting_count: Size = 0,
+  pub readonly waiting_count: Size = 0,
   pub readonly unsent_count: Size = 0,
   // Every entry that has ever been admitted, in order.
   pub readonly history: ProofOnly<List<List<u8>>> = proof_only([]),
 }
   claim @slots.size <= @capacity.entries
-  claim @bytes == @slots.items().sum(slot => slot.size_in_bytes())
+  claim @bytes == @text_bytes()
+  // The text exceeds the capacity by no more than the entry that filled it, and the overrun.
+  claim @text_bytes() <= @max_bytes()
+  // That will still be so when every entry has its outcome.
+  claim @overrun.bytes_each >= 0
+    and @text_bytes() + @open_count() * @overrun.bytes_each <= @max_bytes()
   claim @waiting_count == @slots.count(slot => slot.stage is :waiting(_))
   // Entries are first sent in order, so the unsent ones are the newest.
   claim @unsent_count <= @slots.size
@@ -45,10 +55,39 @@ pub type Ledger {
   claim @history.size == @released + @slots.size
   claim every i in 0..@slots.size { @slots[i].entry == @history[@released + i] }
 
-pub fn Ledger.new(capacity: Capacity) -> Ledger {
+// The size of all the entries, answers and complaints that the ledger holds.
+spec fn Ledger.text_bytes(self) -> Int {
+  @slots.items().sum(
+    slot => slot.entry.size + match slot.stage {
+      :settled(outcome) => outcome.text_bytes()
+      :unsent | :with_worker(_) | :waiting(_) => 0
+    }
+  )
+}
+
+spec fn Outcome.text_bytes(self) -> Int {
+  match self {
+    :tagged(answer) => answer.size
+    :rejected(complaint) => complaint.text_bytes()
+  }
+}
+
+pub spec fn Complaint.text_bytes(self) -> Int { @reason.size + @last_words.size }
+
+spec fn Ledger.max_bytes(self) -> Int {
+  @capacity.bytes + (@history.last()?.size else 0) + @overrun.entries * @overrun.bytes_each
+}
+
+pub spec fn Ledger.held_count(self) -> Int { @slots.count(slot => slot.stage is :with_worker(_)) }
+
+// How many entries have no outcome yet.
+pub spec fn Ledger.open_count(self) -> Int { @unsent_count + @held_count() + @waiting_count }
+
+pub fn Ledger.new(capacity: Capacity, overrun: ProofOnly<Overrun>) -> Ledger {
+  proved require overrun.entries >= 0 and overrun.bytes_each >= 0
   claim result.capacity == capacity and result.history.size == 0
 
-  Ledger { capacity }
+  Ledger { capacity, overrun }
 }
 
 pub fn Ledger.is_empty(self) -> Bool {
@@ -58,6 +97,12 @@ pub fn Ledger.is_empty(self) -> Bool {
 }
 
 pub fn Ledger.has_room(self) -> Bool {
+  claim result
+    == (@history.size - @released < @capacity.entries and @text_bytes() < @capacity.bytes)
+
+  // An entry of any size gets its turn.
+  claim if @is_empty() { result }
+
   @slots.size < @capacity.entries and @bytes < @capacity.bytes
 }
 
@@ -95,9 +140,15 @@ pub spec fn Ledger.trial_count(self) -> Int {
   @slots.count(slot => slot.stage == :waiting(:fresh_worker))
 }
 
+pub proof fn only_trials_wait(ledger: Ledger) {
+  require not ledger.has_waiting(:any_worker)
+  claim ledger.waiting_count <= ledger.trial_count()
+}
+
 // Takes in the dictionary's next entry.
 pub fn Ledger.admit(edit self, take entry: List<u8>) {
-  proved require @has_room()
+  proved require @has_room() and @open_count() < @overrun.entries
+  claim @held_count() == (old self).held_count() and @waiting_count == old @waiting_count
   claim @history == old @history + [old entry] and @released == old @released
   claim @trial_count() == (old self).trial_count()
   claim every number: Int {
@@ -147,11 +198,15 @@ pub fn Ledger.hand_over(edit self, batch: Batch, holder: WorkerId) {
   proved require @can_hand_over(batch)
   claim @keeps_all_but(old self, batch.first, batch.end())
   claim every number in batch.first..batch.end() { @stage(number) == :with_worker(holder) }
+  claim @held_count() == (old self).held_count() + batch.count
+  claim @unsent_count <= old @unsent_count
   spec is_trial = (old self).stage(batch.first) == :waiting(:fresh_worker)
   claim @trial_count() == (old self).trial_count() - if is_trial { 1 } else { 0 }
 
   spec start = self
   for next in batch.first..batch.end() {
+    invariant @held_count() == start.held_count() + next - batch.first
+    invariant @unsent_count <= start.unsent_count
     invariant @trial_count()
       == start.trial_count() - if is_trial and next > batch.first { 1 } else { 0 }
     invariant @keeps_all_but(start, batch.first, next)
@@ -164,6 +219,7 @@ pub fn Ledger.hand_over(edit self, batch: Batch, holder: WorkerId) {
 fn Ledger.hand_over_entry(edit self, number: Size, holder: WorkerId) {
   proved require @stage(number) is some(:waiting(_) | :unsent) and @stage(number - 1) != :unsent
   claim @only_moved(old self, number, :with_worker(holder))
+  claim @held_count() == (old self).held_count() + 1
   claim @trial_count()
     == (old self).trial_count()
       - if (old self).stage(number) == :waiting(:fresh_worker) { 1 } else { 0 }
@@ -180,6 +236,7 @@ pub spec fn Ledger.is_with_worker(self, number: Int) -> Bool {
 // Gives each of the batch's entries its answer.
 pub fn Ledger.tag(edit self, batch: Batch, answers: [List<u8>]) {
   proved require answers.size == batch.count
+  proved require every answer in answers { answer.size <= @overrun.bytes_each }
   proved require every number in batch.first..batch.end() { @is_with_worker(number) }
   claim @keeps_all_but(old self, batch.first, batch.end())
   claim every number in batch.first..batch.end() {
@@ -187,9 +244,11 @@ pub fn Ledger.tag(edit self, batch: Batch, answers: [List<u8>]) {
   }
 
   claim @trial_count() == (old self).trial_count()
+  claim @held_count() == (old self).held_count() - batch.count
 
   spec start = self
   for i, answer in answers {
+    invariant @held_count() == start.held_count() - i
     invariant @trial_count() == start.trial_count()
     invariant @keeps_all_but(start, batch.first, batch.first + i)
     invariant every number in batch.first..batch.first + i {
@@ -201,7 +260,7 @@ pub fn Ledger.tag(edit self, batch: Batch, answers: [List<u8>]) {
 }
 
 pub fn Ledger.reject(edit self, guilt: Guilt, take complaint: Complaint) {
-  proved require @is_with_worker(guilt.number)
+  proved require @is_with_worker(guilt.number) and complaint.text_bytes() <= @overrun.bytes_each
   claim @only_moved(old self, guilt.number, :settled(:rejected(old complaint)))
 
   @settle(guilt.number, :rejected(complaint))
@@ -209,12 +268,19 @@ pub fn Ledger.reject(edit self, guilt: Guilt, take complaint: Complaint) {
 
 // An entry gets an outcome only once, since it's then no longer with a worker.
 fn Ledger.settle(edit self, number: Size, take outcome: Outcome) {
-  proved require @is_with_worker(number)
+  proved require @is_with_worker(number) and outcome.text_bytes() <= @overrun.bytes_each
   claim @only_moved(old self, number, :settled(old outcome))
   claim @trial_count() == (old self).trial_count()
+  claim @held_count() == (old self).held_count() - 1
 
+  spec start = self
   @bytes += outcome.size_in_bytes()
   @slots[number - @released - 1].stage = :settled(outcome)
+  prove @text_bytes() <= start.text_bytes() + @overrun.bytes_each
+  prove @held_count() == start.held_count() - 1
+  prove @open_count() == start.open_count() - 1
+  prove @open_count() * @overrun.bytes_each
+    == start.open_count() * @overrun.bytes_each - @overrun.bytes_each
 }
 
 // Takes back a batch whose worker went down, to be retried singly. Only the likeliest culprit waits
@@ -227,9 +293,11 @@ pub fn Ledger.put_back(edit self, batch: Batch, likeliest: Int) {
   }
 
   claim @trial_count() <= (old self).trial_count() + 1
+  claim @held_count() == (old self).held_count() - batch.count
 
   spec start = self
   for next in batch.first..batch.end() {
+    invariant @held_count() == start.held_count() - (next - batch.first)
     invariant @trial_count() <= start.trial_count() + if next > likeliest { 1 } else { 0 }
     invariant @keeps_all_but(start, batch.first, next)
     invariant every number in batch.first..next {
@@ -244,6 +312,7 @@ fn Ledger.put_back_entry(edit self, number: Size, need: Need) {
   proved require @is_with_worker(number)
   claim @only_moved(old self, number, :waiting(need))
   claim @trial_count() == (old self).trial_count() + if need is :fresh_worker { 1 } else { 0 }
+  claim @held_count() == (old self).held_count() - 1
 
   @slots[number - @released - 1].stage = :waiting(need)
   @waiting_count += 1
@@ -266,6 +335,7 @@ pub spec fn Ledger.can_release(self) -> Bool { @stage(@released + 1) is some(:se
 // Removes the oldest entry, if it has its outcome.
 pub fn Ledger.release(edit self) -> Finished? {
   claim @history == old @history and @trial_count() == (old self).trial_count()
+  claim @held_count() == (old self).held_count()
   claim (result is not none) == (old self).can_release()
   claim if result is some(finished) {
     finished.number == old @released + 1
@@ -288,10 +358,6 @@ pub fn Ledger.release(edit self) -> Finished? {
   @released += 1
   prove every i in 0..@slots.size { @slots[i] == before[i + 1] }
   Finished { number: @released, entry, outcome }
-}
-
-spec fn Slot.size_in_bytes(self) -> Int {
-  @entry.size + if @stage is :settled(outcome) { outcome.size_in_bytes() } else { 0 }
 }
 
 fn Outcome.size_in_bytes(self) -> Int {

@@ -9,7 +9,7 @@ fn ledger_of(
   entries: [Str],
   capacity: Capacity = Capacity { entries: 100, bytes: 1000 },
 ) -> Ledger {
-  var ledger = Ledger.new(capacity)
+  var ledger = Ledger.new(capacity, proof_only(Overrun { entries: 100, bytes_each: 100 }))
   for entry in entries { ledger.send(entry) }
   ledger
 }
@@ -56,7 +56,7 @@ test "long answers use up the room too, and give it back when they leave" {
 }
 
 test "entries leave in order, whichever is settled first" (picks: List<u8>) {
-  var ledger = Ledger.new(Capacity { entries: 4, bytes: 1000 })
+  var ledger = ledger_of([], Capacity { entries: 4, bytes: 1000 })
   var held = List<Size>(), admitted = 0, left = 0
   for pick in picks {
     while ledger.has_room() {

@@ -4,13 +4,13 @@ import exec
 import io
 import system
 import tasks
-import ./ledger { Capacity, Complaint, Finished, Ledger }
+import ./ledger { Capacity, Complaint, Finished, Ledger, Overrun }
 import ./lines
 import ./memory { Snapshot }
 import ./results { Results }
 import ./session { Batch, Probe, Session }
 import ./tagger { Tagger }
-import ./worker { Timeouts, Worker, WorkerId }
+import ./worker { Timeouts, Worker, WorkerId, max_complaint_bytes }
 
 pub data Settings {
   tagger: Tagger,
@@ -22,6 +22,15 @@ pub data Settings {
   timeouts: Timeouts,
   memory_mib: Size,
 } where workers > 0, batch_size > 0
+
+// What may still come in once the ledger is full: a batch from each worker and one that's on offer,
+// with the longest answers or complaints.
+spec fn Settings.overrun(self) -> Overrun {
+  Overrun {
+    entries: (@workers + 1) * @batch_size,
+    bytes_each: max(@max_line_bytes, max_complaint_bytes),
+  }
+}
 
 // Why a run ended before every entry was written, apart from an io.Error.
 pub table Stopped | message: LogLine {
@@ -77,6 +86,28 @@ type Pool {
   // Each entry that's waiting for a fresh worker has one to itself, which is running or will be
   // started, unless that place has been abandoned.
   claim @ledger.trial_count() <= fresh_count(@workers) + @vacancies.size + @abandoned
+  // The ledger's limits come from the settings, and the workers keep within them.
+  claim @ledger.capacity == @settings.capacity and @ledger.overrun == @settings.overrun()
+  claim @ledger.held_count() == held_count(@workers)
+    and @ledger.unsent_count <= @settings.batch_size
+  claim every _, worker in @workers {
+    worker.held_count() <= @settings.batch_size
+      and worker.session.max_line_bytes == @settings.max_line_bytes
+  }
+
+spec fn held_count(workers: Map<WorkerId, Worker>) -> Int {
+  workers.entry_list().sum(entry => entry.value.held_count())
+}
+
+// Each place accounts for at most a batch: the one that its worker holds, or else a waiting trial.
+proof fn leaves_room_for_a_batch(pool: Pool) {
+  require pool.ledger.waiting_count <= pool.ledger.trial_count()
+  claim pool.ledger.held_count() + pool.ledger.waiting_count
+    <= pool.settings.workers * pool.settings.batch_size
+
+  prove held_count(pool.workers) + fresh_count(pool.workers)
+    <= pool.workers.size * pool.settings.batch_size
+}
 
 spec fn fresh_count(workers: Map<WorkerId, Worker>) -> Int {
   workers.entry_list().count(entry => entry.value.session.is_fresh())
@@ -89,7 +120,7 @@ pub fn run(settings: Settings, take dictionary: io.Reader, edit results: Results
     settings,
     dictionary,
     next_entry,
-    ledger: Ledger.new(settings.capacity),
+    ledger: Ledger.new(settings.capacity, proof_only(settings.overrun())),
     // A worker is sent one batch at a time, so nothing has to queue behind another.
     processes: Children<WorkerId>.new(max_queued_bytes: 0),
     vacancies: List.filled(settings.workers, Vacancy.new()),
@@ -201,7 +232,6 @@ proof fn stuck_only_if_abandoned(pool: Pool) {
   claim pool.abandoned > 0 or not pool.has_ever_started
 }
 
-// A batch that the worker can't take stays where it was, so that it's not held against its entries.
 fn Pool.offer_work(edit self, id: WorkerId) {
   proved require @workers.has(id)
   claim @workers.has(id) and every other: Int {
@@ -215,6 +245,20 @@ fn Pool.offer_work(edit self, id: WorkerId) {
 
   if not @workers[id].is_available(@processes) { return }
   batch = @next_retry(@workers[id].session.is_fresh()) else @read_batch() else return
+  @offer(id, batch)
+}
+
+// A batch that the worker can't take stays where it was, so that it's not held against its entries.
+fn Pool.offer(edit self, id: WorkerId, batch: Batch) {
+  proved require @workers.get(id) is some(worker) and worker.is_free()
+  proved require @ledger.can_hand_over(batch)
+  proved require not @workers[id].session.is_fresh()
+    or @ledger.trial_count() == 0
+    or @ledger.stage(batch.first) == :waiting(:fresh_worker)
+  claim @workers.has(id) and not @workers[id].is_free() and every other: Int {
+    other == id or identical(@workers.get(other), (old @workers).get(other))
+  }
+
   if @workers[id].offer(edit @processes, batch, @ledger, @settings.probe) {
     @ledger.hand_over(batch, id)
     @has_ever_started = true
@@ -229,6 +273,7 @@ fn Pool.next_retry(self, is_fresh: Bool) -> Batch? {
 
 // Moves the next few entries to the ledger, unless the dictionary has ended or the ledger is full.
 fn Pool.read_batch(edit self) -> Batch? {
+  proved require not @ledger.has_waiting(:any_worker)
   claim @ledger.trial_count() == (old @ledger).trial_count()
   claim identical(self, Pool {
     ..old self,
@@ -247,6 +292,8 @@ fn Pool.read_batch(edit self) -> Batch? {
       and not (@next_entry is not none and @ledger.has_room())
   }
 
+  proof ledger.only_trials_wait(@ledger)
+  proof leaves_room_for_a_batch(self)
   while @ledger.unsent_count < @settings.batch_size and @ledger.has_room() {
     @ledger.admit(@next_entry.take() else break)
     @next_entry = @dictionary.read_line()

@@ -157,7 +157,10 @@ pub fn Session.hear_output(edit self, chunk: [u8]) -> Heard {
 
   // A batch is either answered in full or still held.
   claim if succeeds and result is :answers(batch, answers) {
-    old @batch == batch and answers.size == batch.count and @is_idle()
+    old @batch == batch
+      and answers.size == batch.count
+      and @is_idle()
+      and every answer in answers { answer.size <= @max_line_bytes }
   } else {
     @batch == old @batch and (fails or @output == old @output + chunk)
   }

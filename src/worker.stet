@@ -2,6 +2,7 @@
 import children { Children }
 import exec
 import unix
+import ./last_words
 import ./ledger { Complaint, Ledger }
 import ./session { Babble, Batch, Heard, Probe, Session, line_of, numbered }
 import ./tagger { Tagger }
@@ -10,6 +11,12 @@ pub type WorkerId = Int
 
 // Why the pool is killing a worker.
 pub type Fault = babbled(Babble) | closed_input | hung(limit: Duration) | too_big(limit_mib: Int)
+
+// Every reason is far shorter, but this keeps the limit on memory from resting on the system's
+// words.
+const max_reason_bytes = 200
+
+pub const max_complaint_bytes = max_reason_bytes + last_words.max_bytes
 
 pub data Timeouts { start: Duration, entry: Duration }
 
@@ -22,7 +29,9 @@ pub unique type Worker {
   pub readonly fault: Fault? = none,
   silence: Duration = 0s,
 }
-  claim every method { @id == old @id }
+  claim every method {
+    @id == old @id and @session.max_line_bytes == old @session.max_line_bytes
+  }
   claim every method except [offer] { @session.history == old @session.history }
 
 pub fn Worker.start(
@@ -52,6 +61,8 @@ pub spec fn Worker.holds(self, number: Int) -> Bool {
 }
 
 pub fn Worker.is_free(self) -> Bool { @fault is none and @session.is_idle() }
+
+pub spec fn Worker.held_count(self) -> Int { @session.batch?.count else 0 }
 
 // A process that has ended keeps its Worker until its last output has been read.
 pub fn Worker.is_available(self, processes: Children<WorkerId>) -> Bool {
@@ -105,6 +116,15 @@ pub fn Worker.kill(edit self, edit processes: Children<WorkerId>, fault: Fault) 
 
 // Returns none if the worker is at fault, whether for this output or already.
 pub fn Worker.hear_output(edit self, edit processes: Children<WorkerId>, chunk: [u8]) -> Heard? {
+  claim if result is some(:answers(batch, answers)) {
+    old @session.batch == batch
+      and @session.batch is none
+      and answers.size == batch.count
+      and every answer in answers { answer.size <= @session.max_line_bytes }
+  } else {
+    @session.batch == old @session.batch
+  }
+
   if @fault is not none { return none }
   heard = @session.hear_output(chunk) catch babble {
     @kill(edit processes, :babbled(babble))
@@ -139,9 +159,12 @@ fn Worker.patience(self, timeouts: Timeouts) -> Duration {
 
 // Says why the worker went down, once its process has ended with this status.
 pub fn Worker.complaint(edit self, status: exec.ExitStatus) -> Complaint {
+  claim result.text_bytes() <= max_complaint_bytes
+  claim result.last_words == @session.last_words.bytes
+
   @session.give_up_on_line()
   reason = if @fault is some(fault) { describe_fault(fault) } else { describe_exit(status) }
-  Complaint { reason, last_words: @session.last_words.bytes }
+  Complaint { reason: reason.first_bytes(max_reason_bytes), last_words: @session.last_words.bytes }
 }
 
 table describe_fault(fault: Fault) -> Text {
