@@ -120,6 +120,8 @@ fn open_dictionary(path: Path) -> io.Reader {
 }
 
 fn fill_files(settings: pool.Settings, take dictionary: io.Reader, edit files: Results) -> Ending {
+  proved require files.has_written(0)
+
   pool.run(settings, dictionary, edit files) catch e {
     return match e {
       pool.Stopped(stopped) => report(stopped.message, :stopped_early)

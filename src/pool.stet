@@ -94,6 +94,9 @@ type Pool {
     worker.held_count() <= @settings.batch_size
       and worker.session.max_line_bytes == @settings.max_line_bytes
   }
+  claim every method except [work, write_finished, release] {
+    @ledger.released == old @ledger.released
+  }
 
 spec fn held_count(workers: Map<WorkerId, Worker>) -> Int {
   workers.entry_list().sum(entry => entry.value.held_count())
@@ -115,6 +118,8 @@ spec fn fresh_count(workers: Map<WorkerId, Worker>) -> Int {
 
 // Tags the whole dictionary, or fails with Stopped or an io.Error.
 pub fn run(settings: Settings, take dictionary: io.Reader, edit results: Results) {
+  proved require results.has_written(0)
+
   next_entry = dictionary.read_line()
   var pool = Pool {
     settings,
@@ -139,13 +144,18 @@ pub fn run(settings: Settings, take dictionary: io.Reader, edit results: Results
 }
 
 fn Pool.work(edit self, edit results: Results) {
-  proved require not @ledger.can_release()
+  proved require not @ledger.can_release() and results.has_written(@ledger.released)
+
+  // A run that finishes has written as many entries as it read.
+  claim if succeeds {
+    @next_entry is none and results.has_written(@ledger.history.size)
+  }
 
   // No entry is ever stranded. The run gives up only on a tagger that won't start.
   claim if fails Stopped.no_workers { @abandoned > 0 or not @has_ever_started }
 
   while not @is_finished() {
-    invariant not @ledger.can_release()
+    invariant not @ledger.can_release() and results.has_written(@ledger.released)
 
     @fill_vacancies()
     @hand_out()
@@ -165,9 +175,21 @@ fn Pool.work(edit self, edit results: Results) {
 }
 
 fn Pool.write_finished(edit self, edit results: Results) {
-  claim if succeeds { not @ledger.can_release() }
+  proved require results.has_reached(@ledger.released)
+  claim if succeeds {
+    not @ledger.can_release() and results.has_written(@ledger.released)
+  }
 
-  while @release() is some(finished) { results.add(finished) }
+  claim before Results.add(_, added) {
+    last Ledger.release returned some(released) and added == released
+  }
+
+  while @release() is some(finished) {
+    invariant results.has_reached(@ledger.released)
+
+    results.add(finished)
+  }
+
   results.flush()
 }
 

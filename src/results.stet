@@ -24,10 +24,33 @@ type LineFile {
   line_count: Size = 0,
   pending: List<u8> = [],
   pending_count: Size = 0,
+  // All that has reached the file.
+  written: ProofOnly<List<u8>> = proof_only([]),
+}
+  claim @size == @written.size
+  claim @pending_count <= @pending.size
+
+// What the file will hold once it's flushed.
+spec fn LineFile.text(self) -> [u8] { @written + @pending }
+
+pub spec fn Results.added_count(self) -> Int {
+  @output.line_count + @output.pending_count + @rejects.line_count + @rejects.pending_count
+}
+
+// A reject is flushed at once, so after a call that succeeds, only answers can be pending.
+pub spec fn Results.has_reached(self, count: Int) -> Bool {
+  @added_count() == count and @rejects.pending.size == 0
+}
+
+// Whether this many entries are in the files, and nothing is pending.
+pub spec fn Results.has_written(self, count: Int) -> Bool {
+  @has_reached(count) and @output.pending.size == 0
 }
 
 // Fails with a Refusal or an io.Error. Neither file is emptied until both are known to be usable.
 pub fn Results.open(paths: Paths, may_overwrite: Bool) -> Results {
+  claim if succeeds { result.has_written(0) }
+
   output = open_locked(paths.output, [paths.entries], may_overwrite)
   rejects = open_locked(paths.rejects, [paths.entries, paths.output], may_overwrite)
   Results { output: LineFile.emptied(output), rejects: LineFile.emptied(rejects) }
@@ -46,6 +69,23 @@ pub fn Results.tagged_count(self) -> Size { @output.line_count }
 pub fn Results.rejected_count(self) -> Size { @rejects.line_count }
 
 pub fn Results.add(edit self, finished: Finished) {
+  // Entries come in the dictionary's order, with none skipped or repeated.
+  proved require @has_reached(finished.number - 1)
+  claim if succeeds { @has_reached(finished.number) }
+
+  // Each adds its own line to the right file, and nothing to the other.
+  claim if succeeds {
+    match finished.outcome {
+      :tagged(answer) => @output.text()
+          == (old @output).text() + lines.tagged(finished.number, answer)
+        and identical(@rejects, old @rejects)
+      :rejected(complaint) => @output.text() == (old @output).text()
+        and @has_written(finished.number)
+        and @rejects.text()
+          == (old @rejects).text() + lines.rejected(finished.number, finished.entry, complaint)
+    }
+  }
+
   match finished.outcome {
     :tagged(answer) => {
       @output.add(lines.tagged(finished.number, answer))
@@ -59,7 +99,13 @@ pub fn Results.add(edit self, finished: Finished) {
   }
 }
 
-pub fn Results.flush(edit self) { @output.flush() }
+pub fn Results.flush(edit self) {
+  spec count = (old self).added_count()
+  claim if succeeds and (old self).has_reached(count) { @has_written(count) }
+  claim @output.text() == (old @output).text() and identical(@rejects, old @rejects)
+
+  @output.flush()
+}
 
 // Makes what has been flushed survive a power cut.
 pub fn Results.sync(self) {
@@ -73,11 +119,20 @@ fn LineFile.emptied(take file: io.File) -> LineFile {
 }
 
 fn LineFile.add(edit self, line: [u8]) {
+  proved require line.size > 0
+
   @pending.extend(line)
   @pending_count += 1
 }
 
 fn LineFile.flush(edit self) {
+  claim @text() == (old self).text() and (fails or @pending.size == 0)
+
+  // Bytes count as written only once they have been, right after those before them.
+  claim @written == old @written or any io.File.write_at(_, at, bytes) returned _ {
+    at == old @written.size and @written == old @written + bytes
+  }
+
   if @pending.is_empty() { return }
   @file.write_at(@size, @pending) catch e {
     // A full disk may have taken half a line, which would look like a whole answer.
@@ -88,6 +143,7 @@ fn LineFile.flush(edit self) {
     fail e
   }
 
+  @written = proof_only(@written + @pending)
   @size += @pending.size
   @line_count += @pending_count
   @pending.clear()
