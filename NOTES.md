@@ -45,6 +45,6 @@
 - The entries may come from a pipe, but the results can't go to one. The three files have to differ,
   and two runs can't write to the same file.
 - Results are written as they come, and synced when the run ends. After a power cut or SIGKILL in the
-  middle of a run, start it again.
+  middle of a run, start it again, since the last line may be cut short.
 - A write that fails is taken back, so that no half line is left. If the disk refuses that too, the
   pool says how many of that file's lines to use.

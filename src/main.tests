@@ -251,6 +251,36 @@ test "the run stops if an entry needs a fresh worker and none will start" with s
   })
 }
 
+test "a worker that ignores the end of its input is killed after 5 s" with scenarios {
+  with_entries(["cat"], () => {
+    Exec.register("tagger", Script {
+      steps: [
+        :read_until("0\tword\n0\tword\n"),
+        :stdout("0\tok\n0\tok\n"),
+        :read_until("0\tword\n"),
+        :stdout("1\tCAT\n0\tok\n"),
+        :sleep(1h),
+      ],
+      ignores_signals: true,
+    })
+
+    began = Clock.monotonic()
+    expect run_pool("-j 1").exit_code == 0 and read_file("out") == "1\tCAT\n"
+    expect 5s <= Clock.monotonic() - began < 6s
+  })
+}
+
+test "the others finish the run if a place is abandoned, even through a crash" with scenarios {
+  with_entries(List.filled(150, "!slow") + ["!crash", "cat"], () => {
+    Exec.register_once("tagger", no_model)
+    process = start_command("run -i in -o out -r bad -j 2 --batch 1 tagger")
+    wait(500ms)
+    for _ in 0..7 { Exec.register_once("tagger", no_model) }
+    expect process.wait_for_exit(5m) == 1 and process.stderr().contains("giving up on that worker")
+    expect written_lines("out").size == 151 and written_lines("bad").size == 1
+  })
+}
+
 test "a signal stops the run, which keeps what it wrote and says how far it got" with scenarios {
   with_entries(["cat", "!crash", "!hang", "dog"], () => {
     process = start_command("run -i in -o out -r bad -j 2 --batch 1 tagger")
@@ -375,7 +405,13 @@ fn run_with_faults(except: [sim.FaultKind]) -> Int {
     run_pool("-j 2 --batch 2 --timeout 2s --start-timeout 2s")
   })
 
-  for path in ["out", "bad"] { cut_as_told(path, outcome.stderr) }
+  for path in ["out", "bad"] {
+    cut_as_told(path, outcome.stderr)
+
+    // The pool was killed as it took back half a write.
+    if outcome.exit_code == 137 and Disk.resize called { drop_unfinished_line(path) }
+  }
+
   count = written_lines("out").size + written_lines("bad").size
   if outcome.stderr.contains("in neither file") {
     expect outcome.stderr.contains("entries from {count + 1} on")
@@ -397,6 +433,11 @@ fn cut_as_told(path: Str, stderr: Str) {
     count = advice.cut(' ').0.to_int() else panic("the advice begins with a number")
     write_file(path, written_lines(path)[..count].map(line => "{line}\n").join(""))
   }
+}
+
+fn drop_unfinished_line(path: Str) {
+  text = read_file(path) else return
+  write_file(path, text.first_bytes((text.find_last('\n') else -1) + 1))
 }
 
 test "half a line that can't be taken back is reported" with scenarios {

@@ -86,3 +86,10 @@ test "a worker is charged for its descendants and orphans, and for nothing else"
   expect snapshot.tree_bytes(11) == 7 and snapshot.tree_bytes(21) == 8
   expect snapshot.tree_bytes(99) == 0
 }
+
+test "ids that were reused to make a cycle are counted once" {
+  var snapshot = Snapshot {}
+  snapshot.add(10, Usage { parent: 11, bytes: 1000 })
+  snapshot.add(11, Usage { parent: 10, bytes: 1 })
+  expect snapshot.tree_bytes(11) == 1
+}
