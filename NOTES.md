@@ -42,6 +42,8 @@
 - A worker that falls before it's given an entry has failed to start, and gets nothing blamed. Its
   place is tried 8 times over about two minutes, and is then left empty. The run stops if no worker
   can go on, and at once if none has ever started and none is still trying.
+- While a pipe of entries is stalled, the pool only watches its workers' memory. Answers wait, and
+  the time doesn't count against a worker.
 - The entries may come from a pipe, but the results can't go to one. The three files have to differ,
   and two runs can't write to the same file.
 - Results are written as they come, and synced when the run ends. After a power cut or SIGKILL in the

@@ -55,11 +55,14 @@ data Vacancy { failed_starts: Size, due: MonotonicTime }
 
 fn Vacancy.new() -> Vacancy { Vacancy { failed_starts: 0, due: Clock.monotonic() } }
 
+// The dictionary's next entry is `late` if it comes from a pipe, and hasn't arrived in time.
+type Lookahead = ready(List<u8>) | late | ended
+
 type Pool {
   settings: Settings,
   dictionary: io.Reader,
   // Reading one entry ahead shows when the dictionary has ended.
-  next_entry: List<u8>?,
+  next_entry: Lookahead,
   ledger: Ledger,
   processes: Children<WorkerId>,
   workers: Map<WorkerId, Worker> = Map(),
@@ -120,7 +123,7 @@ spec fn fresh_count(workers: Map<WorkerId, Worker>) -> Int {
 pub fn run(settings: Settings, take dictionary: io.Reader, edit results: Results) {
   proved require results.has_written(0)
 
-  next_entry = dictionary.read_line()
+  next_entry = read_ahead(edit dictionary)
   var pool = Pool {
     settings,
     dictionary,
@@ -148,7 +151,7 @@ fn Pool.work(edit self, edit results: Results) {
 
   // A run that finishes has written as many entries as it read.
   claim if succeeds {
-    @next_entry is none and results.has_written(@ledger.history.size)
+    @next_entry is :ended and results.has_written(@ledger.history.size)
   }
 
   // No entry is ever stranded. The run gives up only on a tagger that won't start.
@@ -171,7 +174,28 @@ fn Pool.work(edit self, edit results: Results) {
     while @processes.next() is some(event) { @handle(event) }
     if Clock.monotonic() >= @next_tick { @look_over_workers() }
     as_cleanup(() => @write_finished(edit results))
+    @wait_for_entry()
   }
+}
+
+// Time spent waiting for the dictionary isn't counted against the workers, but they can still grow.
+fn Pool.wait_for_entry(edit self) {
+  claim identical(@ledger, old @ledger)
+
+  while @next_entry is :late {
+    @next_entry = tasks.limit_waits(tick, () => read_ahead(edit @dictionary))
+    if tasks.is_canceled() { fail Stopped.interrupted }
+    @check_all_memory()
+  }
+}
+
+fn read_ahead(edit dictionary: io.Reader) -> Lookahead {
+  line = dictionary.read_line() catch e {
+    if tasks.is_canceled() { return :late }
+    fail e
+  }
+
+  if take line is some(entry) { :ready(entry) } else { :ended }
 }
 
 fn Pool.write_finished(edit self, edit results: Results) {
@@ -195,12 +219,13 @@ fn Pool.write_finished(edit self, edit results: Results) {
 
 fn Pool.release(edit self) -> Finished? { @ledger.release() }
 
-fn Pool.is_finished(self) -> Bool { @next_entry is none and @ledger.is_empty() }
+fn Pool.is_finished(self) -> Bool { @next_entry is :ended and @ledger.is_empty() }
 
 // Whether nothing more will happen, given that the idle workers have just been offered all there
 // is. A tagger that has never started is probably a mistake in the command, so it isn't waited for.
 fn Pool.is_stuck(self) -> Bool {
   @workers.all((_, worker) => worker.is_available(@processes))
+    and @next_entry is not :late
     and (@vacancies.is_empty() or not @has_ever_started)
 }
 
@@ -245,7 +270,7 @@ spec fn Pool.has_work_for(self, worker: Worker) -> Bool {
   (worker.session.is_fresh() and @ledger.trial_count() > 0)
     or @ledger.has_waiting(:any_worker)
     or @ledger.unsent_count > 0
-    or (@next_entry is not none and @ledger.has_room())
+    or (@next_entry is :ready(_) and @ledger.has_room())
 }
 
 proof fn stuck_only_if_abandoned(pool: Pool) {
@@ -293,7 +318,7 @@ fn Pool.next_retry(self, is_fresh: Bool) -> Batch? {
   trial else @ledger.next_retry(:any_worker)
 }
 
-// Moves the next few entries to the ledger, unless the dictionary has ended or the ledger is full.
+// Moves the next few entries to the ledger, unless there are none yet or the ledger is full.
 fn Pool.read_batch(edit self) -> Batch? {
   proved require not @ledger.has_waiting(:any_worker)
   claim @ledger.trial_count() == (old @ledger).trial_count()
@@ -311,15 +336,22 @@ fn Pool.read_batch(edit self) -> Batch? {
   claim if succeeds and result is none {
     identical(self, old self)
       and @ledger.unsent_count == 0
-      and not (@next_entry is not none and @ledger.has_room())
+      and not (@next_entry is :ready(_) and @ledger.has_room())
   }
 
   proof ledger.only_trials_wait(@ledger)
   proof leaves_room_for_a_batch(self)
-  while @ledger.unsent_count < @settings.batch_size and @ledger.has_room() {
-    @ledger.admit(@next_entry.take() else break)
-    @next_entry = @dictionary.read_line()
-  }
+  spec start = self
+  tasks.limit_waits(@next_tick - Clock.monotonic(), () => {
+    while @ledger.unsent_count < @settings.batch_size and @ledger.has_room() {
+      // Stating this makes the proof much quicker.
+      invariant @ledger.unsent_count > 0 or identical(self, start)
+
+      :ready(entry) = @next_entry else break
+      @ledger.admit(entry)
+      @next_entry = read_ahead(edit @dictionary)
+    }
+  })
 
   @ledger.unsent_batch()
 }
@@ -357,11 +389,15 @@ fn Pool.hear_output(edit self, id: WorkerId, chunk: [u8]) {
 // a slow disk, its workers may be blocked on their pipes, and that mustn't count against them.
 fn Pool.look_over_workers(edit self) {
   @next_tick = Clock.monotonic() + tick
-  snapshot = Snapshot.read()
+  @check_all_memory()
   for id in @workers.keys() {
-    @check_memory(id, snapshot)
     @workers[id].count_silence(edit @processes, @settings.timeouts, tick)
   }
+}
+
+fn Pool.check_all_memory(edit self) {
+  snapshot = Snapshot.read()
+  for id in @workers.keys() { @check_memory(id, snapshot) }
 }
 
 fn Pool.check_memory(edit self, id: WorkerId, snapshot: Snapshot) {

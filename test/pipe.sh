@@ -1,0 +1,55 @@
+#!/bin/sh
+# Feeds the built program, $PROGRAM, through a named pipe that stalls. A simulation has no such pipe.
+set -eu
+
+fail() { echo "$1"; cat err; exit 1; }
+
+start_pool() {
+  rm -f in out bad
+  mkfifo in
+  "$PROGRAM" run -i in -o out -r bad -j 2 "$@" "$PROGRAM" practice 2> err &
+  pool=$!
+  exec 3> in
+}
+
+expect_exit() {
+  code=0
+  wait "$pool" || code=$?
+  [ "$code" = "$1" ] || fail "expected exit code $1, but got $code"
+}
+
+expect_output() { printf "$1" | cmp -s - out || fail "the output has: $(cat out)"; }
+
+echo "The memory limit is enforced while the pool waits for entries."
+start_pool --batch 1 --memory 100 --timeout 10s
+printf '%s\n' '!hog' cat >&3
+sleep 4
+echo dog >&3
+exec 3>&-
+expect_exit 1
+expect_output '2\tcat/NOUN\n3\tdog/NOUN\n'
+grep -q 'a worker used more than 100 MiB of memory at entry 1' err || fail "the hog wasn't noticed"
+
+echo "A stall loses nothing, even within a line, and doesn't count against a worker."
+start_pool --timeout 4s
+printf '!slow\nca' >&3
+sleep 5
+for piece in 't\r' '\n' '\nd' 'og\n'; do
+  printf "$piece" >&3
+  sleep 0.3
+done
+exec 3>&-
+expect_exit 0
+expect_output '1\t!slow/NOUN\n2\tcat/NOUN\n3\t\n4\tdog/NOUN\n'
+[ "$(cat err)" = "tagpool: 4 tagged, 0 rejected" ] || fail "a worker was replaced"
+
+echo "A signal stops a pool that's waiting for entries."
+for start in 'c' 'cat\nd'; do
+  start_pool
+  printf "$start" >&3
+  sleep 2
+  kill -TERM "$pool"
+  expect_exit 143
+  exec 3>&-
+  grep -q 'tagpool: interrupted' err || fail "it didn't stop cleanly"
+done
