@@ -116,6 +116,7 @@ pub fn Ledger.entry(self, number: Size) -> [u8] {
   @slots[number - @released - 1].entry
 }
 
+// The text of each of the batch's entries, as it was read.
 pub spec fn Ledger.texts(self, batch: Batch) -> List<List<u8>> {
   require batch.first + batch.count <= @history.size + 1
 

@@ -12,6 +12,8 @@ import ./session { Batch, Probe, Session }
 import ./tagger { Tagger }
 import ./worker { Timeouts, Worker, WorkerId, max_complaint_bytes }
 
+part proofs/pool
+
 pub data Settings {
   tagger: Tagger,
   workers: Size,
@@ -100,24 +102,6 @@ type Pool {
   claim every method except [work, write_finished, release] {
     @ledger.released == old @ledger.released
   }
-
-spec fn held_count(workers: Map<WorkerId, Worker>) -> Int {
-  workers.entry_list().sum(entry => entry.value.held_count())
-}
-
-// Each place accounts for at most a batch: the one that its worker holds, or else a waiting trial.
-proof fn leaves_room_for_a_batch(pool: Pool) {
-  require pool.ledger.waiting_count <= pool.ledger.trial_count()
-  claim pool.ledger.held_count() + pool.ledger.waiting_count
-    <= pool.settings.workers * pool.settings.batch_size
-
-  prove held_count(pool.workers) + fresh_count(pool.workers)
-    <= pool.workers.size * pool.settings.batch_size
-}
-
-spec fn fresh_count(workers: Map<WorkerId, Worker>) -> Int {
-  workers.entry_list().count(entry => entry.value.session.is_fresh())
-}
 
 // Tags the whole dictionary, or fails with Stopped or an io.Error.
 pub fn run(settings: Settings, take dictionary: io.Reader, edit results: Results) {
@@ -217,6 +201,7 @@ fn Pool.write_finished(edit self, edit results: Results) {
   results.flush()
 }
 
+// As a method, this gives the loop above the pool's claims at each turn.
 fn Pool.release(edit self) -> Finished? { @ledger.release() }
 
 fn Pool.is_finished(self) -> Bool { @next_entry is :ended and @ledger.is_empty() }
@@ -248,7 +233,7 @@ fn Pool.start_worker(edit self, vacancy_index: Size) {
 }
 
 fn Pool.hand_out(edit self) {
-  // No worker is left idle while there's work for it.
+  // If every worker is left idle, there was no work for any of them.
   claim if succeeds and every _, worker in @workers { worker.is_available(@processes) } {
     identical(self, old self) and every _, worker in @workers { not @has_work_for(worker) }
   }
@@ -264,19 +249,6 @@ fn Pool.hand_out(edit self) {
 
     @offer_work(id)
   }
-}
-
-spec fn Pool.has_work_for(self, worker: Worker) -> Bool {
-  (worker.session.is_fresh() and @ledger.trial_count() > 0)
-    or @ledger.has_waiting(:any_worker)
-    or @ledger.unsent_count > 0
-    or (@next_entry is :ready(_) and @ledger.has_room())
-}
-
-proof fn stuck_only_if_abandoned(pool: Pool) {
-  require pool.is_stuck() and not pool.is_finished() and not pool.ledger.can_release()
-  require every _, worker in pool.workers { not pool.has_work_for(worker) }
-  claim pool.abandoned > 0 or not pool.has_ever_started
 }
 
 fn Pool.offer_work(edit self, id: WorkerId) {

@@ -33,7 +33,7 @@ type LineFile {
 // What the file will hold once it's flushed.
 spec fn LineFile.text(self) -> [u8] { @written + @pending }
 
-pub spec fn Results.added_count(self) -> Int {
+spec fn Results.added_count(self) -> Int {
   @output.line_count + @output.pending_count + @rejects.line_count + @rejects.pending_count
 }
 
