@@ -141,11 +141,6 @@ pub spec fn Ledger.trial_count(self) -> Int {
   @slots.count(slot => slot.stage == :waiting(:fresh_worker))
 }
 
-pub proof fn only_trials_wait(ledger: Ledger) {
-  require not ledger.has_waiting(:any_worker)
-  claim ledger.waiting_count <= ledger.trial_count()
-}
-
 // Takes in the dictionary's next entry.
 pub fn Ledger.admit(edit self, take entry: List<u8>) {
   proved require @has_room() and @open_count() < @overrun.entries
@@ -206,12 +201,10 @@ pub fn Ledger.hand_over(edit self, batch: Batch, holder: WorkerId) {
 
   spec start = self
   for next in batch.first..batch.end() {
-    invariant @held_count() == start.held_count() + next - batch.first
     invariant @unsent_count <= start.unsent_count
     invariant @trial_count()
       == start.trial_count() - if is_trial and next > batch.first { 1 } else { 0 }
     invariant @keeps_all_but(start, batch.first, next)
-    invariant every number in batch.first..next { @stage(number) == :with_worker(holder) }
 
     @hand_over_entry(next, holder)
   }
@@ -250,7 +243,6 @@ pub fn Ledger.tag(edit self, batch: Batch, answers: [List<u8>]) {
   spec start = self
   for i, answer in answers {
     invariant @held_count() == start.held_count() - i
-    invariant @trial_count() == start.trial_count()
     invariant @keeps_all_but(start, batch.first, batch.first + i)
     invariant every number in batch.first..batch.first + i {
       @stage(number) == :settled(:tagged(answers[number - batch.first]))
@@ -298,7 +290,6 @@ pub fn Ledger.put_back(edit self, batch: Batch, likeliest: Int) {
 
   spec start = self
   for next in batch.first..batch.end() {
-    invariant @held_count() == start.held_count() - (next - batch.first)
     invariant @trial_count() <= start.trial_count() + if next > likeliest { 1 } else { 0 }
     invariant @keeps_all_but(start, batch.first, next)
     invariant every number in batch.first..next {

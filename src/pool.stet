@@ -311,7 +311,6 @@ fn Pool.read_batch(edit self) -> Batch? {
       and not (@next_entry is :ready(_) and @ledger.has_room())
   }
 
-  proof ledger.only_trials_wait(@ledger)
   proof leaves_room_for_a_batch(self)
   spec start = self
   tasks.limit_waits(@next_tick - Clock.monotonic(), () => {

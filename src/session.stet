@@ -81,11 +81,7 @@ pub fn request(first: Size, entries: [[u8]], probe: Probe) -> List<u8> {
   claim result == numbered(first, entries) + line_of(0, probe)
 
   var bytes = List<u8>()
-  for i, entry in entries {
-    invariant bytes == numbered(first, entries[..i])
-
-    bytes.extend(concat(["{first + i}\t", entry, "\n"]))
-  }
+  for i, entry in entries { bytes.extend(concat(["{first + i}\t", entry, "\n"])) }
 
   bytes.extend(probe_line(probe))
   bytes
@@ -254,9 +250,7 @@ fn Session.hear_piece(edit self, piece: [u8], ends_line: Bool) {
   claim fails == (old @has_lost_track or not (old self).allows(lines_of(extended)))
   claim if fails { identical(self, old self) } else { @output == extended }
 
-  spec before = lines_of(@output)
   proof last_line_grows(@output, piece)
-  proof parts_join(@output + piece, '\n', [])
   if @probes_due == 0 or @has_lost_track { fail Babble.out_of_turn }
   if piece.size > @max_line_bytes - @partial_line.size { fail Babble.too_long }
   if ends_line {

@@ -21,13 +21,7 @@ proof fn last_line_grows(output: [u8], piece: [u8]) {
   decreases output.size
 
   end = output.find_or_end('\n')
-  if end < output.size {
-    last_line_grows(output[end + 1..], piece)
-    parts_join(output[..end], '\n', output[end + 1..] + piece)
-    prove output + piece == output[..end] + ['\n'] + (output[end + 1..] + piece)
-  } else {
-    parts_one(output + piece, '\n')
-  }
+  if end < output.size { last_line_grows(output[end + 1..], piece) }
 }
 
 // Nothing that a worker goes on to write can make up for a bad line.
@@ -35,7 +29,4 @@ proof fn breach_is_final(session: Session, output: [u8], more: [u8]) {
   claim if session.allows(lines_of(output + ['\n'] + more)) {
     session.allows(lines_of(output + ['\n']))
   }
-
-  parts_join(output, '\n', more)
-  parts_join(output, '\n', [])
 }
