@@ -86,6 +86,8 @@ type Pool {
   claim every number: Int {
     if @ledger.stage(number) is some(:with_worker(id)) { @workers.has(id) }
   }
+  // A tagger counts as having started once it has been sent any entry.
+  claim @has_ever_started or @ledger.unsent_count == @ledger.history.size
   // No place is forgotten, so a worker that falls is replaced.
   claim @workers.size + @vacancies.size + @abandoned == @settings.workers
   // Each entry that's waiting for a fresh worker has one to itself, which is running or will be
@@ -379,6 +381,8 @@ fn Pool.check_memory(edit self, id: WorkerId, snapshot: Snapshot) {
 }
 
 fn Pool.replace_worker(edit self, id: WorkerId, status: exec.ExitStatus) {
+  claim not @workers.has(id)
+
   // An entry is rejected only if it's the one entry that the fallen worker was ever sent.
   claim before Ledger.reject(_, guilt, _) {
     (old @workers).get(id) is some(worker)
