@@ -52,19 +52,38 @@ begin, and 3 if it stopped early, as when the disk is full or the tagger won't s
 stops early or is interrupted keeps what it wrote, and says which entry it had reached.
 
 ## What's proved, and what's tested
-**Proved,** of the bookkeeping in src/ledger.stet, session.stet, last_words.stet and lines.stet:
-- Entries leave the ledger in the order they came in, none skipped and none twice, each with its own
-  text and the outcome that it was given.
-- A worker's fall is blamed on an entry exactly when that's a retry, and the only entry in that
-  worker's record. Otherwise the whole batch that it held is named for retrying.
-- The ledger never holds more entries than the backlog. From a worker, at most one line of limited
-  length is kept for each entry that it holds, plus an unfinished one and 2 KiB of last words.
-- Last words can't break out of their column in the reject file.
+**Proved,** and where each proof stops:
+- **Once, and in order.** Entries are written in the order that they were taken in, none skipped and
+  none twice, each as its own line in the right file. A run that finishes has written them all.
+  Reading the dictionary into entries, syncing, and what's left after a failed write are only tested.
+- **Each answer is its entry's own.** A worker is sent each entry's text under its number. The answer
+  is the line that came back under that number, and counts only once the probe after it is answered.
+  A worker's output is refused exactly when it breaks the protocol, however it's cut up. Passing each
+  piece of output to the right worker's record is only tested.
+- **Blame.** An entry is rejected only if it was a retry, and the one entry that the fallen worker
+  was ever sent. Otherwise all that the worker held is put back. "Sent" means accepted for its input,
+  since the pool can't see what a tagger reads. Nor can it tell why a worker fell (see NOTES.md).
+- **No entry is stranded.** An entry that's out is held by exactly one worker that the pool still has.
+  A fallen worker's place is kept for a replacement, unless it's abandoned after failed starts. Each
+  entry that waits for a fresh worker has one to itself, running or still to be started, less one for
+  each abandoned place. The pool decides that it can't go on only if a place has been abandoned, or no
+  entry was ever sent. Counting the failed starts, and that a run ends at all, are only tested.
+- **Bounded backlog.** It never has more entries than `--backlog`, and takes in another only while
+  its text is under 64 MiB. The text can pass that by the entry that filled it, and by the outcomes
+  still to come. Those are at most (workers + 1) × batch, each no longer than `--max-answer`, or
+  2,248 bytes for a reject. From a worker, at most one line of limited length is kept for each entry
+  that it holds, plus an unfinished one and 2 KiB of last words. The entry that's read ahead, the
+  buffers for pipes and files, and getting these limits from the options are only tested.
+- **Columns.** Neither the reason nor the last words can break out of their column in the reject
+  file. That they're the right ones, and that escaping loses nothing, is only tested.
 
-**Checked at run time:** only an entry that's with a worker can be given an outcome or put back.
+The proofs take the claims of Stet's own library as given. They say nothing of a call that panics.
 
-**Only tested:** matching answers to entries by number, and all that touches the operating system or
-joins the parts. That's the event loop, recording what each worker was sent, timeouts, the memory
-limit, writing the files, and that a run finishes. The tests compare simulated runs with a model,
-and inject kills, delays and disk errors. The scripts in test/ use real processes and signals, and
-measure the pool's own memory, which peaks at about 5 MiB for a million entries.
+**Checked at run time:** no two processes have the same id, each event is from a worker that the pool
+has, and a worker is given a batch only when it's idle.
+
+**Only tested,** besides the above: timeouts, the memory limit, signals, and that no worker outlives
+the run. Simulated runs are compared with a model, with workers that crash, hang, grow too big and
+babble without end. Others inject kills, delays and disk errors. The scripts in test/ use real
+processes, signals and a stalled pipe, and measure the pool's own memory, which peaks at about 5 MiB
+for a million entries.
