@@ -45,7 +45,8 @@ Options go before the tagger's command:
 | `--overwrite` | | replace result files that aren't empty |
 
 A worker that dies, hangs, babbles or grows too big is replaced, and its whole batch is retried
-singly. An entry is rejected only if its retry brings down a worker that has seen no other entry.
+singly. The entry that it had got to goes on trial, on a worker that has seen no other entry, and is
+rejected only if it brings that one down too.
 
 The exit code is 0 if everything was tagged, 1 if the run finished with rejects, 2 if it couldn't
 begin, and 3 if it stopped early, as when the disk is full or the tagger won't start. A run that
@@ -60,7 +61,7 @@ stops early or is interrupted keeps what it wrote, and says which entry it had r
   is the line that came back under that number, and counts only once the probe after it is answered.
   A worker's output is refused exactly when it breaks the protocol, however it's cut up. Passing each
   piece of output to the right worker's record is only tested.
-- **Blame.** An entry is rejected only if it was a retry, and the one entry that the fallen worker
+- **Blame.** An entry is rejected only if it was on trial, and the one entry that the fallen worker
   was ever sent. Otherwise all that the worker held is put back. "Sent" means accepted for its input,
   since the pool can't see what a tagger reads. Nor can it tell why a worker fell (see NOTES.md).
 - **No entry is stranded.** An entry that's out is held by exactly one worker that the pool still has.

@@ -1,6 +1,6 @@
 // The ledger keeps each entry from when it's read until it's written. Workers finish in
 // any order, and entries leave the ledger in the dictionary's.
-import ./session { Batch, Guilt }
+import ./session { Attempt, Batch, Guilt }
 import ./worker { WorkerId }
 
 // Why a worker went down, and the end of what it said.
@@ -12,7 +12,10 @@ pub type Outcome = tagged(List<u8>) | rejected(Complaint)
 pub data Finished { number: Size, entry: List<u8>, outcome: Outcome }
 
 // The kind of worker that an entry is to be retried on.
-pub type Need = any_worker | fresh_worker
+pub table Need | attempt: Attempt {
+  any_worker   | :retry
+  fresh_worker | :trial
+}
 
 pub type Stage = unsent | with_worker(WorkerId) | waiting(Need) | settled(Outcome)
 
@@ -160,7 +163,7 @@ pub fn Ledger.admit(edit self, take entry: List<u8>) {
 // All the entries that no worker has been sent yet.
 pub fn Ledger.unsent_batch(self) -> Batch? {
   claim (result is none) == (@unsent_count == 0)
-  claim if result is some(batch) { not batch.is_retry and @can_hand_over(batch) }
+  claim if result is some(batch) { batch.attempt is :first_try and @can_hand_over(batch) }
 
   if @unsent_count == 0 { return none }
   Batch { first: @next_number() - @unsent_count, count: @unsent_count }
@@ -169,12 +172,14 @@ pub fn Ledger.unsent_batch(self) -> Batch? {
 // The oldest entry that's waiting for this kind of worker, as a batch of its own.
 pub fn Ledger.next_retry(self, need: Need) -> Batch? {
   claim (result is not none) == @has_waiting(need)
-  claim if result is some(batch) { batch.is_retry and @stage(batch.first) == :waiting(need) }
+  claim if result is some(batch) {
+    batch.attempt == need.attempt and @stage(batch.first) == :waiting(need)
+  }
 
   if @waiting_count == 0 { return none }
   for i in 0..@slots.size {
     if @slots[i].stage == :waiting(need) {
-      return Batch { first: @released + i + 1, count: 1, is_retry: true }
+      return Batch { first: @released + i + 1, count: 1, attempt: need.attempt }
     }
   }
 
@@ -182,8 +187,8 @@ pub fn Ledger.next_retry(self, need: Need) -> Batch? {
 }
 
 pub spec fn Ledger.can_hand_over(self, batch: Batch) -> Bool {
-  if batch.is_retry {
-    @stage(batch.first) is some(:waiting(_))
+  if batch.attempt is not :first_try {
+    @stage(batch.first) is some(:waiting(need)) and batch.attempt == need.attempt
   } else {
     batch.count == @unsent_count and batch.first + batch.count == @history.size + 1
   }

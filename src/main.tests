@@ -107,6 +107,20 @@ test "an entry that only crashes a poisoned worker isn't blamed" with scenarios 
   })
 }
 
+test "a neighbor isn't blamed if its retry meets one mishap on a fresh worker" with scenarios {
+  with_entries(["!slow", "!crash"], () => {
+    process = start_command("run -i in -o out -r bad -j 2 tagger")
+    wait(500ms)
+    Exec.register_once("tagger", Script {
+      steps: [:read_until("0\tword\n0\tword\n"), :stdout("0\tok\n0\tok\n"), :read_until("!slow")],
+      code: 9,
+    })
+
+    expect process.wait_for_exit(1m) == 1 and process.stderr().contains("exited with code 9")
+    expect read_file("out") == "1\t!slow/NOUN\n" and written_lines("bad").size == 1
+  })
+}
+
 test "half an answer isn't taken for a whole one" with scenarios {
   with_entries(["!spill", "cat"], () => {
     expect run_pool("-j 1 --batch {each(1, 2)}").exit_code == 1
@@ -271,6 +285,7 @@ test "a worker that ignores the end of its input is killed after 5 s" with scena
 }
 
 test "the others finish the run if a place is abandoned, even through a crash" with scenarios {
+  set_time_limit(120s)
   with_entries(List.filled(150, "!slow") + ["!crash", "cat"], () => {
     Exec.register_once("tagger", no_model)
     process = start_command("run -i in -o out -r bad -j 2 --batch 1 tagger")

@@ -273,9 +273,10 @@ fn Pool.offer_work(edit self, id: WorkerId) {
 fn Pool.offer(edit self, id: WorkerId, batch: Batch) {
   proved require @workers.get(id) is some(worker) and worker.is_free()
   proved require @ledger.can_hand_over(batch)
-  proved require not @workers[id].session.is_fresh()
-    or @ledger.trial_count() == 0
-    or @ledger.stage(batch.first) == :waiting(:fresh_worker)
+
+  // A trial goes only to a fresh worker, which takes nothing else while one is waiting.
+  proved require (batch.attempt is :trial)
+    == (@workers[id].session.is_fresh() and @ledger.trial_count() > 0)
   claim @workers.has(id) and not @workers[id].is_free() and every other: Int {
     other == id or identical(@workers.get(other), (old @workers).get(other))
   }
@@ -304,7 +305,7 @@ fn Pool.read_batch(edit self) -> Batch? {
   })
 
   claim if succeeds and result is some(batch) {
-    not batch.is_retry and @ledger.can_hand_over(batch)
+    batch.attempt is :first_try and @ledger.can_hand_over(batch)
   }
 
   claim if succeeds and result is none {
@@ -386,7 +387,7 @@ fn Pool.replace_worker(edit self, id: WorkerId, status: exec.ExitStatus) {
   // An entry is rejected only if it's the one entry that the fallen worker was ever sent.
   claim before Ledger.reject(_, guilt, _) {
     (old @workers).get(id) is some(worker)
-      and worker.session.history == [Batch { first: guilt.number, count: 1, is_retry: true }]
+      and worker.session.history == [Batch { first: guilt.number, count: 1, attempt: :trial }]
   }
 
   // A place is abandoned only when an eighth worker there has failed to start.

@@ -14,9 +14,13 @@ const greeting_probes = 2
 
 pub type Probe = Text where not it.has('\n'), "has to be one line"
 
-// The entries numbered `first`, `first + 1` and so on. A retry is always a single entry.
-pub data Batch { first: Size, count: Size, is_retry: Bool = false }
-  where first > 0, count > 0, count == 1 or not is_retry
+// Only a trial can get an entry blamed. It's for an entry that a worker had got to when it fell.
+// That entry's neighbors get a plain retry, since nothing points to them yet.
+pub type Attempt = first_try | retry | trial
+
+// The entries numbered `first`, `first + 1` and so on. After their first try, they go singly.
+pub data Batch { first: Size, count: Size, attempt: Attempt = :first_try }
+  where first > 0, count > 0, count == 1 or attempt is :first_try
 
 // The number after the batch's last.
 pub fn Batch.end(self) -> Int { @first + @count }
@@ -129,8 +133,9 @@ pub fn Session.verdict(self) -> Verdict {
     @history.size == 1 and @history[0].count == 1 and @history[0].first == guilt.number
   }
 
-  // A retry on a fresh worker settles the matter, so no entry is retried forever.
-  claim (result is :guilty(_)) == (@batch is some(batch) and batch.is_retry and @history.size == 1)
+  // A trial on a fresh worker settles the matter, so no entry is retried forever.
+  claim (result is :guilty(_))
+    == (@batch is some(batch) and batch.attempt is :trial and @history.size == 1)
 
   // No entry that it holds is forgotten.
   claim (result is :held_nothing) == (@batch is none)
@@ -139,7 +144,7 @@ pub fn Session.verdict(self) -> Verdict {
   }
 
   batch = @batch else return :held_nothing
-  if batch.is_retry and @batch_count == 1 { return :guilty(Guilt { number: batch.first }) }
+  if batch.attempt is :trial and @batch_count == 1 { return :guilty(Guilt { number: batch.first }) }
   :unclear(batch, likeliest: batch.first + min(@answers.size, batch.count - 1))
 }
 

@@ -89,8 +89,8 @@ test "the likeliest culprit is the entry that the worker had got to" {
   expect session.verdict() is :held_nothing
 }
 
-test "only a retry on a fresh worker is blamed" {
-  is_retry = each(false, true)
+test "only a trial on a fresh worker is blamed" {
+  attempt = each(Attempt.all)
   is_fresh = each(false, true)
   var session = greeted()
   if not is_fresh {
@@ -98,6 +98,6 @@ test "only a retry on a fresh worker is blamed" {
     _ = session.hear_output("1\ta\n0\tok\n")
   }
 
-  session.begin(Batch { first: 5, count: 1, is_retry })
-  expect (session.verdict() is :guilty(Guilt { number: 5 })) == (is_retry and is_fresh)
+  session.begin(Batch { first: 5, count: 1, attempt })
+  expect (session.verdict() is :guilty(Guilt { number: 5 })) == (attempt is :trial and is_fresh)
 }
