@@ -9,8 +9,9 @@
   the pool itself, so there's no resuming. A stopped run keeps what it wrote, and says how far it got.
 - **Is one trial enough to blame an entry?** It takes two falls: one when the worker had got to that
   entry, and then the trial on a fresh worker. If both are for unrelated reasons, such as two kills
-  from outside, that looks just like guilt. So does a tagger that copes with probes but with no real
-  entry, or stops reading once it has answered them. The reason in the reject file is the only clue.
+  from outside, that looks just like guilt, even if a worker fell before it read what it was sent.
+  So does a tagger that copes with probes but with no real entry, or stops reading once it has
+  answered them. The reason in the reject file is the only clue.
 
 ## Rules that must always hold
 1. Every entry ends up exactly once, in the output or in the reject file.

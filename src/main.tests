@@ -487,8 +487,14 @@ test "whatever fails, no entry is lost or repeated, or blamed without a trial of
     var kinds = copy one_crash
     for line in written_lines("bad") {
       number = line.cut('\t').0.to_int() else panic("a line begins with its number")
-      expect inputs.has("0\tword\n0\tword\n{number}\t{entries[number - 1]}\n0\tword\n")
-      expect inputs.count(input => input.contains("\n{number}\t")) >= 2
+      greeting = "0\tword\n0\tword\n"
+      trial = "{greeting}{number}\t{entries[number - 1]}\n0\tword\n"
+      deliveries = inputs.count(input => input.contains("\n{number}\t"))
+
+      // A fault may end the worker just as its trial is on the way, which the pool can't see.
+      is_mishap = line.contains("standard input") or line.contains("SIGKILL")
+      expect (inputs.has(trial) and deliveries >= 2)
+        or (is_mishap and inputs.has(greeting) and deliveries >= 1)
       kinds[number - 1] = :crash
     }
 
