@@ -130,6 +130,24 @@ test "half an answer isn't taken for a whole one" with scenarios {
   })
 }
 
+test "half of a long answer doesn't push out the reason for a crash" with scenarios {
+  with_entries(["cat"], () => {
+    Exec.register("tagger", Script {
+      steps: [
+        :read_until("0\tword\n0\tword\n"),
+        :stdout("0\tok\n0\tok\n"),
+        :read_until("0\tword\n"),
+        :stdout("1\t{"cat/NOUN ".repeat(400)}"),
+        :stderr("no lemma\n"),
+      ],
+      code: 1,
+    })
+
+    expect run_pool("-j 1").exit_code == 1
+    expect (read_file("bad") else "").contains("no lemma")
+  })
+}
+
 test "a worker that hangs is replaced, at the cost of two timeouts" with scenarios {
   with_entries(["cat", "!hang", "dog"], () => {
     began = Clock.monotonic()
@@ -211,6 +229,17 @@ test "a tagger that never starts stops the run at once, and nothing is blamed" w
     outcome = run_pool("-j 2 --start-timeout 3s")
     expect outcome.exit_code == 3 and outcome.stderr.count(message) == 2
     expect read_file("out") == "" and read_file("bad") == ""
+  })
+}
+
+test "a tagger's page of usage doesn't push out why it won't start" with scenarios {
+  with_entries(["cat"], () => {
+    Exec.register("tagger", Script {
+      steps: [:stderr("unknown option\n"), :sleep(1s), :stdout("usage\n".repeat(100))],
+      code: 2,
+    })
+
+    expect run_pool("-j 1").stderr.contains("unknown option")
   })
 }
 
