@@ -1,6 +1,6 @@
 // These tests run the real main on a simulated machine. Its workers are simulated processes too,
 // which run the practice tagger.
-import exec { Script }
+import exec { Script, ScriptStep }
 import sim
 import server/scenarios {
   power_loss, CommandResult, main_host, read_file, run_command, set_disk_fault, start_command, wait,
@@ -130,21 +130,55 @@ test "half an answer isn't taken for a whole one" with scenarios {
   })
 }
 
+// A tagger's steps as far as reading its first batch.
+const takes_a_batch: List<ScriptStep> = [
+  :read_until("0\tword\n0\tword\n"),
+  :stdout("0\tok\n0\tok\n"),
+  :read_until("0\tword\n"),
+]
+
 test "half of a long answer doesn't push out the reason for a crash" with scenarios {
   with_entries(["cat"], () => {
     Exec.register("tagger", Script {
-      steps: [
-        :read_until("0\tword\n0\tword\n"),
-        :stdout("0\tok\n0\tok\n"),
-        :read_until("0\tword\n"),
-        :stdout("1\t{"cat/NOUN ".repeat(400)}"),
-        :stderr("no lemma\n"),
-      ],
+      steps: takes_a_batch + [:stdout("1\t{"cat/NOUN ".repeat(400)}"), :stderr("no lemma\n")],
       code: 1,
     })
 
     expect run_pool("-j 1").exit_code == 1
     expect (read_file("bad") else "").contains("no lemma")
+  })
+}
+
+type WordCount = Int where 0 <= it <= 1000
+
+fn numbered_words(stem: Str, count: Int) -> Text {
+  List.filled_by(count, i => "{stem}{i},").join("")
+}
+
+test "the last words have the end of each stream, whatever is on the other" (
+  error_count: WordCount,
+  output_count: WordCount,
+  is_error_first: Bool,
+  is_line_finished: Bool,
+) with scenarios {
+  errors = numbered_words("e", error_count)
+  output = numbered_words("o", output_count)
+
+  // A finished line gets the worker killed, so nothing can be said after one.
+  ending: List<ScriptStep> = if is_error_first {
+    [:stderr(errors), :sleep(1s), :stdout(if is_line_finished { "{output}\n" } else { output })]
+  } else {
+    [:stdout(output), :sleep(1s), :stderr(errors)]
+  }
+
+  with_entries(["cat"], () => {
+    Exec.register("tagger", Script { steps: takes_a_batch + ending })
+    expect run_pool("-j 1").exit_code == 1
+    words = (read_file("bad") else "").split('\t').list()[2].trim()
+    expect words.contains(errors.last_bytes(1000)) and words.contains(output.last_bytes(1000))
+
+    // None of the 2 KiB is wasted, but for a line end.
+    expect min(errors.size + output.size, 2047) <= words.size <= 2048
   })
 }
 
