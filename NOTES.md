@@ -36,8 +36,9 @@
   mapped files. It can overshoot between two measurements. Pages that its processes share count for each.
 - A worker that's at fault is killed at once. At the end, workers see their input close and have 5 s
   to exit, and their exit codes are ignored.
-- Last words are the end of the worker's standard error, together with any output that broke the
-  protocol. Tabs, line ends, backslashes and unprintable bytes are written as `\t`, `\n`, `\\` and `\xNN`.
+- Last words are the end of the worker's standard error, and then the end of any output that broke
+  the protocol or was left unfinished. Each has half of the room, and whatever the other leaves.
+  Tabs, line ends, backslashes and unprintable bytes are written as `\t`, `\n`, `\\` and `\xNN`.
 - A worker that can't be sent a batch, because it has closed its input or hasn't read the last one,
   is killed. That doesn't count against the batch.
 - A worker that falls before it's given an entry has failed to start, and gets nothing blamed. Its

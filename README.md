@@ -73,7 +73,7 @@ stops early or is interrupted keeps what it wrote, and says which entry it had r
   its text is under 64 MiB. The text can pass that by the entry that filled it, and by the outcomes
   still to come. Those are at most (workers + 1) × batch, each no longer than `--max-answer`, or
   2,248 bytes for a reject. From a worker, at most one line of limited length is kept for each entry
-  that it holds, plus an unfinished one and 2 KiB of last words. The entry that's read ahead, the
+  that it holds, plus an unfinished one and 4 KiB of last words. The entry that's read ahead, the
   buffers for pipes and files, and getting these limits from the options are only tested.
 - **Columns.** Neither the reason nor the last words can break out of their column in the reject
   file. That they're the right ones, and that escaping loses nothing, is only tested.

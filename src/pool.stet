@@ -4,7 +4,8 @@ import exec
 import io
 import system
 import tasks
-import ./ledger { Capacity, Complaint, Finished, Ledger, Overrun }
+import ./last_words { LastWords }
+import ./ledger { Capacity, Finished, Ledger, Overrun }
 import ./lines
 import ./memory { Snapshot }
 import ./results { Results }
@@ -408,13 +409,15 @@ fn Pool.replace_worker(edit self, id: WorkerId, status: exec.ExitStatus) {
       @ledger.put_back(batch, likeliest)
     }
     :held_nothing => {
+      story = with_last_words(complaint.reason, fallen.session.last_words)
       if fallen.session.is_fresh() {
-        retry = retry_start(fallen.failed_starts + 1, complaint)
+        log("a worker failed to start: it {story}")
+        retry = retry_start(fallen.failed_starts + 1)
         if retry is some(vacancy) { @vacancies.push(vacancy) } else { @abandoned += 1 }
         return
       }
 
-      log("an idle worker {with_last_words(complaint)}")
+      log("an idle worker {story}")
     }
   }
 
@@ -423,8 +426,7 @@ fn Pool.replace_worker(edit self, id: WorkerId, status: exec.ExitStatus) {
 
 // A worker that falls before it's given an entry may be short of something that will come back,
 // such as memory or a network disk. So its place is tried again, less and less often.
-fn retry_start(failed_starts: Size, complaint: Complaint) -> Vacancy? {
-  log("a worker failed to start: it {with_last_words(complaint)}")
+fn retry_start(failed_starts: Size) -> Vacancy? {
   if failed_starts >= max_starts {
     log("giving up on that worker after {max_starts} tries")
     return none
@@ -433,9 +435,9 @@ fn retry_start(failed_starts: Size, complaint: Complaint) -> Vacancy? {
   Vacancy { failed_starts, due: Clock.monotonic() + 1s * (1 << (failed_starts - 1)) }
 }
 
-fn with_last_words(complaint: Complaint) -> Text {
-  words = lines.escape(complaint.last_words.trim().last_items(logged_bytes))
-  if words.is_empty() { complaint.reason } else { "{complaint.reason}, saying: {words}" }
+fn with_last_words(reason: Str, last_words: LastWords) -> Text {
+  words = lines.escape(last_words.excerpt(logged_bytes).trim())
+  if words.is_empty() { reason } else { "{reason}, saying: {words}" }
 }
 
 fn log(message: Str) { Log.line("tagpool: {system.unquoted_line(message)}") }

@@ -148,7 +148,7 @@ pub fn Session.verdict(self) -> Verdict {
   :unclear(batch, likeliest: batch.first + min(@answers.size, batch.count - 1))
 }
 
-pub fn Session.hear_error(edit self, chunk: [u8]) { @last_words.add(chunk) }
+pub fn Session.hear_error(edit self, chunk: [u8]) { @last_words.add_error(chunk) }
 
 // Takes the next piece of the worker's standard output, which may end anywhere. Fails with Babble,
 // and the offending output is then among the last words.
@@ -196,7 +196,7 @@ pub fn Session.hear_output(edit self, chunk: [u8]) -> Heard {
     @hear_piece(piece, ends_line: after is not none) catch babble {
       proof if after is some(more) { breach_is_final(self, heard + piece, more) }
       @give_up_on_line()
-      @last_words.add(rest)
+      @last_words.add_stray_output(rest)
       fail babble
     }
 
@@ -244,7 +244,7 @@ spec fn Session.number_due(self, line_index: Int) -> Int {
 
 // Adds a line that will never be finished to the last words.
 pub fn Session.give_up_on_line(edit self) {
-  @last_words.add(@partial_line)
+  @last_words.add_stray_output(@partial_line)
   @partial_line.clear()
   @has_lost_track = true
 }

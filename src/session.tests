@@ -77,7 +77,7 @@ test "the last words have the errors and the stray output, but no answers" {
   session.hear_error("warning\n")
   _ = session.hear_output("9\ta\nSegm")
   expect session.hear_output("entation fault\n") fails :out_of_turn
-  expect session.last_words.bytes == "warning\nSegmentation fault\n".bytes
+  expect session.last_words.excerpt(100) == "warning\nSegmentation fault\n".bytes
 }
 
 test "the likeliest culprit is the entry that the worker had got to" {

@@ -160,11 +160,14 @@ fn Worker.patience(self, timeouts: Timeouts) -> Duration {
 // Says why the worker went down, once its process has ended with this status.
 pub fn Worker.complaint(edit self, status: exec.ExitStatus) -> Complaint {
   claim result.text_bytes() <= max_complaint_bytes
-  claim result.last_words == @session.last_words.bytes
+  claim result.last_words == @session.last_words.excerpt(last_words.max_bytes)
 
   @session.give_up_on_line()
   reason = if @fault is some(fault) { describe_fault(fault) } else { describe_exit(status) }
-  Complaint { reason: reason.first_bytes(max_reason_bytes), last_words: @session.last_words.bytes }
+  Complaint {
+    reason: reason.first_bytes(max_reason_bytes),
+    last_words: @session.last_words.excerpt(last_words.max_bytes),
+  }
 }
 
 table describe_fault(fault: Fault) -> Text {
