@@ -386,6 +386,25 @@ test "a full disk stops the run" with scenarios {
   })
 }
 
+// These take several reads, and the first one holds up the rest for a second.
+const long_entries = ["!slow"] + List.filled_by(20, i => "{i}{"x".repeat(1000)}")
+
+// Runs the pool on the long entries, and meanwhile saves the dictionary in place with this text.
+fn run_while_saving(dictionary: Str) -> CommandResult {
+  process = start_command("run -i in -o out -r bad -j 1 --batch 1 tagger")
+  wait(500ms)
+  write_file("in", dictionary)
+  exit_code = process.wait_for_exit(1m) else panic("the run ends")
+  CommandResult { exit_code, stderr: process.stderr() }
+}
+
+test "a dictionary that's saved with a new first entry stops the run" with scenarios {
+  with_entries(long_entries.map(entry => entry[..]), () => {
+    outcome = run_while_saving("aardvark\n" + (read_file("in") else ""))
+    expect outcome.exit_code == 3 and outcome.stderr.contains("changed")
+  })
+}
+
 // What the practice tagger does with each kind of entry when it's fresh and has nothing else.
 // A guilty one has the reason that it's rejected for, and a part of its last words.
 table Kind | entry: Str | reason: Str?                       | last_words: Str {

@@ -67,6 +67,14 @@ for _ in 1 2 3 4 5 6; do head -c 900000 /dev/zero | tr '\0' x; echo; done > in
 pool 0 -j 2 cat
 cut -f2- out | cmp - in
 
+echo "A dictionary that's saved in place during a run stops it, before any mixed-up entry is written."
+{ echo '!slow'; seq 2 100000; } > in
+rm out
+(until [ -s started ]; do sleep 0.01; done; seq 5 200000 > in) &
+pool 3 -j 1 --backlog 10 sh -c 'echo yes > started; exec "$0" practice' "$PROGRAM"
+wait
+awk 'NR > 1 && $2 != NR "/NOUN" { exit 1 }' out || fail "an entry is from the new dictionary"
+
 echo "A dictionary that can't be read leaves earlier results alone."
 rm in
 mkdir in
