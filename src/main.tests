@@ -405,6 +405,33 @@ test "a dictionary that's saved with a new first entry stops the run" with scena
   })
 }
 
+type Offset = Int where 0 <= it <= 21_000
+
+test "however the dictionary is edited, the answers are those of the one that the run began with" (
+  at: Offset,
+  removed: Few?,
+  added: Few?,
+) with scenarios {
+  set_time_limit(120s)
+  with_entries(long_entries.map(entry => entry[..]), () => {
+    original = read_file("in") else ""
+    cut = min(at, original.size)
+    rest = original.last_bytes(max(original.size - cut - (removed else 0), 0))
+    edited = original.first_bytes(cut) + "y\n".repeat(added else 0) + rest
+    outcome = run_while_saving(edited)
+
+    count = written_lines("out").size
+    expect_files(long_entries[..count], List.filled(count, Kind.plain))
+    if outcome.exit_code == 0 {
+      expect count == long_entries.size
+    } else {
+      // Saving the same text, or adding to its end, is no reason to stop.
+      expect outcome.exit_code == 3 and not edited.starts_with(original)
+      expect outcome.stderr.contains("entries from {count + 1} on")
+    }
+  })
+}
+
 // What the practice tagger does with each kind of entry when it's fresh and has nothing else.
 // A guilty one has the reason that it's rejected for, and a part of its last words.
 table Kind | entry: Str | reason: Str?                       | last_words: Str {
