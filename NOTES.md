@@ -24,7 +24,10 @@
 
 ## Other rules
 - A blank line is an entry. An entry needn't be UTF-8, and loses only its LF or CR LF, or the file's
-  byte-order mark. Lines that are added to the dictionary during a run aren't read.
+  byte-order mark.
+- A run tags the dictionary as it was when the run began. Lines that are added to its end aren't
+  read. If its text is changed in place while there's more to read, the run stops before it writes
+  any entry from the new text. A change that keeps the file's size and time isn't noticed.
 - An entry may be any length, and is held in memory whole. The limit on answers still applies.
 - A batch's answers are used only if the worker then answers the probe that follows. So an entry that
   is answered and then crashes the tagger, or is answered with two lines, is rejected. The tagger may

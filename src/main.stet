@@ -5,6 +5,7 @@ import cli
 import io
 import sockets
 import unix
+import ./dictionary { Dictionary }
 import ./ledger { Capacity, Ledger }
 import ./pool
 import ./practice
@@ -90,7 +91,7 @@ fn tag_dictionary(options: Options) -> Ending {
     rejects: options.rejects.path(),
   }
 
-  dictionary = open_dictionary(paths.entries) catch e { return report("{e}", :not_started) }
+  dictionary = Dictionary.open(paths.entries) catch e { return report("{e}", :not_started) }
   var files = Results.open(paths, options.overwrite) catch e {
     return match e {
       results.Refusal(refusal) => report(refusal.message, :not_started)
@@ -112,14 +113,7 @@ fn tag_dictionary(options: Options) -> Ending {
   report("{tagged} tagged, {rejected} rejected", ending)
 }
 
-// Reading the first byte finds a folder or a bad disk before any earlier results are overwritten.
-fn open_dictionary(path: Path) -> io.Reader {
-  var reader = io.reader(path)
-  _ = reader.fill(1)
-  reader
-}
-
-fn fill_files(settings: pool.Settings, take dictionary: io.Reader, edit files: Results) -> Ending {
+fn fill_files(settings: pool.Settings, take dictionary: Dictionary, edit files: Results) -> Ending {
   proved require files.has_written(0)
 
   pool.run(settings, dictionary, edit files) catch e {

@@ -1,9 +1,9 @@
 // The event loop. It owns the workers, hands entries to the idle ones and writes what comes back.
 import children { Children }
 import exec
-import io
 import system
 import tasks
+import ./dictionary { Dictionary, Lookahead }
 import ./last_words { LastWords }
 import ./ledger { Capacity, Finished, Ledger, Overrun }
 import ./lines
@@ -58,12 +58,9 @@ data Vacancy { failed_starts: Size, due: MonotonicTime }
 
 fn Vacancy.new() -> Vacancy { Vacancy { failed_starts: 0, due: Clock.monotonic() } }
 
-// The dictionary's next entry is `late` if it comes from a pipe, and hasn't arrived in time.
-type Lookahead = ready(List<u8>) | late | ended
-
 type Pool {
   settings: Settings,
-  dictionary: io.Reader,
+  dictionary: Dictionary,
   // Reading one entry ahead shows when the dictionary has ended.
   next_entry: Lookahead,
   ledger: Ledger,
@@ -107,10 +104,10 @@ type Pool {
   }
 
 // Tags the whole dictionary, or fails with Stopped or an io.Error.
-pub fn run(settings: Settings, take dictionary: io.Reader, edit results: Results) {
+pub fn run(settings: Settings, take dictionary: Dictionary, edit results: Results) {
   proved require results.has_written(0)
 
-  next_entry = read_ahead(edit dictionary)
+  next_entry = dictionary.read_ahead()
   var pool = Pool {
     settings,
     dictionary,
@@ -160,6 +157,7 @@ fn Pool.work(edit self, edit results: Results) {
     if tasks.is_canceled() { fail Stopped.interrupted }
     while @processes.next() is some(event) { @handle(event) }
     if Clock.monotonic() >= @next_tick { @look_over_workers() }
+    @dictionary.check_unchanged()
     as_cleanup(() => @write_finished(edit results))
     @wait_for_entry()
   }
@@ -170,19 +168,10 @@ fn Pool.wait_for_entry(edit self) {
   claim identical(@ledger, old @ledger)
 
   while @next_entry is :late {
-    @next_entry = tasks.limit_waits(tick, () => read_ahead(edit @dictionary))
+    @next_entry = tasks.limit_waits(tick, () => @dictionary.read_ahead())
     if tasks.is_canceled() { fail Stopped.interrupted }
     @check_all_memory()
   }
-}
-
-fn read_ahead(edit dictionary: io.Reader) -> Lookahead {
-  line = dictionary.read_line() catch e {
-    if tasks.is_canceled() { return :late }
-    fail e
-  }
-
-  if take line is some(entry) { :ready(entry) } else { :ended }
 }
 
 fn Pool.write_finished(edit self, edit results: Results) {
@@ -324,7 +313,7 @@ fn Pool.read_batch(edit self) -> Batch? {
 
       :ready(entry) = @next_entry else break
       @ledger.admit(entry)
-      @next_entry = read_ahead(edit @dictionary)
+      @next_entry = @dictionary.read_ahead()
     }
   })
 
