@@ -386,6 +386,15 @@ test "a full disk stops the run" with scenarios {
   })
 }
 
+test "an output that's emptied during the run stops it" with scenarios {
+  with_entries(["cat", "!slow"], () => {
+    process = start_command("run -i in -o out -r bad -j 1 --batch 1 tagger")
+    wait(500ms)
+    write_file("out", "")
+    expect process.wait_for_exit(5s) == 3 and read_file("out") == ""
+  })
+}
+
 // These take several reads, and the first one holds up the rest for a second.
 const long_entries = ["!slow"] + List.filled_by(20, i => "{i}{"x".repeat(1000)}")
 
