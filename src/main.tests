@@ -395,6 +395,21 @@ test "an output that's emptied during the run stops it" with scenarios {
   })
 }
 
+test "a run never reports success once either file has lost or gained text" with scenarios {
+  with_entries(["cat", "!crash", "!slow", each("dog", "!crash")], () => {
+    process = start_command("run -i in -o out -r bad -j 1 --batch 1 tagger")
+    wait(700ms)
+    path = each("out", "bad")
+    text = read_file(path) else ""
+    meddled = each("", text.first_bytes(3), "a note\n{text}")
+    expect not text.is_empty()
+    write_file(path, meddled)
+
+    expect process.wait_for_exit(5s) == 3 and read_file(path) == meddled
+    expect process.stderr().contains("\"{path}\": ")
+  })
+}
+
 // These take several reads, and the first one holds up the rest for a second.
 const long_entries = ["!slow"] + List.filled_by(20, i => "{i}{"x".repeat(1000)}")
 
