@@ -51,6 +51,8 @@
   the time doesn't count against a worker.
 - The entries may come from a pipe, but the results can't go to one. The three files have to differ,
   and two runs can't write to the same file.
+- If another program changes the size of a result file, the run stops when it next writes there, or
+  fails at its end. A file that's removed or replaced is noticed only at the end.
 - Results are written as they come, and synced when the run ends. After a power cut or SIGKILL in the
   middle of a run, start it again, since the last line may be cut short.
 - A write that fails is taken back, so that no half line is left. If the disk refuses that too, the

@@ -116,9 +116,16 @@ fn tag_dictionary(options: Options) -> Ending {
 fn fill_files(settings: pool.Settings, take dictionary: Dictionary, edit files: Results) -> Ending {
   proved require files.has_written(0)
 
-  pool.run(settings, dictionary, edit files) catch e {
+  {
+    pool.run(settings, dictionary, edit files)
+    as_cleanup(() => files.check_unspoiled())
+  } catch e {
     return match e {
       pool.Stopped(stopped) => report(stopped.message, :stopped_early)
+      results.Spoiled(file) => report(
+        "{file.name} was changed by another program, so don't rely on what's in it",
+        :stopped_early,
+      )
       io.Error(error) => report("{error}", :stopped_early)
     }
   }

@@ -406,7 +406,7 @@ test "a run never reports success once either file has lost or gained text" with
     write_file(path, meddled)
 
     expect process.wait_for_exit(5s) == 3 and read_file(path) == meddled
-    expect process.stderr().contains("\"{path}\": ")
+    expect process.stderr().contains("\"{path}\" was changed by another program")
   })
 }
 

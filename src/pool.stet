@@ -103,7 +103,7 @@ type Pool {
     @ledger.released == old @ledger.released
   }
 
-// Tags the whole dictionary, or fails with Stopped or an io.Error.
+// Tags the whole dictionary, or fails with Stopped, results.Spoiled or an io.Error.
 pub fn run(settings: Settings, take dictionary: Dictionary, edit results: Results) {
   proved require results.has_written(0)
 

@@ -12,6 +12,9 @@ pub table Refusal | message: LogLine {
   would_overwrite | "the output or the reject file isn't empty (--overwrite replaces them)"
 }
 
+// Another program has changed this file during the run, which the lock doesn't prevent.
+pub data Spoiled { name: Text }
+
 // A whole backlog can be released at once, and shouldn't be copied into one buffer.
 const flush_bytes = 64 << 10
 
@@ -107,6 +110,12 @@ pub fn Results.flush(edit self) {
   @output.flush()
 }
 
+// Fails with Spoiled or an io.Error. A flush checks only the file that it writes to.
+pub fn Results.check_unspoiled(self) {
+  @output.check_unspoiled()
+  @rejects.check_unspoiled()
+}
+
 // Makes what has been flushed survive a power cut.
 pub fn Results.sync(self) {
   @output.file.sync()
@@ -125,6 +134,12 @@ fn LineFile.add(edit self, line: [u8]) {
   @pending_count += 1
 }
 
+// A device such as /dev/null has no size to go by.
+fn LineFile.check_unspoiled(self) {
+  stat = @file.stat()
+  if stat.kind is :file and stat.size != @size { fail Spoiled { name: @file.name } }
+}
+
 fn LineFile.flush(edit self) {
   claim @text() == (old self).text() and (fails or @pending.size == 0)
 
@@ -134,6 +149,7 @@ fn LineFile.flush(edit self) {
   }
 
   if @pending.is_empty() { return }
+  @check_unspoiled()
   @file.write_at(@size, @pending) catch e {
     // A full disk may have taken half a line, which would look like a whole answer.
     @file.resize(@size) catch other {

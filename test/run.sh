@@ -67,6 +67,12 @@ for _ in 1 2 3 4 5 6; do head -c 900000 /dev/zero | tr '\0' x; echo; done > in
 pool 0 -j 2 cat
 cut -f2- out | cmp - in
 
+echo "The rejects can be thrown away."
+printf '%s\n' '!crash' '!crash' cat > in
+code=0
+"$PROGRAM" run -i in -o out -r /dev/null --overwrite "$PROGRAM" practice 2> err || code=$?
+[ "$code" = 1 ] || fail "expected exit code 1, but got $code"
+
 echo "A dictionary that's saved in place during a run stops it, before any mixed-up entry is written."
 { echo '!slow'; seq 2 100000; } > in
 rm out
