@@ -42,6 +42,12 @@ pool 1 -j 2 --memory 100 sh -c '"$0" practice; exit' "$PROGRAM"
 expect_file out '1\tcat/NOUN\n3\tdog/NOUN\n'
 expect_file bad '2\tused more than 100 MiB of memory\tI need more memory\t!hog\n'
 
+echo "It still holds while the workers are exiting."
+echo cat > in
+pool 0 -j 1 --memory 100 sh -c 'cat; printf "1\t!hog\n" | "$0" practice & sleep 4; touch survived' \
+  "$PROGRAM"
+[ ! -e survived ] || fail "a worker of 1 GiB was left running"
+
 echo "A tagger that's too big from the start gets no entry blamed."
 pool 3 -j 1 --memory 10 sh -c 'model=$(head -c 20000000 /dev/zero | tr "\0" x); cat; exit'
 expect_file bad ''
