@@ -209,6 +209,23 @@ test "the memory limit is for each worker, which may use all of it" with scenari
   })
 }
 
+test "a worker that surges is killed at once, at any stage of a run" with scenarios {
+  set_time_limit(120s)
+
+  // Both take a second to start. Then one works and one is idle, and then both are slow to exit.
+  surge_at = Clock.monotonic() + 250ms + 500ms * each(0..8)
+  scenarios.run(
+    main,
+    autostart: false,
+    files: [("in", "!slow\n".bytes), ("/proc/uptime", [])],
+    other_programs: _ => simulated_tagger.run_with_surge(surge_at),
+    () => {
+      _ = run_pool("-j 2 --memory 100")
+      expect read_file("surged") is not none and read_file("survived") is none
+    },
+  )
+}
+
 test "a tagger that's too big from the start is given no entry" with scenarios {
   with_entries(["cat"], tagger_mib: 101, () => {
     outcome = run_pool("-j 1 --memory 100")

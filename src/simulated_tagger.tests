@@ -18,6 +18,31 @@ pub fn run(start_mib: Int) -> u8 {
   })
 }
 
+// Runs a tagger that's slow to start and to exit. If it's running at this moment, it takes a GiB,
+// and leaves a file to say so, and another if it's still alive two ticks later.
+pub fn run_with_surge(at: MonotonicTime) -> u8 {
+  _ = tasks.race(
+    () => surge(at),
+    () => {
+      _ = tasks.sleep(1s)
+      _ = run(start_mib: 10)
+      _ = tasks.sleep(3s)
+    },
+  )
+
+  0
+}
+
+fn surge(at: MonotonicTime) {
+  if Clock.monotonic() < at and tasks.sleep(at - Clock.monotonic()) is :woke {
+    show_memory(1024)
+    main_host().write_file("surged", "")
+    if tasks.sleep(200ms) is :woke { main_host().write_file("survived", "") }
+  }
+
+  _ = tasks.sleep(forever)
+}
+
 // Takes another GiB each second, for as long as it's allowed to.
 fn hog(start_mib: Int) {
   io.print_error("I need more memory")
