@@ -90,5 +90,6 @@ awk 'NR > 1 && $2 != NR "/NOUN" { exit 1 }' out || fail "an entry is from the ne
 echo "A dictionary that can't be read leaves earlier results alone."
 rm in
 mkdir in
+echo earlier > out
 pool 2 cat
-[ -s out ] || fail "the output was emptied"
+expect_file out 'earlier\n'
