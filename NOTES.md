@@ -38,7 +38,7 @@
 - A worker's memory is its private, shared and swapped pages, added up over its processes, without
   mapped files. It can overshoot between two measurements. Pages that its processes share count for each.
 - A worker that's at fault is killed at once. At the end, workers see their input close and have 5 s
-  to exit, and their exit codes are ignored.
+  to exit, within their memory limit, and their exit codes are ignored.
 - Last words are the end of the worker's standard error, and then the end of any output that broke
   the protocol or was left unfinished. Each has half of the room, and whatever the other leaves.
   Tabs, line ends, backslashes and unprintable bytes are written as `\t`, `\n`, `\\` and `\xNN`.

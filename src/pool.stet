@@ -151,7 +151,7 @@ fn Pool.work(edit self, edit results: Results) {
       fail Stopped.no_workers
     }
 
-    tasks.limit_waits(@next_tick - Clock.monotonic(), () => @processes.wait())
+    @wait_until_tick()
 
     // The same signal may have reached the workers, so their fall now says nothing about an entry.
     if tasks.is_canceled() { fail Stopped.interrupted }
@@ -161,6 +161,11 @@ fn Pool.work(edit self, edit results: Results) {
     as_cleanup(() => @write_finished(edit results))
     @wait_for_entry()
   }
+}
+
+// Returns sooner if there's an event. No wait may be longer, since a worker can grow at any time.
+fn Pool.wait_until_tick(edit self) {
+  tasks.limit_waits(@next_tick - Clock.monotonic(), () => @processes.wait())
 }
 
 // Time spent waiting for the dictionary isn't counted against the workers, but they can still grow.
@@ -431,7 +436,7 @@ fn with_last_words(reason: Str, last_words: LastWords) -> Text {
 
 fn log(message: Str) { Log.line("tagpool: {system.unquoted_line(message)}") }
 
-// Closes each worker's input, which asks it to exit, and kills those that don't.
+// Closes each worker's input, which asks it to exit, and kills those that don't or that grow.
 fn Pool.dismiss_workers(edit self) {
   for id, _ in @workers {
     @processes.close(id)
@@ -439,7 +444,12 @@ fn Pool.dismiss_workers(edit self) {
   }
 
   while not @processes.is_empty() and not tasks.is_canceled() {
-    @processes.wait()
+    @wait_until_tick()
     while @processes.next() is not none {}
+
+    // Every entry has been written, so workers that can't be measured needn't fail the run.
+    if Clock.monotonic() >= @next_tick {
+      @look_over_workers() catch _ { @processes.stop_all() }
+    }
   }
 }
