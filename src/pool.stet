@@ -357,6 +357,12 @@ fn Pool.hear_output(edit self, id: WorkerId, chunk: [u8]) {
 // Silence is counted in ticks and not by the clock. If the pool itself is held up, as by Ctrl-Z or
 // a slow disk, its workers may be blocked on their pipes, and that mustn't count against them.
 fn Pool.look_over_workers(edit self) {
+  // However long measuring takes, as on a machine with thousands of processes, a whole tick is then
+  // left for the work.
+  claim after Snapshot.read returned _ {
+    any Clock.monotonic() returned now { @next_tick == now + tick }
+  }
+
   @next_tick = Clock.monotonic() + tick
   @check_all_memory()
   for id in @workers.keys() {
