@@ -36,7 +36,9 @@
 - Only a finished answer resets the timeout. Time while the pool itself is suspended or blocked
   doesn't count.
 - A worker's memory is its private, shared and swapped pages, added up over its processes, without
-  mapped files. It can overshoot between two measurements. Pages that its processes share count for each.
+  mapped files. Pages that its processes share count for each.
+- Memory is measured after each tenth of a second of work, and can overshoot in between. On a machine
+  with thousands of processes the measuring itself takes as long again, which stretches timeouts too.
 - A worker that's at fault is killed at once. At the end, workers see their input close and have 5 s
   to exit, within their memory limit, and their exit codes are ignored.
 - Last words are the end of the worker's standard error, and then the end of any output that broke

@@ -39,7 +39,7 @@ Options go before the tagger's command:
 | `--backlog N` | 10000 | how far to get ahead of the oldest unfinished entry (64 MiB of text also fills it) |
 | `--timeout TIME` | 1m | for each answer |
 | `--start-timeout TIME` | 1m | for each of a new tagger's first two probes |
-| `--memory MIB` | 2048 | for each tagger, with all that it starts; measured ten times a second |
+| `--memory MIB` | 2048 | for each tagger, with all that it starts; measured up to ten times a second |
 | `--max-answer KIB` | 1024 | the longest line that a tagger may write |
 | `--probe ENTRY` | word | an entry that the tagger is known to cope with |
 | `--overwrite` | | replace result files that aren't empty |
@@ -87,4 +87,4 @@ has, and a worker is given a batch only when it's idle.
 the run. Simulated runs are compared with a model, with workers that crash, hang, grow too big and
 babble without end. Others inject kills, delays and disk errors. The scripts in test/ use real
 processes, signals and a stalled pipe, and measure the pool's own memory, which peaks at about 5 MiB
-for a million entries.
+for a million entries. slow/busy_machine.sh times it beside 10,000 other processes.

@@ -363,8 +363,8 @@ fn Pool.look_over_workers(edit self) {
     any Clock.monotonic() returned now { @next_tick == now + tick }
   }
 
-  @next_tick = Clock.monotonic() + tick
   @check_all_memory()
+  @next_tick = Clock.monotonic() + tick
   for id in @workers.keys() {
     @workers[id].count_silence(edit @processes, @settings.timeouts, tick)
   }
