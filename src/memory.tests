@@ -22,3 +22,11 @@ fn measure(threads: [Bool]) -> i128 {
 test "a process whose main thread has exited is still measured" {
   expect measure([false, true]) == 1 << 20
 }
+
+test "a process's memory counts once for as long as any thread is running" (
+  main_thread: Bool,
+  others: List<Bool>,
+) {
+  threads = [main_thread] + others
+  expect measure(threads) == if threads.has(true) { 1 << 20 } else { 0 }
+}
