@@ -17,11 +17,25 @@ pub fn Snapshot.read() -> Snapshot {
 
     // A process may be hidden, or may exit at any step of this read, with various errors. Any
     // that's missed is measured again in the next snapshot.
-    status = io.read("/proc/{pid}/status") catch _ { continue }
-    if parse_status(status) is some(usage) { snapshot.add(pid, usage) }
+    usage = read_usage(pid) catch _ { continue }
+    snapshot.add(pid, usage else continue)
   }
 
   snapshot
+}
+
+// A process whose main thread has exited looks like a zombie with no memory, though its other
+// threads may be running. Each of those shows the memory of the whole process.
+fn read_usage(pid: Int) -> Usage? {
+  status = io.read("/proc/{pid}/status")
+  if status.contains("\nState:\tZ") {
+    for thread in io.list_names("/proc/{pid}/task") {
+      usage = parse_status(io.read("/proc/{pid}/task/{thread}/status") catch _ { continue })
+      if usage is some(found) and found.bytes > 0 { return found }
+    }
+  }
+
+  parse_status(status)
 }
 
 fn Snapshot.add(edit self, pid: Int, usage: Usage) {
