@@ -10,7 +10,7 @@ import ./ledger { Capacity, Ledger }
 import ./pool
 import ./practice
 import ./results { Results }
-import ./session { Probe }
+import ./session { Probe, Session }
 import ./tagger { Tagger }
 import ./worker { Timeouts, Worker }
 
@@ -21,6 +21,9 @@ claim never uses Children.add except [Worker.start]
 // An entry gets its outcome only in these two, whose claims say which.
 claim never uses Ledger.tag except [pool.Pool.hear_output]
 claim never uses Ledger.reject except [pool.Pool.replace_worker]
+
+// A line is given up on only when it breaks the protocol, or when its worker has ended.
+claim never uses Session.give_up_on_line except [Session.hear_output, Worker.complaint]
 
 // Spreads dictionary entries across several running taggers.
 type Action =

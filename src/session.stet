@@ -66,9 +66,14 @@ pub type Session {
   // A batch's probe comes after all its entries.
   claim if @batch is some(batch) and @probes_due == 0 { @answers.size == batch.count }
   claim @has_lost_track or @has_taken_in(lines_of(@output))
+  // Nothing else, such as a warning on standard error, gets good output refused.
+  claim every method except [hear_output, give_up_on_line] {
+    @has_lost_track == old @has_lost_track
+  }
 
 pub fn Session.new(max_line_bytes: Size) -> Session {
   claim result.history.size == 0 and result.max_line_bytes == max_line_bytes
+  claim not result.has_lost_track
 
   Session { max_line_bytes }
 }

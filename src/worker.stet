@@ -125,6 +125,10 @@ pub fn Worker.hear_output(edit self, edit processes: Children<WorkerId>, chunk: 
     @session.batch == old @session.batch
   }
 
+  // Output that the session accepts is passed on, and isn't held against the worker.
+  claim (result is none) == (old @fault is not none or Session.hear_output failed _)
+  claim result is none or @fault is none
+
   if @fault is not none { return none }
   heard = @session.hear_output(chunk) catch babble {
     @kill(edit processes, :babbled(babble))
