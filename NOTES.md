@@ -11,7 +11,18 @@
   entry, and then the trial on a fresh worker. If both are for unrelated reasons, such as two kills
   from outside, that looks just like guilt, even if a worker fell before it read what it was sent.
   So does a tagger that copes with probes but with no real entry, or stops reading once it has
-  answered them. The reason in the reject file is the only clue.
+  answered them. The reason in the reject file is the only clue. So if a tagger's database goes down
+  in the night and it still answers probes, every remaining entry is rejected. The alternative is to
+  stop after some number of rejects in a row.
+- **Should pages that a tagger's processes share count once?** They count for each. So a tagger with
+  a 60 MiB model that forks for one entry is over `--memory 100`, and that entry is rejected. Counting
+  them once means walking each process's pages, which is slow for a large model.
+- **Should an entry have a longest length?** It has none, and is held in memory whole. So a file with
+  no LF in it, such as one whose lines end in CR alone, is one entry, and memory grows with the file.
+- **Should work go on while a pipe of entries is stalled?** It doesn't: answers aren't collected or
+  written until the next entry comes, so a slow pipe stretches timeouts, and a run that's interrupted
+  then loses those answers. Also, a pipe whose writer dies looks like a finished dictionary, and half
+  a last line is tagged as an entry. A file has neither problem.
 
 ## Rules that must always hold
 1. Every entry ends up exactly once, in the output or in the reject file.
@@ -28,7 +39,6 @@
 - A run tags the dictionary as it was when the run began. Lines that are added to its end aren't
   read. If its text is changed in place while there's more to read, the run stops before it writes
   any entry from the new text. A change that keeps the file's size and time isn't noticed.
-- An entry may be any length, and is held in memory whole. The limit on answers still applies.
 - A batch's answers are used only if the worker then answers the probe that follows. So an entry that
   is answered and then crashes the tagger, or is answered with two lines, is rejected. The tagger may
   see an entry more than once.
@@ -49,8 +59,10 @@
 - A worker that falls before it's given an entry has failed to start, and gets nothing blamed. Its
   place is tried 8 times over about two minutes, and is then left empty. The run stops if no worker
   can go on, and at once if none has ever started and none is still trying.
-- While a pipe of entries is stalled, the pool only watches its workers' memory. Answers wait, and
-  the time doesn't count against a worker.
+- Memory is still measured while a pipe of entries is stalled, but not while the pool is suspended,
+  or blocked by a disk or by whatever reads its messages.
+- Each worker has a `stet-exec` process, which ends all that the worker started. If that's killed
+  from outside, the worker dies, but processes that it started can outlive the run.
 - The entries may come from a pipe, but the results can't go to one. The three files have to differ,
   and two runs can't write to the same file.
 - If another program changes the size of a result file, the run stops when it next writes there, or
