@@ -49,32 +49,33 @@ singly. The entry that it had got to goes on trial, on a worker that has seen no
 rejected only if it brings that one down too.
 
 The exit code is 0 if everything was tagged, 1 if the run finished with rejects, 2 if it couldn't
-begin, and 3 if it stopped early, as when the disk is full or the tagger won't start. A run that
-stops early or is interrupted keeps what it wrote, and says which entry it had reached.
+begin, and 3 if it stopped early, as when the disk is full, the tagger won't start or the dictionary
+is edited in place. A run that stops early or is interrupted keeps what it wrote, and says which entry
+it had reached.
 
 ## What's proved, and what's tested
 **Proved,** and where each proof stops:
-- **Once, and in order.** Entries are written in the order that they were taken in, none skipped and
-  none twice, each as its own line in the right file. A run that finishes has written them all.
-  Reading the dictionary into entries, syncing, and what's left after a failed write are only tested.
+- **Once, and in order.** Each entry that the pool takes in is written once, in order, as its own line
+  in the right file. A run that finishes has written them all. Reading the dictionary, syncing,
+  cleaning up after a failed write, and noticing that another program changed a file are only tested.
 - **Each answer is its entry's own.** A worker is sent each entry's text under its number. The answer
   is the line that came back under that number, and counts only once the probe after it is answered.
-  A worker's output is refused exactly when it breaks the protocol, however it's cut up. Passing each
-  piece of output to the right worker's record is only tested.
-- **Blame.** An entry is rejected only if it was on trial, and the one entry that the fallen worker
-  was ever sent. Otherwise all that the worker held is put back. "Sent" means accepted for its input,
-  since the pool can't see what a tagger reads. Nor can it tell why a worker fell (see NOTES.md).
-- **No entry is stranded.** An entry that's out is held by exactly one worker that the pool still has.
-  A fallen worker's place is kept for a replacement, unless it's abandoned after failed starts. Each
-  entry that waits for a fresh worker has one to itself, running or still to be started, less one for
-  each abandoned place. The pool decides that it can't go on only if a place has been abandoned, or no
-  entry was ever sent. Counting the failed starts, and that a run ends at all, are only tested.
-- **Bounded backlog.** It never has more entries than `--backlog`, and takes in another only while
-  its text is under 64 MiB. The text can pass that by the entry that filled it, and by the outcomes
-  still to come. Those are at most (workers + 1) × batch, each no longer than `--max-answer`, or
-  2,248 bytes for a reject. From a worker, at most one line of limited length is kept for each entry
-  that it holds, plus an unfinished one and 4 KiB of last words. The entry that's read ahead, the
-  buffers for pipes and files, and getting these limits from the options are only tested.
+  A worker's output is refused exactly when it breaks the protocol, or the worker is already being
+  killed. Telling which worker a piece of output came from is only tested.
+- **Blame.** An entry is rejected only if it was on trial, and was the only entry ever sent to the
+  worker that fell. After any other fall, all that the worker held is put back to be retried. The pool
+  can't see whether the tagger read the entry, or why it fell (see NOTES.md).
+- **No entry is stranded.** An entry that has been handed out is with exactly one worker. A fallen
+  worker's place is kept for a replacement, unless the tagger keeps failing to start there. Until a
+  place is given up like that, every entry that needs a fresh worker has one coming. The pool stops
+  for lack of workers only if it has given up a place, or has never sent an entry. Counting the
+  failed starts, and that a run ends at all, are only tested.
+- **Bounded backlog.** The pool never holds more entries than `--backlog`, and takes in another only
+  while it holds under 64 MiB of text. It can pass that by one entry, of any length, and by the results
+  still to come. There are at most (workers + 1) × batch of those, each no longer than `--max-answer`,
+  or 2,248 bytes for a reject. However much a worker writes, the pool keeps one answer for each entry
+  that it holds, one unfinished line and 4 KiB of last words. The entry that's read ahead, the buffers
+  for pipes and files, and getting these limits from the options are only tested.
 - **Columns.** Neither the reason nor the last words can break out of their column in the reject
   file. That they're the right ones, and that escaping loses nothing, is only tested.
 
