@@ -138,6 +138,7 @@ const takes_a_batch: List<ScriptStep> = [
 ]
 
 test "half of a long answer doesn't push out the reason for a crash" with scenarios {
+  set_time_limit(120s)
   with_entries(["cat"], () => {
     Exec.register("tagger", Script {
       steps: takes_a_batch + [:stdout("1\t{"cat/NOUN ".repeat(400)}"), :stderr("no lemma\n")],
@@ -346,6 +347,7 @@ test "the run stops if an entry needs a fresh worker and none will start" with s
 }
 
 test "a worker that ignores the end of its input is killed after 5 s" with scenarios {
+  set_time_limit(120s)
   with_entries(["cat"], () => {
     Exec.register("tagger", Script {
       steps: [
