@@ -1,28 +1,13 @@
 # Notes
 
 ## Open questions
-- **Can the tagger be asked to repeat a number?** The spec leaves framing open. With bare lines, one
-  extra or missing line would shift every later answer onto the wrong entry, and nobody could tell.
-  So each line has a number, which the answer has to repeat. A tagger that can't do that needs a
-  small wrapper.
-- **Should a run that was stopped be resumed?** The spec is about taggers that crash, and not about
-  the pool itself, so there's no resuming. A stopped run keeps what it wrote, and says how far it got.
-- **Is one trial enough to blame an entry?** It takes two falls: one when the worker had got to that
-  entry, and then the trial on a fresh worker. If both are for unrelated reasons, such as two kills
-  from outside, that looks just like guilt, even if a worker fell before it read what it was sent.
-  So does a tagger that copes with probes but with no real entry, or stops reading once it has
-  answered them. The reason in the reject file is the only clue. So if a tagger's database goes down
-  in the night and it still answers probes, every remaining entry is rejected. The alternative is to
-  stop after some number of rejects in a row.
+- **Should a run that was stopped be resumed?** The owner has left that for a later ticket. Until
+  then, a stopped run keeps what it wrote, and says how far it got.
 - **Should pages that a tagger's processes share count once?** They count for each. So a tagger with
   a 60 MiB model that forks for one entry is over `--memory 100`, and that entry is rejected. Counting
   them once means walking each process's pages, which is slow for a large model.
 - **Should an entry have a longest length?** It has none, and is held in memory whole. So a file with
   no LF in it, such as one whose lines end in CR alone, is one entry, and memory grows with the file.
-- **Should work go on while a pipe of entries is stalled?** It doesn't: answers aren't collected or
-  written until the next entry comes, so a slow pipe stretches timeouts, and a run that's interrupted
-  then loses those answers. Also, a pipe whose writer dies looks like a finished dictionary, and half
-  a last line is tagged as an entry. A file has neither problem.
 
 ## Rules that must always hold
 1. Every entry ends up exactly once, in the output or in the reject file.
@@ -39,9 +24,17 @@
 - A run tags the dictionary as it was when the run began. Lines that are added to its end aren't
   read. If its text is changed in place while there's more to read, the run stops before it writes
   any entry from the new text. A change that keeps the file's size and time isn't noticed.
+- Work may wait while a pipe of entries is stalled, which stretches timeouts, and a run that's
+  interrupted then loses the answers that it hadn't collected. A pipe's end is the dictionary's end.
+- A tagger has to repeat each line's number, or one extra or missing line would shift every later
+  answer onto the wrong entry. One that can't do that needs a small wrapper.
 - A batch's answers are used only if the worker then answers the probe that follows. So an entry that
   is answered and then crashes the tagger, or is answered with two lines, is rejected. The tagger may
   see an entry more than once.
+- One trial is enough. An entry is rejected after two falls: one when a worker had got to it, and
+  then its trial on a fresh worker. That holds whatever caused them, even two kills from outside, and
+  even if a worker fell before it read what it was sent.
+- Many rejects in a row don't stop a run, since bad entries sit together in a sorted dictionary.
 - An entry that only does harm later, to other entries, is tagged, and so are they.
 - Only a finished answer resets the timeout. Time while the pool itself is suspended or blocked
   doesn't count.

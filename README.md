@@ -48,6 +48,16 @@ A worker that dies, hangs, babbles or grows too big is replaced, and its whole b
 singly. The entry that it had got to goes on trial, on a worker that has seen no other entry, and is
 rejected only if it brings that one down too.
 
+Many rejects in a row don't stop a run. So **choose a `--probe` that needs everything the tagger
+depends on,** such as its database. If that goes down in the night, new taggers then fail to start,
+and the run waits or stops. A tagger that still answered its probes would get every entry rejected.
+
+The entries may come from a pipe, as with `-i /dev/stdin`, with two limits that a file doesn't have:
+- Work may wait while the pipe is stalled. Answers aren't collected or written until the next entry
+  comes, and timeouts stretch.
+- The pipe's end is the dictionary's end. If its writer dies, the run finishes as usual, and half a
+  last line is tagged as an entry.
+
 The exit code is 0 if everything was tagged, 1 if the run finished with rejects, 2 if it couldn't
 begin, and 3 if it stopped early, as when the disk is full, the tagger won't start or the dictionary
 is edited in place. A run that stops early or is interrupted keeps what it wrote, and says which entry
