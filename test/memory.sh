@@ -47,3 +47,8 @@ pool_within 1 100 -j 4 --batch 2 --timeout 4s sh -c 'while read -r number entry;
   if [ "$number" = 0 ]; then echo; else cat long; fi
 done'
 [ "$(wc -l < out)" = 599 ] || fail "expected 599 answers"
+
+echo "A dictionary of 100 MB whose lines end in CR alone."
+yes headword | head -c 100000000 | tr '\n' '\r' > in
+pool_within 2 80 cat
+grep -q 'entry 1 .*--max-entry' err || fail "it didn't name the entry"
