@@ -8,6 +8,7 @@ import xxh { Xxh64 }
 pub type Lookahead = ready(List<u8>) | late | ended
 
 pub type Dictionary {
+  pub readonly max_entry_bytes: Size,
   file: io.File,
   reader: io.Reader,
   // A pipe has none, since it can't change.
@@ -20,16 +21,18 @@ pub type Dictionary {
 data Original { size: Size, checksum: u64, stat: io.Stat }
 
 // Reading the first byte finds a folder or a bad disk before any earlier results are overwritten.
-pub fn Dictionary.open(path: Path) -> Dictionary {
+pub fn Dictionary.open(path: Path, max_entry_bytes: Size) -> Dictionary {
   file = io.open(path)
   stat = file.stat()
   var reader = file.reader()
   original = reader.size().map(size => Original { size, checksum: checksum(file, size), stat })
   _ = reader.fill(1)
-  Dictionary { file, reader, original }
+  Dictionary { max_entry_bytes, file, reader, original }
 }
 
 pub fn Dictionary.read_ahead(edit self) -> Lookahead {
+  claim if succeeds and result is :ready(entry) { entry.size <= @max_entry_bytes }
+
   line = @reader.read_line() catch e {
     if tasks.is_canceled() { return :late }
     fail e

@@ -24,9 +24,10 @@ data Slot { entry: List<u8>, stage: Stage }
 // No more is handed out once the ledger has this many entries, or this many bytes.
 pub data Capacity { entries: Size, bytes: Size } where entries > 0, bytes > 0
 
-// Outcomes still come in once the ledger is full. Its user promises that no more than this many
-// entries will be without one at a time, and that none will be larger than this.
-pub spec data Overrun { entries: Int, bytes_each: Int }
+// The entry that fills the ledger may not fit, and outcomes still come in after it. Its user
+// promises that no entry will be longer than `longest_entry`, that no more than `entries` will be
+// without an outcome at a time, and that no outcome will be larger than `bytes_each`.
+pub spec data Overrun { longest_entry: Int, entries: Int, bytes_each: Int }
 
 pub type Ledger {
   pub readonly capacity: Capacity,
@@ -43,7 +44,7 @@ pub type Ledger {
 }
   claim @slots.size <= @capacity.entries
   claim @bytes == @text_bytes()
-  // The text exceeds the capacity by no more than the entry that filled it, and the overrun.
+  // The text exceeds the capacity by no more than the overrun, whatever the entries are.
   claim @text_bytes() <= @max_bytes()
   // That will still be so when every entry has its outcome.
   claim @overrun.bytes_each >= 0
@@ -78,7 +79,7 @@ spec fn Outcome.text_bytes(self) -> Int {
 pub spec fn Complaint.text_bytes(self) -> Int { @reason.size + @last_words.size }
 
 spec fn Ledger.max_bytes(self) -> Int {
-  @capacity.bytes + (@history.last()?.size else 0) + @overrun.entries * @overrun.bytes_each
+  @capacity.bytes + @overrun.longest_entry + @overrun.entries * @overrun.bytes_each
 }
 
 pub spec fn Ledger.held_count(self) -> Int { @slots.count(slot => slot.stage is :with_worker(_)) }
@@ -87,7 +88,7 @@ pub spec fn Ledger.held_count(self) -> Int { @slots.count(slot => slot.stage is 
 pub spec fn Ledger.open_count(self) -> Int { @unsent_count + @held_count() + @waiting_count }
 
 pub fn Ledger.new(capacity: Capacity, overrun: ProofOnly<Overrun>) -> Ledger {
-  proved require overrun.entries >= 0 and overrun.bytes_each >= 0
+  proved require overrun.longest_entry >= 0 and overrun.entries >= 0 and overrun.bytes_each >= 0
   claim result.capacity == capacity and result.history.size == 0
 
   Ledger { capacity, overrun }
@@ -147,6 +148,7 @@ pub spec fn Ledger.trial_count(self) -> Int {
 // Takes in the dictionary's next entry.
 pub fn Ledger.admit(edit self, take entry: List<u8>) {
   proved require @has_room() and @open_count() < @overrun.entries
+  proved require entry.size <= @overrun.longest_entry
   claim @held_count() == (old self).held_count() and @waiting_count == old @waiting_count
   claim @history == old @history + [old entry] and @released == old @released
   claim @trial_count() == (old self).trial_count()

@@ -9,7 +9,8 @@ fn ledger_of(
   entries: [Str],
   capacity: Capacity = Capacity { entries: 100, bytes: 1000 },
 ) -> Ledger {
-  var ledger = Ledger.new(capacity, proof_only(Overrun { entries: 100, bytes_each: 100 }))
+  var ledger =
+    Ledger.new(capacity, proof_only(Overrun { longest_entry: 1000, entries: 100, bytes_each: 100 }))
   for entry in entries { ledger.send(entry) }
   ledger
 }

@@ -43,6 +43,7 @@ data Options {
   timeout: Timeout = 1m,        // how long a tagger may take over one entry
   start_timeout: Timeout = 1m,  // how long a tagger may take to start
   memory: Count = 2048,         // how much memory a tagger may use, in MiB
+  max_entry: Count = 16_384,    // the longest entry that the dictionary may have, in KiB
   max_answer: Count = 1024,     // the longest line that a tagger may write, in KiB
   probe: Probe = "word",        // a harmless entry, for checking that a tagger is well
   tagger: cli.Setting,
@@ -55,6 +56,7 @@ Options is cli.Cli {
   rejects as "-r --rejects FILE"
   workers as "-j --workers N"
   memory as "--memory MIB"
+  max_entry as "--max-entry KIB"
   max_answer as "--max-answer KIB"
   probe as "--probe ENTRY"
   tagger as "TAGGER"
@@ -94,7 +96,10 @@ fn tag_dictionary(options: Options) -> Ending {
     rejects: options.rejects.path(),
   }
 
-  dictionary = Dictionary.open(paths.entries) catch e { return report("{e}", :not_started) }
+  dictionary = Dictionary.open(paths.entries, options.max_entry * 1024) catch e {
+    return report("{e}", :not_started)
+  }
+
   var files = Results.open(paths, options.overwrite) catch e {
     return match e {
       results.Refusal(refusal) => report(refusal.message, :not_started)

@@ -26,10 +26,11 @@ pub data Settings {
   memory_mib: Size,
 } where workers > 0, batch_size > 0
 
-// What may still come in once the ledger is full: a batch from each worker and one that's on offer,
-// with the longest answers or complaints.
-spec fn Settings.overrun(self) -> Overrun {
+// What may take the ledger past its capacity: the entry that fills it, and then a batch from each
+// worker and one that's on offer, with the longest answers or complaints.
+spec fn Settings.overrun(self, longest_entry: Int) -> Overrun {
   Overrun {
+    longest_entry,
     entries: (@workers + 1) * @batch_size,
     bytes_each: max(@max_line_bytes, max_complaint_bytes),
   }
@@ -91,8 +92,10 @@ type Pool {
   // Each entry that's waiting for a fresh worker has one to itself, which is running or will be
   // started, unless that place has been abandoned.
   claim @ledger.trial_count() <= fresh_count(@workers) + @vacancies.size + @abandoned
-  // The ledger's limits come from the settings, and the workers keep within them.
-  claim @ledger.capacity == @settings.capacity and @ledger.overrun == @settings.overrun()
+  // The ledger's limits come from the options, and the dictionary and the workers keep within them.
+  claim @ledger.capacity == @settings.capacity
+    and @ledger.overrun == @settings.overrun(@dictionary.max_entry_bytes)
+  claim if @next_entry is :ready(entry) { entry.size <= @dictionary.max_entry_bytes }
   claim @ledger.held_count() == held_count(@workers)
     and @ledger.unsent_count <= @settings.batch_size
   claim every _, worker in @workers {
@@ -107,12 +110,13 @@ type Pool {
 pub fn run(settings: Settings, take dictionary: Dictionary, edit results: Results) {
   proved require results.has_written(0)
 
+  ledger = Ledger.new(settings.capacity, proof_only(settings.overrun(dictionary.max_entry_bytes)))
   next_entry = dictionary.read_ahead()
   var pool = Pool {
     settings,
     dictionary,
     next_entry,
-    ledger: Ledger.new(settings.capacity, proof_only(settings.overrun())),
+    ledger,
     // A worker is sent one batch at a time, so nothing has to queue behind another.
     processes: Children<WorkerId>.new(max_queued_bytes: 0),
     vacancies: List.filled(settings.workers, Vacancy.new()),
