@@ -6,21 +6,21 @@
 - **Should pages that a tagger's processes share count once?** They count for each. So a tagger with
   a 60 MiB model that forks for one entry is over `--memory 100`, and that entry is rejected. Counting
   them once means walking each process's pages, which is slow for a large model.
-- **Should an entry have a longest length?** It has none, and is held in memory whole. So a file with
-  no LF in it, such as one whose lines end in CR alone, is one entry, and memory grows with the file.
 
 ## Rules that must always hold
 1. Every entry ends up exactly once, in the output or in the reject file.
 2. Answers are written in the dictionary's order, and each belongs to its own entry.
-3. An entry is blamed only if it brings down a fresh worker by itself. Its neighbors get tagged.
+3. An entry is blamed only if it brings down a fresh worker by itself, so never for its length
+   alone. Its neighbors get tagged.
 4. A rejected entry has the tagger's last words beside it.
-5. Memory stays bounded, however long the dictionary is and however much a worker babbles. When slow
-   work holds up the line, no more is handed out.
+5. The pool's memory stays bounded by its options, whatever bytes the dictionary holds and however
+   much a worker babbles. When slow work holds up the line, no more is handed out.
 6. A worker that dies, hangs or exceeds its memory limit is replaced, and none outlives the run.
 
 ## Other rules
 - A blank line is an entry. An entry needn't be UTF-8, and loses only its LF or CR LF, or the file's
-  byte-order mark.
+  byte-order mark. A CR that no LF follows is part of the entry, even at the end of the dictionary.
+- A pipe's line is too long as soon as what has come of it can't fit, without waiting for more.
 - A run tags the dictionary as it was when the run began. Lines that are added to its end aren't
   read. If its text is changed in place while there's more to read, the run stops before it writes
   any entry from the new text. A change that keeps the file's size and time isn't noticed.

@@ -40,6 +40,7 @@ Options go before the tagger's command:
 | `--timeout TIME` | 1m | for each answer |
 | `--start-timeout TIME` | 1m | for each of a new tagger's first two probes |
 | `--memory MIB` | 2048 | for each tagger, with all that it starts; measured up to ten times a second |
+| `--max-entry KIB` | 16384 | the longest entry, not counting its line end or the file's byte-order mark |
 | `--max-answer KIB` | 1024 | the longest line that a tagger may write |
 | `--probe ENTRY` | word | an entry that the tagger is known to cope with |
 | `--overwrite` | | replace result files that aren't empty |
@@ -51,6 +52,12 @@ rejected only if it brings that one down too.
 Many rejects in a row don't stop a run. So **choose a `--probe` that needs everything the tagger
 depends on,** such as its database. If that goes down in the night, new taggers then fail to start,
 and the run waits or stops. A tagger that still answered its probes would get every entry rejected.
+
+An entry that's longer than `--max-entry` is never cut, split, sent to a tagger or rejected, and the
+message names the first one. Only LF or CR LF ends an entry, so a file whose lines end in CR alone is
+one long entry. A file is checked before any tagger starts or any result file is touched (exit 2).
+From a pipe, the earlier entries are tagged or rejected first, and then the run stops (exit 3). If
+your entries are long and the answers repeat them, raise `--max-answer` to match.
 
 The entries may come from a pipe, as with `-i /dev/stdin`, with two limits that a file doesn't have:
 - Work may wait while the pipe is stalled. Answers aren't collected or written until the next entry
@@ -66,8 +73,12 @@ it had reached.
 ## What's proved, and what's tested
 **Proved,** and where each proof stops:
 - **Once, and in order.** Each entry that the pool takes in is written once, in order, as its own line
-  in the right file. A run that finishes has written them all. Reading the dictionary, syncing,
-  cleaning up after a failed write, and noticing that another program changed a file are only tested.
+  in the right file. A run that finishes has written them all, and so has one that stops at a pipe's
+  long entry. Reading the dictionary, syncing, cleaning up after a failed write, and noticing that
+  another program changed a file are only tested.
+- **No long entry.** The pool takes in no entry that's longer than `--max-entry`, so none is sent or
+  rejected. That no entry is cut, that a shorter one is never refused, and that a file is refused
+  before the run begins are only tested.
 - **Each answer is its entry's own.** A worker is sent each entry's text under its number. The answer
   is the line that came back under that number, and counts only once the probe after it is answered.
   A worker's output is refused exactly when it breaks the protocol, or the worker is already being
@@ -81,11 +92,12 @@ it had reached.
   for lack of workers only if it has given up a place, or has never sent an entry. Counting the
   failed starts, and that a run ends at all, are only tested.
 - **Bounded backlog.** The pool never holds more entries than `--backlog`, and takes in another only
-  while it holds under 64 MiB of text. It can pass that by one entry, of any length, and by the results
-  still to come. There are at most (workers + 1) × batch of those, each no longer than `--max-answer`,
-  or 2,248 bytes for a reject. However much a worker writes, the pool keeps one answer for each entry
-  that it holds, one unfinished line and 4 KiB of last words. The entry that's read ahead, the buffers
-  for pipes and files, and getting these limits from the options are only tested.
+  while it holds under 64 MiB of text. It can pass that by `--max-entry`, and by the results still
+  to come. There are at most (workers + 1) × batch of those, each no longer than `--max-answer`, or
+  2,248 bytes for a reject. One more entry is read ahead. However much a worker writes, the pool keeps
+  one answer for each entry that it holds, one unfinished line and 4 KiB of last words. The buffers
+  for pipes and files, including the one for an unfinished entry, and getting these limits from the
+  options are only tested.
 - **Columns.** Neither the reason nor the last words can break out of their column in the reject
   file. That they're the right ones, and that escaping loses nothing, is only tested.
 
@@ -98,4 +110,5 @@ has, and a worker is given a batch only when it's idle.
 the run. Simulated runs are compared with a model, with workers that crash, hang, grow too big and
 babble without end. Others inject kills, delays and disk errors. The scripts in test/ use real
 processes, signals and a stalled pipe, and measure the pool's own memory, which peaks at about 5 MiB
-for a million entries. slow/busy_machine.sh times it beside 10,000 other processes.
+for a million entries, and at a few hundred for entries of 16 MiB. slow/busy_machine.sh times it
+beside 10,000 other processes.

@@ -4,8 +4,18 @@ import io
 import tasks
 import xxh { Xxh64 }
 
-// The next entry is `late` if it comes from a pipe, and hasn't arrived in time.
-pub type Lookahead = ready(List<u8>) | late | ended
+// The next entry is `late` if it comes from a pipe, and hasn't arrived in time. Nothing is read
+// after one that's `too_long`.
+pub type Lookahead = ready(List<u8>) | late | too_long | ended
+
+// This entry is the first that's longer than the limit.
+pub data EntryTooLong { number: Int }
+
+pub fn EntryTooLong.message(self) -> LogLine {
+  "entry {@number} is longer than --max-entry allows (only LF or CR LF ends an entry)"
+}
+
+const byte_order_mark: [u8] = [0xef, 0xbb, 0xbf]
 
 pub type Dictionary {
   pub readonly max_entry_bytes: Size,
@@ -20,11 +30,16 @@ pub type Dictionary {
 // The file's text when it was opened, and how the file looked when it was last found to have that.
 data Original { size: Size, checksum: u64, stat: io.Stat }
 
-// Reading the first byte finds a folder or a bad disk before any earlier results are overwritten.
+// Fails with EntryTooLong or an io.Error. A folder, a bad disk or a file's long entry is found
+// here, before any earlier results are overwritten.
 pub fn Dictionary.open(path: Path, max_entry_bytes: Size) -> Dictionary {
   file = io.open(path)
   stat = file.stat()
   var reader = file.reader()
+  if reader.size() is some(size) and size > max_entry_bytes {
+    check_lengths(file.reader(max_bytes: size), max_entry_bytes)
+  }
+
   original = reader.size().map(size => Original { size, checksum: checksum(file, size), stat })
   _ = reader.fill(1)
   Dictionary { max_entry_bytes, file, reader, original }
@@ -33,12 +48,41 @@ pub fn Dictionary.open(path: Path, max_entry_bytes: Size) -> Dictionary {
 pub fn Dictionary.read_ahead(edit self) -> Lookahead {
   claim if succeeds and result is :ready(entry) { entry.size <= @max_entry_bytes }
 
-  line = @reader.read_line() catch e {
+  read_entry(edit @reader, @max_entry_bytes) catch e {
     if tasks.is_canceled() { return :late }
     fail e
   }
+}
 
-  if take line is some(entry) { :ready(entry) } else { :ended }
+fn check_lengths(take reader: io.Reader, max_bytes: Size) {
+  var number = 1
+  loop {
+    match read_entry(edit reader, max_bytes) {
+      :ready(_) => number += 1
+      :too_long => fail EntryTooLong { number }
+      :late | :ended => return
+    }
+  }
+}
+
+// read_line's own limit wouldn't do. It counts the line end, so it would need room to spare, and
+// would then wait forever on a pipe that stalls just past the longest length.
+fn read_entry(edit reader: io.Reader, max_bytes: Size) -> Lookahead {
+  var searched = 0
+  while not reader.buffered()[searched..].has('\n') {
+    if least_entry_size(reader.buffered(), reader.position()) > max_bytes { return :too_long }
+    searched = reader.buffered().size
+    if reader.fill(searched + 1) == searched { break }
+  }
+
+  entry = reader.read_line() else return :ended
+  if entry.size > max_bytes { :too_long } else { :ready(entry) }
+}
+
+// How much of an unfinished line at this offset is sure to be entry. A last CR may begin its CR LF.
+fn least_entry_size(line: [u8], offset: Int) -> Size {
+  text = if offset == 0 { line.strip_prefix(byte_order_mark) else line } else { line }
+  (text.strip_suffix("\r") else text).size
 }
 
 // Fails unless all that has been read is the original's. Adding to the file's end is harmless,

@@ -5,7 +5,7 @@ import cli
 import io
 import sockets
 import unix
-import ./dictionary { Dictionary }
+import ./dictionary { Dictionary, EntryTooLong }
 import ./ledger { Capacity, Ledger }
 import ./pool
 import ./practice
@@ -97,7 +97,10 @@ fn tag_dictionary(options: Options) -> Ending {
   }
 
   dictionary = Dictionary.open(paths.entries, options.max_entry * 1024) catch e {
-    return report("{e}", :not_started)
+    return match e {
+      EntryTooLong(entry) => report(entry.message(), :not_started)
+      io.Error(error) => report("{error}", :not_started)
+    }
   }
 
   var files = Results.open(paths, options.overwrite) catch e {
@@ -130,6 +133,7 @@ fn fill_files(settings: pool.Settings, take dictionary: Dictionary, edit files: 
   } catch e {
     return match e {
       pool.Stopped(stopped) => report(stopped.message, :stopped_early)
+      EntryTooLong(entry) => report(entry.message(), :stopped_early)
       results.Spoiled(file) => report(
         "{file.name} was changed by another program, so don't rely on what's in it",
         :stopped_early,

@@ -52,7 +52,50 @@ test "a mistake in the command line touches no file" with scenarios {
     expect run_command("run -i missing -o out -r bad tagger").exit_code == 2
     expect run_command("run -i in -o in -r bad --overwrite tagger").exit_code == 2
     expect run_pool("--batch 0").exit_code == 2
+    for kib in [0, 1_000_000_001] {
+      outcome = run_pool("--max-entry {kib}")
+      expect outcome.exit_code == 2 and outcome.stderr.contains("--max-entry")
+    }
+
     expect read_file("in") == "cat\n" and read_file("out") is none
+  })
+}
+
+// Checks that the run doesn't begin, because this entry of the dictionary is over 1 KiB.
+fn expect_too_long(dictionary: Str, number: Int) {
+  write_file("in", dictionary)
+  stderr = "tagpool: entry {number} is longer than --max-entry allows"
+    + " (only LF or CR LF ends an entry)\n"
+  expect run_pool("--overwrite --max-entry 1") == CommandResult { exit_code: 2, stderr }
+  expect read_file("bad") is none
+}
+
+test "a file whose lines end in CR alone is one long entry" with scenarios {
+  with_entries([], () => {
+    expect_too_long(List.filled_by(100, i => "headword{i}\r").join(""), 1)
+    expect read_file("out") is none and Exec.calls.is_empty()
+  })
+}
+
+test "an entry's length is in bytes, without its line end or a byte-order mark" with scenarios {
+  with_entries([], () => {
+    kib = "é".repeat(512)
+    expect_too_long("\u{feff}{kib}\r\n{kib}\r\n{kib}s\r\n{kib}s\r\n", 3)
+    expect read_file("out") is none and Exec.calls.is_empty()
+
+    write_file("in", "\u{feff}{kib}\r\n{kib}\n{kib}")
+    expect run_pool("--max-entry 1").exit_code == 0
+    expect read_file("out") == "1\t{kib}/NOUN\n2\t{kib}/NOUN\n3\t{kib}/NOUN\n"
+  })
+}
+
+test "a long last entry leaves earlier results alone, even with --overwrite" with scenarios {
+  with_entries([], () => {
+    write_file("out", "1\ta\n2\tb\n3\tc\n4\td\n")
+    expect_too_long("dog\n{"x".repeat(1025)}", 2)
+    expect read_file("out") == "1\ta\n2\tb\n3\tc\n4\td\n"
+    expect run_command("run -i out -o out2 -r bad2 --max-entry 1 tagger")
+      == CommandResult { stderr: "tagpool: 4 tagged, 0 rejected\n" }
   })
 }
 
@@ -445,6 +488,16 @@ test "a dictionary that's saved with a new first entry stops the run" with scena
   with_entries(long_entries.map(entry => entry[..]), () => {
     outcome = run_while_saving("aardvark\n" + (read_file("in") else ""))
     expect outcome.exit_code == 3 and outcome.stderr.contains("changed")
+  })
+}
+
+test "a dictionary that's saved with a long entry stops the run as changed" with scenarios {
+  with_entries(long_entries.map(entry => entry[..]), () => {
+    process = start_command("run -i in -o out -r bad -j 1 --batch 1 --max-entry 1 tagger")
+    wait(500ms)
+    write_file("in", (read_file("in") else "").replace("\n", "\r"))
+    expect process.wait_for_exit(1m) == 3 and process.stderr().contains("changed")
+    expect read_file("bad") == ""
   })
 }
 

@@ -3,7 +3,7 @@ import children { Children }
 import exec
 import system
 import tasks
-import ./dictionary { Dictionary, Lookahead }
+import ./dictionary { Dictionary, EntryTooLong, Lookahead }
 import ./last_words { LastWords }
 import ./ledger { Capacity, Finished, Ledger, Overrun }
 import ./lines
@@ -36,7 +36,7 @@ spec fn Settings.overrun(self, longest_entry: Int) -> Overrun {
   }
 }
 
-// Why a run ended before every entry was written, apart from an io.Error.
+// Why a run ended before every entry was written, apart from EntryTooLong or an io.Error.
 pub table Stopped | message: LogLine {
   interrupted     | "interrupted"
   no_workers      | "the tagger won't start (it has to answer each line at once, with the same number and a tab)"
@@ -106,7 +106,7 @@ type Pool {
     @ledger.released == old @ledger.released
   }
 
-// Tags the whole dictionary, or fails with Stopped, results.Spoiled or an io.Error.
+// Tags the whole dictionary, or fails with Stopped, EntryTooLong, results.Spoiled or an io.Error.
 pub fn run(settings: Settings, take dictionary: Dictionary, edit results: Results) {
   proved require results.has_written(0)
 
@@ -142,6 +142,13 @@ fn Pool.work(edit self, edit results: Results) {
     @next_entry is :ended and results.has_written(@ledger.history.size)
   }
 
+  // One that stops at a long entry has written all those before it.
+  claim if fails EntryTooLong { number } {
+    @next_entry is :too_long
+      and number == @ledger.history.size + 1
+      and results.has_written(number - 1)
+  }
+
   // No entry is ever stranded. The run gives up only on a tagger that won't start.
   claim if fails Stopped.no_workers { @abandoned > 0 or not @has_ever_started }
 
@@ -165,6 +172,8 @@ fn Pool.work(edit self, edit results: Results) {
     as_cleanup(() => @write_finished(edit results))
     @wait_for_entry()
   }
+
+  if @next_entry is :too_long { fail EntryTooLong { number: @ledger.next_number() } }
 }
 
 // Returns sooner if there's an event. No wait may be longer, since a worker can grow at any time.
@@ -205,7 +214,7 @@ fn Pool.write_finished(edit self, edit results: Results) {
 // As a method, this gives the loop above the pool's claims at each turn.
 fn Pool.release(edit self) -> Finished? { @ledger.release() }
 
-fn Pool.is_finished(self) -> Bool { @next_entry is :ended and @ledger.is_empty() }
+fn Pool.is_finished(self) -> Bool { @next_entry is :ended | :too_long and @ledger.is_empty() }
 
 // Whether nothing more will happen, given that the idle workers have just been offered all there
 // is. A tagger that has never started is probably a mistake in the command, so it isn't waited for.

@@ -52,3 +52,17 @@ echo "A dictionary of 100 MB whose lines end in CR alone."
 yes headword | head -c 100000000 | tr '\n' '\r' > in
 pool_within 2 80 cat
 grep -q 'entry 1 .*--max-entry' err || fail "it didn't name the entry"
+
+echo "A line that never ends."
+ln -sf /dev/zero in
+pool_within 3 80 cat
+rm in
+
+echo "Twelve entries of the longest length, and then with one more byte."
+head -c 16777216 /dev/zero | tr '\0' x > long
+for _ in $(seq 12); do cat long; printf '\r\n'; done > in
+pool_within 0 400 -j 4 stdbuf -oL cut -b-20
+[ "$(wc -l < out)" = 12 ] || fail "expected 12 answers"
+{ cat long; echo x; } >> in
+pool_within 2 80 cat
+grep -q 'entry 13 .*--max-entry' err || fail "it didn't name the entry"

@@ -53,3 +53,43 @@ for start in 'c' 'cat\nd'; do
   exec 3>&-
   grep -q 'tagpool: interrupted' err || fail "it didn't stop cleanly"
 done
+
+kib=$(head -c 1024 /dev/zero | tr '\0' x)
+expect_too_long() {
+  expect_exit 3
+  grep -q "entry $1 .*--max-entry" err || fail "it didn't name entry $1"
+}
+
+echo "A long entry stops the run, once those before it are written."
+rm -f out bad
+printf 'dog\n%s\n%sx\ncat\n' "$kib" "$kib" |
+  "$PROGRAM" run -i /dev/stdin -o out -r bad --max-entry 1 cat 2> err &
+pool=$!
+expect_too_long 3
+expect_output "1\tdog\n2\t$kib\n"
+[ ! -s bad ] || fail "an entry was rejected"
+
+echo "That holds if its line never ends, and those before it are slow or need a trial."
+start_pool --max-entry 1
+printf '!slow\n!crash\ncat\n%sx' "$kib" >&3
+expect_too_long 4
+exec 3>&-
+expect_output '1\t!slow/NOUN\n3\tcat/NOUN\n'
+[ "$(cut -f1,4 bad)" = "$(printf '2\t!crash')" ] || fail "the rejects are: $(cat bad)"
+
+echo "It holds for the first entry too."
+start_pool --max-entry 1
+printf '%s\r\r' "$kib" >&3
+expect_too_long 1
+exec 3>&-
+expect_output ''
+
+echo "An entry of the longest length may stall within its byte-order mark or its line end."
+start_pool --max-entry 1
+for piece in '\357\273' "\277$kib" '\r' "\n$kib\r" '\n'; do
+  printf "$piece" >&3
+  sleep 0.3
+done
+exec 3>&-
+expect_exit 0
+expect_output "1\t$kib/NOUN\n2\t$kib/NOUN\n"
