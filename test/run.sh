@@ -42,7 +42,33 @@ pool 1 -j 2 --memory 100 sh -c '"$0" practice; exit' "$PROGRAM"
 expect_file out '1\tcat/NOUN\n3\tdog/NOUN\n'
 expect_file bad '2\tused more than 100 MiB of memory\tI need more memory\t!hog\n'
 
-echo "It still holds while the workers are exiting."
+# This tagger has a model of 100 MiB. For a compound, it forks four helpers that run its argument.
+cat > tagger.py << 'END'
+import os, sys, time
+model = b'x' * (100 << 20)
+for line in sys.stdin:
+    if 'compound' in line:
+        for _ in range(4):
+            if os.fork() == 0:
+                exec(sys.argv[1])
+                time.sleep(1.5)
+                os._exit(0)
+        for _ in range(4):
+            os.wait()
+    print(line, end='', flush=True)
+END
+
+echo "A model that they share counts once."
+printf '%s\n' dog compound cat > in
+pool 0 -j 1 --memory 300 python3 tagger.py pass
+expect_file out '1\tdog\n2\tcompound\n3\tcat\n'
+
+echo "What each of them has of its own counts too."
+pool 1 -j 1 --memory 300 python3 tagger.py "own = b'y' * (100 << 20)"
+expect_file out '1\tdog\n3\tcat\n'
+expect_file bad '2\tused more than 300 MiB of memory\t\tcompound\n'
+
+echo "The limit still holds while the workers are exiting."
 echo cat > in
 pool 0 -j 1 --memory 100 sh -c 'cat; printf "1\t!hog\n" | "$0" practice & sleep 4; touch survived' \
   "$PROGRAM"
