@@ -43,9 +43,12 @@ fn Snapshot.add(edit self, pid: Int, usage: Usage) {
   @children.get_or_insert(usage.parent, []).push(pid)
 }
 
+// Whether a worker's processes together use more than this.
+pub fn Snapshot.exceeds(self, pid: Int, limit_bytes: Int) -> Bool { @tree_bytes(pid) > limit_bytes }
+
 // The bytes used by a child that was started as a tree, and by all that it has started. Its parent
 // is the tree's keeper, which adopts its orphans, so that's everything below the parent.
-pub fn Snapshot.tree_bytes(self, pid: Int) -> i128 {
+fn Snapshot.tree_bytes(self, pid: Int) -> i128 {
   root = @processes.get(pid) else return 0
 
   // A snapshot isn't instantaneous, so reused ids could make a cycle.

@@ -1,4 +1,6 @@
+import arrays
 import system { FakeDisk }
+import ./simulated_proc { Block, Helper, Machine, SimulatedProc, tagger_pid }
 
 with Fs, Disk, FileInfo, FileControl = FakeDisk.new()
 
@@ -29,4 +31,38 @@ test "a process's memory counts once for as long as any thread is running" (
 ) {
   threads = [main_thread] + others
   expect measure(threads) == if threads.has(true) { 1 << 20 } else { 0 }
+}
+
+fn exceeds(machine: Machine, limit_bytes: Int) -> Bool {
+  with Fs = SimulatedProc { machine } { Snapshot.read().exceeds(tagger_pid, limit_bytes) }
+}
+
+test "a worker is over its limit exactly when its pages are, however they're shared" (
+  machine: Machine,
+) {
+  steady = Machine {
+    ..machine,
+    helpers: arrays.map(machine.helpers, helper => Helper { view: helper.view }),
+  }
+
+  used = steady.used_bytes()
+  expect not exceeds(steady, used) and exceeds(steady, used - 1)
+}
+
+test "helpers that come and go as it's measured neither add to a worker nor hide its own pages" (
+  machine: Machine,
+) {
+  expect not exceeds(machine, machine.used_bytes())
+  expect exceeds(machine, machine.tagger_private_bytes() - 1)
+}
+
+test "a model counts once, whenever its helpers exit" {
+  model = Block { kind: :private, size: 100, helpers: [true; 3] }
+  for first_exit in 0..20 {
+    for gap in 0..3 {
+      helpers = arrays.map([0, 1, 2], i => Helper { lifetime: first_exit + i * gap })
+      machine = Machine { blocks: [model], helpers }
+      expect not exceeds(machine, model.bytes()) and exceeds(machine, model.bytes() - 1)
+    }
+  }
 }

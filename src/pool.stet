@@ -390,7 +390,7 @@ fn Pool.check_all_memory(edit self) {
 
 fn Pool.check_memory(edit self, id: WorkerId, snapshot: Snapshot) {
   child = @processes.child(id) else return
-  if snapshot.tree_bytes(Exec.pid(child)) > @settings.memory_mib << 20 {
+  if snapshot.exceeds(Exec.pid(child), @settings.memory_mib << 20) {
     @workers[id].kill(edit @processes, :too_big(@settings.memory_mib))
   }
 }

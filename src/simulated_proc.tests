@@ -1,0 +1,142 @@
+// What /proc shows of one worker, worked out from which of its processes have which pages.
+import system { At }
+
+pub const tagger_pid = 11
+
+// The helpers' ids follow the tagger's. Each process has a second thread, with an id this much more.
+const thread_offset = 100
+
+// Time is counted in calls, so that things can happen between any two of them.
+pub type Time = Int where 0 <= it <= 30
+
+pub type Kind = private | swapped | shared_memory | mapped_file
+pub type Units = Int where 1 <= it <= 100
+pub type OutsiderCount = Int where 0 <= it <= 2
+
+// Pages that are all shared by the same processes.
+pub data Block {
+  kind: Kind,
+  size: Units,
+  tagger: Bool = true,
+  helpers: [Bool; 3],
+  outsiders: OutsiderCount = 0,
+}
+
+// Linux may refuse to say what a process shares, or be too old to say it for each kind of page.
+pub type View = plain | main_thread_exited | denied | old_kernel
+
+pub data Helper { view: View = :plain, born: Time = 0, lifetime: Time? = none }
+pub data Machine { blocks: List<Block>, view: View = :plain, helpers: [Helper; 3] }
+
+// A unit divides evenly among any number of users.
+fn Block.kib(self) -> Int { @size * 60 }
+pub fn Block.bytes(self) -> Int { @kib() * 1024 }
+
+fn Block.is_private(self) -> Bool { @kind is :private | :swapped }
+
+fn Block.has(self, pid: Int) -> Bool {
+  if pid == tagger_pid { @tagger } else { @helpers[pid - tagger_pid - 1] }
+}
+
+// Private pages are shared only by forking, so no outsider has them.
+fn Block.user_count(self, pids: [Int]) -> Int {
+  pids.count(pid => @has(pid)) + if @is_private() { 0 } else { @outsiders }
+}
+
+const all_pids: List<Int> = List.filled_by(4, i => tagger_pid + i)
+
+fn Machine.view_of(self, pid: Int) -> View {
+  if pid == tagger_pid { @view } else { @helpers[pid - tagger_pid - 1].view }
+}
+
+// What the worker uses while all its helpers are running, by the words of README.md.
+pub fn Machine.used_bytes(self) -> Int {
+  var total = 0
+  for block in @blocks {
+    users = all_pids.filter(pid => block.has(pid))
+    if block.kind is :mapped_file or users.is_empty() { continue }
+    silent = users.count(pid => @view_of(pid) is :denied | :old_kernel)
+    total += block.bytes() * (users.size - silent) / block.user_count(all_pids)
+    total += block.bytes() * silent
+  }
+
+  total
+}
+
+pub fn Machine.tagger_private_bytes(self) -> Int {
+  @blocks.filter(block => block.tagger and block.is_private()).sum(block => block.bytes())
+}
+
+pub data SimulatedProc { machine: Machine, now: Int = 0 }
+
+fn SimulatedProc.running(self) -> List<Int> {
+  all_pids.filter(pid => {
+    if pid == tagger_pid { return true }
+    helper = @machine.helpers[pid - tagger_pid - 1]
+    helper.born <= @now and not (helper.lifetime is some(time) and @now > helper.born + time)
+  })
+}
+
+// A line about one kind of a process's pages, in full or as its share of them.
+fn SimulatedProc.line(self, pid: Int, name: Str, kind: Kind, is_share: Bool) -> Text {
+  blocks = @machine.blocks.filter(block => block.kind == kind and block.has(pid))
+  kib = blocks.sum(block => block.kib() / if is_share { block.user_count(@running()) } else { 1 })
+  "{name}:\t  {kib} kB\n"
+}
+
+fn SimulatedProc.status(self, pid: Int, is_running: Bool) -> Text {
+  parent = if pid == tagger_pid { 10 } else { tagger_pid }
+  if not is_running { return "Name:\ttagger\nState:\tZ (zombie)\nPPid:\t{parent}\n" }
+  "Name:\ttagger\nState:\tS (sleeping)\nPPid:\t{parent}\n"
+    + @line(pid, "RssAnon", :private, false)
+    + @line(pid, "RssFile", :mapped_file, false)
+    + @line(pid, "RssShmem", :shared_memory, false)
+    + @line(pid, "VmSwap", :swapped, false)
+}
+
+fn SimulatedProc.rollup(self, pid: Int) -> Text {
+  by_kind = @line(pid, "Pss_Anon", :private, true)
+    + @line(pid, "Pss_File", :mapped_file, true)
+    + @line(pid, "Pss_Shmem", :shared_memory, true)
+  "00400000-7ffe645c9000 ---p 00000000 00:00 0    [rollup]\n"
+    + (if @machine.view_of(pid) is :old_kernel { "" } else { by_kind })
+    + @line(pid, "Anonymous", :private, false)
+    + @line(pid, "Swap", :swapped, false)
+    + @line(pid, "SwapPss", :swapped, true)
+}
+
+// The names in a path after /proc.
+fn names_in(at: At) -> List<Text> {
+  :path(path) = at else panic("/proc is read by its paths")
+  "{path}".split('/').map(name => copy name).split_off(2)
+}
+
+fn id_in(name: Str) -> Int { name.to_int() else panic("only processes are read") }
+
+pub SimulatedProc is Fs {
+  fn list(edit self, at: At) -> Fs.list {
+    @now += 1
+    [process, ..] = names_in(at) else return :ok(@running().map(pid => "{pid}"))
+    pid = id_in(process)
+    if @running().has(pid) { :ok(["{pid}", "{pid + thread_offset}"]) } else { :failed(:missing) }
+  }
+
+  fn read(edit self, at: At, _max_bytes: Int) -> Fs.read {
+    @now += 1
+    names = names_in(at)
+    pid = id_in(names[0])
+    if not @running().has(pid) { return :failed(:missing) }
+
+    view = @machine.view_of(pid)
+    is_main_thread = names.size == 2 or id_in(names[2]) == pid
+    is_running = not (is_main_thread and view is :main_thread_exited)
+    match names[names.size - 1] {
+      "status" => :ok(@status(pid, is_running).into_bytes())
+      "smaps_rollup" if view is :denied => :failed(:denied)
+      "smaps_rollup" if is_running => :ok(@rollup(pid).into_bytes())
+      else => :failed(:missing)
+    }
+  }
+
+  forward begin, write, list_with_stat, stat_path, prefetch, mkdir, mkdir_above, rename, remove
+}
