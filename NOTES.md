@@ -3,9 +3,6 @@
 ## Open questions
 - **Should a run that was stopped be resumed?** The owner has left that for a later ticket. Until
   then, a stopped run keeps what it wrote, and says how far it got.
-- **Should pages that a tagger's processes share count once?** They count for each. So a tagger with
-  a 60 MiB model that forks for one entry is over `--memory 100`, and that entry is rejected. Counting
-  them once means walking each process's pages, which is slow for a large model.
 
 ## Rules that must always hold
 1. Every entry ends up exactly once, in the output or in the reject file.
@@ -15,7 +12,8 @@
 4. A rejected entry has the tagger's last words beside it.
 5. The pool's memory stays bounded by its options, whatever bytes the dictionary holds and however
    much a worker babbles. When slow work holds up the line, no more is handed out.
-6. A worker that dies, hangs or exceeds its memory limit is replaced, and none outlives the run.
+6. A worker that dies or hangs is replaced, and so is one whose processes together really stay over
+   its memory limit. None outlives the run.
 
 ## Other rules
 - A blank line is an entry. An entry needn't be UTF-8, and loses only its LF or CR LF, or the file's
@@ -38,10 +36,10 @@
 - An entry that only does harm later, to other entries, is tagged, and so are they.
 - Only a finished answer resets the timeout. Time while the pool itself is suspended or blocked
   doesn't count.
-- A worker's memory is its private, shared and swapped pages, added up over its processes, without
-  mapped files. Pages that its processes share count for each.
 - Memory is measured after each tenth of a second of work, and can overshoot in between. On a machine
   with thousands of processes the measuring itself takes as long again, which stretches timeouts too.
+- A helper that starts or exits during a measurement is left out of it, with its share. But a worker
+  never counts for less than the private and swapped pages of any one of its processes.
 - A worker that's at fault is killed at once. At the end, workers see their input close and have 5 s
   to exit, within their memory limit, and their exit codes are ignored.
 - Last words are the end of the worker's standard error, and then the end of any output that broke

@@ -53,6 +53,15 @@ Many rejects in a row don't stop a run. So **choose a `--probe` that needs every
 depends on,** such as its database. If that goes down in the night, new taggers then fail to start,
 and the run waits or stops. A tagger that still answered its probes would get every entry rejected.
 
+A tagger's memory is the private, shared and swapped pages of all its processes, without mapped
+files. A page that they share counts once, or in part if other processes share it too. One that a
+helper changes becomes its own, and counts again.
+- Where Linux won't say what a process shares, all of that process's pages count in full. That's so
+  for a setuid program or one that forbids tracing, and for every process before Linux 5.3.
+- Linux is asked only while a tagger would be over its limit with every process counted in full.
+  Asking takes about 10 ms for each GiB of each process, which holds up the pool and stretches
+  timeouts. A higher `--memory` avoids that.
+
 An entry that's longer than `--max-entry` is never cut, split, sent to a tagger or rejected, and the
 message names the first one. Only LF or CR LF ends an entry, so a file whose lines end in CR alone is
 one long entry. A file is checked before any tagger starts or any result file is touched (exit 2).
@@ -108,7 +117,8 @@ has, and a worker is given a batch only when it's idle.
 
 **Only tested,** besides the above: timeouts, the memory limit, signals, and that no worker outlives
 the run. Simulated runs are compared with a model, with workers that crash, hang, grow too big and
-babble without end. Others inject kills, delays and disk errors. The scripts in test/ use real
+babble without end. Others inject kills, delays and disk errors. A worker's measured memory is
+compared with a model of its pages, while helpers come and go. The scripts in test/ use real
 processes, signals and a stalled pipe, and measure the pool's own memory, which peaks at about 5 MiB
 for a million entries, and at a few hundred for entries of 16 MiB. slow/busy_machine.sh times it
 beside 10,000 other processes.

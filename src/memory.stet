@@ -5,7 +5,8 @@
 // wrong answer.
 import io
 
-data Usage { parent: Int, bytes: i128 }
+// A process's pages in full, whoever else has them. The private ones can be shared only by forking.
+data Usage { parent: Int, bytes: i128, private_bytes: i128 = 0 }
 
 // What every process on the machine was using at one moment.
 pub type Snapshot { processes: Map<Int, Usage> = Map(), children: Map<Int, List<Int>> = Map() }
@@ -44,45 +45,96 @@ fn Snapshot.add(edit self, pid: Int, usage: Usage) {
 }
 
 // Whether a worker's processes together use more than this.
-pub fn Snapshot.exceeds(self, pid: Int, limit_bytes: Int) -> Bool { @tree_bytes(pid) > limit_bytes }
+pub fn Snapshot.exceeds(self, pid: Int, limit_bytes: Int) -> Bool {
+  // To say what a process shares, Linux walks all its pages, which is slow for a large model.
+  claim if @tree_bytes(pid) <= limit_bytes { io.read never called }
 
-// The bytes used by a child that was started as a tree, and by all that it has started. Its parent
-// is the tree's keeper, which adopts its orphans, so that's everything below the parent.
+  @tree_bytes(pid) > limit_bytes and measure_together(@tree(pid)) > limit_bytes
+}
+
+// The most that a worker can be using, which is when its processes share nothing.
 fn Snapshot.tree_bytes(self, pid: Int) -> i128 {
-  root = @processes.get(pid) else return 0
+  @tree(pid).sum(member => (@processes.get(member) else panic("every child was added")).bytes)
+}
+
+// A child that was started as a tree, and all that it has started. Its parent is the tree's keeper,
+// which adopts its orphans, so that's everything below the parent.
+fn Snapshot.tree(self, pid: Int) -> List<Int> {
+  root = @processes.get(pid) else return []
 
   // A snapshot isn't instantaneous, so reused ids could make a cycle.
-  var total: i128 = 0, seen = Set.of([root.parent]), to_visit: List<Int> = [root.parent]
+  var members = List<Int>(), seen = Set.of([root.parent]), to_visit: List<Int> = [root.parent]
   while to_visit.pop() is some(parent) {
     for child in @children.get(parent) else continue {
       if not seen.add(child) { continue }
-      total += (@processes.get(child) else panic("every child was added")).bytes
+      members.push(child)
       to_visit.push(child)
     }
   }
 
-  total
+  members
+}
+
+// The bytes that these processes use, with each page divided among all that share it.
+//
+// A helper that exits, or starts another program, leaves its share to those that are read after it,
+// and that would count twice. So once all the shares are read, each process counts for no more than
+// it still has. Helpers that keep coming and going could then hide much of a model between them, so
+// the total is never less than one process's private pages.
+fn measure_together(pids: [Int]) -> i128 {
+  shares = pids.map(pid => read_share(pid))
+  var total: i128 = 0, most_private: i128 = 0
+  for i, pid in pids {
+    usage = (read_usage(pid) catch _ { continue }) else continue
+    total += if shares[i] is some(share) { min(share, usage.bytes) } else { usage.bytes }
+    most_private = max(most_private, usage.private_bytes)
+  }
+
+  max(total, most_private)
+}
+
+// Returns none if Linux won't say, as for a setuid program. Any thread that's running can be asked.
+fn read_share(pid: Int) -> i128? {
+  threads = io.list_names("/proc/{pid}/task") catch _ { return none }
+  for thread in threads {
+    rollup = io.read("/proc/{pid}/task/{thread}/smaps_rollup") catch _ { continue }
+    return parse_rollup(rollup)
+  }
+
+  none
 }
 
 // Mapped files are left out, since the workers share them and the kernel can drop them at will.
 // Swap is counted, or a worker could grow without limit on a machine that's short of memory.
 fn parse_status(status: [u8]) -> Usage? {
-  var parent: Int? = none, kib: i128 = 0
+  var parent: Int? = none, private_bytes: i128 = 0, shared_bytes: i128 = 0
   for line in status.split('\n') {
     (name, some(value)) = line.cut(':') else continue
     if name == "PPid".bytes { parent = try value.trim().to_int() }
-    if name == "RssAnon".bytes or name == "RssShmem".bytes or name == "VmSwap".bytes {
-      kib += try value.trim().cut(' ').0.to_int()
-    }
+    if name == "RssAnon".bytes or name == "VmSwap".bytes { private_bytes += try parse_kib(value) }
+    if name == "RssShmem".bytes { shared_bytes += try parse_kib(value) }
   }
 
-  Usage { parent: try parent, bytes: kib * 1024 }
+  Usage { parent: try parent, bytes: private_bytes + shared_bytes, private_bytes }
 }
+
+// A process's share of the same three kinds of page. Older kernels don't tell them from files.
+fn parse_rollup(rollup: [u8]) -> i128? {
+  var bytes: i128 = 0
+  for label in ["\nPss_Anon:", "\nPss_Shmem:", "\nSwapPss:"] {
+    bytes += try parse_kib(try rollup.cut_bytes(label).1)
+  }
+
+  bytes
+}
+
+// The bytes in a value such as " 12 kB".
+fn parse_kib(value: [u8]) -> i128? { i128(try value.trim().cut(' ').0.to_int()) * 1024 }
 
 test "a status counts private, shared and swapped memory" {
   status = "Name:\tPPid: 9\nPPid:\t42\nRssAnon:\t  100 kB\nRssFile:\t 9000 kB\n"
     + "RssShmem:\t 20 kB\nVmSwap:\t 3 kB\n"
-  expect parse_status(status) == Usage { parent: 42, bytes: 123 * 1024 }
+  expect parse_status(status) == Usage { parent: 42, bytes: 123 * 1024, private_bytes: 103 * 1024 }
   expect parse_status("Name:\tzombie\nPPid:\t42\n") == Usage { parent: 42, bytes: 0 }
   expect parse_status("") is none
 }

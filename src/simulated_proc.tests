@@ -3,7 +3,8 @@ import system { At }
 
 pub const tagger_pid = 11
 
-// The helpers' ids follow the tagger's. Each process has a second thread, with an id this much more.
+// The helpers' ids follow the tagger's. Each process has a second thread, with an id this much
+// more.
 const thread_offset = 100
 
 // Time is counted in calls, so that things can happen between any two of them.
@@ -86,7 +87,10 @@ fn SimulatedProc.line(self, pid: Int, name: Str, kind: Kind, is_share: Bool) -> 
 
 fn SimulatedProc.status(self, pid: Int, is_running: Bool) -> Text {
   parent = if pid == tagger_pid { 10 } else { tagger_pid }
-  if not is_running { return "Name:\ttagger\nState:\tZ (zombie)\nPPid:\t{parent}\n" }
+  if not is_running {
+    return "Name:\ttagger\nState:\tZ (zombie)\nPPid:\t{parent}\n"
+  }
+
   "Name:\ttagger\nState:\tS (sleeping)\nPPid:\t{parent}\n"
     + @line(pid, "RssAnon", :private, false)
     + @line(pid, "RssFile", :mapped_file, false)
