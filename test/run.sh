@@ -68,6 +68,20 @@ pool 1 -j 1 --memory 300 python3 tagger.py "own = b'y' * (100 << 20)"
 expect_file out '1\tdog\n3\tcat\n'
 expect_file bad '2\tused more than 300 MiB of memory\t\tcompound\n'
 
+echo "A program that a tagger is starting isn't charged for the tagger's model."
+mkfifo slow_start
+pool 0 -j 1 --memory 150 python3 -c '
+import os, subprocess, sys
+model = b"x" * (100 << 20)
+for line in sys.stdin:
+    if "compound" in line:
+        writer = subprocess.Popen(["sh", "-c", "sleep 1; : > slow_start"])
+        opens_pipe = (os.POSIX_SPAWN_OPEN, 0, "slow_start", os.O_RDONLY, 0)
+        os.waitpid(os.posix_spawnp("true", ["true"], os.environ, file_actions=[opens_pipe]), 0)
+        writer.wait()
+    print(line, end="", flush=True)'
+[ "$(grep '^tagpool' err)" = "tagpool: 3 tagged, 0 rejected" ] || fail "a worker was replaced"
+
 echo "The limit still holds while the workers are exiting."
 echo cat > in
 pool 0 -j 1 --memory 100 sh -c 'cat; printf "1\t!hog\n" | "$0" practice & sleep 4; touch survived' \
