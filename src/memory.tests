@@ -42,7 +42,7 @@ test "a worker is over its limit exactly when its pages are, however they're sha
 ) {
   steady = Machine {
     ..machine,
-    helpers: arrays.map(machine.helpers, helper => Helper { view: helper.view }),
+    helpers: arrays.map(machine.helpers, helper => Helper { ..helper, born: 0, lifetime: none }),
   }
 
   used = steady.used_bytes()
@@ -65,4 +65,12 @@ test "a model counts once, whenever its helpers exit" {
       expect not exceeds(machine, model.bytes()) and exceeds(machine, model.bytes() - 1)
     }
   }
+}
+
+test "an idle helper has its share, and one that's spawning has none" {
+  model = Block { kind: :shared_memory, size: 100, helpers: [true; 3] }
+  code = Block { kind: :mapped_file, size: 1, helpers: [false; 3] }
+  helpers = [Helper {}, Helper { is_spawning: true }, Helper {}]
+  machine = Machine { blocks: [model, code], helpers }
+  expect not exceeds(machine, model.bytes()) and exceeds(machine, model.bytes() - 1)
 }

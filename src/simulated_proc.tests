@@ -26,7 +26,14 @@ pub data Block {
 // Linux may refuse to say what a process shares, or be too old to say it for each kind of page.
 pub type View = plain | main_thread_exited | denied | old_kernel
 
-pub data Helper { view: View = :plain, born: Time = 0, lifetime: Time? = none }
+// A helper that's `spawning` runs in the tagger's own memory, as one does between vfork and exec.
+pub data Helper {
+  view: View = :plain,
+  is_spawning: Bool = false,
+  born: Time = 0,
+  lifetime: Time? = none,
+}
+
 pub data Machine { blocks: List<Block>, view: View = :plain, helpers: [Helper; 3] }
 
 // A unit divides evenly among any number of users.
@@ -46,18 +53,26 @@ fn Block.user_count(self, pids: [Int]) -> Int {
 
 const all_pids: List<Int> = List.filled_by(4, i => tagger_pid + i)
 
+fn Machine.is_spawning(self, pid: Int) -> Bool {
+  pid != tagger_pid and @helpers[pid - tagger_pid - 1].is_spawning
+}
+
+// Those of these processes that have memory of their own.
+fn Machine.owners(self, pids: [Int]) -> List<Int> { pids.filter(pid => not @is_spawning(pid)) }
+
 fn Machine.view_of(self, pid: Int) -> View {
   if pid == tagger_pid { @view } else { @helpers[pid - tagger_pid - 1].view }
 }
 
 // What the worker uses while all its helpers are running, by the words of README.md.
 pub fn Machine.used_bytes(self) -> Int {
+  owners = @owners(all_pids)
   var total = 0
   for block in @blocks {
-    users = all_pids.filter(pid => block.has(pid))
+    users = owners.filter(pid => block.has(pid))
     if block.kind is :mapped_file or users.is_empty() { continue }
     silent = users.count(pid => @view_of(pid) is :denied | :old_kernel)
-    total += block.bytes() * (users.size - silent) / block.user_count(all_pids)
+    total += block.bytes() * (users.size - silent) / block.user_count(owners)
     total += block.bytes() * silent
   }
 
@@ -80,13 +95,29 @@ fn SimulatedProc.running(self) -> List<Int> {
 
 // A line about one kind of a process's pages, in full or as its share of them.
 fn SimulatedProc.line(self, pid: Int, name: Str, kind: Kind, is_share: Bool) -> Text {
-  blocks = @machine.blocks.filter(block => block.kind == kind and block.has(pid))
-  kib = blocks.sum(block => block.kib() / if is_share { block.user_count(@running()) } else { 1 })
+  owner = if @machine.is_spawning(pid) { tagger_pid } else { pid }
+  owners = @machine.owners(@running())
+  blocks = @machine.blocks.filter(block => block.kind == kind and block.has(owner))
+  kib = blocks.sum(block => block.kib() / if is_share { block.user_count(owners) } else { 1 })
   "{name}:\t  {kib} kB\n"
 }
 
+fn parent_of(pid: Int) -> Int { if pid == tagger_pid { 10 } else { tagger_pid } }
+
+// The tenth field counts page faults. A helper that's spawning has taken few, and so has a forked one
+// that's idle, which has the tagger's pages but has yet to touch its mapped files.
+fn SimulatedProc.stat(self, pid: Int) -> Text {
+  is_idle = @machine.blocks.all(block => {
+    block.has(pid) == (block.tagger and block.kind is not :mapped_file)
+  })
+
+  has_code = @machine.blocks.any(block => block.tagger and block.kind is :mapped_file)
+  faults = if @machine.is_spawning(pid) or (is_idle and has_code) { 20 } else { 5000 }
+  "{pid} (a) 1 b) S {parent_of(pid)} 11 11 0 -1 4194368 {faults} 0 0 0 0 0\n"
+}
+
 fn SimulatedProc.status(self, pid: Int, is_running: Bool) -> Text {
-  parent = if pid == tagger_pid { 10 } else { tagger_pid }
+  parent = parent_of(pid)
   if not is_running {
     return "Name:\ttagger\nState:\tZ (zombie)\nPPid:\t{parent}\n"
   }
@@ -135,6 +166,7 @@ pub SimulatedProc is Fs {
     is_main_thread = names.size == 2 or id_in(names[2]) == pid
     is_running = not (is_main_thread and view is :main_thread_exited)
     match names[names.size - 1] {
+      "stat" => :ok(@stat(pid).into_bytes())
       "status" => :ok(@status(pid, is_running).into_bytes())
       "smaps_rollup" if view is :denied => :failed(:denied)
       "smaps_rollup" if is_running => :ok(@rollup(pid).into_bytes())
