@@ -40,6 +40,9 @@
   with thousands of processes the measuring itself takes as long again, which stretches timeouts too.
 - A helper that starts or exits during a measurement is left out of it, with its share. But a worker
   never counts for less than the private and swapped pages of any one of its processes.
+- A child between vfork and exec runs in its parent's memory, so it adds nothing. Linux doesn't mark
+  one, so it's recognized by having as much of mapped files as its parent, and at most 256 page
+  faults. Any other process that runs in another's memory counts as much again.
 - A worker that's at fault is killed at once. At the end, workers see their input close and have 5 s
   to exit, within their memory limit, and their exit codes are ignored.
 - Last words are the end of the worker's standard error, and then the end of any output that broke

@@ -74,3 +74,10 @@ test "an idle helper has its share, and one that's spawning has none" {
   machine = Machine { blocks: [model, code], helpers }
   expect not exceeds(machine, model.bytes()) and exceeds(machine, model.bytes() - 1)
 }
+
+test "swapped pages count once too" {
+  model = Block { kind: :swapped, size: 1, tagger: each(false, true), helpers: [false, true, true] }
+  helpers = [Helper { is_spawning: each(false, true) }, Helper {}, Helper {}]
+  machine = Machine { blocks: [model], helpers }
+  expect not exceeds(machine, model.bytes()) and exceeds(machine, model.bytes() - 1)
+}

@@ -102,10 +102,12 @@ fn SimulatedProc.line(self, pid: Int, name: Str, kind: Kind, is_share: Bool) -> 
   "{name}:\t  {kib} kB\n"
 }
 
-fn parent_of(pid: Int) -> Int { if pid == tagger_pid { 10 } else { tagger_pid } }
+fn parent_of(pid: Int) -> Int {
+  if pid == tagger_pid { 10 } else { tagger_pid }
+}
 
-// The tenth field counts page faults. A helper that's spawning has taken few, and so has a forked one
-// that's idle, which has the tagger's pages but has yet to touch its mapped files.
+// The tenth field counts page faults. A helper that's spawning has taken few, and so has a forked
+// one that's idle, which has the tagger's pages but has yet to touch its mapped files.
 fn SimulatedProc.stat(self, pid: Int) -> Text {
   is_idle = @machine.blocks.all(block => {
     block.has(pid) == (block.tagger and block.kind is not :mapped_file)
