@@ -68,6 +68,26 @@ pool 1 -j 1 --memory 300 python3 tagger.py "own = b'y' * (100 << 20)"
 expect_file out '1\tdog\n3\tcat\n'
 expect_file bad '2\tused more than 300 MiB of memory\t\tcompound\n'
 
+echo "A stream of brief helpers doesn't hide the model that they share."
+pool 1 -j 1 --memory 220 python3 -c '
+import os, sys, time
+def fork(mib, seconds):
+    if os.fork() == 0:
+        own = b"y" * (mib << 20)
+        time.sleep(seconds)
+        os._exit(0)
+model = b"x" * (150 << 20)
+for line in sys.stdin:
+    if "compound" in line:
+        for _ in range(12): fork(0, 0.03)
+        for _ in range(2): fork(40, 20)
+        end = time.time() + 10
+        while time.time() < end:
+            os.wait()
+            fork(0, 0.03)
+    print(line, end="", flush=True)'
+expect_file bad '2\tused more than 220 MiB of memory\t\tcompound\n'
+
 echo "A program that a tagger is starting isn't charged for the tagger's model."
 mkfifo slow_start
 pool 0 -j 1 --memory 150 python3 -c '
