@@ -49,11 +49,11 @@ test "a worker is over its limit exactly when its pages are, however they're sha
   expect not exceeds(steady, used) and exceeds(steady, used - 1)
 }
 
-test "helpers that come and go as it's measured neither add to a worker nor hide its own pages" (
+test "helpers that come and go as it's measured neither add to a worker nor hide what lasts" (
   machine: Machine,
 ) {
   expect not exceeds(machine, machine.used_bytes())
-  expect exceeds(machine, machine.tagger_private_bytes() - 1)
+  expect exceeds(machine, machine.lasting_bytes() - 1)
 }
 
 test "a model counts once, whenever its helpers exit" {
@@ -80,4 +80,18 @@ test "swapped pages count once too" {
   helpers = [Helper { is_spawning: each(false, true) }, Helper {}, Helper {}]
   machine = Machine { blocks: [model], helpers }
   expect not exceeds(machine, model.bytes()) and exceeds(machine, model.bytes() - 1)
+}
+
+test "a brief helper hides neither the model nor what the others have to themselves" {
+  blocks: List<Block> = [
+    Block { kind: :private, size: 100, helpers: [true; 3] },
+    Block { kind: :private, size: 10, tagger: false, helpers: [true, false, false] },
+    Block { kind: :shared_memory, size: 10, tagger: false, helpers: [false, true, false] },
+  ]
+
+  for born in 0..=30 {
+    machine = Machine { blocks, helpers: [Helper {}, Helper {}, Helper { born, lifetime: 10 }] }
+    used = machine.used_bytes()
+    expect not exceeds(machine, used) and exceeds(machine, used - 1)
+  }
 }

@@ -79,8 +79,30 @@ pub fn Machine.used_bytes(self) -> Int {
   total
 }
 
-pub fn Machine.tagger_private_bytes(self) -> Int {
-  @blocks.filter(block => block.tagger and block.is_private()).sum(block => block.bytes())
+// What no coming and going may hide: the tagger's private pages, and those that a lasting helper has
+// to itself. Linux doesn't tell the latter from mapped files, so allow for any that it shares.
+pub fn Machine.lasting_bytes(self) -> Int {
+  var total = @bytes_where(block => block.tagger and block.is_private())
+  owners = @owners(all_pids)
+  for i, helper in @helpers {
+    is_lasting = helper.born == 0 and helper.lifetime is none and not helper.is_spawning
+    if not is_lasting or helper.view is :denied | :old_kernel { continue }
+    alone = @bytes_where(block => {
+      block.helpers[i] and block.user_count(owners) == 1 and block.kind is :private | :shared_memory
+    })
+
+    files = @bytes_where(block => {
+      block.helpers[i] and block.user_count(owners) > 1 and block.kind is :mapped_file
+    })
+
+    total += max(alone - files, 0)
+  }
+
+  total
+}
+
+fn Machine.bytes_where(self, is_counted: fn(Block) -> Bool) -> Int {
+  @blocks.filter(is_counted).sum(block => block.bytes())
 }
 
 pub data SimulatedProc { machine: Machine, now: Int = 0 }
@@ -100,6 +122,17 @@ fn SimulatedProc.line(self, pid: Int, name: Str, kind: Kind, is_share: Bool) -> 
   blocks = @machine.blocks.filter(block => block.kind == kind and block.has(owner))
   kib = blocks.sum(block => block.kib() / if is_share { block.user_count(owners) } else { 1 })
   "{name}:\t  {kib} kB\n"
+}
+
+// The line for a process's resident pages that no other has. Only a mapped file's are clean.
+fn SimulatedProc.unshared_line(self, pid: Int, name: Str, kinds: [Kind]) -> Text {
+  owner = if @machine.is_spawning(pid) { tagger_pid } else { pid }
+  owners = @machine.owners(@running())
+  bytes = @machine.bytes_where(block => {
+    kinds.has(block.kind) and block.has(owner) and block.user_count(owners) == 1
+  })
+
+  "{name}:\t  {bytes / 1024} kB\n"
 }
 
 fn parent_of(pid: Int) -> Int {
@@ -137,6 +170,8 @@ fn SimulatedProc.rollup(self, pid: Int) -> Text {
     + @line(pid, "Pss_Shmem", :shared_memory, true)
   "00400000-7ffe645c9000 ---p 00000000 00:00 0    [rollup]\n"
     + (if @machine.view_of(pid) is :old_kernel { "" } else { by_kind })
+    + @unshared_line(pid, "Private_Clean", [:mapped_file])
+    + @unshared_line(pid, "Private_Dirty", [:private, :shared_memory])
     + @line(pid, "Anonymous", :private, false)
     + @line(pid, "Swap", :swapped, false)
     + @line(pid, "SwapPss", :swapped, true)
