@@ -9,6 +9,9 @@ import io
 // shared only by forking, and leaves out the mapped files.
 data Usage { parent: Int, bytes: i128, private_bytes: i128 = 0, file_bytes: i128 = 0 }
 
+// A process's pages, each divided among all that share it, and how much it surely shares with none.
+data Share { bytes: i128, unshared_bytes: i128 }
+
 // A process that has taken no more page faults than this has copied next to nothing.
 const few_faults = 256
 
@@ -84,10 +87,10 @@ fn Snapshot.tree(self, pid: Int) -> List<Int> {
 // A helper that exits, or starts another program, leaves its share to those that are read after it,
 // and that would count twice. So once all the shares are read, each process counts for no more than
 // it still has. Helpers that keep coming and going could then hide much of a model between them, so
-// the total is never less than one process's private pages.
+// the total is never less than one process's private pages and all that the others don't share.
 fn measure_together(pids: [Int]) -> i128 {
   shares = pids.map(pid => read_share(pid))
-  var total: i128 = 0, most_private: i128 = 0, usages = Map<Int, Usage>()
+  var total: i128 = 0, all_unshared: i128 = 0, most_shared: i128 = 0, usages = Map<Int, Usage>()
   for i, pid in pids {
     // This is read first, since a process that execs in between soon takes many more.
     faults = read_fault_count(pid)
@@ -95,11 +98,14 @@ fn measure_together(pids: [Int]) -> i128 {
     usages[pid] = usage
     if usages.get(usage.parent) is some(parent) and usage.borrows_from(parent, faults) { continue }
 
-    total += if shares[i] is some(share) { min(share, usage.bytes) } else { usage.bytes }
-    most_private = max(most_private, usage.private_bytes)
+    share = shares[i] else Share { bytes: usage.bytes, unshared_bytes: 0 }
+    unshared = min(share.unshared_bytes, usage.bytes)
+    total += min(share.bytes, usage.bytes)
+    all_unshared += unshared
+    most_shared = max(most_shared, usage.private_bytes - unshared)
   }
 
-  max(total, most_private)
+  max(total, all_unshared + most_shared)
 }
 
 // Between vfork and exec, a child runs in its parent's own memory, and Linux gives it the parent's
@@ -117,7 +123,7 @@ fn read_fault_count(pid: Int) -> Int? {
 }
 
 // Returns none if Linux won't say, as for a setuid program. Any thread that's running can be asked.
-fn read_share(pid: Int) -> i128? {
+fn read_share(pid: Int) -> Share? {
   threads = io.list_names("/proc/{pid}/task") catch _ { return none }
   for thread in threads {
     rollup = io.read("/proc/{pid}/task/{thread}/smaps_rollup") catch _ { continue }
@@ -143,12 +149,20 @@ fn parse_status(status: [u8]) -> Usage? {
 }
 
 // A process's share of the same three kinds of page. Older kernels don't tell them from files.
-fn parse_rollup(rollup: [u8]) -> i128? {
-  var bytes: i128 = 0
-  for label in ["\nPss_Anon:", "\nPss_Shmem:", "\nSwapPss:"] {
-    bytes += try parse_kib(try rollup.cut_bytes(label).1)
+fn parse_rollup(rollup: [u8]) -> Share? {
+  // Linux's unshared pages include mapped files, of which there are no more than the share of
+  // those.
+  unshared = try sum_of(rollup, ["Private_Clean", "Private_Dirty"])
+  files = try sum_of(rollup, ["Pss_File"])
+  Share {
+    bytes: try sum_of(rollup, ["Pss_Anon", "Pss_Shmem", "SwapPss"]),
+    unshared_bytes: max(unshared - files, 0),
   }
+}
 
+fn sum_of(rollup: [u8], names: [Str]) -> i128? {
+  var bytes: i128 = 0
+  for name in names { bytes += try parse_kib(try rollup.cut_bytes("\n{name}:").1) }
   bytes
 }
 

@@ -79,8 +79,8 @@ pub fn Machine.used_bytes(self) -> Int {
   total
 }
 
-// What no coming and going may hide: the tagger's private pages, and those that a lasting helper has
-// to itself. Linux doesn't tell the latter from mapped files, so allow for any that it shares.
+// What no coming and going may hide: the tagger's private pages, and those that a lasting helper
+// has to itself. Linux doesn't tell the latter from mapped files, so allow for any that it shares.
 pub fn Machine.lasting_bytes(self) -> Int {
   var total = @bytes_where(block => block.tagger and block.is_private())
   owners = @owners(all_pids)
