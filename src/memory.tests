@@ -69,7 +69,7 @@ test "a model counts once, whenever its helpers exit" {
 
 test "an idle helper has its share, and one that's spawning has none" {
   model = Block { kind: :shared_memory, size: 100, helpers: [true; 3] }
-  code = Block { kind: :mapped_file, size: 1, helpers: [false; 3] }
+  code = Block { kind: :mapped_file, size: 1, helpers: [each(false, true); 3] }
   helpers = [Helper {}, Helper { is_spawning: true }, Helper {}]
   machine = Machine { blocks: [model, code], helpers }
   expect not exceeds(machine, model.bytes()) and exceeds(machine, model.bytes() - 1)

@@ -57,6 +57,14 @@ fn Machine.is_spawning(self, pid: Int) -> Bool {
   pid != tagger_pid and @helpers[pid - tagger_pid - 1].is_spawning
 }
 
+// A forked helper that has just the tagger's pages, and has touched none of them.
+fn Machine.is_idle(self, pid: Int) -> Bool {
+  pid != tagger_pid and not @is_spawning(pid) and @blocks.all(block => block.has(pid) == block.tagger)
+}
+
+// The process whose memory this one runs in.
+fn Machine.owner(self, pid: Int) -> Int { if @is_spawning(pid) { tagger_pid } else { pid } }
+
 // Those of these processes that have memory of their own.
 fn Machine.owners(self, pids: [Int]) -> List<Int> { pids.filter(pid => not @is_spawning(pid)) }
 
@@ -117,7 +125,7 @@ fn SimulatedProc.running(self) -> List<Int> {
 
 // A line about one kind of a process's pages, in full or as its share of them.
 fn SimulatedProc.line(self, pid: Int, name: Str, kind: Kind, is_share: Bool) -> Text {
-  owner = if @machine.is_spawning(pid) { tagger_pid } else { pid }
+  owner = @machine.owner(pid)
   owners = @machine.owners(@running())
   blocks = @machine.blocks.filter(block => block.kind == kind and block.has(owner))
   kib = blocks.sum(block => block.kib() / if is_share { block.user_count(owners) } else { 1 })
@@ -126,7 +134,7 @@ fn SimulatedProc.line(self, pid: Int, name: Str, kind: Kind, is_share: Bool) -> 
 
 // The line for a process's resident pages that no other has. Only a mapped file's are clean.
 fn SimulatedProc.unshared_line(self, pid: Int, name: Str, kinds: [Kind]) -> Text {
-  owner = if @machine.is_spawning(pid) { tagger_pid } else { pid }
+  owner = @machine.owner(pid)
   owners = @machine.owners(@running())
   bytes = @machine.bytes_where(block => {
     kinds.has(block.kind) and block.has(owner) and block.user_count(owners) == 1
@@ -139,15 +147,9 @@ fn parent_of(pid: Int) -> Int {
   if pid == tagger_pid { 10 } else { tagger_pid }
 }
 
-// The tenth field counts page faults. A helper that's spawning has taken few, and so has a forked
-// one that's idle, which has the tagger's pages but has yet to touch its mapped files.
+// The tenth field counts page faults.
 fn SimulatedProc.stat(self, pid: Int) -> Text {
-  is_idle = @machine.blocks.all(block => {
-    block.has(pid) == (block.tagger and block.kind is not :mapped_file)
-  })
-
-  has_code = @machine.blocks.any(block => block.tagger and block.kind is :mapped_file)
-  faults = if @machine.is_spawning(pid) or (is_idle and has_code) { 20 } else { 5000 }
+  faults = if @machine.is_spawning(pid) or @machine.is_idle(pid) { 20 } else { 5000 }
   "{pid} (a) 1 b) S {parent_of(pid)} 11 11 0 -1 4194368 {faults} 0 0 0 0 0\n"
 }
 
@@ -168,10 +170,14 @@ fn SimulatedProc.rollup(self, pid: Int) -> Text {
   by_kind = @line(pid, "Pss_Anon", :private, true)
     + @line(pid, "Pss_File", :mapped_file, true)
     + @line(pid, "Pss_Shmem", :shared_memory, true)
+  owner = @machine.owner(pid)
+  resident = @machine.bytes_where(block => block.has(owner) and block.kind is not :swapped) / 1024
   "00400000-7ffe645c9000 ---p 00000000 00:00 0    [rollup]\n"
+    + "Rss:\t  {resident} kB\n"
     + (if @machine.view_of(pid) is :old_kernel { "" } else { by_kind })
     + @unshared_line(pid, "Private_Clean", [:mapped_file])
     + @unshared_line(pid, "Private_Dirty", [:private, :shared_memory])
+    + "Referenced:\t  {if @machine.is_idle(pid) { 4 } else { resident }} kB\n"
     + @line(pid, "Anonymous", :private, false)
     + @line(pid, "Swap", :swapped, false)
     + @line(pid, "SwapPss", :swapped, true)

@@ -68,6 +68,26 @@ pool 1 -j 1 --memory 300 python3 tagger.py "own = b'y' * (100 << 20)"
 expect_file out '1\tdog\n3\tcat\n'
 expect_file bad '2\tused more than 300 MiB of memory\t\tcompound\n'
 
+echo "So does what a helper shares with idle helpers of its own."
+pool 1 -j 1 --memory 280 python3 -c '
+import os, sys, time
+def fork(work):
+    if os.fork() == 0:
+        work()
+        os._exit(0)
+def helper():
+    own = b"y" * (100 << 20)
+    for _ in range(3): fork(lambda: time.sleep(10))
+    time.sleep(10)
+for line in sys.stdin:
+    if "compound" in line:
+        for _ in range(3):
+            fork(helper)
+            time.sleep(0.3)
+        for _ in range(3): os.wait()
+    print(line, end="", flush=True)'
+expect_file bad '2\tused more than 280 MiB of memory\t\tcompound\n'
+
 echo "A stream of brief helpers doesn't hide the model that they share."
 pool 1 -j 1 --memory 220 python3 -c '
 import os, sys, time
