@@ -48,8 +48,8 @@
   never counts for less than the private and swapped pages of any one of its processes, plus the
   pages that each of the others has to itself.
 - A child between vfork and exec runs in its parent's memory, so it adds nothing. Linux doesn't mark
-  one, so it's recognized by having as much of mapped files as its parent, and at most 256 page
-  faults. Any other process that runs in another's memory counts as much again.
+  one, so it's recognized by having as many resident and touched pages as its parent, and at most
+  256 page faults. Any other process that runs in another's memory counts as much again.
 - A worker that's at fault is killed at once. At the end, workers see their input close and have 5 s
   to exit, within their memory limit, and their exit codes are ignored.
 - Last words are the end of the worker's standard error, and then the end of any output that broke

@@ -5,12 +5,18 @@
 // wrong answer.
 import io
 
-// A process's pages in full, whoever else has them. `bytes` includes the private ones, which can be
-// shared only by forking, and leaves out the mapped files.
-data Usage { parent: Int, bytes: i128, private_bytes: i128 = 0, file_bytes: i128 = 0 }
+// A process's pages in full, whoever else has them. The private ones can be shared only by forking.
+data Usage { parent: Int, bytes: i128, private_bytes: i128 = 0 }
 
-// A process's pages, each divided among all that share it, and how much it surely shares with none.
-data Share { bytes: i128, unshared_bytes: i128 }
+// What Linux finds by walking a process's pages.
+data Share {
+  // Each page is divided among all that share it.
+  bytes: i128,
+  // At least this much is shared with no other process.
+  unshared_bytes: i128,
+  // How much is resident, and how much of that has been touched, including mapped files.
+  footprint: (i128, i128),
+}
 
 // A process that has taken no more page faults than this has copied next to nothing.
 const few_faults = 256
@@ -64,8 +70,8 @@ fn Snapshot.tree_bytes(self, pid: Int) -> i128 {
   @tree(pid).sum(member => (@processes.get(member) else panic("every child was added")).bytes)
 }
 
-// A child that was started as a tree, and all that it has started, with parents first. Its parent
-// is the tree's keeper, which adopts its orphans, so that's everything below the parent.
+// A child that was started as a tree, and all that it has started. Its parent is the tree's keeper,
+// which adopts its orphans, so that's everything below the parent.
 fn Snapshot.tree(self, pid: Int) -> List<Int> {
   root = @processes.get(pid) else return []
 
@@ -89,18 +95,19 @@ fn Snapshot.tree(self, pid: Int) -> List<Int> {
 // it still has. Helpers that keep coming and going could then hide much of a model between them, so
 // the total is never less than one process's private pages and all that the others don't share.
 fn measure_together(pids: [Int]) -> i128 {
-  shares = pids.map(pid => read_share(pid))
-  var total: i128 = 0, all_unshared: i128 = 0, most_shared: i128 = 0, usages = Map<Int, Usage>()
-  for i, pid in pids {
+  var shares = Map<Int, Share>()
+  for pid in pids { shares[pid] = read_share(pid) else continue }
+
+  var total: i128 = 0, all_unshared: i128 = 0, most_shared: i128 = 0
+  for pid in pids {
     // This is read first, since a process that execs in between soon takes many more.
     faults = read_fault_count(pid)
     usage = (read_usage(pid) catch _ { continue }) else continue
-    usages[pid] = usage
-    if usages.get(usage.parent) is some(parent) and usage.borrows_from(parent, faults) { continue }
+    share = shares.get(pid)
+    if share is some(own) and own.is_borrowed_from(shares.get(usage.parent), faults) { continue }
 
-    share = shares[i] else Share { bytes: usage.bytes, unshared_bytes: 0 }
-    unshared = min(share.unshared_bytes, usage.bytes)
-    total += min(share.bytes, usage.bytes)
+    unshared = min(share?.unshared_bytes else 0, usage.bytes)
+    total += min(share?.bytes else usage.bytes, usage.bytes)
     all_unshared += unshared
     most_shared = max(most_shared, usage.private_bytes - unshared)
   }
@@ -109,10 +116,10 @@ fn measure_together(pids: [Int]) -> i128 {
 }
 
 // Between vfork and exec, a child runs in its parent's own memory, and Linux gives it the parent's
-// figures. One that's forked has to map most of its files again, which takes page faults, so it's
-// very unlikely to match its parent there while it has taken few.
-fn Usage.borrows_from(self, parent: Usage, faults: Int?) -> Bool {
-  @file_bytes == parent.file_bytes and faults is some(count) and count <= few_faults
+// figures. One that's forked begins with all its pages untouched, so it differs from its parent
+// unless it has done the same work, and that takes page faults.
+fn Share.is_borrowed_from(self, parent: read Share?, faults: Int?) -> Bool {
+  parent?.footprint == @footprint and faults is some(count) and count <= few_faults
 }
 
 // That's the eighth field after the process's name, which is in parentheses and may hold anything.
@@ -136,16 +143,15 @@ fn read_share(pid: Int) -> Share? {
 // Mapped files are left out, since the workers share them and the kernel can drop them at will.
 // Swap is counted, or a worker could grow without limit on a machine that's short of memory.
 fn parse_status(status: [u8]) -> Usage? {
-  var parent: Int? = none, private_bytes: i128 = 0, shared_bytes: i128 = 0, file_bytes: i128 = 0
+  var parent: Int? = none, private_bytes: i128 = 0, shared_bytes: i128 = 0
   for line in status.split('\n') {
     (name, some(value)) = line.cut(':') else continue
     if name == "PPid".bytes { parent = try value.trim().to_int() }
     if name == "RssAnon".bytes or name == "VmSwap".bytes { private_bytes += try parse_kib(value) }
     if name == "RssShmem".bytes { shared_bytes += try parse_kib(value) }
-    if name == "RssFile".bytes { file_bytes = try parse_kib(value) }
   }
 
-  Usage { parent: try parent, bytes: private_bytes + shared_bytes, private_bytes, file_bytes }
+  Usage { parent: try parent, bytes: private_bytes + shared_bytes, private_bytes }
 }
 
 // A process's share of the same three kinds of page. Older kernels don't tell them from files.
@@ -157,6 +163,7 @@ fn parse_rollup(rollup: [u8]) -> Share? {
   Share {
     bytes: try sum_of(rollup, ["Pss_Anon", "Pss_Shmem", "SwapPss"]),
     unshared_bytes: max(unshared - files, 0),
+    footprint: (try sum_of(rollup, ["Rss"]), try sum_of(rollup, ["Referenced"])),
   }
 }
 
@@ -172,8 +179,7 @@ fn parse_kib(value: [u8]) -> i128? { i128(try value.trim().cut(' ').0.to_int()) 
 test "a status counts private, shared and swapped memory" {
   status = "Name:\tPPid: 9\nPPid:\t42\nRssAnon:\t  100 kB\nRssFile:\t 9000 kB\n"
     + "RssShmem:\t 20 kB\nVmSwap:\t 3 kB\n"
-  expect parse_status(status)
-    == Usage { parent: 42, bytes: 123 * 1024, private_bytes: 103 * 1024, file_bytes: 9000 * 1024 }
+  expect parse_status(status) == Usage { parent: 42, bytes: 123 * 1024, private_bytes: 103 * 1024 }
   expect parse_status("Name:\tzombie\nPPid:\t42\n") == Usage { parent: 42, bytes: 0 }
   expect parse_status("") is none
 }

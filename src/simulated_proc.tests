@@ -59,17 +59,21 @@ fn Machine.is_spawning(self, pid: Int) -> Bool {
 
 // A forked helper that has just the tagger's pages, and has touched none of them.
 fn Machine.is_idle(self, pid: Int) -> Bool {
-  pid != tagger_pid and not @is_spawning(pid) and @blocks.all(block => block.has(pid) == block.tagger)
+  pid != tagger_pid
+    and not @is_spawning(pid)
+    and @blocks.all(block => block.has(pid) == block.tagger)
 }
 
 // The process whose memory this one runs in.
-fn Machine.owner(self, pid: Int) -> Int { if @is_spawning(pid) { tagger_pid } else { pid } }
+fn Machine.owner(self, pid: Int) -> Int {
+  if @is_spawning(pid) { tagger_pid } else { pid }
+}
 
 // Those of these processes that have memory of their own.
 fn Machine.owners(self, pids: [Int]) -> List<Int> { pids.filter(pid => not @is_spawning(pid)) }
 
 fn Machine.view_of(self, pid: Int) -> View {
-  if pid == tagger_pid { @view } else { @helpers[pid - tagger_pid - 1].view }
+  if @owner(pid) == tagger_pid { @view } else { @helpers[pid - tagger_pid - 1].view }
 }
 
 // What the worker uses while all its helpers are running, by the words of README.md.
@@ -82,6 +86,11 @@ pub fn Machine.used_bytes(self) -> Int {
     silent = users.count(pid => @view_of(pid) is :denied | :old_kernel)
     total += block.bytes() * (users.size - silent) / block.user_count(owners)
     total += block.bytes() * silent
+
+    // If Linux won't say what the tagger shares, it won't for those that run in its memory.
+    if block.tagger and @view is :denied | :old_kernel {
+      total += block.bytes() * all_pids.count(pid => @is_spawning(pid))
+    }
   }
 
   total
