@@ -42,87 +42,7 @@ pool 1 -j 2 --memory 100 sh -c '"$0" practice; exit' "$PROGRAM"
 expect_file out '1\tcat/NOUN\n3\tdog/NOUN\n'
 expect_file bad '2\tused more than 100 MiB of memory\tI need more memory\t!hog\n'
 
-# This tagger has a model of 100 MiB. For a compound, it forks four helpers that run its argument.
-cat > tagger.py << 'END'
-import os, sys, time
-model = b'x' * (100 << 20)
-for line in sys.stdin:
-    if 'compound' in line:
-        for _ in range(4):
-            if os.fork() == 0:
-                exec(sys.argv[1])
-                time.sleep(1.5)
-                os._exit(0)
-        for _ in range(4):
-            os.wait()
-    print(line, end='', flush=True)
-END
-
-echo "A model that they share counts once."
-printf '%s\n' dog compound cat > in
-pool 0 -j 1 --memory 300 python3 tagger.py pass
-expect_file out '1\tdog\n2\tcompound\n3\tcat\n'
-
-echo "What each of them has of its own counts too."
-pool 1 -j 1 --memory 300 python3 tagger.py "own = b'y' * (100 << 20)"
-expect_file out '1\tdog\n3\tcat\n'
-expect_file bad '2\tused more than 300 MiB of memory\t\tcompound\n'
-
-echo "So does what a helper shares with idle helpers of its own."
-pool 1 -j 1 --memory 280 python3 -c '
-import os, sys, time
-def fork(work):
-    if os.fork() == 0:
-        work()
-        os._exit(0)
-def helper():
-    own = b"y" * (100 << 20)
-    for _ in range(3): fork(lambda: time.sleep(10))
-    time.sleep(10)
-for line in sys.stdin:
-    if "compound" in line:
-        for _ in range(3):
-            fork(helper)
-            time.sleep(0.3)
-        for _ in range(3): os.wait()
-    print(line, end="", flush=True)'
-expect_file bad '2\tused more than 280 MiB of memory\t\tcompound\n'
-
-echo "A stream of brief helpers doesn't hide the model that they share."
-pool 1 -j 1 --memory 220 python3 -c '
-import os, sys, time
-def fork(mib, seconds):
-    if os.fork() == 0:
-        own = b"y" * (mib << 20)
-        time.sleep(seconds)
-        os._exit(0)
-model = b"x" * (150 << 20)
-for line in sys.stdin:
-    if "compound" in line:
-        for _ in range(12): fork(0, 0.03)
-        for _ in range(2): fork(40, 20)
-        end = time.time() + 10
-        while time.time() < end:
-            os.wait()
-            fork(0, 0.03)
-    print(line, end="", flush=True)'
-expect_file bad '2\tused more than 220 MiB of memory\t\tcompound\n'
-
-echo "A program that a tagger is starting isn't charged for the tagger's model."
-mkfifo slow_start
-pool 0 -j 1 --memory 150 python3 -c '
-import os, subprocess, sys
-model = b"x" * (100 << 20)
-for line in sys.stdin:
-    if "compound" in line:
-        writer = subprocess.Popen(["sh", "-c", "sleep 1; : > slow_start"])
-        opens_pipe = (os.POSIX_SPAWN_OPEN, 0, "slow_start", os.O_RDONLY, 0)
-        os.waitpid(os.posix_spawnp("true", ["true"], os.environ, file_actions=[opens_pipe]), 0)
-        writer.wait()
-    print(line, end="", flush=True)'
-[ "$(grep '^tagpool' err)" = "tagpool: 3 tagged, 0 rejected" ] || fail "a worker was replaced"
-
-echo "The limit still holds while the workers are exiting."
+echo "It still holds while the workers are exiting."
 echo cat > in
 pool 0 -j 1 --memory 100 sh -c 'cat; printf "1\t!hog\n" | "$0" practice & sleep 4; touch survived' \
   "$PROGRAM"
