@@ -92,6 +92,13 @@ expect_tagged 150 100 'spawn_slowly()'
 
 echo "A stream of brief helpers doesn't hide the model that they share."
 expect_rejected 220 150 '
+churn(0)
 for _ in range(2):
     fork(idle(20), mib=40)
 churn(10)'
+
+echo "Nor do several streams hide the models of the helpers that fork them."
+expect_rejected 200 0 'helpers(2, lambda: churn(20), mib=150)'
+
+echo "If those share one model, it still counts once."
+expect_tagged 200 100 'helpers(2, lambda: churn(3))'
