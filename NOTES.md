@@ -1,12 +1,6 @@
 # Notes
 
 ## Open questions
-- **May a worker be paused while it's measured?** Linux gives shares one process at a time, so a
-  worker that never stops forking brief helpers can't be measured exactly, and the pool takes the
-  lower figure. That's right if one process does the forking and its helpers copy little. But if
-  several do, each with a model of its own, only the largest model is sure to count in full: two of
-  150 MiB stayed under `--memory 250` for as long as both kept forking. That falls short of rule 6.
-  Pausing would make it exact, but the tagger could notice, and it would lose that time.
 - **Should a run that was stopped be resumed?** The owner has left that for a later ticket. Until
   then, a stopped run keeps what it wrote, and says how far it got.
 
@@ -46,7 +40,8 @@
   with thousands of processes the measuring itself takes as long again, which stretches timeouts too.
 - A helper that starts or exits during a measurement is left out of it, with its share. But a worker
   never counts for less than the private and swapped pages of any one of its processes, plus the
-  pages that each of the others has to itself.
+  pages that each of the others has to itself. If several of its processes lose helpers, the missing
+  shares are estimated, and it's killed if five estimates in a row are over its limit.
 - A child between vfork and exec runs in its parent's memory, so it adds nothing. Linux doesn't mark
   one, so it's recognized by having as many resident and touched pages as its parent, and at most
   256 page faults. Any other process that runs in another's memory counts as much again.

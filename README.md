@@ -58,8 +58,8 @@ files. A page that they share counts once, or in part if other processes share i
 helper changes becomes its own, and counts again.
 - Where Linux won't say what a process shares, all of that process's pages count in full. That's so
   for a setuid program or one that forbids tracing, and for every process before Linux 5.3.
-- Helpers that start or exit during a measurement are missed. So a tagger in which several processes
-  fork without a pause can stay over its limit until they stop (see NOTES.md).
+- Nor will it say what was shared with a helper that has already gone. If several of a tagger's
+  processes fork without a pause, that's estimated, so leave such a tagger a fifth more room.
 - Linux is asked only while a tagger would be over its limit with every process counted in full.
   Asking takes about 10 ms for each GiB of each process, which holds up the pool and stretches
   timeouts. A higher `--memory` avoids that.

@@ -6,7 +6,13 @@
 import io
 
 // A process's pages in full, whoever else has them. The private ones can be shared only by forking.
-data Usage { parent: Int, bytes: i128, private_bytes: i128 = 0 }
+data Usage {
+  parent: Int,
+  bytes: i128,
+  private_bytes: i128 = 0,
+  // It's waiting in the kernel, as a parent does from vfork until its child's exec.
+  is_blocked: Bool = false,
+}
 
 // What Linux finds by walking a process's pages.
 data Share {
@@ -17,6 +23,16 @@ data Share {
   // How much is resident, and how much of that has been touched, including mapped files.
   footprint: (i128, i128),
 }
+
+// What one process adds to its worker. `full` is as in Usage, and `forked` is the private pages
+// that others may have too.
+data Charge { full: i128, share: i128 = 0, unshared: i128 = 0, forked: i128 = 0 }
+
+// What a worker surely uses, and what it's likely to use with the helpers that were missed.
+data Measurement { least: i128, likely: i128 }
+
+// A worker that's only likely to be over its limit has to be so this many times in a row.
+const max_measurements = 5
 
 // A process that has taken no more page faults than this has copied next to nothing.
 const few_faults = 256
@@ -62,12 +78,21 @@ pub fn Snapshot.exceeds(self, pid: Int, limit_bytes: Int) -> Bool {
   // To say what a process shares, Linux walks all its pages, which is slow for a large model.
   claim if @tree_bytes(pid) <= limit_bytes { io.read never called }
 
-  @tree_bytes(pid) > limit_bytes and measure_together(@tree(pid)) > limit_bytes
+  if @tree_bytes(pid) <= limit_bytes { return false }
+  var measurement = @measure(pid)
+  for _ in 1..max_measurements {
+    if not (measurement.least <= limit_bytes < measurement.likely) { break }
+    measurement = Snapshot.read().measure(pid)
+  }
+
+  measurement.likely > limit_bytes
 }
 
 // The most that a worker can be using, which is when its processes share nothing.
-fn Snapshot.tree_bytes(self, pid: Int) -> i128 {
-  @tree(pid).sum(member => (@processes.get(member) else panic("every child was added")).bytes)
+fn Snapshot.tree_bytes(self, pid: Int) -> i128 { @tree(pid).sum(member => @usage(member).bytes) }
+
+fn Snapshot.usage(self, member: Int) -> Usage {
+  @processes.get(member) else panic("every child was added")
 }
 
 // A child that was started as a tree, and all that it has started. Its parent is the tree's keeper,
@@ -88,31 +113,65 @@ fn Snapshot.tree(self, pid: Int) -> List<Int> {
   members
 }
 
-// The bytes that these processes use, with each page divided among all that share it.
-//
-// A helper that exits, or starts another program, leaves its share to those that are read after it,
-// and that would count twice. So once all the shares are read, each process counts for no more than
-// it still has. Helpers that keep coming and going could then hide much of a model between them, so
-// the total is never less than one process's private pages and all that the others don't share.
-fn measure_together(pids: [Int]) -> i128 {
-  var shares = Map<Int, Share>()
-  for pid in pids { shares[pid] = read_share(pid) else continue }
+// Helpers that come and go during a measurement take their shares with them, and a stream of them
+// could hide most of a model. But a worker has at least one process's private pages, and all that
+// the others don't share. That's exact if one process does the forking, so only several need a
+// guess.
+fn Snapshot.measure(self, pid: Int) -> Measurement {
+  members = @tree(pid)
+  charges = read_charges(members)
+  lasting = charges.values()
+  shares = lasting.sum(charge => charge.share)
+  most_forked = lasting.map(charge => charge.forked).max() else 0
+  least = max(shares, lasting.sum(charge => charge.unshared) + most_forked)
 
-  var total: i128 = 0, all_unshared: i128 = 0, most_shared: i128 = 0
+  missed = members.map(member => @missed_bytes(member, charges)).filter(bytes => bytes > 0)
+  Measurement {
+    least,
+    likely: if missed.size > 1 { max(least, shares + missed.sum()) } else { least },
+  }
+}
+
+// Guesses that each helper that this process has lost since the snapshot made way for a new one,
+// with as large a share as its own. A child of vfork had no share to lose.
+fn Snapshot.missed_bytes(self, member: Int, charges: Map<Int, Charge>) -> i128 {
+  charge = charges.get(member) else return 0
+  children = @children.get(member) else return 0
+  if @usage(member).is_blocked { return 0 }
+
+  lost = children.count(
+    child => @usage(child).bytes - (charges.get(child)?.full else 0) > charge.full / 2
+  )
+  min(lost * charge.share, charge.full - charge.share)
+}
+
+// A helper that exits, or starts another program, leaves its share to those that are read after it,
+// and that would count twice. So once all the shares are read, each process is charged for no more
+// than it still has. One that has gone is left out.
+fn read_charges(pids: [Int]) -> Map<Int, Charge> {
+  var shares = Map<Int, Share>(), charges = Map<Int, Charge>()
+  for pid in pids { shares[pid] = read_share(pid) else continue }
   for pid in pids {
     // This is read first, since a process that execs in between soon takes many more.
     faults = read_fault_count(pid)
     usage = (read_usage(pid) catch _ { continue }) else continue
     share = shares.get(pid)
-    if share is some(own) and own.is_borrowed_from(shares.get(usage.parent), faults) { continue }
-
-    unshared = min(share?.unshared_bytes else 0, usage.bytes)
-    total += min(share?.bytes else usage.bytes, usage.bytes)
-    all_unshared += unshared
-    most_shared = max(most_shared, usage.private_bytes - unshared)
+    is_borrowed = share is some(own) and own.is_borrowed_from(shares.get(usage.parent), faults)
+    charges[pid] = if is_borrowed { Charge { full: usage.bytes } } else { usage.charge(share) }
   }
 
-  max(total, all_unshared + most_shared)
+  charges
+}
+
+// Without a share, a process is charged in full.
+fn Usage.charge(self, share: read Share?) -> Charge {
+  unshared = min(share?.unshared_bytes else 0, @bytes)
+  Charge {
+    full: @bytes,
+    share: min(share?.bytes else @bytes, @bytes),
+    unshared,
+    forked: max(@private_bytes - unshared, 0),
+  }
 }
 
 // Between vfork and exec, a child runs in its parent's own memory, and Linux gives it the parent's
@@ -143,15 +202,16 @@ fn read_share(pid: Int) -> Share? {
 // Mapped files are left out, since the workers share them and the kernel can drop them at will.
 // Swap is counted, or a worker could grow without limit on a machine that's short of memory.
 fn parse_status(status: [u8]) -> Usage? {
-  var parent: Int? = none, private_bytes: i128 = 0, shared_bytes: i128 = 0
+  var parent: Int? = none, private_bytes: i128 = 0, shared_bytes: i128 = 0, is_blocked = false
   for line in status.split('\n') {
     (name, some(value)) = line.cut(':') else continue
+    if name == "State".bytes { is_blocked = value.starts_with("\tD") }
     if name == "PPid".bytes { parent = try value.trim().to_int() }
     if name == "RssAnon".bytes or name == "VmSwap".bytes { private_bytes += try parse_kib(value) }
     if name == "RssShmem".bytes { shared_bytes += try parse_kib(value) }
   }
 
-  Usage { parent: try parent, bytes: private_bytes + shared_bytes, private_bytes }
+  Usage { parent: try parent, bytes: private_bytes + shared_bytes, private_bytes, is_blocked }
 }
 
 // A process's share of the same three kinds of page. Older kernels don't tell them from files.

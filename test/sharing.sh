@@ -102,3 +102,6 @@ expect_rejected 200 0 'helpers(2, lambda: churn(20), mib=150)'
 
 echo "If those share one model, it still counts once."
 expect_tagged 200 100 'helpers(2, lambda: churn(3))'
+
+echo "So it does if they keep running other programs."
+expect_tagged 160 100 'helpers(3, lambda: [subprocess.run(["true"]) for _ in range(1000)])'
