@@ -82,7 +82,10 @@ pub fn Snapshot.exceeds(self, pid: Int, limit_bytes: Int) -> Bool {
   var measurement = @measure(pid)
   for _ in 1..max_measurements {
     if not (measurement.least <= limit_bytes < measurement.likely) { break }
-    measurement = Snapshot.read().measure(pid)
+
+    // If /proc can't be listed, the pool's next snapshot will say so.
+    snapshot = Snapshot.read() catch _ { return false }
+    measurement = snapshot.measure(pid)
   }
 
   measurement.likely > limit_bytes
@@ -115,8 +118,7 @@ fn Snapshot.tree(self, pid: Int) -> List<Int> {
 
 // Helpers that come and go during a measurement take their shares with them, and a stream of them
 // could hide most of a model. But a worker has at least one process's private pages, and all that
-// the others don't share. That's exact if one process does the forking, so only several need a
-// guess.
+// the others don't share. That covers a single process that forks, so only several need a guess.
 fn Snapshot.measure(self, pid: Int) -> Measurement {
   members = @tree(pid)
   charges = read_charges(members)
