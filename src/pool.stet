@@ -185,6 +185,9 @@ fn Pool.wait_until_tick(edit self) {
 fn Pool.wait_for_entry(edit self) {
   claim identical(@ledger, old @ledger)
 
+  // Stating this makes the proof of `work` much quicker.
+  claim never fails Stopped.no_workers
+
   while @next_entry is :late {
     @next_entry = tasks.limit_waits(tick, () => @dictionary.read_ahead())
     if tasks.is_canceled() { fail Stopped.interrupted }
