@@ -122,5 +122,5 @@ the run. Simulated runs are compared with a model, with workers that crash, hang
 babble without end. Others inject kills, delays and disk errors. A worker's measured memory is
 compared with a model of its pages, while helpers come and go. The scripts in test/ use real
 processes, signals and a stalled pipe, and measure the pool's own memory, which peaks at about 5 MiB
-for a million entries, and at a few hundred for entries of 16 MiB. slow/busy_machine.sh times it
-beside 10,000 other processes.
+for a million entries, and at a few hundred for entries of 16 MiB. test/sharing.sh tries taggers that
+fork, and needs Python 3. slow/busy_machine.sh times the pool beside 10,000 other processes.
