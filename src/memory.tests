@@ -1,4 +1,3 @@
-import arrays
 import system { FakeDisk }
 import ./simulated_proc { Block, Helper, Machine, SimulatedProc, tagger_pid }
 
@@ -40,11 +39,8 @@ fn exceeds(machine: Machine, limit_bytes: Int) -> Bool {
 test "a worker is over its limit exactly when its pages are, however they're shared" (
   machine: Machine,
 ) {
-  steady = Machine {
-    ..machine,
-    helpers: arrays.map(machine.helpers, helper => Helper { ..helper, born: 0, lifetime: none }),
-  }
-
+  var steady = copy machine
+  for edit helper in steady.helpers { helper = Helper { ..helper, born: 0, lifetime: none } }
   used = steady.used_bytes()
   expect not exceeds(steady, used) and exceeds(steady, used - 1)
 }
@@ -60,7 +56,8 @@ test "a model counts once, whenever its helpers exit" {
   model = Block { kind: :private, size: 100, helpers: [true; 3] }
   for first_exit in 0..20 {
     for gap in 0..3 {
-      helpers = arrays.map([0, 1, 2], i => Helper { lifetime: first_exit + i * gap })
+      var helpers = [Helper {}; 3]
+      for i in 0..3 { helpers[i].lifetime = first_exit + i * gap }
       machine = Machine { blocks: [model], helpers }
       expect not exceeds(machine, model.bytes()) and exceeds(machine, model.bytes() - 1)
     }
