@@ -1,8 +1,8 @@
 # Notes
 
 ## Open questions
-- **Should a run that was stopped be resumed?** The owner has left that for a later ticket. Until
-  then, a stopped run keeps what it wrote, and says how far it got.
+- **Should resuming drop text that another program added to a result file during a run?** That run
+  ends with exit 3, which is orderly. So for now the file is refused until the text is taken out.
 
 ## Rules that must always hold
 1. Every entry ends up exactly once, in the output or in the reject file.
@@ -10,10 +10,15 @@
 3. An entry is blamed only if it brings down a fresh worker by itself, so never for its length
    alone. Its neighbors get tagged.
 4. A rejected entry has the tagger's last words beside it.
-5. The pool's memory stays bounded by its options, whatever bytes the dictionary holds and however
-   much a worker babbles. When slow work holds up the line, no more is handed out.
+5. The pool's memory stays bounded by its options, whatever bytes the dictionary holds, however much
+   is already done and however much a worker babbles. When slow work holds up the line, no more is
+   handed out.
 6. A worker that dies or hangs is replaced, and so is one whose processes together really stay over
    its memory limit. None outlives the run.
+7. However and whenever runs are stopped and resumed, every entry ends up exactly once, in order, as
+   a whole line in the output or the reject file.
+8. A resumed run never loses or changes a done entry's line, and never carries on from entries other
+   than those that were tagged.
 
 ## Other rules
 - A blank line is an entry. An entry needn't be UTF-8, and loses only its LF or CR LF, or the file's
@@ -62,8 +67,16 @@
 - The entries may come from a pipe, but the results can't go to one. The three files have to differ,
   and two runs can't write to the same file.
 - If another program changes the size of a result file, the run stops when it next writes there, or
-  fails at its end. A file that's removed or replaced is noticed only at the end.
-- Results are written as they come, and synced when the run ends. After a power cut or SIGKILL in the
-  middle of a run, start it again, since the last line may be cut short.
+  fails at its end. A file that's removed or replaced is noticed only when it's synced.
+- Results are written as they come, and synced when the run ends or saves its record. After a power
+  cut or SIGKILL in a run without `--resume`, start it again, since the last line may be cut short.
 - A write that fails is taken back, so that no half line is left. If the disk refuses that too, the
-  pool says how many of that file's lines to use.
+  pool says how many of that file's lines to use, and a resumed run drops the rest.
+- The record is saved before any tagger starts, every two seconds while there's something new, and at
+  the end. It isn't saved while the pool is suspended, or blocked by a disk or by whatever reads its
+  messages. A kill then costs the last two seconds of work, however long ago that was.
+- A record that can't be opened or created gives exit 2. One that can't be written gives exit 3.
+- A signal that comes while a resumed run is still checking its files leaves them all as they were.
+- A result file's name is the last part of its path as it's given, even if that's a link.
+- A power cut during the first save can leave a record of zeros. That counts as empty if both result
+  files are there and empty, and otherwise as damaged.
