@@ -3,6 +3,8 @@
 ## Open questions
 - **Should resuming drop text that another program added to a result file during a run?** That run
   ends with exit 3, which is orderly. So for now the file is refused until the text is taken out.
+- **Should a dictionary that has only a byte-order mark be empty?** It's read as one blank entry, so a
+  run of it can't be resumed once a word has been typed on that line.
 
 ## Rules that must always hold
 1. Every entry ends up exactly once, in the output or in the reject file.

@@ -15,6 +15,12 @@ pub fn EntryTooLong.message(self) -> LogLine {
   "entry {@number} is longer than --max-entry allows (only LF or CR LF ends an entry)"
 }
 
+// Why a run can't carry on with this dictionary.
+pub table Mismatch | message: LogLine {
+  changed          | "the dictionary has changed in the entries that are already done"
+  too_short        | "the dictionary ends before the last entry that's already done"
+}
+
 const byte_order_mark: [u8] = [0xef, 0xbb, 0xbf]
 
 pub type Dictionary {
@@ -25,6 +31,8 @@ pub type Dictionary {
   original: Original?,
   // The bytes before this offset are known to have come from the original.
   checked: Int = 0,
+  // The entries that were passed over, since earlier runs have done them.
+  pub readonly skipped: ProofOnly<List<List<u8>>> = proof_only([]),
 }
 
 // The file's text when it was opened, and how the file looked when it was last found to have that.
@@ -33,6 +41,8 @@ data Original { size: Size, checksum: u64, stat: io.Stat }
 // Fails with EntryTooLong or an io.Error. A folder, a bad disk or a file's long entry is found
 // here, before any earlier results are overwritten.
 pub fn Dictionary.open(path: Path, max_entry_bytes: Size) -> Dictionary {
+  claim if succeeds { result.skipped.size == 0 }
+
   file = io.open(path)
   stat = file.stat()
   var reader = file.reader()
@@ -52,6 +62,42 @@ pub fn Dictionary.read_ahead(edit self) -> Lookahead {
     if tasks.is_canceled() { return :late }
     fail e
   }
+}
+
+// Passes over the entries that earlier runs have done, which had this fingerprint. Fails with
+// Mismatch, EntryTooLong or an io.Error.
+pub fn Dictionary.skip_done(edit self, count: Size, fingerprint: u64) {
+  claim if succeeds {
+    @skipped.size == count and fingerprint_of(@skipped) == fingerprint
+  }
+
+  var found = empty_fingerprint
+  @skipped = proof_only([])
+  for index in 0..count {
+    invariant @skipped.size == index and found == fingerprint_of(@skipped)
+
+    match @read_ahead() {
+      :ready(entry) => {
+        found = extend_fingerprint(found, entry)
+        @skipped = proof_only(@skipped + [entry])
+      }
+      :late => fail @file.error(:canceled)
+      :too_long => fail EntryTooLong { number: index + 1 }
+      :ended => fail Mismatch.too_short
+    }
+  }
+
+  if found != fingerprint { fail Mismatch.changed }
+}
+
+// A fingerprint is a checksum of some entries and their order, but not of their line ends.
+pub const empty_fingerprint: u64 = 0
+
+pub fn extend_fingerprint(fingerprint: u64, entry: [u8]) -> u64 { xxh.xxh64(entry, fingerprint) }
+
+pub spec fn fingerprint_of(entries: [List<u8>]) -> u64 {
+  last = entries.last() else return empty_fingerprint
+  extend_fingerprint(fingerprint_of(entries[..entries.size - 1]), last)
 }
 
 fn check_lengths(take reader: io.Reader, max_bytes: Size) {

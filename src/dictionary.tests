@@ -16,6 +16,7 @@ const filler = "y".repeat(4090)
 
 // The entries, by the words of README.md and NOTES.md.
 fn plain_entries(text: Str) -> List<Text> {
+  if text == "\u{feff}" { return [""] }
   parts = text.trim_prefix("\u{feff}").split('\n').list()
   ended = parts[..parts.size - 1].map(line => copy line.trim_suffix("\r"))
   last = parts[parts.size - 1]
@@ -50,5 +51,47 @@ test "the limit is exact, wherever a read cuts the line" {
     for max_bytes in size - 1..=size + 3 {
       expect_plain_reading(start + "x".repeat(size) + end, max_bytes)
     }
+  }
+}
+
+test "a byte-order mark alone is one blank entry" { expect_plain_reading("\u{feff}", 0) }
+
+// Opens a dictionary with this text, to carry on after these entries.
+fn open_after(done: [Text], text: Str) -> Dictionary {
+  var fingerprint = empty_fingerprint
+  for entry in done { fingerprint = extend_fingerprint(fingerprint, entry) }
+
+  Fs.files["in"] = copy text.bytes
+  var dictionary = Dictionary.open("in", 1 << 20)
+  dictionary.skip_done(done.size, fingerprint)
+  dictionary
+}
+
+test "done entries are skipped exactly when the dictionary still begins with them" (
+  common: List<Piece>,
+  old_end: List<Piece>,
+  new_end: List<Piece>,
+) {
+  done = plain_entries((common + old_end).map(piece => piece.text).join(""))
+  text = (common + new_end).map(piece => piece.text).join("")
+  entries = plain_entries(text)
+  for count in 0..=done.size {
+    if count > entries.size {
+      expect open_after(done[..count], text) fails Mismatch.too_short
+    } else if entries[..count] != done[..count] {
+      expect open_after(done[..count], text) fails Mismatch.changed
+    } else {
+      var dictionary = open_after(done[..count], text)
+      for entry in entries[count..] { expect dictionary.read_ahead() == :ready(copy entry.bytes) }
+      expect dictionary.read_ahead() == :ended
+    }
+  }
+}
+
+test "done entries may have other line ends, but can't be moved or split differently" {
+  done: List<Text> = ["ab", "", "c"]
+  _ = open_after(done, "\u{feff}ab\r\n\r\nc")
+  for text in ["c\n\nab\n", "\nab\nc\n", "a\nb\nc\n", "a\n\nbc\n", "ab\n\nc\r"] {
+    expect open_after(done, text) fails Mismatch.changed
   }
 }

@@ -39,7 +39,7 @@ pub type Ledger {
   // This saves a search for retries when there are none, as is usual.
   pub readonly waiting_count: Size = 0,
   pub readonly unsent_count: Size = 0,
-  // Every entry that has ever been admitted, in order.
+  // Every entry that an earlier run has done or this one has admitted, in order.
   pub readonly history: ProofOnly<List<List<u8>>> = proof_only([]),
 }
   claim @slots.size <= @capacity.entries
@@ -87,11 +87,18 @@ pub spec fn Ledger.held_count(self) -> Int { @slots.count(slot => slot.stage is 
 // How many entries have no outcome yet.
 pub spec fn Ledger.open_count(self) -> Int { @unsent_count + @held_count() + @waiting_count }
 
-pub fn Ledger.new(capacity: Capacity, overrun: ProofOnly<Overrun>) -> Ledger {
+// The entries that earlier runs have done count as having left.
+pub fn Ledger.new(
+  capacity: Capacity,
+  overrun: ProofOnly<Overrun>,
+  done_count: Size,
+  done: ProofOnly<List<List<u8>>>,
+) -> Ledger {
   proved require overrun.longest_entry >= 0 and overrun.entries >= 0 and overrun.bytes_each >= 0
-  claim result.capacity == capacity and result.history.size == 0
+  proved require done.size == done_count
+  claim result.capacity == capacity and result.history == done and result.released == done_count
 
-  Ledger { capacity, overrun }
+  Ledger { capacity, overrun, released: done_count, history: done }
 }
 
 pub fn Ledger.is_empty(self) -> Bool {

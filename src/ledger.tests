@@ -8,9 +8,10 @@ fn Ledger.send(edit self, entry: Str) {
 fn ledger_of(
   entries: [Str],
   capacity: Capacity = Capacity { entries: 100, bytes: 1000 },
+  done: [List<u8>] = [],
 ) -> Ledger {
-  var ledger =
-    Ledger.new(capacity, proof_only(Overrun { longest_entry: 1000, entries: 100, bytes_each: 100 }))
+  spec overrun = Overrun { longest_entry: 1000, entries: 100, bytes_each: 100 }
+  var ledger = Ledger.new(capacity, proof_only(overrun), done.size, proof_only(done))
   for entry in entries { ledger.send(entry) }
   ledger
 }
@@ -33,6 +34,12 @@ test "an answer waits for the entries before it" {
   expect ledger.release() == Finished { number: 1, entry: ['a'], outcome: answer("A") }
   expect ledger.release() == Finished { number: 2, entry: ['b'], outcome: answer("B") }
   expect ledger.release() is none and ledger.is_empty()
+}
+
+test "entries are numbered on from those that are done, which take up no room" {
+  var ledger = ledger_of(["c"], Capacity { entries: 1, bytes: 1 }, done: [['a'], ['b']])
+  ledger.settle(3, answer("C"))
+  expect ledger.release() == Finished { number: 3, entry: ['c'], outcome: answer("C") }
 }
 
 test "a slow entry uses up the room, even if those behind it are done" {

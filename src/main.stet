@@ -125,7 +125,7 @@ fn tag_dictionary(options: Options) -> Ending {
 }
 
 fn fill_files(settings: pool.Settings, take dictionary: Dictionary, edit files: Results) -> Ending {
-  proved require files.has_written(0)
+  proved require files.has_written(dictionary.skipped.size)
 
   {
     pool.run(settings, dictionary, edit files)

@@ -106,11 +106,16 @@ type Pool {
     @ledger.released == old @ledger.released
   }
 
-// Tags the whole dictionary, or fails with Stopped, EntryTooLong, results.Spoiled or an io.Error.
+// Tags the remaining entries, or fails with Stopped, EntryTooLong, results.Spoiled or an io.Error.
 pub fn run(settings: Settings, take dictionary: Dictionary, edit results: Results) {
-  proved require results.has_written(0)
+  proved require results.has_written(dictionary.skipped.size)
 
-  ledger = Ledger.new(settings.capacity, proof_only(settings.overrun(dictionary.max_entry_bytes)))
+  ledger = Ledger.new(
+    settings.capacity,
+    proof_only(settings.overrun(dictionary.max_entry_bytes)),
+    results.count(),
+    dictionary.skipped,
+  )
   next_entry = dictionary.read_ahead()
   var pool = Pool {
     settings,

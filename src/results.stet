@@ -67,9 +67,10 @@ fn open_locked(path: Path, others: [Path], may_overwrite: Bool) -> io.File {
   file
 }
 
-// These two count only the lines that have reached their file.
+// These count only the lines that have reached their file.
 pub fn Results.tagged_count(self) -> Size { @output.line_count }
 pub fn Results.rejected_count(self) -> Size { @rejects.line_count }
+pub fn Results.count(self) -> Size { @tagged_count() + @rejected_count() }
 
 pub fn Results.add(edit self, finished: Finished) {
   // Entries come in the dictionary's order, with none skipped or repeated.
