@@ -1,0 +1,66 @@
+import system { FakeDisk }
+
+with Fs, Disk, FileInfo, FileControl = FakeDisk.new()
+
+const lines = DoneLines { name_checksum: 1, count: 2, size: 30, checksum: 4 }
+const earlier = Progress { fingerprint: 5, output: lines, rejects: lines, is_final: false }
+const later = Progress { ..earlier, fingerprint: 6, is_final: true }
+
+fn save(progress: Progress) {
+  var record = Record.open("night")
+  record.save(progress)
+}
+
+fn saved() -> Progress? { Record.open("night").progress() }
+
+test "a record reads back as it was last saved, and never grows" (history: List<Progress>) {
+  expect saved() is none
+  for progress in history {
+    save(progress)
+    expect saved() == progress and io.read("night").size == 256
+  }
+}
+
+test "the largest numbers fit" {
+  most = u64.max_value()
+  largest = DoneLines { name_checksum: most, count: 1 << 56, size: 1 << 56, checksum: most }
+  progress = Progress { fingerprint: most, output: largest, rejects: largest, is_final: true }
+  expect decode(encode(progress)) == progress
+}
+
+fn expect_damaged(contents: [u8]) {
+  Fs.write_file("night", contents)
+  expect saved() fails Unfit { name: "night", flaw: :damaged }
+}
+
+test "a record is damaged if any byte is changed, lost or added" {
+  good = encode(earlier)
+  for at in 0..good.size {
+    var changed = copy good
+    changed[at] ^= 1
+    expect_damaged(changed)
+    if at > 0 { expect_damaged(good[..at]) }
+  }
+
+  expect_damaged(good + [0])
+}
+
+test "two runs can't share a record" {
+  var first = Record.open("night")
+  first.save(earlier)
+  expect saved() fails Unfit { name: "night", flaw: :in_use }
+}
+
+test "a record can be saved again on a full disk" {
+  save(earlier)
+  Fs.free_bytes = 0
+  save(later)
+  expect saved() == later
+}
+
+test "a save that's cut short leaves the record as it was" {
+  before: Progress? = each(none, earlier)
+  if before is some(progress) { save(progress) }
+  expect simulate(replay: "cut_short(file_write, 1)", () => save(later)) fails io.Error { .. }
+  expect saved() == before
+}
