@@ -1,8 +1,12 @@
 // The output and the reject file. Entries reach them in the dictionary's order, so whenever a run
 // stops, the two together hold the dictionary's first entries with no gap.
 import io
+import xxh { Xxh64 }
+import ./dictionary { empty_fingerprint, extend_fingerprint }
 import ./ledger { Finished }
 import ./lines
+import ./record { DoneLines, Progress }
+import ./unfit { Unfit }
 
 pub data Paths { entries: Path, output: Path, rejects: Path }
 
@@ -18,13 +22,23 @@ pub data Spoiled { name: Text }
 // A whole backlog can be released at once, and shouldn't be copied into one buffer.
 const flush_bytes = 64 << 10
 
-pub type Results { output: LineFile, rejects: LineFile }
+pub type Results {
+  output: LineFile,
+  rejects: LineFile,
+  // These are of all the entries that have been added, and of those that have reached their file.
+  added_fingerprint: u64 = empty_fingerprint,
+  written_fingerprint: u64 = empty_fingerprint,
+}
 
 // A file that's written a number of whole lines at a time.
 type LineFile {
   file: io.File,
+  name_checksum: u64,
   size: Size = 0,
   line_count: Size = 0,
+  hash: Xxh64 = Xxh64.new(),
+  // Whether a killed run or a failed write may have left something after those lines.
+  has_leftovers: Bool = false,
   pending: List<u8> = [],
   pending_count: Size = 0,
   // All that has reached the file.
@@ -56,7 +70,28 @@ pub fn Results.open(paths: Paths, may_overwrite: Bool) -> Results {
 
   output = open_locked(paths.output, [paths.entries], may_overwrite)
   rejects = open_locked(paths.rejects, [paths.entries, paths.output], may_overwrite)
-  Results { output: LineFile.emptied(output), rejects: LineFile.emptied(rejects) }
+  Results {
+    output: LineFile.emptied(output, paths.output),
+    rejects: LineFile.emptied(rejects, paths.rejects),
+  }
+}
+
+// Opens the files of an earlier run, to add to them. Fails with Unfit or an io.Error.
+pub fn Results.reopen(paths: Paths, progress: Progress) -> Results {
+  claim if succeeds { result.has_written(progress.count()) }
+
+  Results {
+    output: LineFile.reopen(paths.output, progress.output, progress.is_final),
+    rejects: LineFile.reopen(paths.rejects, progress.rejects, progress.is_final),
+    added_fingerprint: progress.fingerprint,
+    written_fingerprint: progress.fingerprint,
+  }
+}
+
+// Cuts off what a killed run wrote after its done lines.
+pub fn Results.drop_leftovers(edit self) {
+  @output.drop_leftovers()
+  @rejects.drop_leftovers()
 }
 
 fn open_locked(path: Path, others: [Path], may_overwrite: Bool) -> io.File {
@@ -71,6 +106,16 @@ fn open_locked(path: Path, others: [Path], may_overwrite: Bool) -> io.File {
 pub fn Results.tagged_count(self) -> Size { @output.line_count }
 pub fn Results.rejected_count(self) -> Size { @rejects.line_count }
 pub fn Results.count(self) -> Size { @tagged_count() + @rejected_count() }
+
+// Describes what has reached the files.
+pub fn Results.progress(self, has_ended: Bool) -> Progress {
+  Progress {
+    fingerprint: @written_fingerprint,
+    output: @output.done_lines(),
+    rejects: @rejects.done_lines(),
+    is_final: has_ended and not @output.has_leftovers and not @rejects.has_leftovers,
+  }
+}
 
 pub fn Results.add(edit self, finished: Finished) {
   // Entries come in the dictionary's order, with none skipped or repeated.
@@ -93,22 +138,27 @@ pub fn Results.add(edit self, finished: Finished) {
   match finished.outcome {
     :tagged(answer) => {
       @output.add(lines.tagged(finished.number, answer))
-      if @output.pending.size >= flush_bytes { @output.flush() }
+      @added_fingerprint = extend_fingerprint(@added_fingerprint, finished.entry)
+      if @output.pending.size >= flush_bytes { @flush() }
     }
     :rejected(complaint) => {
-      @output.flush()
+      @flush()
       @rejects.add(lines.rejected(finished.number, finished.entry, complaint))
+      @added_fingerprint = extend_fingerprint(@added_fingerprint, finished.entry)
       @rejects.flush()
+      @written_fingerprint = @added_fingerprint
     }
   }
 }
 
 pub fn Results.flush(edit self) {
+  proved require @rejects.pending.size == 0
   spec count = (old self).added_count()
   claim if succeeds and (old self).has_reached(count) { @has_written(count) }
   claim @output.text() == (old @output).text() and identical(@rejects, old @rejects)
 
   @output.flush()
+  @written_fingerprint = @added_fingerprint
 }
 
 // Fails with Spoiled or an io.Error. A flush checks only the file that it writes to.
@@ -123,9 +173,58 @@ pub fn Results.sync(self) {
   @rejects.file.sync()
 }
 
-fn LineFile.emptied(take file: io.File) -> LineFile {
+fn LineFile.emptied(take file: io.File, path: Path) -> LineFile {
   if file.size() > 0 { file.resize(0) }
-  LineFile { file }
+  LineFile { file, name_checksum: name_checksum(path) }
+}
+
+fn LineFile.reopen(path: Path, done: DoneLines, is_final: Bool) -> LineFile {
+  claim if succeeds { result.done_lines() == done and result.pending.size == 0 }
+
+  file = io.open_to_write(path, create: false)
+  name = file.name
+  file.lock(wait: 0s) catch io.Error { reason: :busy, .. } { fail Unfit { name, flaw: :in_use } }
+  if name_checksum(path) != done.name_checksum { fail Unfit { name, flaw: :renamed } }
+
+  var found = LineFile { file, name_checksum: done.name_checksum, line_count: done.count }
+  found.read_back(done.size)
+  if found.done_lines() != done { fail Unfit { name, flaw: :edited } }
+
+  found.has_leftovers = found.file.size() > done.size
+  if found.has_leftovers and is_final { fail Unfit { name, flaw: :added_to } }
+  found
+}
+
+// The folder is left out, so that the file can be moved.
+fn name_checksum(path: Path) -> u64 {
+  name = path.name() else panic("a file that opens for writing has a name")
+  xxh.xxh64(name.bytes)
+}
+
+fn LineFile.read_back(edit self, max_bytes: Size) {
+  var reader = @file.reader(max_bytes: max_bytes)
+  while reader.next() is some(piece) {
+    @written = proof_only(@written + piece)
+    @size += piece.size
+    @hash.add(piece)
+  }
+}
+
+fn LineFile.done_lines(self) -> DoneLines {
+  DoneLines {
+    name_checksum: @name_checksum,
+    count: @line_count,
+    size: @size,
+    checksum: @hash.digest(),
+  }
+}
+
+fn LineFile.drop_leftovers(edit self) {
+  // No line is cut off once it counts as written.
+  claim before io.File.resize(_, size) { size == old @written.size }
+
+  if @has_leftovers { @file.resize(@size) }
+  @has_leftovers = false
 }
 
 fn LineFile.add(edit self, line: [u8]) {
@@ -149,11 +248,15 @@ fn LineFile.flush(edit self) {
     at == old @written.size and @written == old @written + bytes
   }
 
+  // Even a write that fails can't touch those.
+  claim before io.File.write_at(_, at, _) { at == old @written.size }
+
   if @pending.is_empty() { return }
   @check_unspoiled()
   @file.write_at(@size, @pending) catch e {
     // A full disk may have taken half a line, which would look like a whole answer.
-    @file.resize(@size) catch other {
+    @has_leftovers = true
+    @drop_leftovers() catch other {
       Log.line("tagpool: {other}, so use only its first {@line_count} lines")
     }
 
@@ -163,6 +266,7 @@ fn LineFile.flush(edit self) {
   @written = proof_only(@written + @pending)
   @size += @pending.size
   @line_count += @pending_count
+  @hash.add(@pending)
   @pending.clear()
   @pending_count = 0
 }
