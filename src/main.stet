@@ -9,9 +9,12 @@ import ./dictionary { Dictionary, EntryTooLong }
 import ./ledger { Capacity, Ledger }
 import ./pool
 import ./practice
+import ./recorder { Recorder }
 import ./results { Results }
+import ./resume
 import ./session { Probe, Session }
 import ./tagger { Tagger }
+import ./unfit { Unfit }
 import ./worker { Timeouts, Worker }
 
 // A tagger is started and written to only through its own Worker, which keeps the record.
@@ -37,6 +40,7 @@ data Options {
   output: cli.File,             // where to write the answers
   rejects: cli.File,            // where to write the entries that bring the tagger down
   overwrite: Bool,              // replace the results of an earlier run
+  resume: cli.File?,            // where to record how far the run has got, so that it can carry on
   workers: Count?,              // how many taggers to run (default: one for each CPU)
   batch: Count = 8,             // how many entries to give a tagger at a time
   backlog: Count = 10_000,      // how far to get ahead of the oldest unfinished entry
@@ -54,6 +58,7 @@ Options is cli.Cli {
   entries as "-i --entries FILE"
   output as "-o --output FILE"
   rejects as "-r --rejects FILE"
+  resume as "--resume FILE"
   workers as "-j --workers N"
   memory as "--memory MIB"
   max_entry as "--max-entry KIB"
@@ -74,6 +79,7 @@ table Ending    | exit_code: u8 {
   some_rejected | 1
   not_started   | 2
   stopped_early | 3
+  unrecorded    | 3
 }
 
 fn Options.pool_settings(self) -> pool.Settings {
@@ -89,45 +95,64 @@ fn Options.pool_settings(self) -> pool.Settings {
   }
 }
 
-fn tag_dictionary(options: Options) -> Ending {
+fn Options.open_files(self) -> (Dictionary, Results, Recorder?) {
+  claim if succeeds { result.1.has_written(result.0.skipped.size) }
+
   paths = results.Paths {
-    entries: options.entries.path(),
-    output: options.output.path(),
-    rejects: options.rejects.path(),
+    entries: @entries.path(),
+    output: @output.path(),
+    rejects: @rejects.path(),
   }
 
-  dictionary = Dictionary.open(paths.entries, options.max_entry * 1024) catch e {
-    return match e {
-      EntryTooLong(entry) => report(entry.message(), :not_started)
-      io.Error(error) => report("{error}", :not_started)
-    }
+  max_entry_bytes = @max_entry * 1024
+  if @resume is some(record) {
+    if @overwrite { fail results.Refusal.would_wipe }
+    return resume.open(paths, record.path(), max_entry_bytes)
   }
 
-  var files = Results.open(paths, options.overwrite) catch e {
-    return match e {
-      results.Refusal(refusal) => report(refusal.message, :not_started)
-      io.Error(error) => report("{error}", :not_started)
-    }
-  }
-
-  ending = fill_files(options.pool_settings(), dictionary, edit files)
-  as_cleanup(() => files.sync()) catch e { return report("{e}", :stopped_early) }
-
-  tagged = files.tagged_count()
-  rejected = files.rejected_count()
-  if ending is :stopped_early {
-    Log.line(
-      "tagpool: stopped early, so entries from {tagged + rejected + 1} on are in neither file"
-    )
-  }
-
-  report("{tagged} tagged, {rejected} rejected", ending)
+  dictionary = Dictionary.open(paths.entries, max_entry_bytes)
+  (dictionary, Results.open(paths, @overwrite), none)
 }
 
-fn fill_files(settings: pool.Settings, take dictionary: Dictionary, edit files: Results) -> Ending {
+fn tag_dictionary(options: Options) -> Ending {
+  var (entries, files, recorder) = options.open_files() catch e {
+    return match e {
+      EntryTooLong(entry) => report(entry.message(), :not_started)
+      dictionary.Mismatch(mismatch) => report(mismatch.message, :not_started)
+      results.Refusal(refusal) => report(refusal.message, :not_started)
+      Unfit(file) => report(file.message(), :not_started)
+      io.Error(error) => report("{error}", :not_started)
+    }
+  }
+
+  var ending = fill_files(options.pool_settings(), entries, edit files, edit recorder)
+  progress = as_cleanup(() => files.sync(has_ended: true)) catch e {
+    return report("{e}", if recorder is none { :stopped_early } else { :unrecorded })
+  }
+
+  if edit recorder is some(keeper) {
+    as_cleanup(() => keeper.save(progress)) catch e {
+      ending = report("the record couldn't be saved: {e}", :unrecorded)
+    }
+  }
+
+  if ending is :stopped_early | :unrecorded {
+    Log.line("tagpool: stopped early, so entries from {files.count() + 1} on are in neither file")
+  }
+
+  report("{files.tagged_count()} tagged, {files.rejected_count()} rejected", ending)
+}
+
+fn fill_files(
+  settings: pool.Settings,
+  take dictionary: Dictionary,
+  edit files: Results,
+  edit recorder: Recorder?,
+) -> Ending {
   proved require files.has_written(dictionary.skipped.size)
 
   {
+    if edit recorder is some(keeper) { keeper.begin(edit files) }
     pool.run(settings, dictionary, edit files)
     as_cleanup(() => files.check_unspoiled())
   } catch e {
@@ -147,7 +172,9 @@ fn fill_files(settings: pool.Settings, take dictionary: Dictionary, edit files: 
 
 fn tag_until_signal(options: Options) -> Ending {
   (ending, received) = sockets.until_signal([:int, :term, :hup], 5s, () => tag_dictionary(options))
-  if received is some(signal) { Signals.exit_with_signal(signal) }
+
+  // Ending by the signal would tell the user that all that was written is done.
+  if received is some(signal) and ending is not :unrecorded { Signals.exit_with_signal(signal) }
   ending
 }
 

@@ -3,8 +3,8 @@
 import exec { Script, ScriptStep }
 import sim
 import server/scenarios {
-  power_loss, CommandResult, main_host, read_file, run_command, set_disk_fault, start_command, wait,
-  write_file,
+  power_loss, CommandResult, HostProcess, main_host, read_file, run_command, set_disk_fault,
+  start_command, wait, write_file,
 }
 import ./simulated_tagger
 
@@ -704,5 +704,61 @@ test "whatever fails, no entry is lost or repeated, or blamed without a trial of
     }
 
     expect_files(entries[..count], kinds)
+  })
+}
+
+fn run_resumably(options: Str = "") -> CommandResult { run_pool("--resume night -j 1 {options}") }
+
+fn start_resumably() -> HostProcess {
+  start_command("run -i in -o out -r bad --resume night -j 1 --batch 1 tagger")
+}
+
+test "a run that a signal stopped carries on, and repeats nothing" with scenarios {
+  with_entries(["cat", "!crash", "!slow", "dog"], () => {
+    if each(false, true) { write_file("night", "") }
+    process = start_resumably()
+    wait(700ms)
+    signal: unix.SignalKind = each(:int, :term, :hup)
+    process.signal(signal)
+    expect process.wait_for_exit(1s) == signal.exit_code()
+    expect not process.stderr().contains("resuming")
+
+    power_loss()
+    stderr = "tagpool: resuming at entry 3\ntagpool: 3 tagged, 1 rejected\n"
+    expect run_resumably() == CommandResult { exit_code: 1, stderr }
+    expect Exec.stdin_of(Exec.calls.size - 1) == "0\tword\n0\tword\n3\t!slow\n4\tdog\n0\tword\n"
+    expect read_file("out") == "1\tcat/NOUN\n3\t!slow/NOUN\n4\tdog/NOUN\n"
+    expect read_file("bad") == "2\texited with code 70\tI can't make sense of !crash\t!crash\n"
+  })
+}
+
+test "a finished run starts no tagger, until the dictionary grows" with scenarios {
+  with_entries(["cat"], () => {
+    expect run_resumably() == CommandResult { stderr: "tagpool: 1 tagged, 0 rejected\n" }
+    stderr = "tagpool: resuming at entry 2\ntagpool: 1 tagged, 0 rejected\n"
+    expect run_resumably() == CommandResult { stderr } and Exec.calls.size == 1
+
+    write_file("in", "cat\ndog\n")
+    Exec.register_once("tagger", no_model)
+    outcome = run_resumably()
+    expect outcome.exit_code == 3
+    expect outcome.stderr.ends_with(
+      "from 2 on are in neither file\ntagpool: 1 tagged, 0 rejected\n"
+    )
+    expect run_resumably().exit_code == 0 and read_file("out") == "1\tcat/NOUN\n2\tdog/NOUN\n"
+  })
+}
+
+test "a last save that fails gives exit 3, even after a signal" with scenarios {
+  with_entries(["cat", "!slow"], () => {
+    process = start_resumably()
+    wait(500ms)
+    set_disk_fault(:error_after(each(0, 1, 2)))
+    if each(false, true) { process.signal(:term) }
+    expect process.wait_for_exit(5s) == 3
+
+    set_disk_fault(:ok)
+    power_loss()
+    expect run_resumably().exit_code == 0 and read_file("out") == "1\tcat/NOUN\n2\t!slow/NOUN\n"
   })
 }

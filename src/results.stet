@@ -14,6 +14,7 @@ pub table Refusal | message: LogLine {
   same_file       | "the entries, the output and the rejects have to be three different files"
   in_use          | "another run is writing to the output or the reject file"
   would_overwrite | "the output or the reject file isn't empty (--overwrite replaces them)"
+  would_wipe      | "--resume can't go with --overwrite, since repeating that would wipe the results"
 }
 
 // Another program has changed this file during the run, which the lock doesn't prevent.
@@ -108,7 +109,7 @@ pub fn Results.rejected_count(self) -> Size { @rejects.line_count }
 pub fn Results.count(self) -> Size { @tagged_count() + @rejected_count() }
 
 // Describes what has reached the files.
-pub fn Results.progress(self, has_ended: Bool) -> Progress {
+fn Results.progress(self, has_ended: Bool) -> Progress {
   Progress {
     fingerprint: @written_fingerprint,
     output: @output.done_lines(),
@@ -167,10 +168,11 @@ pub fn Results.check_unspoiled(self) {
   @rejects.check_unspoiled()
 }
 
-// Makes what has been flushed survive a power cut.
-pub fn Results.sync(self) {
+// Makes what has been flushed survive a power cut, after which it's safe to record.
+pub fn Results.sync(self, has_ended: Bool) -> Progress {
   @output.file.sync()
   @rejects.file.sync()
+  @progress(has_ended)
 }
 
 fn LineFile.emptied(take file: io.File, path: Path) -> LineFile {
