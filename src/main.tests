@@ -3,8 +3,8 @@
 import exec { Script, ScriptStep }
 import sim
 import server/scenarios {
-  power_loss, CommandResult, HostProcess, main_host, read_file, run_command, set_disk_fault,
-  start_command, wait, write_file,
+  power_loss, CommandResult, HostProcess, main_host, read_file, read_file_bytes, run_command,
+  set_disk_fault, start_command, wait, write_file,
 }
 import ./simulated_tagger
 
@@ -760,5 +760,89 @@ test "a last save that fails gives exit 3, even after a signal" with scenarios {
     set_disk_fault(:ok)
     power_loss()
     expect run_resumably().exit_code == 0 and read_file("out") == "1\tcat/NOUN\n2\t!slow/NOUN\n"
+  })
+}
+
+fn all_files() -> Map<Text, List<u8>> { main_host().edit_disk(disk => copy disk.files) }
+
+// Checks that the run is refused with this in its message, and creates or changes no file.
+fn expect_refusal(options: Str, message: Str) {
+  before = all_files()
+  outcome = run_command("run {options} tagger")
+  expect outcome.exit_code == 2 and outcome.stderr.contains(message)
+  expect all_files() == before and not outcome.stderr.contains("resuming")
+}
+
+test "a first run that's refused creates no file" with scenarios {
+  with_entries(["cat"], () => {
+    write_file("old", "1\tdog\n")
+    write_file("long", "x".repeat(1025))
+    if each(false, true) { write_file("night", "") }
+    expect_refusal("-i in -o old -r bad --resume night", "isn't empty")
+    expect_refusal("-i in -o out -r old --resume night", "isn't empty")
+    expect_refusal("-i in -o out -r bad --resume night --overwrite", "--overwrite")
+    expect_refusal("-i long -o out -r bad --resume night --max-entry 1", "--max-entry")
+    expect_refusal("-i missing -o out -r bad --resume night", "missing")
+    expect_refusal("-i in -o out -r ./out --resume night", "different files")
+    expect_refusal("-i in -o out -r in --resume night", "different files")
+    expect_refusal("-i in -o out -r /dev/null --resume night", "isn't a regular file")
+    expect_refusal("-i in -o out -r bad --resume /dev/null", "isn't a regular file")
+    expect_refusal("-i in -o out -r bad --resume old", `"old" is damaged`)
+    for name in ["in", "out", "bad"] {
+      expect_refusal("-i in -o out -r bad --resume ./{name}", "can't be the record")
+    }
+
+    expect Exec.calls.is_empty()
+  })
+}
+
+const usual_files = "-i in -o out -r bad --resume night"
+
+test "a refusal after a kill leaves even the half lines alone" with scenarios {
+  with_entries(["cat", "!crash"], () => {
+    expect run_resumably().exit_code == 1
+    write_file("in", "cat\n!crash\n!slow\n")
+    process = start_resumably()
+    wait(500ms)
+    started = Exec.calls.size
+    expect_refusal(usual_files, `"night" is being used`)
+    expect_refusal("-i in -o out2 -r bad2 --resume night", `"night" is being used`)
+    process.signal(:kill)
+    expect process.wait_for_exit(1s) == 137
+    for path in ["out", "bad"] {
+      write_file(path, ((read_file(path) else "").bytes) + "3\thalf")
+    }
+
+    for (path, text, message) in [
+      ("in", "cot\n!crash\n!slow\n", "dictionary"),
+      ("in", "cat\n", "dictionary"),
+      ("out", "1\tcot/NOUN\n", `"out"`),
+      ("bad", "", `"bad"`),
+      ("night", "tagpool record\n", `"night"`),
+    ] {
+      good = read_file_bytes(path) else []
+      write_file(path, text)
+      expect_refusal(usual_files, message)
+      write_file(path, good)
+    }
+
+    expect_refusal("-i in -o out -r /tmp/bad --resume night", "/tmp/bad")
+    expect_refusal("-i in -o bad -r out --resume night", "isn't the name")
+    expect Exec.calls.size == started
+
+    expect run_resumably().exit_code == 1
+    expect_files(["cat", "!crash", "!slow"], [:plain, :crash, :slow])
+  })
+}
+
+test "a record of zeros counts as empty only if nothing has been written" with scenarios {
+  with_entries(["cat"], () => {
+    write_file("night", [0; 256])
+    expect_refusal(usual_files, `"night" is damaged`)
+    for path in ["out", "bad"] { write_file(path, "") }
+    expect run_resumably() == CommandResult { stderr: "tagpool: 1 tagged, 0 rejected\n" }
+
+    write_file("night", [0; 256])
+    expect_refusal(usual_files, `"night" is damaged`)
   })
 }

@@ -77,6 +77,13 @@ pub fn Results.open(paths: Paths, may_overwrite: Bool) -> Results {
   }
 }
 
+// Fails as `open` would if either file is in use or isn't empty, but creates neither.
+pub fn check_unused(paths: Paths) {
+  for path in [paths.output, paths.rejects] {
+    if io.stat(path) is not none { _ = open_locked(path, [], may_overwrite: false) }
+  }
+}
+
 // Opens the files of an earlier run, to add to them. Fails with Unfit or an io.Error.
 pub fn Results.reopen(paths: Paths, progress: Progress) -> Results {
   claim if succeeds { result.has_written(progress.count()) }

@@ -1,8 +1,11 @@
-// Opens the files of a run with --resume.
+// Opens the files of a run with --resume. None is created or changed until all have been checked.
+import file_details { resolve_link }
+import io
 import ./dictionary { Dictionary }
-import ./record { Record }
+import ./record { Progress, Record }
 import ./recorder { Recorder }
 import ./results { Paths, Results }
+import ./unfit { Unfit }
 
 // Returns the dictionary and the results, both at the first entry that isn't done. Fails with
 // Unfit, dictionary.Mismatch, EntryTooLong, results.Refusal or an io.Error.
@@ -13,9 +16,13 @@ pub fn open(
 ) -> (Dictionary, Results, Recorder?) {
   claim if succeeds { result.1.has_written(result.0.skipped.size) }
 
+  check_paths(paths, record_path)
+
   // Another run's lock is found before the dictionary is read, which would take from its pipe.
-  record = Record.open(record_path)
-  if record.progress() is some(progress) {
+  existing = if io.stat(record_path) is none { none } else { Record.open(record_path) }
+  saved = if existing is some(record) { saved_progress(record, paths) } else { none }
+  if saved is some(progress) {
+    record = take existing else panic("the progress came from a record")
     files = Results.reopen(paths, progress)
     var dictionary = Dictionary.open(paths.entries, max_entry_bytes)
     dictionary.skip_done(progress.count(), progress.fingerprint)
@@ -24,5 +31,48 @@ pub fn open(
   }
 
   dictionary = Dictionary.open(paths.entries, max_entry_bytes)
+  results.check_unused(paths)
+  record = existing else create_record(record_path)
   (dictionary, Results.open(paths, may_overwrite: false), Recorder.new(record))
+}
+
+fn check_paths(paths: Paths, record_path: Path) {
+  for path in [record_path, paths.output, paths.rejects] {
+    if io.stat(path) is some(stat) and stat.kind is not :file {
+      fail Unfit { name: path.display(), flaw: :not_regular }
+    }
+  }
+
+  if is_among(record_path, [paths.entries, paths.output, paths.rejects]) {
+    fail Unfit { name: record_path.display(), flaw: :serves_twice }
+  }
+
+  if is_among(paths.output, [paths.entries, paths.rejects])
+      or is_among(paths.rejects, [paths.entries]) {
+    fail results.Refusal.same_file
+  }
+}
+
+// `is_within` also compares files that don't exist yet, but doesn't follow a link to one.
+fn is_among(path: Path, others: [Path]) -> Bool {
+  others.any(other => {
+    io.is_same_file(path, other) or io.is_within(resolve_link(path), resolve_link(other))
+  })
+}
+
+// Returns none if no run has got as far as saving the record.
+fn saved_progress(record: Record, paths: Paths) -> Progress? {
+  if record.is_zeroed() and [paths.output, paths.rejects].all(path => io.stat(path)?.size == 0) {
+    return none
+  }
+
+  record.progress()
+}
+
+fn create_record(path: Path) -> Record {
+  record = Record.open(path)
+
+  // Another run may have come and gone while this one waited for its dictionary.
+  if record.progress() is not none { fail Unfit { name: path.display(), flaw: :in_use } }
+  record
 }

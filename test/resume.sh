@@ -74,3 +74,21 @@ echo "So is a file that isn't a record."
 rm tagged.tsv rejects.tsv night
 echo 'Check the plurals of loan words.' > notes.txt
 refused notes.txt -i words -o tagged.tsv -r rejects.tsv --resume notes.txt
+
+echo "So are pipes and devices, and a record that's another of the files under a second name."
+mkfifo pipe
+ln words hard
+ln -s tagged.tsv dangling
+refused pipe -i words -o tagged.tsv -r rejects.tsv --resume pipe
+refused pipe -i words -o tagged.tsv -r pipe --resume night
+refused /dev/null -i words -o tagged.tsv -r /dev/null --resume night
+for name in hard "$PWD/../work/tagged.tsv" dangling; do
+  refused "can't be the record" -i words -o tagged.tsv -r rejects.tsv --resume "$name"
+done
+refused "can't be the record" -i words -o dangling -r rejects.tsv --resume tagged.tsv
+
+echo "A pipe's done entries are checked as a file's are."
+printf 'dog\n%s\n' "$long" | pool 0 '2 tagged' -i /dev/stdin $files cat
+printf 'dog\n%s\n' "$long" | refused 'entry 2 is longer than' -i /dev/stdin $files --max-entry 1
+printf 'dog\ncat\nowl\n' | refused dictionary -i /dev/stdin $files
+printf 'dog\n' | refused dictionary -i /dev/stdin $files
