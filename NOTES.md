@@ -80,5 +80,5 @@
 - A record that can't be opened or created gives exit 2. One that can't be written gives exit 3.
 - A signal that comes while a resumed run is still checking its files leaves them all as they were.
 - A result file's name is the last part of its path as it's given, even if that's a link.
-- A power cut during the first save can leave a record of zeros. That counts as empty if both result
-  files are there and empty, and otherwise as damaged.
+- A first save that doesn't finish can leave a record that's cut short or all zeros. That counts as
+  empty if both result files are there and empty, and otherwise as damaged.

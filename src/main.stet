@@ -152,8 +152,8 @@ fn fill_files(
   proved require files.has_written(dictionary.skipped.size)
 
   {
-    if edit recorder is some(keeper) { keeper.begin(edit files) }
-    pool.run(settings, dictionary, edit files)
+    if edit recorder is some(keeper) { as_cleanup(() => keeper.begin(edit files)) }
+    pool.run(settings, dictionary, edit files, edit recorder)
     as_cleanup(() => files.check_unspoiled())
   } catch e {
     return match e {

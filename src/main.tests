@@ -809,9 +809,7 @@ test "a refusal after a kill leaves even the half lines alone" with scenarios {
     expect_refusal("-i in -o out2 -r bad2 --resume night", `"night" is being used`)
     process.signal(:kill)
     expect process.wait_for_exit(1s) == 137
-    for path in ["out", "bad"] {
-      write_file(path, ((read_file(path) else "").bytes) + "3\thalf")
-    }
+    for path in ["out", "bad"] { write_file(path, "{read_file(path) else ""}3\thalf") }
 
     for (path, text, message) in [
       ("in", "cot\n!crash\n!slow\n", "dictionary"),
@@ -837,12 +835,113 @@ test "a refusal after a kill leaves even the half lines alone" with scenarios {
 
 test "a record of zeros counts as empty only if nothing has been written" with scenarios {
   with_entries(["cat"], () => {
-    write_file("night", [0; 256])
+    write_file("night", [0; 512])
     expect_refusal(usual_files, `"night" is damaged`)
     for path in ["out", "bad"] { write_file(path, "") }
     expect run_resumably() == CommandResult { stderr: "tagpool: 1 tagged, 0 rejected\n" }
 
-    write_file("night", [0; 256])
+    write_file("night", [0; 512])
     expect_refusal(usual_files, `"night" is damaged`)
+  })
+}
+
+test "a power cut costs at most the last five seconds, even while an entry hangs" with scenarios {
+  set_time_limit(120s)
+  with_entries(List.filled(7, "!slow") + ["cat", "!hang"], () => {
+    _ = start_resumably()
+    wait(each(1100ms, 2500ms, 7100ms))
+    old_count = written_lines("out").size
+    wait(5s)
+    power_loss()
+
+    Exec.register("tagger", no_model)
+    outcome = run_resumably()
+    kept_count = written_lines("out").size
+    expect kept_count >= old_count > 0
+    expect outcome.stderr.starts_with("tagpool: resuming at entry {kept_count + 1}\n")
+  })
+}
+
+fn time_run(options: Str) -> Duration {
+  began = Clock.monotonic()
+  expect run_pool("-j 1 --batch 1 {options}").exit_code == 0
+  Clock.monotonic() - began
+}
+
+test "keeping the record hardly slows a run, even on a slow disk" with scenarios {
+  set_time_limit(120s)
+  with_entries(List.filled_by(60, i => if i % 10 == 0 { "!slow" } else { "cat" }), () => {
+    set_disk_fault(:slow(20ms))
+    recorded = time_run("--resume night")
+    plain = time_run("--overwrite")
+    expect recorded - plain < plain / 20
+  })
+}
+
+test "a save that fails stops the run, which counts as killed" with scenarios {
+  with_entries(["!slow"; 4], () => {
+    process = start_resumably()
+    wait(1500ms)
+    set_disk_fault(:error_after(each(0, 1, 2)))
+    expect process.wait_for_exit(1s) == 3
+
+    set_disk_fault(:ok)
+    expect run_resumably().exit_code == 0
+    power_loss()
+    expect_files(["!slow"; 4], [Kind.slow; 4])
+  })
+}
+
+// Runs the pool on the dictionary that has the first `count` entries.
+fn run_first(count: Int) -> CommandResult {
+  run_command("run -i in{count} -o out -r bad --resume night -j 1 --batch 2 tagger")
+}
+
+const long_night: List<Kind> = [:plain, :crash, :slow, :slow, :crash, :slow]
+
+// Checks that a run with faults, after one that did this many entries, can be carried on.
+fn expect_recovery(done_count: Int, except: [sim.FaultKind]) {
+  entries = entries_of(long_night)
+  for count in [done_count, entries.size] { write_file("in{count}", entries[..count].join("\n")) }
+
+  if done_count > 0 { expect run_first(done_count).exit_code == 1 }
+  var done = result_texts()
+  outcome = simulate(except: except, () => run_first(entries.size))
+  if outcome.exit_code == 1 { done = result_texts() }
+
+  expect run_first(entries.size).exit_code == 1
+  power_loss()
+  expect run_first(entries.size).stderr.starts_with("tagpool: resuming at entry 7\n")
+  for i, text in result_texts() { expect text.starts_with(done[i]) }
+
+  // Two errors in a row can get any entry rejected, which the tests above look into.
+  var kinds = copy long_night
+  if not except.has(:error) {
+    for line in written_lines("bad") {
+      number = line.cut('\t').0.to_int() else panic("a line begins with its number")
+      kinds[number - 1] = :crash
+    }
+  }
+
+  expect_files(entries, kinds)
+}
+
+fn result_texts() -> List<Text> { ["out", "bad"].map(path => read_file(path) else "") }
+
+test "after a kill or a power cut at any moment, the same command carries on" with scenarios {
+  set_time_limit(120s)
+  with_entries([], () => expect_recovery(done_count: each(0, 2), except: [:error]))
+}
+
+test "whatever fails, the same command carries on" with scenarios {
+  set_time_limit(120s)
+  with_entries([], () => expect_recovery(done_count: each(0, 2), except: []))
+}
+
+test "half a first record doesn't get the next run refused" with scenarios {
+  with_entries(["cat"], () => {
+    expect simulate(replay: "cut_short(file_write, 1)", () => run_resumably()).exit_code == 3
+    expect Exec.calls.is_empty()
+    expect run_resumably() == CommandResult { stderr: "tagpool: 1 tagged, 0 rejected\n" }
   })
 }

@@ -8,6 +8,7 @@ import ./last_words { LastWords }
 import ./ledger { Capacity, Finished, Ledger, Overrun }
 import ./lines
 import ./memory { Snapshot }
+import ./recorder { Recorder }
 import ./results { Results }
 import ./session { Batch, Probe, Session }
 import ./tagger { Tagger }
@@ -107,7 +108,12 @@ type Pool {
   }
 
 // Tags the remaining entries, or fails with Stopped, EntryTooLong, results.Spoiled or an io.Error.
-pub fn run(settings: Settings, take dictionary: Dictionary, edit results: Results) {
+pub fn run(
+  settings: Settings,
+  take dictionary: Dictionary,
+  edit results: Results,
+  edit recorder: Recorder?,
+) {
   proved require results.has_written(dictionary.skipped.size)
 
   ledger = Ledger.new(
@@ -128,7 +134,7 @@ pub fn run(settings: Settings, take dictionary: Dictionary, edit results: Result
     next_tick: Clock.monotonic() + tick,
   }
 
-  pool.work(edit results) catch e {
+  pool.work(edit results, edit recorder) catch e {
     pool.processes.stop_all()
 
     // A signal also makes reads fail, which isn't worth reporting.
@@ -139,7 +145,7 @@ pub fn run(settings: Settings, take dictionary: Dictionary, edit results: Result
   pool.dismiss_workers()
 }
 
-fn Pool.work(edit self, edit results: Results) {
+fn Pool.work(edit self, edit results: Results, edit recorder: Recorder?) {
   proved require not @ledger.can_release() and results.has_written(@ledger.released)
 
   // A run that finishes has written as many entries as it read.
@@ -175,7 +181,8 @@ fn Pool.work(edit self, edit results: Results) {
     if Clock.monotonic() >= @next_tick { @look_over_workers() }
     @dictionary.check_unchanged()
     as_cleanup(() => @write_finished(edit results))
-    @wait_for_entry()
+    if edit recorder is some(keeper) { keeper.save_if_due(results) }
+    @wait_for_entry(results, edit recorder)
   }
 
   if @next_entry is :too_long { fail EntryTooLong { number: @ledger.next_number() } }
@@ -187,7 +194,7 @@ fn Pool.wait_until_tick(edit self) {
 }
 
 // Time spent waiting for the dictionary isn't counted against the workers, but they can still grow.
-fn Pool.wait_for_entry(edit self) {
+fn Pool.wait_for_entry(edit self, results: Results, edit recorder: Recorder?) {
   claim identical(@ledger, old @ledger)
 
   // Stating this makes the proof of `work` much quicker.
@@ -197,6 +204,7 @@ fn Pool.wait_for_entry(edit self) {
     @next_entry = tasks.limit_waits(tick, () => @dictionary.read_ahead())
     if tasks.is_canceled() { fail Stopped.interrupted }
     @check_all_memory()
+    if edit recorder is some(keeper) { keeper.save_if_due(results) }
   }
 }
 

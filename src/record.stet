@@ -1,7 +1,7 @@
 // The file that --resume names, which says how far the runs have got.
 //
 // It's written in place, so that it keeps its lock and needs no more room on a full disk. It fits
-// in one sector, so a power cut leaves either the old record or the new one.
+// in one sector, which a power cut doesn't tear.
 import bytes { Bytes }
 import io
 import xxh
@@ -23,24 +23,48 @@ pub Progress is Bytes { is_saved = true }
 
 pub fn Progress.count(self) -> Size { @output.count + @rejects.count }
 
-// A record is this heading, a Progress, zeros to fill it out, and then a checksum of all those.
+// A record is this heading, a mark, and then two copies of the progress.
 const heading = "tagpool record\n"
-const record_bytes = 256
-const checksum_at = record_bytes - 8
+const copy_bytes = 248
+const record_bytes = heading.size + 1 + 2 * copy_bytes
 
+expect record_bytes <= 512
+
+// While one copy is being written, the mark says to read the other.
+table Side | mark: u8 | offset: Size {
+  first    | '['      | heading.size + 1
+  second   | ']'      | heading.size + 1 + copy_bytes
+}
+
+// At other times it says that both are whole, so that a change to any byte is seen as damage.
+const both_whole: u8 = '='
+
+// A copy is filled out with zeros, and ends with its checksum.
 fn encode(progress: Progress) -> List<u8> {
-  claim result.size == record_bytes
+  claim result.size == copy_bytes
 
-  var contents = concat([heading, bytes.encode(progress)])
-  contents.grow_by(checksum_at - contents.size, 0)
-  contents.put_le64(xxh.xxh64(contents))
-  contents
+  var encoded = bytes.encode(progress)
+  encoded.grow_by(copy_bytes - 8 - encoded.size, 0)
+  encoded.put_le64(xxh.xxh64(encoded))
+  encoded
 }
 
 fn decode(contents: [u8]) -> Progress? {
-  var at = heading.size
-  progress = try bytes.try_decode_at<Progress>(contents, edit at)
-  if encode(progress) == contents { progress } else { none }
+  if contents.size != record_bytes or not contents.starts_with(heading) { return none }
+  mark = contents[heading.size]
+  if mark == both_whole {
+    _ = try decode_side(contents, :second)
+    return decode_side(contents, :first)
+  }
+
+  decode_side(contents, try Side.all.first_where(side => side.mark == mark))
+}
+
+fn decode_side(contents: [u8], side: Side) -> Progress? {
+  encoded = contents[side.offset..side.offset + copy_bytes]
+  var at = 0
+  progress = try bytes.try_decode_at<Progress>(encoded, edit at)
+  if encode(progress) == encoded { progress } else { none }
 }
 
 pub type Record { file: io.File, contents: List<u8> }
@@ -63,30 +87,38 @@ pub fn Record.progress(self) -> Progress? {
   decode(@contents) else fail Unfit { name: @file.name, flaw: :damaged }
 }
 
-// A power cut during the first save can leave a file that has its size, but not its bytes.
-pub fn Record.is_zeroed(self) -> Bool {
-  @contents.size == record_bytes and @contents.all(byte => byte == 0)
+// Whether a first save could have left this, by stopping partway or in a power cut.
+pub fn Record.looks_unfinished(self) -> Bool {
+  if @contents.size == record_bytes { return @contents.all(byte => byte == 0) }
+  heading.bytes.starts_with(@contents.first_items(heading.size))
+}
+
+pub fn Record.clear(edit self) {
+  @file.resize(0)
+  @contents.clear()
 }
 
 pub fn Record.save(edit self, progress: Progress) {
-  contents = encode(progress)
-  {
-    @file.write_at(0, contents)
-    @file.sync()
-  } catch e {
-    @restore()
-    fail e
-  }
-
+  encoded = encode(progress)
+  contents = concat([heading, [both_whole], encoded, encoded])
+  if decode(@contents) is none { @file.write_at(0, contents) } else { @replace_copies(encoded) }
+  @file.sync()
   @contents = contents
 }
 
-// Half a save would look like damage. If this fails too, it's the save's failure that's reported.
-fn Record.restore(self) {
-  if @contents.is_empty() {
-    // This works even after a failed sync, whose new block no later sync would save.
-    _ = Disk.truncate_and_reopen(@file.handle, 0)
+// This may stop at any byte, and still leaves the old progress or the new.
+fn Record.replace_copies(self, encoded: [u8]) {
+  (whole, other) = if @contents[heading.size] == Side.second.mark {
+    (Side.second, Side.first)
   } else {
-    @file.write_at(0, @contents) catch _ {}
+    (Side.first, Side.second)
   }
+
+  @set_mark(whole.mark)
+  @file.write_at(other.offset, encoded)
+  @set_mark(other.mark)
+  @file.write_at(whole.offset, encoded)
+  @set_mark(both_whole)
 }
+
+fn Record.set_mark(self, mark: u8) { @file.write_at(heading.size, [mark]) }

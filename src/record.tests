@@ -17,7 +17,7 @@ test "a record reads back as it was last saved, and never grows" (history: List<
   expect saved() is none
   for progress in history {
     save(progress)
-    expect saved() == progress and io.read("night").size == 256
+    expect saved() == progress and io.read("night").size == 512
   }
 }
 
@@ -25,7 +25,8 @@ test "the largest numbers fit" {
   most = u64.max_value()
   largest = DoneLines { name_checksum: most, count: 1 << 56, size: 1 << 56, checksum: most }
   progress = Progress { fingerprint: most, output: largest, rejects: largest, is_final: true }
-  expect decode(encode(progress)) == progress
+  save(progress)
+  expect saved() == progress
 }
 
 fn expect_damaged(contents: [u8]) {
@@ -34,7 +35,8 @@ fn expect_damaged(contents: [u8]) {
 }
 
 test "a record is damaged if any byte is changed, lost or added" {
-  good = encode(earlier)
+  save(earlier)
+  good = io.read("night")
   for at in 0..good.size {
     var changed = copy good
     changed[at] ^= 1
@@ -58,9 +60,24 @@ test "a record can be saved again on a full disk" {
   expect saved() == later
 }
 
-test "a save that's cut short leaves the record as it was" {
-  before: Progress? = each(none, earlier)
-  if before is some(progress) { save(progress) }
+test "saves that are cut short, one after another, each leave the old progress or the new" {
+  save(earlier)
+  for fingerprint in [u64(6), 7] {
+    (before, after) = (saved(), Progress { ..earlier, fingerprint })
+    {
+      var record = Record.open("night")
+      Fs.failing_changes = [each(0..5)]
+      expect record.save(after) fails io.Error { .. }
+    }
+
+    expect saved() == before or saved() == after
+  }
+}
+
+test "a first save that's cut short can be told from another kind of file" {
   expect simulate(replay: "cut_short(file_write, 1)", () => save(later)) fails io.Error { .. }
-  expect saved() == before
+  expect Record.open("night").looks_unfinished()
+
+  Fs.write_file("night", "tagpool is slow\n")
+  expect not Record.open("night").looks_unfinished()
 }

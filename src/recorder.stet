@@ -3,14 +3,35 @@ import io
 import ./record { Progress, Record }
 import ./results { Results }
 
-pub type Recorder { record: Record, failure: io.Error? = none }
+// A kill may cost five seconds of work, which leaves three for a save on a slow disk.
+const interval = 2s
 
-pub fn Recorder.new(take record: Record) -> Recorder { Recorder { record } }
+pub type Recorder {
+  record: Record,
+  saved_count: Size = 0,
+  next_save: MonotonicTime,
+  failure: io.Error? = none,
+}
+
+pub fn Recorder.new(take record: Record) -> Recorder {
+  Recorder { record, next_save: Clock.monotonic() }
+}
 
 // Records that a run is under way. If it's then killed, the next knows to drop what it left.
 pub fn Recorder.begin(edit self, edit results: Results) {
   results.drop_leftovers()
-  as_cleanup(() => @save(results.sync(has_ended: false)))
+  progress = results.sync(has_ended: false)
+
+  // An earlier run's first save may have failed, and writing over that wouldn't make it last.
+  if progress.count() == 0 { @record.clear() }
+  @save(progress)
+}
+
+// The pool calls this at least once a tick, whatever it's waiting for.
+pub fn Recorder.save_if_due(edit self, results: Results) {
+  if results.count() > @saved_count and Clock.monotonic() >= @next_save {
+    as_cleanup(() => @save(results.sync(has_ended: false)))
+  }
 }
 
 // Once a save has failed, so does every later one, and the run counts as killed.
@@ -20,4 +41,7 @@ pub fn Recorder.save(edit self, progress: Progress) {
     @failure = e
     fail e
   }
+
+  @saved_count = progress.count()
+  @next_save = Clock.monotonic() + interval
 }

@@ -62,11 +62,8 @@ fn is_among(path: Path, others: [Path]) -> Bool {
 
 // Returns none if no run has got as far as saving the record.
 fn saved_progress(record: Record, paths: Paths) -> Progress? {
-  if record.is_zeroed() and [paths.output, paths.rejects].all(path => io.stat(path)?.size == 0) {
-    return none
-  }
-
-  record.progress()
+  are_empty = [paths.output, paths.rejects].all(path => io.stat(path)?.size == 0)
+  if are_empty and record.looks_unfinished() { none } else { record.progress() }
 }
 
 fn create_record(path: Path) -> Record {
