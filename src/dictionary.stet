@@ -97,7 +97,7 @@ pub fn extend_fingerprint(fingerprint: u64, entry: [u8]) -> u64 { xxh.xxh64(entr
 
 pub spec fn fingerprint_of(entries: [List<u8>]) -> u64 {
   last = entries.last() else return empty_fingerprint
-  extend_fingerprint(fingerprint_of(entries[..entries.size - 1]), last)
+  xxh.xxh64_spec(last, fingerprint_of(entries[..entries.size - 1]))
 }
 
 fn check_lengths(take reader: io.Reader, max_bytes: Size) {

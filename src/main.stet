@@ -9,6 +9,7 @@ import ./dictionary { Dictionary, EntryTooLong }
 import ./ledger { Capacity, Ledger }
 import ./pool
 import ./practice
+import ./record { Record }
 import ./recorder { Recorder }
 import ./results { Results }
 import ./resume
@@ -27,6 +28,13 @@ claim never uses Ledger.reject except [pool.Pool.replace_worker]
 
 // A line is given up on only when it breaks the protocol, or when its worker has ended.
 claim never uses Session.give_up_on_line except [Session.hear_output, Worker.complaint]
+
+// The record never covers a line that hasn't been synced.
+claim before Record.save(_, saved) { last Results.sync returned synced and saved == synced }
+
+// These are the only places where a result file or the record is written or cut.
+claim never uses io.File.write_at except [results.LineFile.flush, Record.save]
+claim never uses io.File.resize except [Results.open, results.LineFile.drop_leftovers, Record.clear]
 
 // Spreads dictionary entries across several running taggers.
 type Action =
@@ -105,9 +113,9 @@ fn Options.open_files(self) -> (Dictionary, Results, Recorder?) {
   }
 
   max_entry_bytes = @max_entry * 1024
-  if @resume is some(record) {
+  if @resume is some(file) {
     if @overwrite { fail results.Refusal.would_wipe }
-    return resume.open(paths, record.path(), max_entry_bytes)
+    return resume.open(paths, file.path(), max_entry_bytes)
   }
 
   dictionary = Dictionary.open(paths.entries, max_entry_bytes)

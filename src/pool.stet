@@ -87,7 +87,7 @@ type Pool {
     if @ledger.stage(number) is some(:with_worker(id)) { @workers.has(id) }
   }
   // A tagger counts as having started once it has been sent any entry.
-  claim @has_ever_started or @ledger.unsent_count == @ledger.history.size
+  claim @has_ever_started or @ledger.unsent_count == @ledger.history.size - @ledger.released
   // No place is forgotten, so a worker that falls is replaced.
   claim @workers.size + @vacancies.size + @abandoned == @settings.workers
   // Each entry that's waiting for a fresh worker has one to itself, which is running or will be

@@ -44,6 +44,7 @@ fn encode(progress: Progress) -> List<u8> {
   claim result.size == copy_bytes
 
   var encoded = bytes.encode(progress)
+  if encoded.size > copy_bytes - 8 { panic("a progress is only ten numbers") }
   encoded.grow_by(copy_bytes - 8 - encoded.size, 0)
   encoded.put_le64(xxh.xxh64(encoded))
   encoded

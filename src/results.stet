@@ -87,6 +87,8 @@ pub fn check_unused(paths: Paths) {
 // Opens the files of an earlier run, to add to them. Fails with Unfit or an io.Error.
 pub fn Results.reopen(paths: Paths, progress: Progress) -> Results {
   claim if succeeds { result.has_written(progress.count()) }
+  claim if succeeds { result.progress(has_ended: progress.is_final) == progress }
+  claim never uses files except [files.read, io.open_to_write, io.File.lock]
 
   Results {
     output: LineFile.reopen(paths.output, progress.output, progress.is_final),
@@ -177,6 +179,12 @@ pub fn Results.check_unspoiled(self) {
 
 // Makes what has been flushed survive a power cut, after which it's safe to record.
 pub fn Results.sync(self, has_ended: Bool) -> Progress {
+  claim if succeeds { io.File.sync(@output.file) returned _ }
+  claim if succeeds { io.File.sync(@rejects.file) returned _ }
+  claim if succeeds {
+    result.output.size == @output.written.size and result.rejects.size == @rejects.written.size
+  }
+
   @output.file.sync()
   @rejects.file.sync()
   @progress(has_ended)

@@ -1,7 +1,7 @@
 // Opens the files of a run with --resume. None is created or changed until all have been checked.
 import file_details { resolve_link }
 import io
-import ./dictionary { Dictionary }
+import ./dictionary { Dictionary, fingerprint_of }
 import ./record { Progress, Record }
 import ./recorder { Recorder }
 import ./results { Paths, Results }
@@ -15,6 +15,20 @@ pub fn open(
   max_entry_bytes: Size,
 ) -> (Dictionary, Results, Recorder?) {
   claim if succeeds { result.1.has_written(result.0.skipped.size) }
+
+  // A run carries on only after entries that match the record.
+  claim every Record.progress returned found {
+    if succeeds and found is some(progress) {
+      fingerprint_of(result.0.skipped) == progress.fingerprint
+        and result.0.skipped.size == progress.count()
+    }
+  }
+
+  claim before Results.reopen(_, progress) {
+    last Record.progress returned some(found) and found == progress
+  }
+
+  claim before Results.open(_, may_overwrite) { not may_overwrite }
 
   check_paths(paths, record_path)
 
