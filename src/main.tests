@@ -389,20 +389,16 @@ test "the run stops if an entry needs a fresh worker and none will start" with s
   })
 }
 
+// This worker tags one entry, and then won't exit.
+const lingering = Script {
+  steps: takes_a_batch + [:stdout("1\tCAT\n0\tok\n"), :sleep(1h)],
+  ignores_signals: true,
+}
+
 test "a worker that ignores the end of its input is killed after 5 s" with scenarios {
   set_time_limit(120s)
   with_entries(["cat"], () => {
-    Exec.register("tagger", Script {
-      steps: [
-        :read_until("0\tword\n0\tword\n"),
-        :stdout("0\tok\n0\tok\n"),
-        :read_until("0\tword\n"),
-        :stdout("1\tCAT\n0\tok\n"),
-        :sleep(1h),
-      ],
-      ignores_signals: true,
-    })
-
+    Exec.register("tagger", lingering)
     began = Clock.monotonic()
     expect run_pool("-j 1").exit_code == 0 and read_file("out") == "1\tCAT\n"
     expect 5s <= Clock.monotonic() - began < 6s
@@ -859,6 +855,17 @@ test "a power cut costs at most the last five seconds, even while an entry hangs
     kept_count = written_lines("out").size
     expect kept_count >= old_count > 0
     expect outcome.stderr.starts_with("tagpool: resuming at entry {kept_count + 1}\n")
+  })
+}
+
+test "the record doesn't wait for workers that are slow to exit" with scenarios {
+  set_time_limit(120s)
+  with_entries(["cat"], () => {
+    Exec.register("tagger", lingering)
+    _ = start_resumably()
+    wait(3s)
+    power_loss()
+    expect run_resumably().stderr.starts_with("tagpool: resuming at entry 2\n")
   })
 }
 

@@ -142,7 +142,7 @@ pub fn run(
     fail e
   }
 
-  pool.dismiss_workers()
+  pool.dismiss_workers(results, edit recorder)
 }
 
 fn Pool.work(edit self, edit results: Results, edit recorder: Recorder?) {
@@ -472,7 +472,7 @@ fn with_last_words(reason: Str, last_words: LastWords) -> Text {
 fn log(message: Str) { Log.line("tagpool: {system.unquoted_line(message)}") }
 
 // Closes each worker's input, which asks it to exit, and kills those that don't or that grow.
-fn Pool.dismiss_workers(edit self) {
+fn Pool.dismiss_workers(edit self, results: Results, edit recorder: Recorder?) {
   for id, _ in @workers {
     @processes.close(id)
     @processes.set_time_limit(id, time_to_exit)
@@ -481,6 +481,7 @@ fn Pool.dismiss_workers(edit self) {
   while not @processes.is_empty() and not tasks.is_canceled() {
     @wait_until_tick()
     while @processes.next() is not none {}
+    if edit recorder is some(keeper) { keeper.save_if_due(results) }
 
     // Every entry has been written, so workers that can't be measured needn't fail the run.
     if Clock.monotonic() >= @next_tick {
