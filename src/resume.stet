@@ -57,21 +57,21 @@ fn check_paths(paths: Paths, record_path: Path) {
     }
   }
 
-  if is_among(record_path, [paths.entries, paths.output, paths.rejects]) {
+  result_paths = [paths.output, paths.rejects]
+  if io.is_same_file(record_path, paths.entries)
+      or result_paths.any(path => will_be_same_file(record_path, path)) {
     fail Unfit { name: record_path.display(), flaw: :serves_twice }
   }
 
-  if is_among(paths.output, [paths.entries, paths.rejects])
-      or is_among(paths.rejects, [paths.entries]) {
+  if result_paths.any(path => io.is_same_file(path, paths.entries))
+      or will_be_same_file(paths.output, paths.rejects) {
     fail results.Refusal.same_file
   }
 }
 
-// `is_within` also compares files that don't exist yet, but doesn't follow a link to one.
-fn is_among(path: Path, others: [Path]) -> Bool {
-  others.any(other => {
-    io.is_same_file(path, other) or io.is_within(resolve_link(path), resolve_link(other))
-  })
+// Neither has to exist yet. This isn't for the dictionary, since a pipe's path can't be resolved.
+fn will_be_same_file(first: Path, second: Path) -> Bool {
+  io.is_same_file(first, second) or io.is_within(resolve_link(first), resolve_link(second))
 }
 
 // Returns none if no run has got as far as saving the record.

@@ -92,3 +92,6 @@ printf 'dog\n%s\n' "$long" | pool 0 '2 tagged' -i /dev/stdin $files cat
 printf 'dog\n%s\n' "$long" | refused 'entry 2 is longer than' -i /dev/stdin $files --max-entry 1
 printf 'dog\ncat\nowl\n' | refused dictionary -i /dev/stdin $files
 printf 'dog\n' | refused dictionary -i /dev/stdin $files
+
+echo "The pipe may be a descriptor, as a shell gives for <(...)."
+printf 'dog\n%s\nowl\n' "$long" | pool 0 '3 tagged' -i /dev/fd/3 $files cat 3<&0 < /dev/null
