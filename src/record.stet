@@ -100,6 +100,9 @@ pub fn Record.clear(edit self) {
 }
 
 pub fn Record.save(edit self, progress: Progress) {
+  // The lock doesn't keep other programs out, and writing over their changes would leave damage.
+  if @file.read_all(max_bytes: record_bytes) != @contents { fail @file.error(:changed) }
+
   encoded = encode(progress)
   contents = concat([heading, [both_whole], encoded, encoded])
   if decode(@contents) is none { @file.write_at(0, contents) } else { @replace_copies(encoded) }

@@ -81,3 +81,10 @@ test "a first save that's cut short can be told from another kind of file" {
   Fs.write_file("night", "tagpool is slow\n")
   expect not Record.open("night").looks_unfinished()
 }
+
+test "a save fails if another program has changed the record" {
+  var record = Record.open("night")
+  record.save(earlier)
+  Fs.write_file("night", each("", "a note\n"))
+  expect record.save(later) fails io.Error { reason: :changed, .. }
+}
