@@ -4,12 +4,14 @@ set -eu
 
 fail() { echo "$1"; cat err; exit 1; }
 
+mode=--overwrite
+
 # Tags the file `in`, and checks the exit code and the pool's own peak memory, in MiB.
 pool_within() {
   expected_code=$1
   limit=$2
   shift 2
-  "$PROGRAM" run -i in -o out -r bad --overwrite "$@" 2> err &
+  "$PROGRAM" run -i in -o out -r bad "$mode" "$@" 2> err &
   pid=$!
   peak=0
   while kib=$(grep -s VmHWM "/proc/$pid/status"); do
@@ -66,3 +68,13 @@ pool_within 0 400 -j 4 stdbuf -oL cut -b-20
 { cat long; echo x; } >> in
 pool_within 2 80 cat
 grep -q 'entry 13 .*--max-entry' err || fail "it didn't name the entry"
+
+echo "Resuming after a million entries."
+rm out bad
+mode=--resume=night
+seq 1000000 | sed 's/$/ an entry of an ordinary length/' > in
+pool_within 0 20 -j 4 --batch 64 cat
+echo 'one more' >> in
+pool_within 0 20 -j 4 cat
+grep -q 'resuming at entry 1000001' err || fail "it didn't resume"
+cut -f2- out | cmp - in
