@@ -77,7 +77,8 @@
 - The record is saved before any tagger starts, every two seconds while there's something new, and at
   the end. It isn't saved while the pool is suspended, or blocked by a disk or by whatever reads its
   messages. A kill then costs the last two seconds of work, however long ago that was.
-- A record that can't be opened or created gives exit 2. One that can't be written gives exit 3.
+- A record that can't be opened or created gives exit 2. One that can't be written, or that another
+  program changes or removes during the run, gives exit 3, even after a signal.
 - A signal that comes while a resumed run is still checking its files leaves them all as they were.
 - A result file's name is the last part of its path as it's given, even if that's a link.
 - A first save that doesn't finish can leave a record that's cut short or all zeros. That counts as

@@ -44,6 +44,7 @@ Options go before the tagger's command:
 | `--max-answer KIB` | 1024 | the longest line that a tagger may write |
 | `--probe ENTRY` | word | an entry that the tagger is known to cope with |
 | `--overwrite` | | replace result files that aren't empty |
+| `--resume FILE` | | record how far the run has got, and carry on from there |
 
 A worker that dies, hangs, babbles or grows too big is replaced, and its whole batch is retried
 singly. The entry that it had got to goes on trial, on a worker that has seen no other entry, and is
@@ -81,12 +82,50 @@ begin, and 3 if it stopped early, as when the disk is full, the tagger won't sta
 is edited in place. A run that stops early or is interrupted keeps what it wrote, and says which entry
 it had reached.
 
+## Stopping and resuming
+With `--resume`, the same command carries on after a signal, a full disk or a power cut. Give it from
+the first run on. Here the third entry takes a second, and the run is stopped before it's answered:
+
+    $ printf '%s\n' dogs barked '!slow' quickly > tmp/list
+    $ run='tmp/main run -i tmp/list -o tmp/out -r tmp/bad --resume tmp/night --batch 1 tmp/main practice'
+    $ timeout 0.5 sh -c "exec $run"
+    tagpool: interrupted
+    tagpool: stopped early, so entries from 3 on are in neither file
+    tagpool: 2 tagged, 0 rejected
+    $ sh -c "$run"
+    tagpool: resuming at entry 3
+    tagpool: 4 tagged, 0 rejected
+
+If the record, tmp/night, is missing or empty, the run begins at entry 1, and the result files have to
+be empty. Otherwise the entries that it covers are done: their lines stay as they are, rejects
+included, and the counts and the exit code include them. If nothing is left, no tagger starts.
+
+After an exit code of 0, 1 or 3, or SIGINT, SIGTERM or SIGHUP, all that was written is done. After
+SIGKILL or a power cut, at most the last five seconds of results are dropped and done again. If the
+record can't be saved, the run stops with exit 3, and counts as killed. A record has 512 bytes.
+
+Between runs you can change the tagger, the other options, the line ends and any entries that aren't
+done, and move the files to other folders. A pipe has to give the dictionary from its start again.
+The run is refused, with exit 2 and no file created or changed, if:
+- a done entry has changed, is missing or is longer than `--max-entry`
+- a result file is missing or has another name, its done lines have been cut or edited, or it was
+  added to after an orderly end
+- the record is damaged, is one of the other three files, or is in use by another run
+- the record or a result file is a device or a pipe
+- `--overwrite` is given too. To start afresh, remove the record and both result files.
+
 ## What's proved, and what's tested
 **Proved,** and where each proof stops:
 - **Once, and in order.** Each entry that the pool takes in is written once, in order, as its own line
   in the right file. A run that finishes has written them all, and so has one that stops at a pipe's
   long entry. Reading the dictionary, syncing, cleaning up after a failed write, and noticing that
   another program changed a file are only tested.
+- **Resuming.** A run carries on only if the entries that it skips, and the lines that it keeps, have
+  the checksums that are in the record. It numbers the rest on from there, and writes and cuts a
+  result file only past its done lines. The record is saved only after both result files have been
+  synced. That the right checksums are saved and read back, the other refusals, the five seconds, and
+  carrying on after a kill or a power cut are only tested. The checksums have 64 bits, so they catch
+  accidents but not forgery. A power cut is assumed not to tear a 512-byte sector.
 - **No long entry.** The pool takes in no entry that's longer than `--max-entry`, so none is sent or
   rejected. That no entry is cut, that a shorter one is never refused, and that a file is refused
   before the run begins are only tested.
@@ -119,8 +158,9 @@ has, and a worker is given a batch only when it's idle.
 
 **Only tested,** besides the above: timeouts, the memory limit, signals, and that no worker outlives
 the run. Simulated runs are compared with a model, with workers that crash, hang, grow too big and
-babble without end. Others inject kills, delays and disk errors. A worker's measured memory is
-compared with a model of its pages, while helpers come and go. The scripts in test/ use real
-processes, signals and a stalled pipe, and measure the pool's own memory, which peaks at about 5 MiB
-for a million entries, and at a few hundred for entries of 16 MiB. test/sharing.sh tries taggers that
+babble without end. Others inject kills, delays and disk errors, and with `--resume` also power
+cuts, after which the same command has to finish the job. A worker's measured memory is compared
+with a model of its pages, while helpers come and go. The scripts in test/ use real processes,
+signals and a stalled pipe, and measure the pool's own memory, which peaks at about 5 MiB for a
+million entries, and at a few hundred for entries of 16 MiB. test/sharing.sh tries taggers that
 fork, and needs Python 3. slow/busy_machine.sh times the pool beside 10,000 other processes.
