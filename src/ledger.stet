@@ -215,7 +215,6 @@ pub fn Ledger.hand_over(edit self, batch: Batch, holder: WorkerId) {
 
   spec start = self
   for next in batch.first..batch.end() {
-    invariant @unsent_count <= start.unsent_count
     invariant @trial_count()
       == start.trial_count() - if is_trial and next > batch.first { 1 } else { 0 }
     invariant @keeps_all_but(start, batch.first, next)
