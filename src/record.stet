@@ -23,46 +23,41 @@ pub Progress is Bytes { is_saved = true }
 
 pub fn Progress.count(self) -> Size { @output.count + @rejects.count }
 
-// A record is this heading, a mark, and then two copies of the progress.
-const heading = "tagpool record\n"
-const copy_bytes = 248
-const record_bytes = heading.size + 1 + 2 * copy_bytes
+// A record is this heading, and then two slots, each of which has a mark and the progress.
+const heading = "tagpool record:\n"
+const record_bytes = 512
+const slot_bytes = (record_bytes - heading.size) / 2
+const slot_offsets = [heading.size, heading.size + slot_bytes]
 
-expect record_bytes <= 512
+// The mark tells a slot that a save didn't finish from one that has been damaged since.
+const being_written: u8 = '['
+const whole: u8 = '='
 
-// While one copy is being written, the mark says to read the other.
-table Side | mark: u8 | offset: Size {
-  first    | '['      | heading.size + 1
-  second   | ']'      | heading.size + 1 + copy_bytes
-}
-
-// At other times it says that both are whole, so that a change to any byte is seen as damage.
-const both_whole: u8 = '='
-
-// A copy is filled out with zeros, and ends with its checksum.
+// The progress is filled out with zeros, and ends with its checksum.
 fn encode(progress: Progress) -> List<u8> {
-  claim result.size == copy_bytes
+  claim result.size == slot_bytes - 1
 
   var encoded = bytes.encode(progress)
-  if encoded.size > copy_bytes - 8 { panic("a progress is only ten numbers") }
-  encoded.grow_by(copy_bytes - 8 - encoded.size, 0)
+  padding = Size.of(slot_bytes - 1 - 8 - encoded.size) else panic("it's only ten numbers")
+  encoded.grow_by(padding, 0)
   encoded.put_le64(xxh.xxh64(encoded))
   encoded
 }
 
 fn decode(contents: [u8]) -> Progress? {
   if contents.size != record_bytes or not contents.starts_with(heading) { return none }
-  mark = contents[heading.size]
-  if mark == both_whole {
-    _ = try decode_side(contents, :second)
-    return decode_side(contents, :first)
-  }
 
-  decode_side(contents, try Side.all.first_where(side => side.mark == mark))
+  is_sound = slot_offsets.all(offset => {
+    contents[offset] == being_written
+      or (contents[offset] == whole and decode_slot(contents, offset) is not none)
+  })
+
+  if not is_sound { return none }
+  decode_slot(contents, slot_offsets[0]) else decode_slot(contents, slot_offsets[1])
 }
 
-fn decode_side(contents: [u8], side: Side) -> Progress? {
-  encoded = contents[side.offset..side.offset + copy_bytes]
+fn decode_slot(contents: [u8], offset: Int) -> Progress? {
+  encoded = contents[offset + 1..offset + slot_bytes]
   var at = 0
   progress = try bytes.try_decode_at<Progress>(encoded, edit at)
   if encode(progress) == encoded { progress } else { none }
@@ -104,25 +99,18 @@ pub fn Record.save(edit self, progress: Progress) {
   if @file.read_all(max_bytes: record_bytes) != @contents { fail @file.error(:changed) }
 
   encoded = encode(progress)
-  contents = concat([heading, [both_whole], encoded, encoded])
-  if decode(@contents) is none { @file.write_at(0, contents) } else { @replace_copies(encoded) }
+  contents = concat([heading, [whole], encoded, [whole], encoded])
+  if decode(@contents) is none { @file.write_at(0, contents) } else { @replace_slots(encoded) }
   @file.sync()
   @contents = contents
 }
 
-// This may stop at any byte, and still leaves the old progress or the new.
-fn Record.replace_copies(self, encoded: [u8]) {
-  (whole, other) = if @contents[heading.size] == Side.second.mark {
-    (Side.second, Side.first)
-  } else {
-    (Side.first, Side.second)
+// This may stop at any byte, since the slot that `decode` would read is written last.
+fn Record.replace_slots(self, encoded: [u8]) {
+  var offsets = slot_offsets
+  if decode_slot(@contents, offsets[0]) is not none { offsets.reverse() }
+  for offset in offsets {
+    @file.write_at(offset, concat([[being_written], encoded]))
+    @file.write_at(offset, [whole])
   }
-
-  @set_mark(whole.mark)
-  @file.write_at(other.offset, encoded)
-  @set_mark(other.mark)
-  @file.write_at(whole.offset, encoded)
-  @set_mark(both_whole)
 }
-
-fn Record.set_mark(self, mark: u8) { @file.write_at(heading.size, [mark]) }

@@ -74,6 +74,18 @@ test "saves that are cut short, one after another, each leave the old progress o
   }
 }
 
+test "a failed save and then a power cut leave the old progress or the new" {
+  save(earlier)
+  {
+    var record = Record.open("night")
+    Fs.failing_changes = [each(0..5)]
+    expect record.save(later) fails io.Error { .. }
+  }
+
+  Disk.restart(each(0..40))
+  expect saved() == earlier or saved() == later
+}
+
 test "a first save that's cut short can be told from another kind of file" {
   expect simulate(replay: "cut_short(file_write, 1)", () => save(later)) fails io.Error { .. }
   expect Record.open("night").looks_unfinished()
