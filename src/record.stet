@@ -85,12 +85,15 @@ pub fn Record.progress(self) -> Progress? {
 
 // Whether a first save could have left this, by stopping partway or in a power cut.
 pub fn Record.looks_unfinished(self) -> Bool {
-  if @contents.size == record_bytes { return @contents.all(byte => byte == 0) }
-  heading.bytes.starts_with(@contents.first_items(heading.size))
+  if @contents.all(byte => byte == 0) { return true }
+  @contents.size < record_bytes and heading.bytes.starts_with(@contents.first_items(heading.size))
 }
 
 pub fn Record.clear(edit self) {
   @file.resize(0)
+
+  // Otherwise a power cut could mix the old bytes with those of the next save.
+  @file.sync()
   @contents.clear()
 }
 

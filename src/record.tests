@@ -94,6 +94,19 @@ test "a first save that's cut short can be told from another kind of file" {
   expect not Record.open("night").looks_unfinished()
 }
 
+test "a failed first save and then a power cut never look like damage" {
+  if each(false, true) { save(earlier) }
+  {
+    var record = Record.open("night")
+    record.clear()
+    Fs.free_bytes = each(1, 100, 300)
+    expect record.save(later) fails io.Error { .. }
+  }
+
+  Disk.restart(each(0..20))
+  expect Record.open("night").looks_unfinished()
+}
+
 test "a save fails if another program has changed the record" {
   var record = Record.open("night")
   record.save(earlier)
