@@ -62,7 +62,7 @@ fn open_after(done: [Text], text: Str) -> Dictionary {
   for entry in done { fingerprint = extend_fingerprint(fingerprint, entry) }
 
   Fs.files["in"] = copy text.bytes
-  var dictionary = Dictionary.open("in", 1 << 20)
+  var dictionary = Dictionary.open("in", text.size)
   dictionary.skip_done(done.size, fingerprint)
   dictionary
 }
