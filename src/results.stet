@@ -240,7 +240,7 @@ fn LineFile.drop_leftovers(edit self) {
   // No line is cut off once it counts as written.
   claim before io.File.resize(_, size) { size == old @written.size }
 
-  if @has_leftovers { @file.resize(@size) }
+  if @has_leftovers and @file.size() > @size { @file.resize(@size) }
   @has_leftovers = false
 }
 

@@ -115,6 +115,15 @@ test "text after the done lines is refused after an orderly end, and otherwise d
   expect io.read_text("./{name}") == done and results.progress(has_ended: true) == progress
 }
 
+test "dropping leftovers doesn't hide that the file has been cut since it was checked" {
+  progress = progress_after("a", has_ended: false)
+  Fs.write_file("out", "1\ta\n2\t")
+  var results = reopen(progress)
+  Fs.write_file("out", "")
+  results.drop_leftovers()
+  expect results.check_unspoiled() fails Spoiled { name: "out" }
+}
+
 test "a result file may move to another folder, but has to keep its name" {
   progress = progress_after("a")
   io.make_folders("big")
