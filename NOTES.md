@@ -1,10 +1,7 @@
 # Notes
 
 ## Open questions
-- **Should resuming drop text that another program added to a result file during a run?** That run
-  ends with exit 3, which is orderly. So for now the file is refused until the text is taken out.
-- **Should a dictionary that has only a byte-order mark be empty?** It's read as one blank entry, so a
-  run of it can't be resumed once a word has been typed on that line.
+None.
 
 ## Rules that must always hold
 1. Every entry ends up exactly once, in the output or in the reject file.
@@ -21,16 +18,22 @@
    a whole line in the output or the reject file.
 8. A resumed run never loses or changes a done entry's line, and never carries on from entries other
    than those that were tagged.
+9. No comment is sent to a tagger, or written to either result file.
+10. An entry's number is always its line number in the dictionary.
 
 ## Other rules
 - A blank line is an entry. An entry needn't be UTF-8, and loses only its LF or CR LF, or the file's
   byte-order mark. A CR that no LF follows is part of the entry, even at the end of the dictionary.
-- A pipe's line is too long as soon as what has come of it can't fit, without waiting for more.
+- A dictionary that holds only a byte-order mark is empty.
+- A comment's prefix needn't be UTF-8. Comments take up no room in a batch or in the backlog.
+- A pipe's line is too long as soon as what has come of it can't fit and can't be a comment, without
+  waiting for more.
 - A run tags the dictionary as it was when the run began. Lines that are added to its end aren't
   read. If its text is changed in place while there's more to read, the run stops before it writes
   any entry from the new text. A change that keeps the file's size and time isn't noticed.
 - Work may wait while a pipe of entries is stalled, which stretches timeouts, and a run that's
   interrupted then loses the answers that it hadn't collected. A pipe's end is the dictionary's end.
+  Work waits in the same way while a very long stretch of comments is read, even from a file.
 - A tagger has to repeat each line's number, or one extra or missing line would shift every later
   answer onto the wrong entry. One that can't do that needs a small wrapper.
 - A batch's answers are used only if the worker then answers the probe that follows. So an entry that
@@ -79,6 +82,12 @@
   messages. A kill then costs the last two seconds of work, however long ago that was.
 - A record that can't be opened or created gives exit 2. One that can't be written, or that another
   program changes or removes during the run, gives exit 3, even after a signal.
+- Text that another program adds to a result file during a run isn't dropped on resuming, since
+  someone may want it. That run ends with exit 3, and the file is refused until the text is taken out.
+- A done entry has to keep its line number. So between runs, comments and `--comment` may change only
+  in ways that leave the same entries on the same lines, as far as the last done one.
+- `resuming at entry N` and `entries from N on` name the first entry that isn't written. If there's
+  none, or the run stopped before it could tell, N is the line after the last written entry.
 - A signal that comes while a resumed run is still checking its files leaves them all as they were.
 - A result file's name is the last part of its path as it's given, even if that's a link.
 - A first save that doesn't finish can leave a record that's cut short or all zeros. That counts as
