@@ -114,9 +114,13 @@ fn check_lengths(take reader: io.Reader, max_bytes: Size) {
 // read_line's own limit wouldn't do. It counts the line end, so it would need room to spare, and
 // would then wait forever on a pipe that stalls just past the longest length.
 fn read_entry(edit reader: io.Reader, max_bytes: Size) -> Lookahead {
+  if reader.position() == 0 and comes_next(edit reader, byte_order_mark) {
+    reader.skip(byte_order_mark.size)
+  }
+
   var searched = 0
   while not reader.buffered()[searched..].has('\n') {
-    if least_entry_size(reader.buffered(), reader.position()) > max_bytes { return :too_long }
+    if least_entry_size(reader.buffered()) > max_bytes { return :too_long }
     searched = reader.buffered().size
     if reader.fill(searched + 1) == searched { break }
   }
@@ -125,11 +129,18 @@ fn read_entry(edit reader: io.Reader, max_bytes: Size) -> Lookahead {
   if entry.size > max_bytes { :too_long } else { :ready(entry) }
 }
 
-// How much of an unfinished line at this offset is sure to be entry. A last CR may begin its CR LF.
-fn least_entry_size(line: [u8], offset: Int) -> Size {
-  text = if offset == 0 { line.strip_prefix(byte_order_mark) else line } else { line }
-  (text.strip_suffix("\r") else text).size
+// Whether the unread input begins with these bytes. It waits for no more than it needs to tell.
+fn comes_next(edit reader: io.Reader, bytes: [u8]) -> Bool {
+  while reader.buffered().size < bytes.size and bytes.starts_with(reader.buffered()) {
+    size = reader.buffered().size
+    if reader.fill(size + 1) == size { break }
+  }
+
+  reader.buffered().starts_with(bytes)
 }
+
+// How much of an unfinished line is sure to be entry. A last CR may begin its CR LF.
+fn least_entry_size(line: [u8]) -> Size { (line.strip_suffix("\r") else line).size }
 
 // Fails unless all that has been read is the original's. Adding to the file's end is harmless,
 // since the reader stops at the original's size.

@@ -16,7 +16,6 @@ const filler = "y".repeat(4090)
 
 // The entries, by the words of README.md and NOTES.md.
 fn plain_entries(text: Str) -> List<Text> {
-  if text == "\u{feff}" { return [""] }
   parts = text.trim_prefix("\u{feff}").split('\n').list()
   ended = parts[..parts.size - 1].map(line => copy line.trim_suffix("\r"))
   last = parts[parts.size - 1]
@@ -54,7 +53,8 @@ test "the limit is exact, wherever a read cuts the line" {
   }
 }
 
-test "a byte-order mark alone is one blank entry" { expect_plain_reading("\u{feff}", 0) }
+test "a byte-order mark alone is an empty dictionary" { expect_plain_reading("\u{feff}", 0) }
+test "a second byte-order mark is an entry" { expect_plain_reading("\u{feff}\u{feff}", 3) }
 
 // Opens a dictionary with this text, to carry on after these entries.
 fn open_after(done: [Text], text: Str) -> Dictionary {
