@@ -1,5 +1,6 @@
 // The ledger keeps each entry from when it's read until it's written. Workers finish in
-// any order, and entries leave the ledger in the dictionary's.
+// any order, and entries leave the ledger in the dictionary's. Each is known here by its position
+// among the dictionary's entries, counting from 1.
 import ./session { Attempt, Batch, Guilt }
 import ./worker { WorkerId }
 
@@ -8,8 +9,8 @@ pub data Complaint { reason: Text, last_words: List<u8> }
 
 pub type Outcome = tagged(List<u8>) | rejected(Complaint)
 
-// An entry that's ready to be written. Its number is its line in the dictionary, counting from 1.
-pub data Finished { number: Size, entry: List<u8>, outcome: Outcome }
+// An entry that's ready to be written.
+pub data Finished { position: Size, entry: List<u8>, outcome: Outcome }
 
 // The kind of worker that an entry is to be retried on.
 pub table Need | attempt: Attempt {
@@ -117,14 +118,14 @@ pub fn Ledger.has_room(self) -> Bool {
   @slots.size < @capacity.entries and @bytes < @capacity.bytes
 }
 
-// The number that the next entry to be admitted will have.
-pub fn Ledger.next_number(self) -> Size { @released + @slots.size + 1 }
+// The position that the next entry to be admitted will have.
+pub fn Ledger.next_position(self) -> Size { @released + @slots.size + 1 }
 
-pub fn Ledger.entry(self, number: Size) -> [u8] {
-  proved require @released < number <= @history.size
-  claim result == @history[number - 1]
+pub fn Ledger.entry(self, position: Size) -> [u8] {
+  proved require @released < position <= @history.size
+  claim result == @history[position - 1]
 
-  @slots[number - @released - 1].entry
+  @slots[position - @released - 1].entry
 }
 
 // The text of each of the batch's entries, as it was read.
@@ -135,9 +136,9 @@ pub spec fn Ledger.texts(self, batch: Batch) -> List<List<u8>> {
 }
 
 // Where an entry stands, or none if it has left or hasn't come in yet.
-pub spec fn Ledger.stage(self, number: Int) -> Stage? {
-  if @released < number <= @released + @slots.size {
-    @slots[number - @released - 1].stage
+pub spec fn Ledger.stage(self, position: Int) -> Stage? {
+  if @released < position <= @released + @slots.size {
+    @slots[position - @released - 1].stage
   } else {
     none
   }
@@ -159,8 +160,8 @@ pub fn Ledger.admit(edit self, take entry: List<u8>) {
   claim @held_count() == (old self).held_count() and @waiting_count == old @waiting_count
   claim @history == old @history + [old entry] and @released == old @released
   claim @trial_count() == (old self).trial_count()
-  claim every number: Int {
-    @stage(number) == if number == @history.size { :unsent } else { (old self).stage(number) }
+  claim every position: Int {
+    @stage(position) == if position == @history.size { :unsent } else { (old self).stage(position) }
   }
 
   @history = proof_only(@history + [entry])
@@ -175,7 +176,7 @@ pub fn Ledger.unsent_batch(self) -> Batch? {
   claim if result is some(batch) { batch.attempt is :first_try and @can_hand_over(batch) }
 
   if @unsent_count == 0 { return none }
-  Batch { first: @next_number() - @unsent_count, count: @unsent_count }
+  Batch { first: @next_position() - @unsent_count, count: @unsent_count }
 }
 
 // The oldest entry that's waiting for this kind of worker, as a batch of its own.
@@ -207,7 +208,7 @@ pub spec fn Ledger.can_hand_over(self, batch: Batch) -> Bool {
 pub fn Ledger.hand_over(edit self, batch: Batch, holder: WorkerId) {
   proved require @can_hand_over(batch)
   claim @keeps_all_but(old self, batch.first, batch.end())
-  claim every number in batch.first..batch.end() { @stage(number) == :with_worker(holder) }
+  claim every position in batch.first..batch.end() { @stage(position) == :with_worker(holder) }
   claim @held_count() == (old self).held_count() + batch.count
   claim @unsent_count <= old @unsent_count
   spec is_trial = (old self).stage(batch.first) == :waiting(:fresh_worker)
@@ -223,31 +224,31 @@ pub fn Ledger.hand_over(edit self, batch: Batch, holder: WorkerId) {
   }
 }
 
-fn Ledger.hand_over_entry(edit self, number: Size, holder: WorkerId) {
-  proved require @stage(number) is some(:waiting(_) | :unsent) and @stage(number - 1) != :unsent
-  claim @only_moved(old self, number, :with_worker(holder))
+fn Ledger.hand_over_entry(edit self, position: Size, holder: WorkerId) {
+  proved require @stage(position) is some(:waiting(_) | :unsent) and @stage(position - 1) != :unsent
+  claim @only_moved(old self, position, :with_worker(holder))
   claim @held_count() == (old self).held_count() + 1
   claim @trial_count()
     == (old self).trial_count()
-      - if (old self).stage(number) == :waiting(:fresh_worker) { 1 } else { 0 }
+      - if (old self).stage(position) == :waiting(:fresh_worker) { 1 } else { 0 }
 
-  edit slot = @slots[number - @released - 1]
+  edit slot = @slots[position - @released - 1]
   if slot.stage is :unsent { @unsent_count -= 1 } else { @waiting_count -= 1 }
   slot.stage = :with_worker(holder)
 }
 
-pub spec fn Ledger.is_with_worker(self, number: Int) -> Bool {
-  @stage(number) is some(:with_worker(_))
+pub spec fn Ledger.is_with_worker(self, position: Int) -> Bool {
+  @stage(position) is some(:with_worker(_))
 }
 
 // Gives each of the batch's entries its answer.
 pub fn Ledger.tag(edit self, batch: Batch, answers: [List<u8>]) {
   proved require answers.size == batch.count
   proved require every answer in answers { answer.size <= @overrun.bytes_each }
-  proved require every number in batch.first..batch.end() { @is_with_worker(number) }
+  proved require every position in batch.first..batch.end() { @is_with_worker(position) }
   claim @keeps_all_but(old self, batch.first, batch.end())
-  claim every number in batch.first..batch.end() {
-    @stage(number) == :settled(:tagged(answers[number - batch.first]))
+  claim every position in batch.first..batch.end() {
+    @stage(position) == :settled(:tagged(answers[position - batch.first]))
   }
 
   claim @trial_count() == (old self).trial_count()
@@ -257,8 +258,8 @@ pub fn Ledger.tag(edit self, batch: Batch, answers: [List<u8>]) {
   for i, answer in answers {
     invariant @held_count() == start.held_count() - i
     invariant @keeps_all_but(start, batch.first, batch.first + i)
-    invariant every number in batch.first..batch.first + i {
-      @stage(number) == :settled(:tagged(answers[number - batch.first]))
+    invariant every position in batch.first..batch.first + i {
+      @stage(position) == :settled(:tagged(answers[position - batch.first]))
     }
 
     @settle(batch.first + i, :tagged(answer))
@@ -266,22 +267,22 @@ pub fn Ledger.tag(edit self, batch: Batch, answers: [List<u8>]) {
 }
 
 pub fn Ledger.reject(edit self, guilt: Guilt, take complaint: Complaint) {
-  proved require @is_with_worker(guilt.number) and complaint.text_bytes() <= @overrun.bytes_each
-  claim @only_moved(old self, guilt.number, :settled(:rejected(old complaint)))
+  proved require @is_with_worker(guilt.position) and complaint.text_bytes() <= @overrun.bytes_each
+  claim @only_moved(old self, guilt.position, :settled(:rejected(old complaint)))
 
-  @settle(guilt.number, :rejected(complaint))
+  @settle(guilt.position, :rejected(complaint))
 }
 
 // An entry gets an outcome only once, since it's then no longer with a worker.
-fn Ledger.settle(edit self, number: Size, take outcome: Outcome) {
-  proved require @is_with_worker(number) and outcome.text_bytes() <= @overrun.bytes_each
-  claim @only_moved(old self, number, :settled(old outcome))
+fn Ledger.settle(edit self, position: Size, take outcome: Outcome) {
+  proved require @is_with_worker(position) and outcome.text_bytes() <= @overrun.bytes_each
+  claim @only_moved(old self, position, :settled(old outcome))
   claim @trial_count() == (old self).trial_count()
   claim @held_count() == (old self).held_count() - 1
 
   spec start = self
   @bytes += outcome.size_in_bytes()
-  @slots[number - @released - 1].stage = :settled(outcome)
+  @slots[position - @released - 1].stage = :settled(outcome)
   prove @text_bytes() <= start.text_bytes() + @overrun.bytes_each
   prove @held_count() == start.held_count() - 1
   prove @open_count() == start.open_count() - 1
@@ -292,10 +293,10 @@ fn Ledger.settle(edit self, number: Size, take outcome: Outcome) {
 // Takes back a batch whose worker went down, to be retried singly. Only the likeliest culprit waits
 // for a fresh worker. The others will probably pass, and needn't each cost a start.
 pub fn Ledger.put_back(edit self, batch: Batch, likeliest: Int) {
-  proved require every number in batch.first..batch.end() { @is_with_worker(number) }
+  proved require every position in batch.first..batch.end() { @is_with_worker(position) }
   claim @keeps_all_but(old self, batch.first, batch.end())
-  claim every number in batch.first..batch.end() {
-    @stage(number) == :waiting(if number == likeliest { :fresh_worker } else { :any_worker })
+  claim every position in batch.first..batch.end() {
+    @stage(position) == :waiting(if position == likeliest { :fresh_worker } else { :any_worker })
   }
 
   claim @trial_count() <= (old self).trial_count() + 1
@@ -305,33 +306,33 @@ pub fn Ledger.put_back(edit self, batch: Batch, likeliest: Int) {
   for next in batch.first..batch.end() {
     invariant @trial_count() <= start.trial_count() + if next > likeliest { 1 } else { 0 }
     invariant @keeps_all_but(start, batch.first, next)
-    invariant every number in batch.first..next {
-      @stage(number) == :waiting(if number == likeliest { :fresh_worker } else { :any_worker })
+    invariant every position in batch.first..next {
+      @stage(position) == :waiting(if position == likeliest { :fresh_worker } else { :any_worker })
     }
 
     @put_back_entry(next, if next == likeliest { :fresh_worker } else { :any_worker })
   }
 }
 
-fn Ledger.put_back_entry(edit self, number: Size, need: Need) {
-  proved require @is_with_worker(number)
-  claim @only_moved(old self, number, :waiting(need))
+fn Ledger.put_back_entry(edit self, position: Size, need: Need) {
+  proved require @is_with_worker(position)
+  claim @only_moved(old self, position, :waiting(need))
   claim @trial_count() == (old self).trial_count() + if need is :fresh_worker { 1 } else { 0 }
   claim @held_count() == (old self).held_count() - 1
 
-  @slots[number - @released - 1].stage = :waiting(need)
+  @slots[position - @released - 1].stage = :waiting(need)
   @waiting_count += 1
 }
 
 // Whether the only change since `before` is that this entry has reached this stage.
-spec fn Ledger.only_moved(self, before: Ledger, number: Int, stage: Stage) -> Bool {
-  @keeps_all_but(before, number, number + 1) and @stage(number) == stage
+spec fn Ledger.only_moved(self, before: Ledger, position: Int, stage: Stage) -> Bool {
+  @keeps_all_but(before, position, position + 1) and @stage(position) == stage
 }
 
 // Whether nothing has changed since `before`, apart from the stages of the entries in first..end.
 spec fn Ledger.keeps_all_but(self, before: Ledger, first: Int, end: Int) -> Bool {
-  @history == before.history and @released == before.released and every number: Int {
-    first <= number < end or @stage(number) == before.stage(number)
+  @history == before.history and @released == before.released and every position: Int {
+    first <= position < end or @stage(position) == before.stage(position)
   }
 }
 
@@ -343,12 +344,12 @@ pub fn Ledger.release(edit self) -> Finished? {
   claim @held_count() == (old self).held_count()
   claim (result is not none) == (old self).can_release()
   claim if result is some(finished) {
-    finished.number == old @released + 1
-      and @released == finished.number
-      and finished.entry == @history[finished.number - 1]
-      and (old self).stage(finished.number) == :settled(finished.outcome)
-      and every number: Int {
-        number == finished.number or @stage(number) == (old self).stage(number)
+    finished.position == old @released + 1
+      and @released == finished.position
+      and finished.entry == @history[finished.position - 1]
+      and (old self).stage(finished.position) == :settled(finished.outcome)
+      and every position: Int {
+        position == finished.position or @stage(position) == (old self).stage(position)
       }
   } else {
     identical(self, old self)
@@ -362,7 +363,7 @@ pub fn Ledger.release(edit self) -> Finished? {
   @bytes -= entry.size + outcome.size_in_bytes()
   @released += 1
   prove every i in 0..@slots.size { @slots[i] == before[i + 1] }
-  Finished { number: @released, entry, outcome }
+  Finished { position: @released, entry, outcome }
 }
 
 fn Outcome.size_in_bytes(self) -> Int {

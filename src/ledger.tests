@@ -16,7 +16,7 @@ fn ledger_of(
   ledger
 }
 
-// Hands over the next retry of this kind, and returns its number.
+// Hands over the next retry of this kind, and returns its position.
 fn Ledger.start_retry(edit self, need: Need) -> Size? {
   batch = try @next_retry(need)
   @hand_over(batch, holder: 1)
@@ -31,15 +31,15 @@ test "an answer waits for the entries before it" {
   expect ledger.release() is none
 
   ledger.settle(1, answer("A"))
-  expect ledger.release() == Finished { number: 1, entry: ['a'], outcome: answer("A") }
-  expect ledger.release() == Finished { number: 2, entry: ['b'], outcome: answer("B") }
+  expect ledger.release() == Finished { position: 1, entry: ['a'], outcome: answer("A") }
+  expect ledger.release() == Finished { position: 2, entry: ['b'], outcome: answer("B") }
   expect ledger.release() is none and ledger.is_empty()
 }
 
 test "entries are numbered on from those that are done, which take up no room" {
   var ledger = ledger_of(["c"], Capacity { entries: 1, bytes: 1 }, done: [['a'], ['b']])
   ledger.settle(3, answer("C"))
-  expect ledger.release() == Finished { number: 3, entry: ['c'], outcome: answer("C") }
+  expect ledger.release() == Finished { position: 3, entry: ['c'], outcome: answer("C") }
 }
 
 test "a slow entry uses up the room, even if those behind it are done" {
@@ -69,15 +69,15 @@ test "entries leave in order, whichever is settled first" (picks: List<u8>) {
   for pick in picks {
     while ledger.has_room() {
       admitted += 1
-      held.push(ledger.next_number())
+      held.push(ledger.next_position())
       ledger.send("entry {admitted}")
     }
 
-    number = held.remove(Int(pick) % held.size)
-    ledger.settle(number, answer("answer {number}"))
+    position = held.remove(Int(pick) % held.size)
+    ledger.settle(position, answer("answer {position}"))
     while ledger.release() is some(finished) {
       left += 1
-      expect finished.number == left and finished.entry == "entry {left}".bytes
+      expect finished.position == left and finished.entry == "entry {left}".bytes
       expect finished.outcome == answer("answer {left}")
     }
 

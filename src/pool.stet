@@ -79,12 +79,12 @@ type Pool {
   // The ledger and the workers agree on who holds what. So no entry is with two workers, and none
   // is waiting on a worker that has gone or doesn't know of it.
   claim every id, worker in @workers {
-    every number: Int {
-      worker.holds(number) == (@ledger.stage(number) == :with_worker(id))
+    every position: Int {
+      worker.holds(position) == (@ledger.stage(position) == :with_worker(id))
     }
   }
-  claim every number: Int {
-    if @ledger.stage(number) is some(:with_worker(id)) { @workers.has(id) }
+  claim every position: Int {
+    if @ledger.stage(position) is some(:with_worker(id)) { @workers.has(id) }
   }
   // A tagger counts as having started once it has been sent any entry.
   claim @has_ever_started or @ledger.unsent_count == @ledger.history.size - @ledger.released
@@ -185,7 +185,7 @@ fn Pool.work(edit self, edit results: Results, edit recorder: Recorder?) {
     @wait_for_entry(results, edit recorder)
   }
 
-  if @next_entry is :too_long { fail EntryTooLong { number: @ledger.next_number() } }
+  if @next_entry is :too_long { fail EntryTooLong { number: @ledger.next_position() } }
 }
 
 // Returns sooner if there's an event. No wait may be longer, since a worker can grow at any time.
@@ -417,7 +417,7 @@ fn Pool.replace_worker(edit self, id: WorkerId, status: exec.ExitStatus) {
   // An entry is rejected only if it's the one entry that the fallen worker was ever sent.
   claim before Ledger.reject(_, guilt, _) {
     (old @workers).get(id) is some(worker)
-      and worker.session.history == [Batch { first: guilt.number, count: 1, attempt: :trial }]
+      and worker.session.history == [Batch { first: guilt.position, count: 1, attempt: :trial }]
   }
 
   // A place is abandoned only when an eighth worker there has failed to start.
@@ -430,7 +430,7 @@ fn Pool.replace_worker(edit self, id: WorkerId, status: exec.ExitStatus) {
   complaint = fallen.complaint(status)
   match fallen.session.verdict() {
     :guilty(guilt) => {
-      log("entry {guilt.number} is rejected: a fresh worker {complaint.reason}")
+      log("entry {guilt.position} is rejected: a fresh worker {complaint.reason}")
       @ledger.reject(guilt, complaint)
     }
     :unclear(batch, likeliest) => {

@@ -129,31 +129,31 @@ fn Results.progress(self, has_ended: Bool) -> Progress {
 
 pub fn Results.add(edit self, finished: Finished) {
   // Entries come in the dictionary's order, with none skipped or repeated.
-  proved require @has_reached(finished.number - 1)
-  claim if succeeds { @has_reached(finished.number) }
+  proved require @has_reached(finished.position - 1)
+  claim if succeeds { @has_reached(finished.position) }
 
   // Each adds its own line to the right file, and nothing to the other.
   claim if succeeds {
     match finished.outcome {
       :tagged(answer) => @output.text()
-          == (old @output).text() + lines.tagged(finished.number, answer)
+          == (old @output).text() + lines.tagged(finished.position, answer)
         and identical(@rejects, old @rejects)
       :rejected(complaint) => @output.text() == (old @output).text()
-        and @has_written(finished.number)
+        and @has_written(finished.position)
         and @rejects.text()
-          == (old @rejects).text() + lines.rejected(finished.number, finished.entry, complaint)
+          == (old @rejects).text() + lines.rejected(finished.position, finished.entry, complaint)
     }
   }
 
   match finished.outcome {
     :tagged(answer) => {
-      @output.add(lines.tagged(finished.number, answer))
+      @output.add(lines.tagged(finished.position, answer))
       @added_fingerprint = extend_fingerprint(@added_fingerprint, finished.entry)
       if @output.pending.size >= flush_bytes { @flush() }
     }
     :rejected(complaint) => {
       @flush()
-      @rejects.add(lines.rejected(finished.number, finished.entry, complaint))
+      @rejects.add(lines.rejected(finished.position, finished.entry, complaint))
       @added_fingerprint = extend_fingerprint(@added_fingerprint, finished.entry)
       @rejects.flush()
       @written_fingerprint = @added_fingerprint

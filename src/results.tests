@@ -16,10 +16,10 @@ fn open(output: Path, rejects: Path, may_overwrite: Bool = false) -> Results {
 
 test "a reject is written only after the answers before it" {
   var results = open("out", "bad")
-  results.add(Finished { number: 1, entry: ['a'], outcome: :tagged(['A']) })
+  results.add(Finished { position: 1, entry: ['a'], outcome: :tagged(['A']) })
   complaint = Complaint { reason: "hung", last_words: ['!'] }
-  results.add(Finished { number: 2, entry: ['b'], outcome: :rejected(complaint) })
-  results.add(Finished { number: 3, entry: ['c'], outcome: :tagged(['C']) })
+  results.add(Finished { position: 2, entry: ['b'], outcome: :rejected(complaint) })
+  results.add(Finished { position: 3, entry: ['c'], outcome: :tagged(['C']) })
   expect io.read_text("out") == "1\tA\n" and io.read_text("bad") == "2\thung\t!\tb\n"
   expect results.tagged_count() == 1 and results.rejected_count() == 1
 
@@ -58,7 +58,7 @@ fn Results.write_rest(edit self, letters: Str) {
     entry: List<u8> = [letters[at]]
     complaint = Complaint { reason: "hung", last_words: [] }
     outcome: Outcome = if letters[at] is 'A'..='Z' { :rejected(complaint) } else { :tagged(entry) }
-    @add(Finished { number: at + 1, entry, outcome })
+    @add(Finished { position: at + 1, entry, outcome })
   }
 
   @flush()

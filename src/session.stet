@@ -18,7 +18,7 @@ pub type Probe = Text where not it.has('\n'), "has to be one line"
 // That entry's neighbors get a plain retry, since nothing points to them yet.
 pub type Attempt = first_try | retry | trial
 
-// The entries numbered `first`, `first + 1` and so on. After their first try, they go singly.
+// The entries at positions `first`, `first + 1` and so on. After their first try, they go singly.
 pub data Batch { first: Size, count: Size, attempt: Attempt = :first_try }
   where first > 0, count > 0, count == 1 or attempt is :first_try
 
@@ -27,7 +27,7 @@ pub fn Batch.end(self) -> Int { @first + @count }
 
 // Evidence that this entry brought down a fresh worker by itself. Only `verdict` makes one, and the
 // ledger rejects no entry without it.
-pub check Guilt { pub number: Size }
+pub check Guilt { pub position: Size }
 
 // What a worker's fall says about the entries that it held. If that's unclear, `likeliest` is the
 // one that it had got to.
@@ -135,7 +135,7 @@ pub fn Session.begin(edit self, batch: Batch) {
 pub fn Session.verdict(self) -> Verdict {
   // An entry is blamed only if it's the one entry that this worker ever saw.
   claim if result is :guilty(guilt) {
-    @history.size == 1 and @history[0].count == 1 and @history[0].first == guilt.number
+    @history.size == 1 and @history[0].count == 1 and @history[0].first == guilt.position
   }
 
   // A trial on a fresh worker settles the matter, so no entry is retried forever.
@@ -149,7 +149,10 @@ pub fn Session.verdict(self) -> Verdict {
   }
 
   batch = @batch else return :held_nothing
-  if batch.attempt is :trial and @batch_count == 1 { return :guilty(Guilt { number: batch.first }) }
+  if batch.attempt is :trial and @batch_count == 1 {
+    return :guilty(Guilt { position: batch.first })
+  }
+
   :unclear(batch, likeliest: batch.first + min(@answers.size, batch.count - 1))
 }
 

@@ -99,5 +99,5 @@ test "only a trial on a fresh worker is blamed" {
   }
 
   session.begin(Batch { first: 5, count: 1, attempt })
-  expect (session.verdict() is :guilty(Guilt { number: 5 })) == (attempt is :trial and is_fresh)
+  expect (session.verdict() is :guilty(Guilt { position: 5 })) == (attempt is :trial and is_fresh)
 }

@@ -56,8 +56,8 @@ pub fn Worker.start(
   Worker { id, session: Session.new(max_line_bytes), failed_starts }
 }
 
-pub spec fn Worker.holds(self, number: Int) -> Bool {
-  @session.batch is some(batch) and batch.first <= number < batch.end()
+pub spec fn Worker.holds(self, position: Int) -> Bool {
+  @session.batch is some(batch) and batch.first <= position < batch.end()
 }
 
 pub fn Worker.is_free(self) -> Bool { @fault is none and @session.is_idle() }
