@@ -4,9 +4,12 @@ import io
 import tasks
 import xxh { Xxh64 }
 
+// An entry's number is its line in the dictionary, counting from 1.
+pub data Entry { number: Size, text: List<u8> }
+
 // The next entry is `late` if it comes from a pipe, and hasn't arrived in time. Nothing is read
 // after one that's `too_long`.
-pub type Lookahead = ready(List<u8>) | late | too_long | ended
+pub type Lookahead = ready(Entry) | late | too_long(number: Size) | ended
 
 // This entry is the first that's longer than the limit.
 pub data EntryTooLong { number: Int }
@@ -26,13 +29,19 @@ const byte_order_mark: [u8] = [0xef, 0xbb, 0xbf]
 pub type Dictionary {
   pub readonly max_entry_bytes: Size,
   file: io.File,
-  reader: io.Reader,
+  lines: LineReader,
   // A pipe has none, since it can't change.
   original: Original?,
   // The bytes before this offset are known to have come from the original.
   checked: Int = 0,
   // The entries that were passed over, since earlier runs have done them.
-  pub readonly skipped: ProofOnly<List<List<u8>>> = proof_only([]),
+  pub readonly skipped: ProofOnly<List<Entry>> = proof_only([]),
+}
+
+type LineReader {
+  input: io.Reader,
+  // How many lines have been read to their end.
+  count: Size = 0,
 }
 
 // The file's text when it was opened, and how the file looked when it was last found to have that.
@@ -47,18 +56,18 @@ pub fn Dictionary.open(path: Path, max_entry_bytes: Size) -> Dictionary {
   stat = file.stat()
   var reader = file.reader()
   if reader.size() is some(size) and size > max_entry_bytes {
-    check_lengths(file.reader(max_bytes: size), max_entry_bytes)
+    check_lengths(LineReader { input: file.reader(max_bytes: size) }, max_entry_bytes)
   }
 
   original = reader.size().map(size => Original { size, checksum: checksum(file, size), stat })
   _ = reader.fill(1)
-  Dictionary { max_entry_bytes, file, reader, original }
+  Dictionary { max_entry_bytes, file, lines: LineReader { input: reader }, original }
 }
 
 pub fn Dictionary.read_ahead(edit self) -> Lookahead {
-  claim if succeeds and result is :ready(entry) { entry.size <= @max_entry_bytes }
+  claim if succeeds and result is :ready(entry) { entry.text.size <= @max_entry_bytes }
 
-  read_entry(edit @reader, @max_entry_bytes) catch e {
+  @lines.read_entry(@max_entry_bytes) catch e {
     if tasks.is_canceled() { return :late }
     fail e
   }
@@ -82,7 +91,7 @@ pub fn Dictionary.skip_done(edit self, count: Size, fingerprint: u64) {
         @skipped = proof_only(@skipped + [entry])
       }
       :late => fail @file.error(:canceled)
-      :too_long => fail EntryTooLong { number: index + 1 }
+      :too_long(number) => fail EntryTooLong { number }
       :ended => fail Mismatch.too_short
     }
   }
@@ -93,19 +102,20 @@ pub fn Dictionary.skip_done(edit self, count: Size, fingerprint: u64) {
 // A fingerprint is a checksum of some entries and their order, but not of their line ends.
 pub const empty_fingerprint: u64 = 0
 
-pub fn extend_fingerprint(fingerprint: u64, entry: [u8]) -> u64 { xxh.xxh64(entry, fingerprint) }
-
-pub spec fn fingerprint_of(entries: [List<u8>]) -> u64 {
-  last = entries.last() else return empty_fingerprint
-  xxh.xxh64_spec(last, fingerprint_of(entries[..entries.size - 1]))
+pub fn extend_fingerprint(fingerprint: u64, entry: Entry) -> u64 {
+  xxh.xxh64(entry.text, fingerprint)
 }
 
-fn check_lengths(take reader: io.Reader, max_bytes: Size) {
-  var number = 1
+pub spec fn fingerprint_of(entries: [Entry]) -> u64 {
+  last = entries.last() else return empty_fingerprint
+  xxh.xxh64_spec(last.text, fingerprint_of(entries[..entries.size - 1]))
+}
+
+fn check_lengths(take lines: LineReader, max_bytes: Size) {
   loop {
-    match read_entry(edit reader, max_bytes) {
-      :ready(_) => number += 1
-      :too_long => fail EntryTooLong { number }
+    match lines.read_entry(max_bytes) {
+      :ready(_) => {}
+      :too_long(number) => fail EntryTooLong { number }
       :late | :ended => return
     }
   }
@@ -113,30 +123,29 @@ fn check_lengths(take reader: io.Reader, max_bytes: Size) {
 
 // read_line's own limit wouldn't do. It counts the line end, so it would need room to spare, and
 // would then wait forever on a pipe that stalls just past the longest length.
-fn read_entry(edit reader: io.Reader, max_bytes: Size) -> Lookahead {
-  if reader.position() == 0 and comes_next(edit reader, byte_order_mark) {
-    reader.skip(byte_order_mark.size)
-  }
+fn LineReader.read_entry(edit self, max_bytes: Size) -> Lookahead {
+  if @input.position() == 0 and @comes_next(byte_order_mark) { @input.skip(byte_order_mark.size) }
 
   var searched = 0
-  while not reader.buffered()[searched..].has('\n') {
-    if least_entry_size(reader.buffered()) > max_bytes { return :too_long }
-    searched = reader.buffered().size
-    if reader.fill(searched + 1) == searched { break }
+  while not @input.buffered()[searched..].has('\n') {
+    if least_entry_size(@input.buffered()) > max_bytes { return :too_long(@count + 1) }
+    searched = @input.buffered().size
+    if @input.fill(searched + 1) == searched { break }
   }
 
-  entry = reader.read_line() else return :ended
-  if entry.size > max_bytes { :too_long } else { :ready(entry) }
+  text = @input.read_line() else return :ended
+  @count += 1
+  if text.size > max_bytes { :too_long(@count) } else { :ready(Entry { number: @count, text }) }
 }
 
 // Whether the unread input begins with these bytes. It waits for no more than it needs to tell.
-fn comes_next(edit reader: io.Reader, bytes: [u8]) -> Bool {
-  while reader.buffered().size < bytes.size and bytes.starts_with(reader.buffered()) {
-    size = reader.buffered().size
-    if reader.fill(size + 1) == size { break }
+fn LineReader.comes_next(edit self, bytes: [u8]) -> Bool {
+  while @input.buffered().size < bytes.size and bytes.starts_with(@input.buffered()) {
+    size = @input.buffered().size
+    if @input.fill(size + 1) == size { break }
   }
 
-  reader.buffered().starts_with(bytes)
+  @input.buffered().starts_with(bytes)
 }
 
 // How much of an unfinished line is sure to be entry. A last CR may begin its CR LF.
@@ -146,7 +155,7 @@ fn least_entry_size(line: [u8]) -> Size { (line.strip_suffix("\r") else line).si
 // since the reader stops at the original's size.
 pub fn Dictionary.check_unchanged(edit self) {
   edit original = @original else return
-  fetched = @reader.position() + @reader.buffered().size
+  fetched = @lines.input.position() + @lines.input.buffered().size
   if fetched == @checked { return }
 
   stat = @file.stat()

@@ -15,31 +15,32 @@ table Piece | text: Str {
 const filler = "y".repeat(4090)
 
 // The entries, by the words of README.md and NOTES.md.
-fn plain_entries(text: Str) -> List<Text> {
+fn plain_entries(text: Str) -> List<Entry> {
   parts = text.trim_prefix("\u{feff}").split('\n').list()
   ended = parts[..parts.size - 1].map(line => copy line.trim_suffix("\r"))
   last = parts[parts.size - 1]
-  if last.is_empty() { ended } else { ended + [copy last] }
+  lines = if last.is_empty() { ended } else { ended + [copy last] }
+  List.filled_by(lines.size, i => Entry { number: i + 1, text: copy lines[i].bytes })
 }
 
 fn expect_plain_reading(text: Str, max_bytes: Size) {
   Fs.files["in"] = copy text.bytes
   entries = plain_entries(text)
-  if entries.find_where(entry => entry.size > max_bytes) is some(at) {
+  if entries.find_where(entry => entry.text.size > max_bytes) is some(at) {
     expect Dictionary.open("in", max_bytes) fails EntryTooLong { number: at + 1 }
     return
   }
 
   var dictionary = Dictionary.open("in", max_bytes)
-  for entry in entries { expect dictionary.read_ahead() == :ready(copy entry.bytes) }
+  for entry in entries { expect dictionary.read_ahead() == :ready(entry) }
   expect dictionary.read_ahead() == :ended
 }
 
 test "a file gives its entries whole, or is refused at the first long one" (pieces: List<Piece>) {
   text = pieces.map(piece => piece.text).join("")
   for entry in plain_entries(text) {
-    expect_plain_reading(text, entry.size)
-    expect_plain_reading(text, max(entry.size - 1, 0))
+    expect_plain_reading(text, entry.text.size)
+    expect_plain_reading(text, max(entry.text.size - 1, 0))
   }
 }
 
@@ -57,7 +58,7 @@ test "a byte-order mark alone is an empty dictionary" { expect_plain_reading("\u
 test "a second byte-order mark is an entry" { expect_plain_reading("\u{feff}\u{feff}", 3) }
 
 // Opens a dictionary with this text, to carry on after these entries.
-fn open_after(done: [Text], text: Str) -> Dictionary {
+fn open_after(done: [Entry], text: Str) -> Dictionary {
   var fingerprint = empty_fingerprint
   for entry in done { fingerprint = extend_fingerprint(fingerprint, entry) }
 
@@ -82,14 +83,14 @@ test "done entries are skipped exactly when the dictionary still begins with the
       expect open_after(done[..count], text) fails Mismatch.changed
     } else {
       var dictionary = open_after(done[..count], text)
-      for entry in entries[count..] { expect dictionary.read_ahead() == :ready(copy entry.bytes) }
+      for entry in entries[count..] { expect dictionary.read_ahead() == :ready(entry) }
       expect dictionary.read_ahead() == :ended
     }
   }
 }
 
 test "done entries may have other line ends, but can't be moved or split differently" {
-  done: List<Text> = ["ab", "", "c"]
+  done = plain_entries("ab\n\nc\n")
   _ = open_after(done, "\u{feff}ab\r\n\r\nc")
   for text in ["c\n\nab\n", "\nab\nc\n", "a\nb\nc\n", "a\n\nbc\n", "ab\n\nc\r"] {
     expect open_after(done, text) fails Mismatch.changed

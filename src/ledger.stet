@@ -1,6 +1,7 @@
 // The ledger keeps each entry from when it's read until it's written. Workers finish in
 // any order, and entries leave the ledger in the dictionary's. Each is known here by its position
 // among the dictionary's entries, counting from 1.
+import ./dictionary { Entry }
 import ./session { Attempt, Batch, Guilt }
 import ./worker { WorkerId }
 
@@ -10,7 +11,7 @@ pub data Complaint { reason: Text, last_words: List<u8> }
 pub type Outcome = tagged(List<u8>) | rejected(Complaint)
 
 // An entry that's ready to be written.
-pub data Finished { position: Size, entry: List<u8>, outcome: Outcome }
+pub data Finished { position: Size, entry: Entry, outcome: Outcome }
 
 // The kind of worker that an entry is to be retried on.
 pub table Need | attempt: Attempt {
@@ -20,7 +21,7 @@ pub table Need | attempt: Attempt {
 
 pub type Stage = unsent | with_worker(WorkerId) | waiting(Need) | settled(Outcome)
 
-data Slot { entry: List<u8>, stage: Stage }
+data Slot { entry: Entry, stage: Stage }
 
 // No more is handed out once the ledger has this many entries, or this many bytes.
 pub data Capacity { entries: Size, bytes: Size } where entries > 0, bytes > 0
@@ -41,7 +42,7 @@ pub type Ledger {
   pub readonly waiting_count: Size = 0,
   pub readonly unsent_count: Size = 0,
   // Every entry that an earlier run has done or this one has admitted, in order.
-  pub readonly history: ProofOnly<List<List<u8>>> = proof_only([]),
+  pub readonly history: ProofOnly<List<Entry>> = proof_only([]),
 }
   claim @slots.size <= @capacity.entries
   claim @bytes == @text_bytes()
@@ -56,14 +57,14 @@ pub type Ledger {
   claim every i in 0..@slots.size {
     (@slots[i].stage is :unsent) == (i >= @slots.size - @unsent_count)
   }
-  // Each entry has either left or has exactly one slot, which holds its own text.
+  // Each entry has either left or has exactly one slot, which holds its own number and text.
   claim @history.size == @released + @slots.size
   claim every i in 0..@slots.size { @slots[i].entry == @history[@released + i] }
 
 // The size of all the entries, answers and complaints that the ledger holds.
 spec fn Ledger.text_bytes(self) -> Int {
   @slots.items().sum(
-    slot => slot.entry.size + match slot.stage {
+    slot => slot.entry.text.size + match slot.stage {
       :settled(outcome) => outcome.text_bytes()
       :unsent | :with_worker(_) | :waiting(_) => 0
     }
@@ -93,7 +94,7 @@ pub fn Ledger.new(
   capacity: Capacity,
   overrun: ProofOnly<Overrun>,
   done_count: Size,
-  done: ProofOnly<List<List<u8>>>,
+  done: ProofOnly<List<Entry>>,
 ) -> Ledger {
   proved require overrun.longest_entry >= 0 and overrun.entries >= 0 and overrun.bytes_each >= 0
   proved require done.size == done_count
@@ -121,15 +122,15 @@ pub fn Ledger.has_room(self) -> Bool {
 // The position that the next entry to be admitted will have.
 pub fn Ledger.next_position(self) -> Size { @released + @slots.size + 1 }
 
-pub fn Ledger.entry(self, position: Size) -> [u8] {
+pub fn Ledger.entry(self, position: Size) -> read Entry {
   proved require @released < position <= @history.size
   claim result == @history[position - 1]
 
   @slots[position - @released - 1].entry
 }
 
-// The text of each of the batch's entries, as it was read.
-pub spec fn Ledger.texts(self, batch: Batch) -> List<List<u8>> {
+// The batch's entries, as they were read.
+pub spec fn Ledger.entries(self, batch: Batch) -> List<Entry> {
   require batch.first + batch.count <= @history.size + 1
 
   @history[batch.first - 1..batch.first - 1 + batch.count]
@@ -154,9 +155,9 @@ pub spec fn Ledger.trial_count(self) -> Int {
 }
 
 // Takes in the dictionary's next entry.
-pub fn Ledger.admit(edit self, take entry: List<u8>) {
+pub fn Ledger.admit(edit self, take entry: Entry) {
   proved require @has_room() and @open_count() < @overrun.entries
-  proved require entry.size <= @overrun.longest_entry
+  proved require entry.text.size <= @overrun.longest_entry
   claim @held_count() == (old self).held_count() and @waiting_count == old @waiting_count
   claim @history == old @history + [old entry] and @released == old @released
   claim @trial_count() == (old self).trial_count()
@@ -165,7 +166,7 @@ pub fn Ledger.admit(edit self, take entry: List<u8>) {
   }
 
   @history = proof_only(@history + [entry])
-  @bytes += entry.size
+  @bytes += entry.text.size
   @slots.push_back(Slot { entry, stage: :unsent })
   @unsent_count += 1
 }
@@ -360,7 +361,7 @@ pub fn Ledger.release(edit self) -> Finished? {
   spec before = @slots
   Slot { entry, stage } = @slots.pop_front() else panic("there is a first slot")
   :settled(outcome) = stage else panic("the first slot is settled")
-  @bytes -= entry.size + outcome.size_in_bytes()
+  @bytes -= entry.text.size + outcome.size_in_bytes()
   @released += 1
   prove every i in 0..@slots.size { @slots[i] == before[i + 1] }
   Finished { position: @released, entry, outcome }

@@ -1,14 +1,17 @@
+// An entry's number needn't be its position.
+fn entry_of(text: Str) -> Entry { Entry { number: 100 + Int(text[0]), text: copy text.bytes } }
+
 // Admits an entry and hands it over, if there's room.
 fn Ledger.send(edit self, entry: Str) {
   if not @has_room() { return }
-  @admit(copy entry.bytes)
+  @admit(entry_of(entry))
   if @unsent_batch() is some(batch) { @hand_over(batch, holder: 1) }
 }
 
 fn ledger_of(
   entries: [Str],
   capacity: Capacity = Capacity { entries: 100, bytes: 1000 },
-  done: [List<u8>] = [],
+  done: [Entry] = [],
 ) -> Ledger {
   spec overrun = Overrun { longest_entry: 1000, entries: 100, bytes_each: 100 }
   var ledger = Ledger.new(capacity, proof_only(overrun), done.size, proof_only(done))
@@ -31,15 +34,16 @@ test "an answer waits for the entries before it" {
   expect ledger.release() is none
 
   ledger.settle(1, answer("A"))
-  expect ledger.release() == Finished { position: 1, entry: ['a'], outcome: answer("A") }
-  expect ledger.release() == Finished { position: 2, entry: ['b'], outcome: answer("B") }
+  expect ledger.release() == Finished { position: 1, entry: entry_of("a"), outcome: answer("A") }
+  expect ledger.release() == Finished { position: 2, entry: entry_of("b"), outcome: answer("B") }
   expect ledger.release() is none and ledger.is_empty()
 }
 
 test "entries are numbered on from those that are done, which take up no room" {
-  var ledger = ledger_of(["c"], Capacity { entries: 1, bytes: 1 }, done: [['a'], ['b']])
+  var ledger =
+    ledger_of(["c"], Capacity { entries: 1, bytes: 1 }, done: [entry_of("a"), entry_of("b")])
   ledger.settle(3, answer("C"))
-  expect ledger.release() == Finished { position: 3, entry: ['c'], outcome: answer("C") }
+  expect ledger.release() == Finished { position: 3, entry: entry_of("c"), outcome: answer("C") }
 }
 
 test "a slow entry uses up the room, even if those behind it are done" {
@@ -77,7 +81,7 @@ test "entries leave in order, whichever is settled first" (picks: List<u8>) {
     ledger.settle(position, answer("answer {position}"))
     while ledger.release() is some(finished) {
       left += 1
-      expect finished.position == left and finished.entry == "entry {left}".bytes
+      expect finished.position == left and finished.entry == entry_of("entry {left}")
       expect finished.outcome == answer("answer {left}")
     }
 
@@ -95,10 +99,10 @@ test "an entry that's put back waits for its kind of worker, and holds up the li
 
 test "entries are on offer until a worker takes them" {
   var ledger = ledger_of(["a"])
-  ledger.admit(['b'])
+  ledger.admit(entry_of("b"))
   expect ledger.unsent_batch() == Batch { first: 2, count: 1 } and ledger.slots[1].stage == :unsent
 
-  ledger.admit(['c'])
+  ledger.admit(entry_of("c"))
   expect ledger.unsent_batch() == Batch { first: 2, count: 2 }
   ledger.hand_over(Batch { first: 2, count: 2 }, holder: 7)
   expect ledger.unsent_batch() is none

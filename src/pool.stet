@@ -96,7 +96,7 @@ type Pool {
   // The ledger's limits come from the options, and the dictionary and the workers keep within them.
   claim @ledger.capacity == @settings.capacity
     and @ledger.overrun == @settings.overrun(@dictionary.max_entry_bytes)
-  claim if @next_entry is :ready(entry) { entry.size <= @dictionary.max_entry_bytes }
+  claim if @next_entry is :ready(entry) { entry.text.size <= @dictionary.max_entry_bytes }
   claim @ledger.held_count() == held_count(@workers)
     and @ledger.unsent_count <= @settings.batch_size
   claim every _, worker in @workers {
@@ -155,9 +155,7 @@ fn Pool.work(edit self, edit results: Results, edit recorder: Recorder?) {
 
   // One that stops at a long entry has written all those before it.
   claim if fails EntryTooLong { number } {
-    @next_entry is :too_long
-      and number == @ledger.history.size + 1
-      and results.has_written(number - 1)
+    @next_entry is :too_long(long) and number == long and results.has_written(@ledger.history.size)
   }
 
   // No entry is ever stranded. The run gives up only on a tagger that won't start.
@@ -185,7 +183,7 @@ fn Pool.work(edit self, edit results: Results, edit recorder: Recorder?) {
     @wait_for_entry(results, edit recorder)
   }
 
-  if @next_entry is :too_long { fail EntryTooLong { number: @ledger.next_position() } }
+  if @next_entry is :too_long(number) { fail EntryTooLong { number } }
 }
 
 // Returns sooner if there's an event. No wait may be longer, since a worker can grow at any time.
@@ -230,7 +228,7 @@ fn Pool.write_finished(edit self, edit results: Results) {
 // As a method, this gives the loop above the pool's claims at each turn.
 fn Pool.release(edit self) -> Finished? { @ledger.release() }
 
-fn Pool.is_finished(self) -> Bool { @next_entry is :ended | :too_long and @ledger.is_empty() }
+fn Pool.is_finished(self) -> Bool { @next_entry is :ended | :too_long(_) and @ledger.is_empty() }
 
 // Whether nothing more will happen, given that the idle workers have just been offered all there
 // is. A tagger that has never started is probably a mistake in the command, so it isn't waited for.
@@ -430,11 +428,13 @@ fn Pool.replace_worker(edit self, id: WorkerId, status: exec.ExitStatus) {
   complaint = fallen.complaint(status)
   match fallen.session.verdict() {
     :guilty(guilt) => {
-      log("entry {guilt.position} is rejected: a fresh worker {complaint.reason}")
+      number = @ledger.entry(guilt.position).number
+      log("entry {number} is rejected: a fresh worker {complaint.reason}")
       @ledger.reject(guilt, complaint)
     }
     :unclear(batch, likeliest) => {
-      log("a worker {complaint.reason} at entry {likeliest}, so its entries will be retried singly")
+      number = @ledger.entry(likeliest).number
+      log("a worker {complaint.reason} at entry {number}, so its entries will be retried singly")
       @ledger.put_back(batch, likeliest)
     }
     :held_nothing => {

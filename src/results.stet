@@ -136,24 +136,25 @@ pub fn Results.add(edit self, finished: Finished) {
   claim if succeeds {
     match finished.outcome {
       :tagged(answer) => @output.text()
-          == (old @output).text() + lines.tagged(finished.position, answer)
+          == (old @output).text() + lines.tagged(finished.entry.number, answer)
         and identical(@rejects, old @rejects)
       :rejected(complaint) => @output.text() == (old @output).text()
         and @has_written(finished.position)
         and @rejects.text()
-          == (old @rejects).text() + lines.rejected(finished.position, finished.entry, complaint)
+          == (old @rejects).text()
+            + lines.rejected(finished.entry.number, finished.entry.text, complaint)
     }
   }
 
   match finished.outcome {
     :tagged(answer) => {
-      @output.add(lines.tagged(finished.position, answer))
+      @output.add(lines.tagged(finished.entry.number, answer))
       @added_fingerprint = extend_fingerprint(@added_fingerprint, finished.entry)
       if @output.pending.size >= flush_bytes { @flush() }
     }
     :rejected(complaint) => {
       @flush()
-      @rejects.add(lines.rejected(finished.position, finished.entry, complaint))
+      @rejects.add(lines.rejected(finished.entry.number, finished.entry.text, complaint))
       @added_fingerprint = extend_fingerprint(@added_fingerprint, finished.entry)
       @rejects.flush()
       @written_fingerprint = @added_fingerprint

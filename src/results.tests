@@ -1,4 +1,5 @@
 import system { FakeDisk }
+import ./dictionary { Entry }
 import ./ledger { Complaint, Outcome }
 
 fn disk() -> FakeDisk {
@@ -16,10 +17,25 @@ fn open(output: Path, rejects: Path, may_overwrite: Bool = false) -> Results {
 
 test "a reject is written only after the answers before it" {
   var results = open("out", "bad")
-  results.add(Finished { position: 1, entry: ['a'], outcome: :tagged(['A']) })
+  results.add(Finished {
+    position: 1,
+    entry: Entry { number: 1, text: ['a'] },
+    outcome: :tagged(['A']),
+  })
+
   complaint = Complaint { reason: "hung", last_words: ['!'] }
-  results.add(Finished { position: 2, entry: ['b'], outcome: :rejected(complaint) })
-  results.add(Finished { position: 3, entry: ['c'], outcome: :tagged(['C']) })
+  results.add(Finished {
+    position: 2,
+    entry: Entry { number: 2, text: ['b'] },
+    outcome: :rejected(complaint),
+  })
+
+  results.add(Finished {
+    position: 3,
+    entry: Entry { number: 3, text: ['c'] },
+    outcome: :tagged(['C']),
+  })
+
   expect io.read_text("out") == "1\tA\n" and io.read_text("bad") == "2\thung\t!\tb\n"
   expect results.tagged_count() == 1 and results.rejected_count() == 1
 
@@ -55,9 +71,14 @@ fn reopen(progress: Progress, output: Path = "out", rejects: Path = "bad") -> Re
 // Writes those of these one-letter entries that aren't written yet. Capitals are rejected.
 fn Results.write_rest(edit self, letters: Str) {
   for at in @count()..letters.size {
-    entry: List<u8> = [letters[at]]
+    entry = Entry { number: at + 1, text: [letters[at]] }
     complaint = Complaint { reason: "hung", last_words: [] }
-    outcome: Outcome = if letters[at] is 'A'..='Z' { :rejected(complaint) } else { :tagged(entry) }
+    outcome: Outcome = if letters[at] is 'A'..='Z' {
+      :rejected(complaint)
+    } else {
+      :tagged(entry.text)
+    }
+
     @add(Finished { position: at + 1, entry, outcome })
   }
 

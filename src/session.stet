@@ -5,6 +5,7 @@
 // only once the probe has been answered too, which shows that the worker came through it alive and
 // had nothing more to say. A new worker answers probes before it gets any entry, so that a tagger
 // that's simply broken never has one to blame.
+import ./dictionary { Entry }
 import ./last_words { LastWords }
 
 part proofs/session
@@ -43,6 +44,8 @@ pub type Session {
   pub readonly max_line_bytes: Size,
   // The batch that the worker holds. It has none while it's starting or idle.
   pub readonly batch: Batch? = none,
+  // The numbers that its latest batch's entries were sent under.
+  pub readonly numbers: List<Size> = [],
   pub readonly last_words: LastWords = LastWords.new(),
   batch_count: Size = 0,
   // Every batch that the worker has ever been given.
@@ -57,7 +60,7 @@ pub type Session {
   output: ProofOnly<List<u8>> = proof_only([]),
 }
   claim @batch_count == @history.size
-  claim if @batch is some(batch) { @history.last() == batch }
+  claim if @batch is some(batch) { @history.last() == batch and @numbers.size == batch.count }
   // However much the worker writes, this keeps one bounded line for each entry that it holds, and
   // one more that's unfinished.
   claim @partial_line.size <= @max_line_bytes
@@ -85,12 +88,12 @@ pub fn greeting(probe: Probe) -> List<u8> {
   concat([probe_line(probe), probe_line(probe)])
 }
 
-// The bytes to send for these entries, of which the first has the number `first`.
-pub fn request(first: Size, entries: [[u8]], probe: Probe) -> List<u8> {
-  claim result == numbered(first, entries) + line_of(0, probe)
+// The bytes to send for these entries.
+pub fn request(entries: [read Entry], probe: Probe) -> List<u8> {
+  claim result == numbered(entries) + line_of(0, probe)
 
   var bytes = List<u8>()
-  for i, entry in entries { bytes.extend(concat(["{first + i}\t", entry, "\n"])) }
+  for entry in entries { bytes.extend(concat(["{entry.number}\t", entry.text, "\n"])) }
 
   bytes.extend(probe_line(probe))
   bytes
@@ -103,10 +106,10 @@ spec fn label(number: Int) -> [u8] { signed_decimal(number) + ['\t'] }
 
 pub spec fn line_of(number: Int, text: [u8]) -> [u8] { label(number) + text + ['\n'] }
 
-// A line for each entry, with numbers that count up from `first`.
-pub spec fn numbered(first: Int, entries: [[u8]]) -> [u8] {
+// A line for each entry, under its own number.
+pub spec fn numbered(entries: [Entry]) -> [u8] {
   last = entries.last() else return []
-  numbered(first, entries[..entries.size - 1]) + line_of(first + entries.size - 1, last)
+  numbered(entries[..entries.size - 1]) + line_of(last.number, last.text)
 }
 
 pub fn Session.is_idle(self) -> Bool { @probes_due == 0 and @batch is none }
@@ -118,12 +121,15 @@ pub fn Session.is_fresh(self) -> Bool {
   @batch_count == 0
 }
 
-// Records that the worker has been sent this batch.
-pub fn Session.begin(edit self, batch: Batch) {
+// Records that the worker has been sent this batch, whose entries have these numbers.
+pub fn Session.begin(edit self, batch: Batch, take numbers: List<Size>) {
   require @is_idle()
+  proved require numbers.size == batch.count
+  claim @numbers == old numbers
   claim @batch == batch and @history == old @history + [batch] and @output == []
 
   @batch = batch
+  @numbers = numbers
   @batch_count += 1
   @history = proof_only(@history + [batch])
   @probes_due = 1
@@ -162,7 +168,7 @@ pub fn Session.hear_error(edit self, chunk: [u8]) { @last_words.add_error(chunk)
 // and the offending output is then among the last words.
 pub fn Session.hear_output(edit self, chunk: [u8]) -> Heard {
   spec lines = lines_of(old @output + chunk)
-  claim @history == old @history
+  claim @history == old @history and @numbers == old @numbers
 
   // A batch is either answered in full or still held.
   claim if succeeds and result is :answers(batch, answers) {
@@ -177,7 +183,7 @@ pub fn Session.hear_output(edit self, chunk: [u8]) -> Heard {
   // Each answer is a whole line that the worker wrote, less its own entry's number and the tab.
   claim if succeeds and result is :answers(batch, answers) {
     lines.size == batch.count + 2
-      and every i, answer in answers { lines[i] == label(batch.first + i) + answer }
+      and every i, answer in answers { lines[i] == label(@numbers[i]) + answer }
   }
 
   // A worker is faulted exactly when it breaks the protocol, however its output is cut up.
@@ -247,7 +253,7 @@ spec fn Session.lines_due(self) -> Int {
 }
 
 spec fn Session.number_due(self, line_index: Int) -> Int {
-  if @batch is some(batch) and line_index < batch.count { batch.first + line_index } else { 0 }
+  if @batch is some(batch) and line_index < batch.count { @numbers[line_index] } else { 0 }
 }
 
 // Adds a line that will never be finished to the last words.
@@ -282,7 +288,7 @@ fn Session.hear_piece(edit self, piece: [u8], ends_line: Bool) {
 // The number of the entry whose answer comes next, or none if they've all been answered.
 fn Session.awaited_entry(self) -> Int? {
   batch = try @batch
-  if @answers.size < batch.count { batch.first + @answers.size } else { none }
+  if @answers.size < batch.count { @numbers[@answers.size] } else { none }
 }
 
 // Returns what follows the number and its tab, or none if the line doesn't begin with those.

@@ -4,15 +4,17 @@ fn greeted() -> Session {
   session
 }
 
-// A session whose worker holds entries 9 and 10.
+// A session whose worker holds entries 9 and 10, which are at positions 3 and 4.
 fn working() -> Session {
   var session = greeted()
-  session.begin(Batch { first: 9, count: 2 })
+  session.begin(Batch { first: 3, count: 2 }, [9, 10])
   session
 }
 
 expect greeting("word") == "0\tword\n0\tword\n".bytes
-expect request(9, ["a".bytes, "".bytes], "word") == "9\ta\n10\t\n0\tword\n".bytes
+
+expect request([Entry { number: 9, text: ['a'] }, Entry { number: 10, text: [] }], "word")
+  == "9\ta\n10\t\n0\tword\n".bytes
 
 test "a worker has started only once it has answered both probes" {
   var session = Session.new(max_line_bytes: 20)
@@ -24,7 +26,7 @@ test "a worker has started only once it has answered both probes" {
 test "answers count only once the probe after them is answered" {
   var session = working()
   expect session.hear_output("9\ta\n10\tb\n") == :progress and session.batch is not none
-  expect session.hear_output("0\tok\n") == :answers(Batch { first: 9, count: 2 }, [['a'], ['b']])
+  expect session.hear_output("0\tok\n") == :answers(Batch { first: 3, count: 2 }, [['a'], ['b']])
   expect session.is_idle()
 }
 
@@ -36,7 +38,7 @@ test "the output may be cut anywhere" {
   _ = session.hear_output(output[..first_cut])
   _ = session.hear_output(output[first_cut..second_cut])
   expect session.hear_output(output[second_cut..])
-    == :answers(Batch { first: 9, count: 2 }, [['a', '\t', 'b'], []])
+    == :answers(Batch { first: 3, count: 2 }, [['a', '\t', 'b'], []])
 }
 
 test "a missing, repeated or extra line is out of turn" {
@@ -51,7 +53,7 @@ test "a missing, repeated or extra line is out of turn" {
     "9\ta\n10\tb\n0\tok\nx",
   )
   expect session.hear_output(output) fails :out_of_turn
-  expect session.batch == Batch { first: 9, count: 2 }
+  expect session.batch == Batch { first: 3, count: 2 }
 }
 
 test "an idle worker has to be silent" {
@@ -82,9 +84,9 @@ test "the last words have the errors and the stray output, but no answers" {
 
 test "the likeliest culprit is the entry that the worker had got to" {
   var session = working()
-  expect session.verdict() is :unclear(Batch { first: 9, count: 2, .. }, likeliest: 9)
+  expect session.verdict() is :unclear(Batch { first: 3, count: 2, .. }, likeliest: 3)
   _ = session.hear_output("9\ta\n10\tb\n")
-  expect session.verdict() is :unclear(_, likeliest: 10)
+  expect session.verdict() is :unclear(_, likeliest: 4)
   _ = session.hear_output("0\tok\n")
   expect session.verdict() is :held_nothing
 }
@@ -94,10 +96,10 @@ test "only a trial on a fresh worker is blamed" {
   is_fresh = each(false, true)
   var session = greeted()
   if not is_fresh {
-    session.begin(Batch { first: 1, count: 1 })
+    session.begin(Batch { first: 1, count: 1 }, [1])
     _ = session.hear_output("1\ta\n0\tok\n")
   }
 
-  session.begin(Batch { first: 5, count: 1, attempt })
+  session.begin(Batch { first: 5, count: 1, attempt }, [5])
   expect (session.verdict() is :guilty(Guilt { position: 5 })) == (attempt is :trial and is_fresh)
 }

@@ -32,7 +32,9 @@ pub unique type Worker {
   claim every method {
     @id == old @id and @session.max_line_bytes == old @session.max_line_bytes
   }
-  claim every method except [offer] { @session.history == old @session.history }
+  claim every method except [offer] {
+    @session.history == old @session.history and @session.numbers == old @session.numbers
+  }
 
 pub fn Worker.start(
   id: WorkerId,
@@ -81,7 +83,7 @@ pub fn Worker.offer(
   // Its own process is sent the batch's entries, once, each under its own number, and then a probe.
   claim Children.send.calls.size == 1
   claim before Children<WorkerId>.send(_, key, bytes) {
-    key == old @id and bytes == numbered(batch.first, ledger.texts(batch)) + line_of(0, probe)
+    key == old @id and bytes == numbered(ledger.entries(batch)) + line_of(0, probe)
   }
 
   // The batch goes into the record exactly when that send was accepted.
@@ -90,12 +92,16 @@ pub fn Worker.offer(
     == if result { old @session.history + [batch] } else { old @session.history }
   claim @session.batch == if result { batch } else { old @session.batch }
   claim not @is_free()
+
+  // Its answers are awaited under those same numbers.
+  claim @session.numbers
+    == if result { ledger.entries(batch).map(entry => entry.number) } else { old @session.numbers }
   proved require ledger.can_hand_over(batch)
 
   entries = List.filled_by(batch.count, i => ledger.entry(batch.first + i))
-  match processes.send(@id, session.request(batch.first, entries, probe)) {
+  match processes.send(@id, session.request(entries, probe)) {
     :queued => {
-      @session.begin(batch)
+      @session.begin(batch, entries.map(entry => entry.number))
       @silence = 0s
       return true
     }
