@@ -7,6 +7,9 @@ import xxh { Xxh64 }
 // An entry's number is its line in the dictionary, counting from 1.
 pub data Entry { number: Size, text: List<u8> }
 
+// A line that begins with the prefix is a comment. Any other is an entry, and has to fit the limit.
+pub data Format { max_entry_bytes: Size, comment_prefix: List<u8>? = none }
+
 // The next entry is `late` if it comes from a pipe, and hasn't arrived in time. Nothing is read
 // after one that's `too_long`.
 pub type Lookahead = ready(Entry) | late | too_long(number: Size) | ended
@@ -27,7 +30,7 @@ pub table Mismatch | message: LogLine {
 const byte_order_mark: [u8] = [0xef, 0xbb, 0xbf]
 
 pub type Dictionary {
-  pub readonly max_entry_bytes: Size,
+  pub readonly format: Format,
   file: io.File,
   lines: LineReader,
   // A pipe has none, since it can't change.
@@ -42,6 +45,8 @@ type LineReader {
   input: io.Reader,
   // How many lines have been read to their end.
   count: Size = 0,
+  // Whether a read was interrupted after a comment's prefix had been dropped.
+  is_in_comment: Bool = false,
 }
 
 // The file's text when it was opened, and how the file looked when it was last found to have that.
@@ -49,25 +54,25 @@ data Original { size: Size, checksum: u64, stat: io.Stat }
 
 // Fails with EntryTooLong or an io.Error. A folder, a bad disk or a file's long entry is found
 // here, before any earlier results are overwritten.
-pub fn Dictionary.open(path: Path, max_entry_bytes: Size) -> Dictionary {
+pub fn Dictionary.open(path: Path, format: Format) -> Dictionary {
   claim if succeeds { result.skipped.size == 0 }
 
   file = io.open(path)
   stat = file.stat()
   var reader = file.reader()
-  if reader.size() is some(size) and size > max_entry_bytes {
-    check_lengths(LineReader { input: file.reader(max_bytes: size) }, max_entry_bytes)
+  if reader.size() is some(size) and size > format.max_entry_bytes {
+    check_lengths(LineReader { input: file.reader(max_bytes: size) }, format)
   }
 
   original = reader.size().map(size => Original { size, checksum: checksum(file, size), stat })
   _ = reader.fill(1)
-  Dictionary { max_entry_bytes, file, lines: LineReader { input: reader }, original }
+  Dictionary { format, file, lines: LineReader { input: reader }, original }
 }
 
 pub fn Dictionary.read_ahead(edit self) -> Lookahead {
-  claim if succeeds and result is :ready(entry) { entry.text.size <= @max_entry_bytes }
+  claim if succeeds and result is :ready(entry) { entry.text.size <= @format.max_entry_bytes }
 
-  @lines.read_entry(@max_entry_bytes) catch e {
+  @lines.read_entry(@format) catch e {
     if tasks.is_canceled() { return :late }
     fail e
   }
@@ -87,7 +92,7 @@ pub fn Dictionary.skip_done(edit self, count: Size, fingerprint: u64) {
 
     match @read_ahead() {
       :ready(entry) => {
-        found = extend_fingerprint(found, entry)
+        found = extend_fingerprint(found, index + 1, entry)
         @skipped = proof_only(@skipped + [entry])
       }
       :late => fail @file.error(:canceled)
@@ -99,21 +104,33 @@ pub fn Dictionary.skip_done(edit self, count: Size, fingerprint: u64) {
   if found != fingerprint { fail Mismatch.changed }
 }
 
-// A fingerprint is a checksum of some entries and their order, but not of their line ends.
+// Waits until it knows the next entry's number. If only comments are left, that's the first one's.
+pub fn Dictionary.find_next_number(edit self) -> Size {
+  next_line = @lines.count + 1
+  if @format.comment_prefix is none { return next_line }
+
+  @lines.skip_to_entry(@format)
+  if @lines.input.buffered().is_empty() { next_line } else { @lines.count + 1 }
+}
+
+// A fingerprint is a checksum of some entries and their numbers, but not of their line ends.
 pub const empty_fingerprint: u64 = 0
 
-pub fn extend_fingerprint(fingerprint: u64, entry: Entry) -> u64 {
-  xxh.xxh64(entry.text, fingerprint)
+// A number goes in as the count of comments above it. Without any, that changes nothing, so records
+// from before there was --comment still match.
+pub fn extend_fingerprint(fingerprint: u64, position: Size, entry: Entry) -> u64 {
+  xxh.xxh64(entry.text, fingerprint +% u64.wrap(entry.number - position))
 }
 
 pub spec fn fingerprint_of(entries: [Entry]) -> u64 {
   last = entries.last() else return empty_fingerprint
-  xxh.xxh64_spec(last.text, fingerprint_of(entries[..entries.size - 1]))
+  earlier = fingerprint_of(entries[..entries.size - 1])
+  xxh.xxh64_spec(last.text, earlier +% u64.wrap(last.number - entries.size))
 }
 
-fn check_lengths(take lines: LineReader, max_bytes: Size) {
+fn check_lengths(take lines: LineReader, format: Format) {
   loop {
-    match lines.read_entry(max_bytes) {
+    match lines.read_entry(format) {
       :ready(_) => {}
       :too_long(number) => fail EntryTooLong { number }
       :late | :ended => return
@@ -123,19 +140,45 @@ fn check_lengths(take lines: LineReader, max_bytes: Size) {
 
 // read_line's own limit wouldn't do. It counts the line end, so it would need room to spare, and
 // would then wait forever on a pipe that stalls just past the longest length.
-fn LineReader.read_entry(edit self, max_bytes: Size) -> Lookahead {
-  if @input.position() == 0 and @comes_next(byte_order_mark) { @input.skip(byte_order_mark.size) }
-
+fn LineReader.read_entry(edit self, format: Format) -> Lookahead {
+  @skip_to_entry(format)
+  number = @count + 1
   var searched = 0
   while not @input.buffered()[searched..].has('\n') {
-    if least_entry_size(@input.buffered()) > max_bytes { return :too_long(@count + 1) }
+    if least_entry_size(@input.buffered()) > format.max_entry_bytes { return :too_long(number) }
     searched = @input.buffered().size
     if @input.fill(searched + 1) == searched { break }
   }
 
   text = @input.read_line() else return :ended
-  @count += 1
-  if text.size > max_bytes { :too_long(@count) } else { :ready(Entry { number: @count, text }) }
+  @count = number
+  if text.size > format.max_entry_bytes {
+    :too_long(number)
+  } else {
+    :ready(Entry { number, text })
+  }
+}
+
+// Passes over the file's byte-order mark and any comments. A comment may have any length, so it's
+// dropped as it comes.
+fn LineReader.skip_to_entry(edit self, format: Format) {
+  if @input.position() == 0 and @comes_next(byte_order_mark) { @input.skip(byte_order_mark.size) }
+
+  prefix = format.comment_prefix else return
+  while @is_in_comment or @comes_next(prefix) {
+    @is_in_comment = true
+    while @input.fill(1) > 0 {
+      if @input.buffered().find('\n') is some(end) {
+        @input.skip(end + 1)
+        break
+      }
+
+      @input.skip(@input.buffered().size)
+    }
+
+    @is_in_comment = false
+    @count += 1
+  }
 }
 
 // Whether the unread input begins with these bytes. It waits for no more than it needs to tell.

@@ -5,7 +5,7 @@ import cli
 import io
 import sockets
 import unix
-import ./dictionary { Dictionary, EntryTooLong }
+import ./dictionary { Dictionary, EntryTooLong, Format }
 import ./ledger { Capacity, Ledger }
 import ./pool
 import ./practice
@@ -49,6 +49,7 @@ data Options {
   rejects: cli.File,            // where to write the entries that bring the tagger down
   overwrite: Bool,              // replace the results of an earlier run
   resume: cli.File?,            // where to record how far the run has got, so that it can carry on
+  comment: Prefix?,             // leave out the lines that begin with this
   workers: Count?,              // how many taggers to run (default: one for each CPU)
   batch: Count = 8,             // how many entries to give a tagger at a time
   backlog: Count = 10_000,      // how far to get ahead of the oldest unfinished entry
@@ -67,6 +68,7 @@ Options is cli.Cli {
   output as "-o --output FILE"
   rejects as "-r --rejects FILE"
   resume as "--resume FILE"
+  comment as "--comment PREFIX"
   workers as "-j --workers N"
   memory as "--memory MIB"
   max_entry as "--max-entry KIB"
@@ -78,6 +80,11 @@ Options is cli.Cli {
 
 type Count = Int where 1 <= it <= 1_000_000_000
 type Timeout = Duration where it > 0s
+type Prefix = cli.Setting where is_prefix(it.text()), "can't be empty, or hold a CR or LF"
+
+fn is_prefix(text: Str) -> Bool {
+  not text.is_empty() and not text.has('\r') and not text.has('\n')
+}
 
 // Long entries or answers fill the backlog once they add up to this much.
 const backlog_bytes = 64 << 20
@@ -112,13 +119,17 @@ fn Options.open_files(self) -> (Dictionary, Results, Recorder?) {
     rejects: @rejects.path(),
   }
 
-  max_entry_bytes = @max_entry * 1024
-  if @resume is some(file) {
-    if @overwrite { fail results.Refusal.would_wipe }
-    return resume.open(paths, file.path(), max_entry_bytes)
+  format = Format {
+    max_entry_bytes: @max_entry * 1024,
+    comment_prefix: @comment?.setting().exact_bytes(),
   }
 
-  dictionary = Dictionary.open(paths.entries, max_entry_bytes)
+  if @resume is some(file) {
+    if @overwrite { fail results.Refusal.would_wipe }
+    return resume.open(paths, file.path(), format)
+  }
+
+  dictionary = Dictionary.open(paths.entries, format)
   (dictionary, Results.open(paths, @overwrite), none)
 }
 
@@ -145,7 +156,9 @@ fn tag_dictionary(options: Options) -> Ending {
   }
 
   if ending is :stopped_early | :unrecorded {
-    Log.line("tagpool: stopped early, so entries from {files.count() + 1} on are in neither file")
+    Log.line(
+      "tagpool: stopped early, so entries from {files.first_unwritten} on are in neither file"
+    )
   }
 
   report("{files.tagged_count()} tagged, {files.rejected_count()} rejected", ending)

@@ -95,8 +95,8 @@ type Pool {
   claim @ledger.trial_count() <= fresh_count(@workers) + @vacancies.size + @abandoned
   // The ledger's limits come from the options, and the dictionary and the workers keep within them.
   claim @ledger.capacity == @settings.capacity
-    and @ledger.overrun == @settings.overrun(@dictionary.max_entry_bytes)
-  claim if @next_entry is :ready(entry) { entry.text.size <= @dictionary.max_entry_bytes }
+    and @ledger.overrun == @settings.overrun(@dictionary.format.max_entry_bytes)
+  claim if @next_entry is :ready(entry) { entry.text.size <= @dictionary.format.max_entry_bytes }
   claim @ledger.held_count() == held_count(@workers)
     and @ledger.unsent_count <= @settings.batch_size
   claim every _, worker in @workers {
@@ -118,7 +118,7 @@ pub fn run(
 
   ledger = Ledger.new(
     settings.capacity,
-    proof_only(settings.overrun(dictionary.max_entry_bytes)),
+    proof_only(settings.overrun(dictionary.format.max_entry_bytes)),
     results.count(),
     dictionary.skipped,
   )
@@ -134,6 +134,7 @@ pub fn run(
     next_tick: Clock.monotonic() + tick,
   }
 
+  pool.announce_next(edit results)
   pool.work(edit results, edit recorder) catch e {
     pool.processes.stop_all()
 
@@ -183,6 +184,9 @@ fn Pool.work(edit self, edit results: Results, edit recorder: Recorder?) {
     @wait_for_entry(results, edit recorder)
   }
 
+  // The last wait may have read on through comments, into text that has been saved since.
+  @dictionary.check_unchanged()
+  @announce_next(edit results)
   if @next_entry is :too_long(number) { fail EntryTooLong { number } }
 }
 
@@ -223,6 +227,20 @@ fn Pool.write_finished(edit self, edit results: Results) {
   }
 
   results.flush()
+  @announce_next(edit results)
+}
+
+// Tells the results which entry they're waiting for, if it has been read.
+fn Pool.announce_next(self, edit results: Results) {
+  if not @ledger.is_empty() {
+    return results.expect_next(@ledger.entry(@ledger.released + 1).number)
+  }
+
+  match @next_entry {
+    :ready(entry) => results.expect_next(entry.number)
+    :too_long(number) => results.expect_next(number)
+    :late | :ended => {}
+  }
 }
 
 // As a method, this gives the loop above the pool's claims at each turn.

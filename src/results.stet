@@ -29,6 +29,10 @@ pub type Results {
   // These are of all the entries that have been added, and of those that have reached their file.
   added_fingerprint: u64 = empty_fingerprint,
   written_fingerprint: u64 = empty_fingerprint,
+  // The number of the first entry that hasn't reached its file, for messages. Until that's known,
+  // it's the line after the last one that has.
+  pub readonly first_unwritten: Size = 1,
+  last_added: Size = 0,
 }
 
 // A file that's written a number of whole lines at a time.
@@ -127,6 +131,11 @@ fn Results.progress(self, has_ended: Bool) -> Progress {
   }
 }
 
+// Notes the number of the entry that's to be added next.
+pub fn Results.expect_next(edit self, number: Size) {
+  if @first_unwritten > @last_added { @first_unwritten = number }
+}
+
 pub fn Results.add(edit self, finished: Finished) {
   // Entries come in the dictionary's order, with none skipped or repeated.
   proved require @has_reached(finished.position - 1)
@@ -149,15 +158,15 @@ pub fn Results.add(edit self, finished: Finished) {
   match finished.outcome {
     :tagged(answer) => {
       @output.add(lines.tagged(finished.entry.number, answer))
-      @added_fingerprint = extend_fingerprint(@added_fingerprint, finished.entry)
+      @note_added(finished)
       if @output.pending.size >= flush_bytes { @flush() }
     }
     :rejected(complaint) => {
       @flush()
       @rejects.add(lines.rejected(finished.entry.number, finished.entry.text, complaint))
-      @added_fingerprint = extend_fingerprint(@added_fingerprint, finished.entry)
+      @note_added(finished)
       @rejects.flush()
-      @written_fingerprint = @added_fingerprint
+      @note_all_written()
     }
   }
 }
@@ -169,7 +178,18 @@ pub fn Results.flush(edit self) {
   claim @output.text() == (old @output).text() and identical(@rejects, old @rejects)
 
   @output.flush()
+  @note_all_written()
+}
+
+fn Results.note_added(edit self, finished: Finished) {
+  @added_fingerprint = extend_fingerprint(@added_fingerprint, finished.position, finished.entry)
+  @expect_next(finished.entry.number)
+  @last_added = finished.entry.number
+}
+
+fn Results.note_all_written(edit self) {
   @written_fingerprint = @added_fingerprint
+  @first_unwritten = max(@first_unwritten, @last_added + 1)
 }
 
 // Fails with Spoiled or an io.Error. A flush checks only the file that it writes to.

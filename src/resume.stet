@@ -1,7 +1,7 @@
 // Opens the files of a run with --resume. None is created or changed until all have been checked.
 import file_details { resolve_link }
 import io
-import ./dictionary { Dictionary, fingerprint_of }
+import ./dictionary { Dictionary, Format, fingerprint_of }
 import ./record { Progress, Record }
 import ./recorder { Recorder }
 import ./results { Paths, Results }
@@ -9,11 +9,7 @@ import ./unfit { Unfit }
 
 // Returns the dictionary and the results, both at the first entry that isn't done. Fails with
 // Unfit, dictionary.Mismatch, EntryTooLong, results.Refusal or an io.Error.
-pub fn open(
-  paths: Paths,
-  record_path: Path,
-  max_entry_bytes: Size,
-) -> (Dictionary, Results, Recorder?) {
+pub fn open(paths: Paths, record_path: Path, format: Format) -> (Dictionary, Results, Recorder?) {
   claim if succeeds { result.1.has_written(result.0.skipped.size) }
 
   // A run carries on only after entries that match the record.
@@ -37,14 +33,15 @@ pub fn open(
   saved = if existing is some(record) { saved_progress(record, paths) } else { none }
   if saved is some(progress) {
     record = take existing else panic("the progress came from a record")
-    files = Results.reopen(paths, progress)
-    var dictionary = Dictionary.open(paths.entries, max_entry_bytes)
+    var files = Results.reopen(paths, progress)
+    var dictionary = Dictionary.open(paths.entries, format)
     dictionary.skip_done(progress.count(), progress.fingerprint)
-    Log.line("tagpool: resuming at entry {progress.count() + 1}")
+    files.expect_next(dictionary.find_next_number())
+    Log.line("tagpool: resuming at entry {files.first_unwritten}")
     return (dictionary, files, Recorder.new(record))
   }
 
-  dictionary = Dictionary.open(paths.entries, max_entry_bytes)
+  dictionary = Dictionary.open(paths.entries, format)
   results.check_unused(paths)
   record = existing else create_record(record_path)
   (dictionary, Results.open(paths, may_overwrite: false), Recorder.new(record))
