@@ -1,5 +1,6 @@
 // These tests run the real main on a simulated machine. Its workers are simulated processes too,
 // which run the practice tagger.
+import codec
 import exec { Script, ScriptStep }
 import sim
 import server/scenarios {
@@ -525,9 +526,11 @@ test "however the dictionary is edited, the answers are those of the one that th
 }
 
 // What the practice tagger does with each kind of entry when it's fresh and has nothing else.
-// A guilty one has the reason that it's rejected for, and a part of its last words.
+// A guilty one has the reason that it's rejected for, and a part of its last words. A comment
+// needs `--comment #`, and would crash a tagger that saw it.
 table Kind | entry: Str | reason: Str?                       | last_words: Str {
   plain    | "cat"      | none                               | ""
+  comment  | "# !crash" | none                               | ""
   blank    | ""         | none                               | ""
   slow     | "!slow"    | none                               | ""
   poison   | "!poison"  | none                               | ""
@@ -560,7 +563,7 @@ fn expect_files(entries: [Text], kinds: [Kind]) {
   for i, entry in entries {
     if kinds[i].is_guilty() {
       rejects.push("{i + 1} {entry}")
-    } else {
+    } else if kinds[i] is not :comment {
       output.add("{i + 1}\t{entry.words().map(word => "{word}/NOUN").join(" ")}\n")
     }
   }
@@ -580,7 +583,7 @@ fn expect_complaints(kinds: [Kind]) {
   }
 }
 
-const limits = "--timeout 2s --memory 500 --max-answer 4"
+const kind_options = "--timeout 2s --memory 500 --max-answer 4 --comment #"
 
 fn written_lines(path: Str) -> List<Text> {
   (read_file(path) else "").lines().map(line => copy line)
@@ -595,10 +598,11 @@ test "the results are those of trying each entry alone, however the work is spre
   set_time_limit(120s)
   entries = entries_of(kinds)
   with_entries(entries.map(entry => entry[..]), () => {
-    outcome = run_pool("-j {workers} --batch {batch} --backlog {backlog * backlog} {limits}")
+    outcome = run_pool("-j {workers} --batch {batch} --backlog {backlog * backlog} {kind_options}")
     expect outcome.exit_code == if kinds.any(kind => kind.is_guilty()) { 1 } else { 0 }
     expect_files(entries, kinds)
     expect_complaints(kinds)
+    for n in 0..Exec.calls.size { expect not Exec.stdin_of(n).contains("#") }
   })
 }
 
@@ -606,7 +610,7 @@ test "every kind of entry gets its due in one run" with scenarios {
   set_time_limit(120s)
   entries = entries_of(Kind.all)
   with_entries(entries.map(entry => entry[..]), () => {
-    expect run_pool("-j {each(1, 3)} --batch {each(1, 4)} {limits}").exit_code == 1
+    expect run_pool("-j {each(1, 3)} --batch {each(1, 4)} {kind_options}").exit_code == 1
     expect_files(entries, Kind.all)
     expect_complaints(Kind.all)
   })
@@ -899,14 +903,24 @@ test "a save that fails stops the run, which counts as killed" with scenarios {
   })
 }
 
-// Runs the pool on the dictionary that has the first `count` entries.
+// Runs the pool on the dictionary that has the first `count` lines.
 fn run_first(count: Int) -> CommandResult {
-  run_command("run -i in{count} -o out -r bad --resume night -j 1 --batch 2 tagger")
+  run_command("run -i in{count} -o out -r bad --resume night -j 1 --batch 2 --comment # tagger")
 }
 
-const long_night: List<Kind> = [:plain, :crash, :slow, :slow, :crash, :slow]
+const long_night: List<Kind> = [
+  :plain,
+  :comment,
+  :crash,
+  :comment,
+  :slow,
+  :slow,
+  :crash,
+  :comment,
+  :slow,
+]
 
-// Checks that a run with faults, after one that did this many entries, can be carried on.
+// Checks that a run with faults, after one that did this many lines, can be carried on.
 fn expect_recovery(done_count: Int, except: [sim.FaultKind]) {
   entries = entries_of(long_night)
   for count in [done_count, entries.size] { write_file("in{count}", entries[..count].join("\n")) }
@@ -918,7 +932,7 @@ fn expect_recovery(done_count: Int, except: [sim.FaultKind]) {
 
   expect run_first(entries.size).exit_code == 1
   power_loss()
-  expect run_first(entries.size).stderr.starts_with("tagpool: resuming at entry 7\n")
+  expect run_first(entries.size).stderr.starts_with("tagpool: resuming at entry 10\n")
   for i, text in result_texts() { expect text.starts_with(done[i]) }
 
   // Two errors in a row can get any entry rejected, which the tests above look into.
@@ -937,12 +951,12 @@ fn result_texts() -> List<Text> { ["out", "bad"].map(path => read_file(path) els
 
 test "after a kill or a power cut at any moment, the same command carries on" with scenarios {
   set_time_limit(120s)
-  with_entries([], () => expect_recovery(done_count: each(0, 2), except: [:error]))
+  with_entries([], () => expect_recovery(done_count: each(0, 3), except: [:error]))
 }
 
 test "whatever fails, the same command carries on" with scenarios {
   set_time_limit(120s)
-  with_entries([], () => expect_recovery(done_count: each(0, 2), except: []))
+  with_entries([], () => expect_recovery(done_count: each(0, 3), except: []))
 }
 
 test "half a first record doesn't get the next run refused" with scenarios {
@@ -1035,10 +1049,39 @@ test "a stopped run and the next both name the first entry that isn't written" w
 
 test "a write that fails names its own entry, and not the comment above" with scenarios {
   with_entries(["cat", "#", each("!slow", "!hang"), "#", "dog"], () => {
-    process = start_command("run -i in -o out -r bad --comment # -j 2 --batch 1 {limits} tagger")
+    process = start_command("run -i in -o out -r bad -j 2 --batch 1 {kind_options} tagger")
     wait(500ms)
     set_disk_fault(:full)
     expect process.wait_for_exit(10s) == 3 and result_texts() == ["1\tcat/NOUN\n", ""]
     expect process.stderr().contains("entries from 3 on are in neither file")
+  })
+}
+
+test "a run from before there was --comment can be carried on" with scenarios {
+  slot_hex = "3d844434ad36f47df7fe0184bb4c87ab45e4fcfa1fa9910f0639fcadd71fa7ab"
+    + "6696523d4fe8020c84bb4c87ab45e4fcfa1f9f0ded1201d4d4481f99e9d85137db46ef00001f508f5a499fc2373d"
+    + "00".repeat(162)
+    + "7950561be61e11da"
+  slot = codec.from_hex(slot_hex) else panic("it's hex")
+  with_entries(["cat", "dog", "#", "owl"], () => {
+    write_file("night", concat(["tagpool record:\n", slot, slot]))
+    write_file("out", "1\tcat\n2\tdog\n")
+    write_file("bad", "")
+    expect run_resumably("--comment #").exit_code == 0
+    expect read_file("out") == "1\tcat\n2\tdog\n4\towl/NOUN\n"
+  })
+}
+
+test "a dictionary that's saved with nothing but comments stops the run" with scenarios {
+  comment = "#".repeat(10_000)
+  with_entries([comment, "dog"], () => {
+    // This holds the run up once it has opened the dictionary.
+    write_file("out", "")
+    set_disk_fault(:stalled("out"))
+    process = start_command("run -i in -o out -r bad --comment # tagger")
+    wait(500ms)
+    write_file("in", "{comment}\n#og\n")
+    set_disk_fault(:ok)
+    expect process.wait_for_exit(1m) == 3 and process.stderr().contains("changed")
   })
 }

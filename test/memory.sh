@@ -69,6 +69,13 @@ pool_within 0 400 -j 4 stdbuf -oL cut -b-20
 pool_within 2 80 cat
 grep -q 'entry 13 .*--max-entry' err || fail "it didn't name the entry"
 
+echo "A comment of 200 MB and ten million short ones, behind an entry that hangs."
+printf '!hang\n#' > in
+truncate -s 200M in
+{ echo; yes '# a note' | head -n 10000000; echo cat; } >> in
+pool_within 1 20 -j 2 --batch 1 --timeout 2s --comment '#' "$PROGRAM" practice
+[ "$(cut -f1 out)" = 10000003 ] || fail "the last entry has the wrong number"
+
 echo "Resuming after a million entries."
 rm out bad
 mode=--resume=night
