@@ -10,6 +10,10 @@ pub data Entry { number: Size, text: List<u8> }
 // A line that begins with the prefix is a comment. Any other is an entry, and has to fit the limit.
 pub data Format { max_entry_bytes: Size, comment_prefix: List<u8>? = none }
 
+pub spec fn Format.is_comment(self, line: [u8]) -> Bool {
+  @comment_prefix is some(prefix) and line.starts_with(prefix)
+}
+
 // The next entry is `late` if it comes from a pipe, and hasn't arrived in time. Nothing is read
 // after one that's `too_long`.
 pub type Lookahead = ready(Entry) | late | too_long(number: Size) | ended
@@ -40,6 +44,7 @@ pub type Dictionary {
   // The entries that were passed over, since earlier runs have done them.
   pub readonly skipped: ProofOnly<List<Entry>> = proof_only([]),
 }
+  claim every entry in @skipped { not @format.is_comment(entry.text) }
 
 type LineReader {
   input: io.Reader,
@@ -47,6 +52,7 @@ type LineReader {
   count: Size = 0,
   // Whether a read was interrupted after a comment's prefix had been dropped.
   is_in_comment: Bool = false,
+  has_input_ended: Bool = false,
 }
 
 // The file's text when it was opened, and how the file looked when it was last found to have that.
@@ -70,7 +76,9 @@ pub fn Dictionary.open(path: Path, format: Format) -> Dictionary {
 }
 
 pub fn Dictionary.read_ahead(edit self) -> Lookahead {
-  claim if succeeds and result is :ready(entry) { entry.text.size <= @format.max_entry_bytes }
+  claim if succeeds and result is :ready(entry) {
+    entry.text.size <= @format.max_entry_bytes and not @format.is_comment(entry.text)
+  }
 
   @lines.read_entry(@format) catch e {
     if tasks.is_canceled() { return :late }
@@ -141,16 +149,23 @@ fn check_lengths(take lines: LineReader, format: Format) {
 // read_line's own limit wouldn't do. It counts the line end, so it would need room to spare, and
 // would then wait forever on a pipe that stalls just past the longest length.
 fn LineReader.read_entry(edit self, format: Format) -> Lookahead {
+  claim if succeeds and result is :ready(entry) { not format.is_comment(entry.text) }
+
   @skip_to_entry(format)
   number = @count + 1
-  var searched = 0
-  while not @input.buffered()[searched..].has('\n') {
+  var end = @input.buffered().find_or_end('\n')
+  while end == @input.buffered().size {
+    invariant if format.comment_prefix is some(prefix) { @rules_out(prefix) }
+
     if least_entry_size(@input.buffered()) > format.max_entry_bytes { return :too_long(number) }
-    searched = @input.buffered().size
-    if @input.fill(searched + 1) == searched { break }
+    if not @read_more() { break }
+    end += @input.buffered()[end..].find_or_end('\n')
   }
 
-  text = @input.read_line() else return :ended
+  line = @input.buffered().first_items(end + 1)
+  if line.is_empty() { return :ended }
+  text = copy (line.strip_suffix("\r\n") else line[..end])
+  @input.skip(line.size)
   @count = number
   if text.size > format.max_entry_bytes {
     :too_long(number)
@@ -162,6 +177,8 @@ fn LineReader.read_entry(edit self, format: Format) -> Lookahead {
 // Passes over the file's byte-order mark and any comments. A comment may have any length, so it's
 // dropped as it comes.
 fn LineReader.skip_to_entry(edit self, format: Format) {
+  claim if succeeds and format.comment_prefix is some(prefix) { @rules_out(prefix) }
+
   if @input.position() == 0 and @comes_next(byte_order_mark) { @input.skip(byte_order_mark.size) }
 
   prefix = format.comment_prefix else return
@@ -183,12 +200,26 @@ fn LineReader.skip_to_entry(edit self, format: Format) {
 
 // Whether the unread input begins with these bytes. It waits for no more than it needs to tell.
 fn LineReader.comes_next(edit self, bytes: [u8]) -> Bool {
+  claim if succeeds and not result { @rules_out(bytes) }
+
   while @input.buffered().size < bytes.size and bytes.starts_with(@input.buffered()) {
-    size = @input.buffered().size
-    if @input.fill(size + 1) == size { break }
+    if not @read_more() { break }
   }
 
   @input.buffered().starts_with(bytes)
+}
+
+// Whether the unread input can't begin with these bytes, whatever is still to come.
+spec fn LineReader.rules_out(self, bytes: [u8]) -> Bool {
+  not @input.buffered().starts_with(bytes)
+    and (@has_input_ended or not bytes.starts_with(@input.buffered()))
+}
+
+// Returns false if there is no more.
+fn LineReader.read_more(edit self) -> Bool {
+  size = @input.buffered().size
+  @has_input_ended = @has_input_ended or @input.fill(size + 1) == size
+  not @has_input_ended
 }
 
 // How much of an unfinished line is sure to be entry. A last CR may begin its CR LF.

@@ -97,6 +97,9 @@ type Pool {
   claim @ledger.capacity == @settings.capacity
     and @ledger.overrun == @settings.overrun(@dictionary.format.max_entry_bytes)
   claim if @next_entry is :ready(entry) { entry.text.size <= @dictionary.format.max_entry_bytes }
+  // No comment gets into the ledger, which is where all that's sent or written comes from.
+  claim every entry in @ledger.history { not @dictionary.format.is_comment(entry.text) }
+  claim if @next_entry is :ready(entry) { not @dictionary.format.is_comment(entry.text) }
   claim @ledger.held_count() == held_count(@workers)
     and @ledger.unsent_count <= @settings.batch_size
   claim every _, worker in @workers {
@@ -446,11 +449,13 @@ fn Pool.replace_worker(edit self, id: WorkerId, status: exec.ExitStatus) {
   complaint = fallen.complaint(status)
   match fallen.session.verdict() {
     :guilty(guilt) => {
+      prove @ledger.is_with_worker(guilt.position)
       number = @ledger.entry(guilt.position).number
       log("entry {number} is rejected: a fresh worker {complaint.reason}")
       @ledger.reject(guilt, complaint)
     }
     :unclear(batch, likeliest) => {
+      prove @ledger.is_with_worker(likeliest)
       number = @ledger.entry(likeliest).number
       log("a worker {complaint.reason} at entry {number}, so its entries will be retried singly")
       @ledger.put_back(batch, likeliest)
