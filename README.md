@@ -24,8 +24,9 @@ The practice tagger also acts up at `!slow`, `!quit`, `!poison`, `!skip`, `!spil
 `!babble`, `!chatter` and `!rant` (see src/practice.stet). `!hog` takes 1 GiB, so try `--memory 100`.
 
 ## Your own tagger
-Each line of the dictionary is an entry. The tagger reads lines of `NUMBER<tab>entry`, and answers
-each with one line of `NUMBER<tab>answer`, **flushed at once**. Anything else goes to standard error.
+Each line of the dictionary is an entry, unless `--comment` says that it's a comment. The tagger reads
+lines of `NUMBER<tab>entry`, and answers each with one line of `NUMBER<tab>answer`, **flushed at
+once**. Anything else goes to standard error.
 Lines numbered 0 are probes, which check that it's still well, and it answers them like any other.
 
     tmp/main run -i tmp/words -o tmp/upper -r tmp/upper-rejects sed -u 's/.*/\U&/'
@@ -43,6 +44,7 @@ Options go before the tagger's command:
 | `--max-entry KIB` | 16384 | the longest entry, not counting its line end or the file's byte-order mark |
 | `--max-answer KIB` | 1024 | the longest line that a tagger may write |
 | `--probe ENTRY` | word | an entry that the tagger is known to cope with |
+| `--comment PREFIX` | | leave out the lines that begin with PREFIX |
 | `--overwrite` | | replace result files that aren't empty |
 | `--resume FILE` | | record how far the run has got, and carry on from there |
 
@@ -64,6 +66,11 @@ helper changes becomes its own, and counts again.
 - Linux is asked only while a tagger would be over its limit with every process counted in full.
   Asking takes about 10 ms for each GiB of each process, which holds up the pool and stretches
   timeouts. A higher `--memory` avoids that.
+
+With `--comment '#'`, a line that begins with `#` isn't an entry. It isn't tagged, written or counted,
+and may have any length. The entries keep their line numbers, and a blank line is still one of them.
+PREFIX is matched byte for byte at the very start of the line, after the file's byte-order mark. It
+can't be empty or hold a CR or LF. Join one that begins with a dash to the option: `--comment=--`.
 
 An entry that's longer than `--max-entry` is never cut, split, sent to a tagger or rejected, and the
 message names the first one. Only LF or CR LF ends an entry, so a file whose lines end in CR alone is
@@ -96,7 +103,7 @@ the first run on. Here the third entry takes a second, and the run is stopped be
     tagpool: resuming at entry 3
     tagpool: 4 tagged, 0 rejected
 
-If the record, tmp/night, is missing or empty, the run begins at entry 1, and the result files have to
+If the record, tmp/night, is missing or empty, the run begins at the top, and the result files have to
 be empty. Otherwise the entries that it covers are done: their lines stay as they are, rejects
 included, and the counts and the exit code include them. If nothing is left, no tagger starts.
 
@@ -104,10 +111,12 @@ After an exit code of 0, 1 or 3, or SIGINT, SIGTERM or SIGHUP, all that was writ
 SIGKILL or a power cut, at most the last five seconds of results are dropped and done again. If the
 record can't be saved, the run stops with exit 3, and counts as killed. A record has 512 bytes.
 
-Between runs you can change the tagger, the other options, the line ends and any entries that aren't
-done, and move the files to other folders. A pipe has to give the dictionary from its start again.
-The run is refused, with exit 2 and no file created or changed, if:
+Between runs you can change the tagger, the other options, the line ends, the comments' text and any
+entries that aren't done, and move the files to other folders. A pipe has to give the dictionary from
+its start again. The run is refused, with exit 2 and no file created or changed, if:
 - a done entry has changed, is missing or is longer than `--max-entry`
+- a done entry is on another line, as when a comment has been added above it, or another `--comment`
+  changes which lines up to there are entries
 - a result file is missing or has another name, its done lines have been cut or edited, or it was
   added to after an orderly end
 - the record is damaged, is one of the other three files, or is in use by another run
@@ -126,6 +135,9 @@ The run is refused, with exit 2 and no file created or changed, if:
   synced. That the right checksums are saved and read back, the other refusals, the five seconds, and
   carrying on after a kill or a power cut are only tested. The checksums have 64 bits, so they catch
   accidents but not forgery. A power cut is assumed not to tear a 512-byte sector.
+- **No comment.** The pool takes in no entry that begins with the prefix, so none is sent, tagged or
+  rejected. That the whole of a comment is dropped, that no entry is taken for one, and that an
+  entry's number is its line in the dictionary are only tested.
 - **No long entry.** The pool takes in no entry that's longer than `--max-entry`, so none is sent or
   rejected. That no entry is cut, that a shorter one is never refused, and that a file is refused
   before the run begins are only tested.
