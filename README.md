@@ -136,8 +136,9 @@ its start again. The run is refused, with exit 2 and no file created or changed,
   carrying on after a kill or a power cut are only tested. The checksums have 64 bits, so they catch
   accidents but not forgery. A power cut is assumed not to tear a 512-byte sector.
 - **No comment.** The pool takes in no entry that begins with the prefix, so none is sent, tagged or
-  rejected. That the whole of a comment is dropped, that no entry is taken for one, and that an
-  entry's number is its line in the dictionary are only tested.
+  rejected. Entries' numbers only go up, and without `--comment` they count from 1 with no gap. That
+  the whole of a comment is dropped, that no entry is taken for one, and that an entry's number is
+  its line in the dictionary are only tested.
 - **No long entry.** The pool takes in no entry that's longer than `--max-entry`, so none is sent or
   rejected. That no entry is cut, that a shorter one is never refused, and that a file is refused
   before the run begins are only tested.

@@ -14,6 +14,15 @@ pub spec fn Format.is_comment(self, line: [u8]) -> Bool {
   @comment_prefix is some(prefix) and line.starts_with(prefix)
 }
 
+// Numbers only go up, and none is left out unless there can be comments.
+pub spec fn Format.can_follow(self, previous: Int, number: Int) -> Bool {
+  if @comment_prefix is none { number == previous + 1 } else { number > previous }
+}
+
+pub spec fn number_before(entries: [Entry], index: Int) -> Int {
+  entries.get(index - 1)?.number else 0
+}
+
 // The next entry is `late` if it comes from a pipe, and hasn't arrived in time. Nothing is read
 // after one that's `too_long`.
 pub type Lookahead = ready(Entry) | late | too_long(number: Size) | ended
@@ -41,10 +50,12 @@ pub type Dictionary {
   original: Original?,
   // The bytes before this offset are known to have come from the original.
   checked: Int = 0,
-  // The entries that were passed over, since earlier runs have done them.
-  pub readonly skipped: ProofOnly<List<Entry>> = proof_only([]),
+  // Every entry that has been read, including those that earlier runs have done.
+  pub readonly history: ProofOnly<List<Entry>> = proof_only([]),
 }
-  claim every entry in @skipped { not @format.is_comment(entry.text) }
+  claim every entry in @history { not @format.is_comment(entry.text) }
+  claim every i, entry in @history { @format.can_follow(number_before(@history, i), entry.number) }
+  claim @format.can_follow(number_before(@history, @history.size), @lines.count + 1)
 
 type LineReader {
   input: io.Reader,
@@ -61,7 +72,7 @@ data Original { size: Size, checksum: u64, stat: io.Stat }
 // Fails with EntryTooLong or an io.Error. A folder, a bad disk or a file's long entry is found
 // here, before any earlier results are overwritten.
 pub fn Dictionary.open(path: Path, format: Format) -> Dictionary {
-  claim if succeeds { result.skipped.size == 0 }
+  claim if succeeds { result.history.size == 0 }
 
   file = io.open(path)
   stat = file.stat()
@@ -80,29 +91,35 @@ pub fn Dictionary.read_ahead(edit self) -> Lookahead {
     entry.text.size <= @format.max_entry_bytes and not @format.is_comment(entry.text)
   }
 
-  @lines.read_entry(@format) catch e {
+  claim @history
+    == if succeeds and result is :ready(entry) { old @history + [entry] } else { old @history }
+  claim if succeeds and result is :too_long(number) {
+    @format.can_follow(number_before(@history, @history.size), number)
+  }
+
+  next = @lines.read_entry(@format) catch e {
     if tasks.is_canceled() { return :late }
     fail e
   }
+
+  if next is :ready(entry) { @history = proof_only(@history + [entry]) }
+  next
 }
 
 // Passes over the entries that earlier runs have done, which had this fingerprint. Fails with
 // Mismatch, EntryTooLong or an io.Error.
 pub fn Dictionary.skip_done(edit self, count: Size, fingerprint: u64) {
+  proved require @history.size == 0
   claim if succeeds {
-    @skipped.size == count and fingerprint_of(@skipped) == fingerprint
+    @history.size == count and fingerprint_of(@history) == fingerprint
   }
 
   var found = empty_fingerprint
-  @skipped = proof_only([])
   for index in 0..count {
-    invariant @skipped.size == index and found == fingerprint_of(@skipped)
+    invariant @history.size == index and found == fingerprint_of(@history)
 
     match @read_ahead() {
-      :ready(entry) => {
-        found = extend_fingerprint(found, index + 1, entry)
-        @skipped = proof_only(@skipped + [entry])
-      }
+      :ready(entry) => found = extend_fingerprint(found, index + 1, entry)
       :late => fail @file.error(:canceled)
       :too_long(number) => fail EntryTooLong { number }
       :ended => fail Mismatch.too_short
@@ -165,13 +182,11 @@ fn LineReader.read_entry(edit self, format: Format) -> Lookahead {
   line = @input.buffered().first_items(end + 1)
   if line.is_empty() { return :ended }
   text = copy (line.strip_suffix("\r\n") else line[..end])
+  if text.size > format.max_entry_bytes { return :too_long(number) }
+
   @input.skip(line.size)
   @count = number
-  if text.size > format.max_entry_bytes {
-    :too_long(number)
-  } else {
-    :ready(Entry { number, text })
-  }
+  :ready(Entry { number, text })
 }
 
 // Passes over the file's byte-order mark and any comments. A comment may have any length, so it's

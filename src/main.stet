@@ -111,7 +111,7 @@ fn Options.pool_settings(self) -> pool.Settings {
 }
 
 fn Options.open_files(self) -> (Dictionary, Results, Recorder?) {
-  claim if succeeds { result.1.has_written(result.0.skipped.size) }
+  claim if succeeds { result.1.has_written(result.0.history.size) }
 
   paths = results.Paths {
     entries: @entries.path(),
@@ -170,7 +170,7 @@ fn fill_files(
   edit files: Results,
   edit recorder: Recorder?,
 ) -> Ending {
-  proved require files.has_written(dictionary.skipped.size)
+  proved require files.has_written(dictionary.history.size)
 
   {
     if edit recorder is some(keeper) { as_cleanup(() => keeper.begin(edit files)) }

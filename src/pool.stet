@@ -3,7 +3,7 @@ import children { Children }
 import exec
 import system
 import tasks
-import ./dictionary { Dictionary, EntryTooLong, Lookahead }
+import ./dictionary { Dictionary, EntryTooLong, Lookahead, number_before }
 import ./last_words { LastWords }
 import ./ledger { Capacity, Finished, Ledger, Overrun }
 import ./lines
@@ -99,7 +99,10 @@ type Pool {
   claim if @next_entry is :ready(entry) { entry.text.size <= @dictionary.format.max_entry_bytes }
   // No comment gets into the ledger, which is where all that's sent or written comes from.
   claim every entry in @ledger.history { not @dictionary.format.is_comment(entry.text) }
-  claim if @next_entry is :ready(entry) { not @dictionary.format.is_comment(entry.text) }
+  // Every entry that's read gets there, under the number that it was read with.
+  claim @dictionary.history
+    == if @next_entry is :ready(entry) { @ledger.history + [entry] } else { @ledger.history }
+  claim if @next_entry is :too_long(number) { @can_come_next(number) }
   claim @ledger.held_count() == held_count(@workers)
     and @ledger.unsent_count <= @settings.batch_size
   claim every _, worker in @workers {
@@ -110,6 +113,10 @@ type Pool {
     @ledger.released == old @ledger.released
   }
 
+spec fn Pool.can_come_next(self, number: Int) -> Bool {
+  @dictionary.format.can_follow(number_before(@ledger.history, @ledger.history.size), number)
+}
+
 // Tags the remaining entries, or fails with Stopped, EntryTooLong, results.Spoiled or an io.Error.
 pub fn run(
   settings: Settings,
@@ -117,13 +124,13 @@ pub fn run(
   edit results: Results,
   edit recorder: Recorder?,
 ) {
-  proved require results.has_written(dictionary.skipped.size)
+  proved require results.has_written(dictionary.history.size)
 
   ledger = Ledger.new(
     settings.capacity,
     proof_only(settings.overrun(dictionary.format.max_entry_bytes)),
     results.count(),
-    dictionary.skipped,
+    dictionary.history,
   )
   next_entry = dictionary.read_ahead()
   var pool = Pool {
@@ -159,7 +166,10 @@ fn Pool.work(edit self, edit results: Results, edit recorder: Recorder?) {
 
   // One that stops at a long entry has written all those before it.
   claim if fails EntryTooLong { number } {
-    @next_entry is :too_long(long) and number == long and results.has_written(@ledger.history.size)
+    @next_entry is :too_long(long)
+      and number == long
+      and @can_come_next(number)
+      and results.has_written(@ledger.history.size)
   }
 
   // No entry is ever stranded. The run gives up only on a tagger that won't start.
@@ -366,6 +376,7 @@ fn Pool.read_batch(edit self) -> Batch? {
 
       :ready(entry) = @next_entry else break
       @ledger.admit(entry)
+      @next_entry = :late  // If the read fails, that entry mustn't still be the next.
       @next_entry = @dictionary.read_ahead()
     }
   })

@@ -10,13 +10,13 @@ import ./unfit { Unfit }
 // Returns the dictionary and the results, both at the first entry that isn't done. Fails with
 // Unfit, dictionary.Mismatch, EntryTooLong, results.Refusal or an io.Error.
 pub fn open(paths: Paths, record_path: Path, format: Format) -> (Dictionary, Results, Recorder?) {
-  claim if succeeds { result.1.has_written(result.0.skipped.size) }
+  claim if succeeds { result.1.has_written(result.0.history.size) }
 
   // A run carries on only after entries that match the record.
   claim every Record.progress returned found {
     if succeeds and found is some(progress) {
-      fingerprint_of(result.0.skipped) == progress.fingerprint
-        and result.0.skipped.size == progress.count()
+      fingerprint_of(result.0.history) == progress.fingerprint
+        and result.0.history.size == progress.count()
     }
   }
 
