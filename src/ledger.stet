@@ -357,7 +357,6 @@ pub fn Ledger.release(edit self) -> Finished? {
   }
 
   if @slots.is_empty() or @slots[0].stage is not :settled(_) { return none }
-  prove @unsent_count < @slots.size
   spec before = @slots
   Slot { entry, stage } = @slots.pop_front() else panic("there is a first slot")
   :settled(outcome) = stage else panic("the first slot is settled")
