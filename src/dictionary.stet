@@ -23,8 +23,8 @@ pub spec fn number_before(entries: [Entry], index: Int) -> Int {
   entries.get(index - 1)?.number else 0
 }
 
-// The next entry is `late` if it comes from a pipe, and hasn't arrived in time. Nothing is read
-// after one that's `too_long`.
+// The next entry is `late` if a pipe or a long stretch of comments has kept it from arriving in
+// time. Nothing is read after one that's `too_long`.
 pub type Lookahead = ready(Entry) | late | too_long(number: Size) | ended
 
 // This entry is the first that's longer than the limit.
