@@ -124,17 +124,19 @@ its start again. The run is refused, with exit 2 and no file created or changed,
 - `--overwrite` is given too. To start afresh, remove the record and both result files.
 
 ## What's proved, and what's tested
-**Proved,** and where each proof stops:
+**Proved,** and where each proof stops. For all of these, reading the dictionary's lines and passing on
+the options, such as the prefix and the limits, are only tested.
 - **Once, and in order.** Each entry that the pool takes in is written once, in order, as its own line
   in the right file. A run that finishes has written them all, and so has one that stops at a pipe's
-  long entry. Reading the dictionary, syncing, cleaning up after a failed write, and noticing that
-  another program changed a file are only tested.
-- **Resuming.** A run carries on only if the entries that it skips, and the lines that it keeps, have
-  the checksums that are in the record. It numbers the rest on from there, and writes and cuts a
-  result file only past its done lines. The record is saved only after both result files have been
-  synced. That the right checksums are saved and read back, the other refusals, the five seconds, and
-  carrying on after a kill or a power cut are only tested. The checksums have 64 bits, so they catch
-  accidents but not forgery. A power cut is assumed not to tear a 512-byte sector.
+  long entry. The exit code and cleaning up after a failed write are only tested. The proof assumes
+  that nothing else writes to a result file or replaces it, which the pool doesn't always notice (see
+  REVIEWS.md).
+- **Resuming.** A run carries on only if the entries that it skips, with their numbers, match the
+  record's checksum. It writes and cuts a result file only past its done lines. The record is saved
+  only after both result files have been synced. The rest is only tested: noticing that a result
+  file's done lines were edited, the other refusals, saving and reading back the right checksums, and
+  losing at most five seconds of results to a kill or a power cut. The checksums have 64 bits, so they
+  catch accidents but not forgery. A power cut is assumed not to tear a 512-byte sector.
 - **No comment.** The pool takes in no entry that begins with the prefix, so none is sent, tagged or
   rejected. Entries' numbers only go up, and without `--comment` they count from 1 with no gap. That
   the whole of a comment is dropped, that no entry is taken for one, and that an entry's number is
@@ -148,19 +150,20 @@ its start again. The run is refused, with exit 2 and no file created or changed,
   killed. Telling which worker a piece of output came from is only tested.
 - **Blame.** An entry is rejected only if it was on trial, and was the only entry ever sent to the
   worker that fell. After any other fall, all that the worker held is put back to be retried. The pool
-  can't see whether the tagger read the entry, or why it fell (see NOTES.md).
+  can't see whether the tagger read the entry, or why it fell (see NOTES.md). A worker that the pool
+  kills for time or memory has fallen too, and it isn't proved that the worker was at fault. With a
+  slow pipe, an innocent entry can be rejected for a timeout (see REVIEWS.md).
 - **No entry is stranded.** An entry that has been handed out is with exactly one worker. A fallen
   worker's place is kept for a replacement, unless the tagger keeps failing to start there. Until a
   place is given up like that, every entry that needs a fresh worker has one coming. The pool stops
   for lack of workers only if it has given up a place, or has never sent an entry. Counting the
   failed starts, and that a run ends at all, are only tested.
-- **Bounded backlog.** The pool never holds more entries than `--backlog`, and takes in another only
-  while it holds under 64 MiB of text. It can pass that by `--max-entry`, and by the results still
-  to come. There are at most (workers + 1) × batch of those, each no longer than `--max-answer`, or
-  2,248 bytes for a reject. One more entry is read ahead. However much a worker writes, the pool keeps
-  one answer for each entry that it holds, one unfinished line and 4 KiB of last words. The buffers
-  for pipes and files, including the one for an unfinished entry, and getting these limits from the
-  options are only tested.
+- **Bounded backlog.** The pool holds at most `--backlog` entries, and one more that it has read ahead.
+  It takes in another only while it holds under 64 MiB of text. It can go over 64 MiB by one entry,
+  and by the results still to come. There are at most (workers + 1) × batch of those, each no longer
+  than `--max-answer`, or 2,248 bytes for a reject. However much a worker writes, the pool keeps only
+  one answer for each of that worker's entries, one unfinished line and 4 KiB of last words. The size
+  of the buffers for pipes and files, including the one for an unfinished entry, is only tested.
 - **Columns.** Neither the reason nor the last words can break out of their column in the reject
   file. That they're the right ones, and that escaping loses nothing, is only tested.
 
