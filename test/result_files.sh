@@ -1,0 +1,47 @@
+#!/bin/sh
+# Moves, copies and redirects the files of the built program, $PROGRAM, with real tools.
+set -eu
+
+fail() { echo "$1"; cat err; exit 1; }
+
+expect_text() { grep -qF -- "$2" "$1" || fail "expected '$2' in $1: $(cut -c1-200 "$1")"; }
+
+expect_file() { printf "$2" | cmp -s - "$1" || fail "$1 has: $(cut -c1-200 "$1")"; }
+
+printf '%s\n' dog edit cat > words
+all_three='1\tdog\n2\tedit\n3\tcat\n'
+cat > tagger.sh <<'END'
+while IFS= read -r line; do
+  case $line in *edit) eval "$1";; esac
+  printf '%s\n' "$line"
+done
+END
+
+# Checks the exit code of a run in which this command runs at the second entry. Options may follow.
+meddle() {
+  expected_code=$1
+  command=$2
+  shift 2
+  rm -f tagged.tsv rejects.tsv night
+  code=0
+  "$PROGRAM" run -i words -o tagged.tsv -r rejects.tsv -j 1 --batch 1 "$@" \
+    sh tagger.sh "$command" 2> err || code=$?
+  [ "$code" = "$expected_code" ] || fail "$command: expected exit code $expected_code, but got $code"
+}
+
+echo "A result file that's moved, removed or replaced fails the run."
+for command in 'sed -i.bak s/dog/DOG/ tagged.tsv' 'sed -i s/dog/DOG/ tagged.tsv' 'rm tagged.tsv' \
+  'mv tagged.tsv elsewhere; ln -s tagged.tsv tagged.tsv'; do
+  meddle 3 "$command"
+  expect_text err '"tagged.tsv" was moved, removed or replaced'
+done
+
+meddle 3 'mv rejects.tsv elsewhere' --resume night
+expect_text err '"rejects.tsv" was moved, removed or replaced'
+
+echo "Copying it or linking to it is harmless."
+for command in 'cp tagged.tsv copy; ln tagged.tsv link' 'mv tagged.tsv moved; ln -s moved tagged.tsv'; do
+  meddle 0 "$command"
+  expect_file err 'tagpool: 3 tagged, 0 rejected\n'
+  expect_file tagged.tsv "$all_three"
+done
