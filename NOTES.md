@@ -20,6 +20,8 @@ None.
    than those that were tagged.
 9. No comment is sent to a tagger, or written to either result file.
 10. An entry's number is always its line number in the dictionary.
+11. After exit 0 or 1, every entry is exactly once in the files at the paths that were given, unless
+    another program edited them in place.
 
 ## Other rules
 - A blank line is an entry. An entry needn't be UTF-8, and loses only its LF or CR LF, or the file's
@@ -72,7 +74,10 @@ None.
 - The entries may come from a pipe, but the results can't go to one. The three files have to differ,
   and two runs can't write to the same file.
 - If another program changes the size of a result file, the run stops when it next writes there, or
-  fails at its end. A file that's removed or replaced is noticed only when it's synced.
+  fails at its end.
+- If a result file's path no longer leads to the file that's being written, the run ends with exit 3
+  when it next syncs, even after a signal, and counts as killed. It's the path as given that counts, so
+  with `-o /dev/stdout > out`, moving `out` isn't noticed.
 - Results are written as they come, and synced when the run ends or saves its record. After a power
   cut or SIGKILL in a run without `--resume`, start it again, since the last line may be cut short.
 - A write that fails is taken back, so that no half line is left. If the disk refuses that too, the
@@ -81,7 +86,7 @@ None.
   the end. It isn't saved while the pool is suspended, or blocked by a disk or by whatever reads its
   messages. A kill then costs the last two seconds of work, however long ago that was.
 - A record that can't be opened or created gives exit 2. One that can't be written, or that another
-  program changes or removes during the run, gives exit 3, even after a signal.
+  program changes, moves or removes during the run, gives exit 3, even after a signal.
 - Text that another program adds to a result file during a run isn't dropped on resuming, since
   someone may want it. That run ends with exit 3, and the file is refused until the text is taken out.
 - A done entry has to keep its line number. So between runs, comments and `--comment` may change only

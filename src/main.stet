@@ -95,6 +95,7 @@ table Ending    | exit_code: u8 {
   not_started   | 2
   stopped_early | 3
   unrecorded    | 3
+  displaced     | 3
 }
 
 fn Options.pool_settings(self) -> pool.Settings {
@@ -145,17 +146,25 @@ fn tag_dictionary(options: Options) -> Ending {
   }
 
   var ending = fill_files(options.pool_settings(), entries, edit files, edit recorder)
-  progress = as_cleanup(() => files.sync(has_ended: true)) catch e {
-    return report("{e}", if recorder is none { :stopped_early } else { :unrecorded })
-  }
-
-  if edit recorder is some(keeper) {
-    as_cleanup(() => keeper.save(progress)) catch e {
-      ending = report("the record couldn't be saved: {e}", :unrecorded)
+  {
+    progress = as_cleanup(() => files.sync(has_ended: true))
+    if edit recorder is some(keeper) {
+      as_cleanup(() => keeper.save(progress)) catch e {
+        ending = report("the record couldn't be saved: {e}", :unrecorded)
+      }
+    }
+  } catch e {
+    match e {
+      results.Displaced(file) => if ending is not :displaced {
+        ending = report(file.message(), :displaced)
+      }
+      io.Error(error) => {
+        return report("{error}", if recorder is none { :stopped_early } else { :unrecorded })
+      }
     }
   }
 
-  if ending is :stopped_early | :unrecorded {
+  if ending is :stopped_early | :unrecorded | :displaced {
     Log.line(
       "tagpool: stopped early, so entries from {files.first_unwritten} on are in neither file"
     )
@@ -184,6 +193,7 @@ fn fill_files(
         "{file.name} was changed by another program, so don't rely on what's in it",
         :stopped_early,
       )
+      results.Displaced(file) => report(file.message(), :displaced)
       io.Error(error) => report("{error}", :stopped_early)
     }
   }
@@ -195,7 +205,10 @@ fn tag_until_signal(options: Options) -> Ending {
   (ending, received) = sockets.until_signal([:int, :term, :hup], 5s, () => tag_dictionary(options))
 
   // Ending by the signal would tell the user that all that was written is done.
-  if received is some(signal) and ending is not :unrecorded { Signals.exit_with_signal(signal) }
+  if received is some(signal) and ending is not :unrecorded | :displaced {
+    Signals.exit_with_signal(signal)
+  }
+
   ending
 }
 

@@ -6,6 +6,7 @@ import bytes { Bytes }
 import io
 import xxh
 import ./unfit { Unfit }
+import ./whereabouts
 
 pub data Progress {
   // This is the fingerprint of the done entries.
@@ -63,7 +64,7 @@ fn decode_slot(contents: [u8], offset: Int) -> Progress? {
   if encode(progress) == encoded { progress } else { none }
 }
 
-pub type Record { file: io.File, contents: List<u8> }
+pub type Record { file: io.File, path: Path, contents: List<u8> }
 
 // Locks the file, and creates it if it's missing. Fails with Unfit or an io.Error.
 pub fn Record.open(path: Path) -> Record {
@@ -74,7 +75,7 @@ pub fn Record.open(path: Path) -> Record {
 
   if file.size() > record_bytes { fail Unfit { name: file.name, flaw: :damaged } }
   contents = file.read_all(max_bytes: record_bytes)
-  Record { file, contents }
+  Record { file, path, contents }
 }
 
 // Returns none if the file is empty. Fails with Unfit if it's damaged.
@@ -106,6 +107,7 @@ pub fn Record.save(edit self, progress: Progress) {
   if decode(@contents) is none { @file.write_at(0, contents) } else { @replace_slots(encoded) }
   @file.sync()
   @contents = contents
+  if not whereabouts.is_at(@file, @path) { fail @file.error(:changed) }
 }
 
 // This may stop at any byte, since the slot that `decode` would read is written last.

@@ -7,6 +7,7 @@ import ./ledger { Finished }
 import ./lines
 import ./record { DoneLines, Progress }
 import ./unfit { Unfit }
+import ./whereabouts
 
 pub data Paths { entries: Path, output: Path, rejects: Path }
 
@@ -19,6 +20,13 @@ pub table Refusal | message: LogLine {
 
 // Another program has changed this file during the run, which the lock doesn't prevent.
 pub data Spoiled { name: Text }
+
+// This file's path no longer leads to the file that's being written.
+pub data Displaced { name: Text }
+
+pub fn Displaced.message(self) -> LogLine {
+  "{@name} was moved, removed or replaced, so don't rely on what's there"
+}
 
 // A whole backlog can be released at once, and shouldn't be copied into one buffer.
 const flush_bytes = 64 << 10
@@ -38,6 +46,7 @@ pub type Results {
 // A file that's written a number of whole lines at a time.
 type LineFile {
   file: io.File,
+  path: Path,
   name_checksum: u64,
   size: Size = 0,
   line_count: Size = 0,
@@ -198,7 +207,8 @@ pub fn Results.check_unspoiled(self) {
   @rejects.check_unspoiled()
 }
 
-// Makes what has been flushed survive a power cut, after which it's safe to record.
+// Makes what has been flushed survive a power cut, after which it's safe to record. Fails with
+// Displaced or an io.Error.
 pub fn Results.sync(self, has_ended: Bool) -> Progress {
   claim if succeeds { io.File.sync(@output.file) returned _ }
   claim if succeeds { io.File.sync(@rejects.file) returned _ }
@@ -206,14 +216,16 @@ pub fn Results.sync(self, has_ended: Bool) -> Progress {
     result.output.size == @output.written.size and result.rejects.size == @rejects.written.size
   }
 
-  @output.file.sync()
-  @rejects.file.sync()
+  @output.sync()
+  @rejects.sync()
+  @output.check_in_place()
+  @rejects.check_in_place()
   @progress(has_ended)
 }
 
 fn LineFile.emptied(take file: io.File, path: Path) -> LineFile {
   if file.size() > 0 { file.resize(0) }
-  LineFile { file, name_checksum: name_checksum(path) }
+  LineFile { file, path, name_checksum: name_checksum(path) }
 }
 
 fn LineFile.reopen(path: Path, done: DoneLines, is_final: Bool) -> LineFile {
@@ -224,7 +236,7 @@ fn LineFile.reopen(path: Path, done: DoneLines, is_final: Bool) -> LineFile {
   file.lock(wait: 0s) catch io.Error { reason: :busy, .. } { fail Unfit { name, flaw: :in_use } }
   if name_checksum(path) != done.name_checksum { fail Unfit { name, flaw: :renamed } }
 
-  var found = LineFile { file, name_checksum: done.name_checksum, line_count: done.count }
+  var found = LineFile { file, path, name_checksum: done.name_checksum, line_count: done.count }
   found.read_back(done.size)
   if found.done_lines() != done { fail Unfit { name, flaw: :edited } }
 
@@ -276,6 +288,15 @@ fn LineFile.add(edit self, line: [u8]) {
 fn LineFile.check_unspoiled(self) {
   stat = @file.stat()
   if stat.kind is :file and stat.size != @size { fail Spoiled { name: @file.name } }
+}
+
+// A file that has no name left can't be synced.
+fn LineFile.sync(self) {
+  @file.sync() catch io.Error { reason: :missing, .. } { fail Displaced { name: @file.name } }
+}
+
+fn LineFile.check_in_place(self) {
+  if not whereabouts.is_at(@file, @path) { fail Displaced { name: @file.name } }
 }
 
 fn LineFile.flush(edit self) {
