@@ -45,3 +45,18 @@ for command in 'cp tagged.tsv copy; ln tagged.tsv link' 'mv tagged.tsv moved; ln
   expect_file err 'tagpool: 3 tagged, 0 rejected\n'
   expect_file tagged.tsv "$all_three"
 done
+
+echo "Standard error can't go to the output, where the closing message would overwrite answers."
+seq 100 > words
+expect_refused() {
+  [ "$code" = 2 ] || fail "expected exit code 2, but got $code"
+  expect_text "$1" 'standard error'
+  [ "$(wc -l < "$1")" = 1 ] && [ ! -e bad ] || fail "more than the message was written"
+}
+
+code=0
+"$PROGRAM" run -i words -o /dev/stdout -r bad cat > out 2>&1 || code=$?
+expect_refused out
+code=0
+"$PROGRAM" run -i words -o out -r bad cat 2> out || code=$?
+expect_refused out
