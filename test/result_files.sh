@@ -60,3 +60,40 @@ expect_refused out
 code=0
 "$PROGRAM" run -i words -o out -r bad cat 2> out || code=$?
 expect_refused out
+
+echo "Nor to any file that the run writes, by any name, however it's opened, and nothing changes."
+for file in out bad night; do
+  for link in 'ln' 'ln -s'; do
+    for redirection in '2>' '2>>' '2<>'; do
+      for options in '' '--overwrite' '--resume night'; do
+        for earlier in '' 'last night'; do
+          [ "$file" != night ] || [ "$options" = '--resume night' ] || continue
+          rm -f out bad night log
+          printf '%s' "$earlier" > "$file"
+          $link "$file" log
+          code=0
+          eval "\"\$PROGRAM\" run -i words -o out -r bad $options touch started $redirection log" ||
+            code=$?
+          cp log err
+          [ "$code" = 2 ] || fail "$file $redirection $options: expected exit code 2, but got $code"
+          expect_text err 'standard error'
+          [ "$(wc -l < err)" = 1 ] || fail "more than the message was written"
+          [ "$redirection" != '2>>' ] || expect_text err "${earlier}tagpool: "
+          for other in out bad night started; do
+            [ "$other" = "$file" ] || [ ! -e "$other" ] || fail "$other was created"
+          done
+        done
+      done
+    done
+  done
+done
+
+echo "It can go to a device, a pipe or another file, or be closed."
+for rest in '-r bad 2> err' '-r /dev/null 2> /dev/null' '-r bad 2>&-'; do
+  rm -f out bad
+  eval "\"\$PROGRAM\" run -i words -o /dev/stdout $rest cat > out" || fail "$rest: it was refused"
+  cut -f2 out | cmp - words
+done
+
+"$PROGRAM" run -i words -o out -r bad --overwrite cat 2>&1 | cat > err
+expect_file err 'tagpool: 100 tagged, 0 rejected\n'
