@@ -78,6 +78,8 @@ None.
 - If a result file's path no longer leads to the file that's being written, the run ends with exit 3
   when it next syncs, even after a signal, and counts as killed. It's the path as given that counts, so
   with `-o /dev/stdout > out`, moving `out` isn't noticed.
+- A run that's refused because standard error is one of its files still writes that message there. It
+  has to be taken out again before the file can be resumed.
 - Results are written as they come, and synced when the run ends or saves its record. After a power
   cut or SIGKILL in a run without `--resume`, start it again, since the last line may be cut short.
 - A write that fails is taken back, so that no half line is left. If the disk refuses that too, the

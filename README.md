@@ -89,6 +89,10 @@ begin, and 3 if it stopped early, as when the disk is full, the tagger won't sta
 is edited in place. A run that stops early or is interrupted keeps what it wrote, and says which entry
 it had reached.
 
+A result file that's moved, removed or replaced during a run, as by `sed -i`, gives exit 3 when the
+run finishes or next saves its record. Copying it or linking to it is harmless. A run is refused if
+standard error is the same regular file as a result file or the record, even with `2>>`.
+
 ## Stopping and resuming
 With `--resume`, the same command carries on after a signal, a full disk or a power cut. Give it from
 the first run on. Here the third entry takes a second, and the run is stopped before it's answered:

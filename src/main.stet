@@ -16,6 +16,7 @@ import ./resume
 import ./session { Probe, Session }
 import ./tagger { Tagger }
 import ./unfit { Unfit }
+import ./whereabouts
 import ./worker { Timeouts, Worker }
 
 // A tagger is started and written to only through its own Worker, which keeps the record.
@@ -125,13 +126,20 @@ fn Options.open_files(self) -> (Dictionary, Results, Recorder?) {
     comment_prefix: @comment?.setting().exact_bytes(),
   }
 
+  for path in [paths.output, paths.rejects] { check_not_standard_error(path) }
+
   if @resume is some(file) {
+    check_not_standard_error(file.path())
     if @overwrite { fail results.Refusal.would_wipe }
     return resume.open(paths, file.path(), format)
   }
 
   dictionary = Dictionary.open(paths.entries, format)
   (dictionary, Results.open(paths, @overwrite), none)
+}
+
+fn check_not_standard_error(path: Path) {
+  if whereabouts.is_standard_error(path) { fail Unfit { name: path.display(), flaw: :takes_log } }
 }
 
 fn tag_dictionary(options: Options) -> Ending {

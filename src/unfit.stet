@@ -1,4 +1,4 @@
-// Why a run with --resume won't use a file.
+// Why a run won't use a file.
 
 pub data Unfit { name: Text, flaw: Flaw }
 
@@ -6,6 +6,7 @@ pub table Flaw | message: LogLine {
   damaged      | "is damaged, or isn't a record of a run"
   in_use       | "is being used by another run"
   serves_twice | "can't be the record as well as the entries, the output or the rejects"
+  takes_log    | "is also standard error, so messages would spoil it"
   not_regular  | "isn't a regular file, which --resume needs"
   renamed      | "isn't the name that this result file had before"
   edited       | "has been cut or edited in the lines that are already done"
