@@ -916,6 +916,19 @@ test "a refusal after a kill leaves even the half lines alone" with scenarios {
   })
 }
 
+test "a record with no result doesn't wipe another dictionary's results" with scenarios {
+  with_entries(["!hang"], () => {
+    process = start_resumably()
+    wait(500ms)
+    process.signal(:kill)
+    expect process.wait_for_exit(1s) == 137
+
+    write_file("other", "cat\ndog\n")
+    expect run_command("run -i other -o out -r bad tagger").exit_code == 0
+    expect_refusal("-i other -o out -r bad --resume night", `"out" isn't empty`)
+  })
+}
+
 test "a record of zeros counts as empty only if nothing has been written" with scenarios {
   with_entries(["cat"], () => {
     write_file("night", [0; 512])
