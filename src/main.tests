@@ -929,6 +929,46 @@ test "a record with no result doesn't wipe another dictionary's results" with sc
   })
 }
 
+test "however a run with no result ends, its record drops nothing" with scenarios {
+  set_time_limit(120s)
+  with_entries(["!hang"], () => {
+    simulate(() => {
+      process = start_command("run {usual_files} -j 1 tagger")
+      wait(300ms)
+      process.signal(each(:kill, :term))
+      _ = process.wait_for_exit(1m)
+    })
+
+    // Two errors in a row can get the entry rejected, which is a result.
+    if Exec.calls.size > 1 { return }
+
+    record = read_file_bytes("night") else return
+    is_unfinished = record.size > 0 and (record.size < 512 or record.all(byte => byte == 0))
+    for path in ["out", "bad"] {
+      for other in ["out", "bad"] {
+        write_file(other, if other == path { "1\tmine\n" } else { "" })
+      }
+
+      expect_refusal(
+        usual_files,
+        if is_unfinished { "is damaged" } else { "\"{path}\" isn't empty" },
+      )
+    }
+  })
+}
+
+test "a run that's killed just after its first result drops nothing else either" with scenarios {
+  with_entries([each("cat", "!crash"), "!hang"], () => {
+    process = start_resumably()
+    wait(500ms)
+    process.signal(:kill)
+    expect process.wait_for_exit(1s) == 137
+
+    for path in ["out", "bad"] { write_file(path, "1\tmine\n") }
+    expect_refusal(usual_files, "has been cut or edited")
+  })
+}
+
 test "a record of zeros counts as empty only if nothing has been written" with scenarios {
   with_entries(["cat"], () => {
     write_file("night", [0; 512])
