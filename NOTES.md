@@ -84,13 +84,16 @@ None.
   cut or SIGKILL in a run without `--resume`, start it again, since the last line may be cut short.
 - A write that fails is taken back, so that no half line is left. If the disk refuses that too, the
   pool says how many of that file's lines to use, and a resumed run drops the rest.
-- The record is saved before any tagger starts, every two seconds while there's something new, and at
-  the end. It isn't saved while the pool is suspended, or blocked by a disk or by whatever reads its
-  messages. A kill then costs the last two seconds of work, however long ago that was.
+- The record is saved before any tagger starts, just before and after the first results are written,
+  every two seconds while there's something new, and at the end. It isn't saved while the pool is
+  suspended, or blocked by a disk or by whatever reads its messages. A kill then costs the last two
+  seconds of work, however long ago that was.
+- A run has had a result from the save before its first write. A record from before there was such a
+  save has had one only if it has a done entry. Otherwise its files are refused unless they're empty.
 - A record that can't be opened or created gives exit 2. One that can't be written, or that another
   program changes, moves or removes during the run, gives exit 3, even after a signal.
-- Text that another program adds to a result file during a run isn't dropped on resuming, since
-  someone may want it. That run ends with exit 3, and the file is refused until the text is taken out.
+- If another program adds text to a result file during a run, that run ends with exit 3, and the file is
+  refused until the text is taken out. But if the run is killed first, resuming drops the text.
 - A done entry has to keep its line number. So between runs, comments and `--comment` may change only
   in ways that leave the same entries on the same lines, as far as the last done one.
 - `resuming at entry N` and `entries from N on` name the first entry that isn't written. If there's

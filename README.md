@@ -113,7 +113,9 @@ included, and the counts and the exit code include them. If nothing is left, no 
 
 After an exit code of 0, 1 or 3, or SIGINT, SIGTERM or SIGHUP, all that was written is done. After
 SIGKILL or a power cut, at most the last five seconds of results are dropped and done again. If the
-record can't be saved, the run stops with exit 3, and counts as killed. A record has 512 bytes.
+record can't be saved, or a result file is moved or replaced, the run stops with exit 3, and counts as
+killed. A record has 512 bytes. **Resuming after a kill drops all text past the done lines, whoever
+wrote it,** unless the killed run never had a result.
 
 Between runs you can change the tagger, the other options, the line ends, the comments' text and any
 entries that aren't done, and move the files to other folders. A pipe has to give the dictionary from
@@ -123,6 +125,7 @@ its start again. The run is refused, with exit 2 and no file created or changed,
   changes which lines up to there are entries
 - a result file is missing or has another name, its done lines have been cut or edited, or it was
   added to after an orderly end
+- a result file isn't empty, though the record's run never had a result
 - the record is damaged, is one of the other three files, or is in use by another run
 - the record or a result file is a device or a pipe
 - `--overwrite` is given too. To start afresh, remove the record and both result files.

@@ -939,6 +939,10 @@ test "however a run with no result ends, its record drops nothing" with scenario
       _ = process.wait_for_exit(1m)
     })
 
+    // After a failed sync, the simulation would cut the power later, and so change the record
+    // itself.
+    power_loss()
+
     // Two errors in a row can get the entry rejected, which is a result.
     if Exec.calls.size > 1 { return }
 
@@ -966,6 +970,15 @@ test "a run that's killed just after its first result drops nothing else either"
 
     for path in ["out", "bad"] { write_file(path, "1\tmine\n") }
     expect_refusal(usual_files, "has been cut or edited")
+  })
+}
+
+test "a first result isn't written unless the record can say so" with scenarios {
+  with_entries([each("!slow", "!hang")], () => {
+    process = start_command("run {usual_files} -j 1 --timeout 2s tagger")
+    wait(500ms)
+    write_file("night", "")
+    expect process.wait_for_exit(1m) == 3 and result_texts() == ["", ""]
   })
 }
 
@@ -1028,7 +1041,7 @@ test "keeping the record hardly slows a run, even on a slow disk" with scenarios
 test "a save that fails stops the run, which counts as killed" with scenarios {
   with_entries(["!slow"; 4], () => {
     process = start_resumably()
-    wait(1500ms)
+    wait(2500ms)
     set_disk_fault(:error_after(each(0, 1, 2)))
     expect process.wait_for_exit(1s) == 3
 

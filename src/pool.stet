@@ -193,7 +193,7 @@ fn Pool.work(edit self, edit results: Results, edit recorder: Recorder?) {
     while @processes.next() is some(event) { @handle(event) }
     if Clock.monotonic() >= @next_tick { @look_over_workers() }
     @dictionary.check_unchanged()
-    as_cleanup(() => @write_finished(edit results))
+    as_cleanup(() => @write_finished(edit results, edit recorder))
     if edit recorder is some(keeper) { keeper.save_if_due(results) }
     @wait_for_entry(results, edit recorder)
   }
@@ -224,7 +224,7 @@ fn Pool.wait_for_entry(edit self, results: Results, edit recorder: Recorder?) {
   }
 }
 
-fn Pool.write_finished(edit self, edit results: Results) {
+fn Pool.write_finished(edit self, edit results: Results, edit recorder: Recorder?) {
   proved require results.has_reached(@ledger.released)
   claim if succeeds {
     not @ledger.can_release() and results.has_written(@ledger.released)
@@ -237,6 +237,7 @@ fn Pool.write_finished(edit self, edit results: Results) {
   while @release() is some(finished) {
     invariant results.has_reached(@ledger.released)
 
+    if edit recorder is some(keeper) { keeper.expect_result(edit results) }
     results.add(finished)
   }
 

@@ -15,6 +15,8 @@ pub data Progress {
   rejects: DoneLines,
   // Whether the run ended in order, and so left nothing after the done lines.
   is_final: Bool,
+  // Whether the run had come to write a result, which it records before it writes its first.
+  has_begun_writing: Bool = false,
 }
 
 // The lines that a result file begins with.
@@ -23,6 +25,9 @@ pub data DoneLines { name_checksum: u64, count: Size, size: Size, checksum: u64 
 pub Progress is Bytes { is_saved = true }
 
 pub fn Progress.count(self) -> Size { @output.count + @rejects.count }
+
+// Until then, nothing in the result files can be the run's own.
+pub fn Progress.has_had_result(self) -> Bool { @has_begun_writing or @count() > 0 }
 
 // A record is this heading, and then two slots, each of which has a mark and the progress.
 const heading = "tagpool record:\n"
@@ -39,7 +44,7 @@ fn encode(progress: Progress) -> List<u8> {
   claim result.size == slot_bytes - 1
 
   var encoded = bytes.encode(progress)
-  padding = Size.of(slot_bytes - 1 - 8 - encoded.size) else panic("it's only ten numbers")
+  padding = Size.of(slot_bytes - 1 - 8 - encoded.size) else panic("it's only eleven numbers")
   encoded.grow_by(padding, 0)
   encoded.put_le64(xxh.xxh64(encoded))
   encoded
@@ -59,9 +64,11 @@ fn decode(contents: [u8]) -> Progress? {
 
 fn decode_slot(contents: [u8], offset: Int) -> Progress? {
   encoded = contents[offset + 1..offset + slot_bytes]
+  body = encoded[..encoded.size - 8]
+  if encoded.le64(body.size) != xxh.xxh64(body) { return none }
+
   var at = 0
-  progress = try bytes.try_decode_at<Progress>(encoded, edit at)
-  if encode(progress) == encoded { progress } else { none }
+  bytes.try_decode_at<Progress>(body, edit at)
 }
 
 pub type Record { file: io.File, path: Path, contents: List<u8> }

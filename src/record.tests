@@ -24,7 +24,14 @@ test "a record reads back as it was last saved, and never grows" (history: List<
 test "the largest numbers fit" {
   most = u64.max_value()
   largest = DoneLines { name_checksum: most, count: 1 << 56, size: 1 << 56, checksum: most }
-  progress = Progress { fingerprint: most, output: largest, rejects: largest, is_final: true }
+  progress = Progress {
+    fingerprint: most,
+    output: largest,
+    rejects: largest,
+    is_final: true,
+    has_begun_writing: true,
+  }
+
   save(progress)
   expect saved() == progress
 }

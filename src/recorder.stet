@@ -17,7 +17,7 @@ pub fn Recorder.new(take record: Record) -> Recorder {
   Recorder { record, next_save: Clock.monotonic() }
 }
 
-// Records that a run is under way. If it's then killed, the next knows to drop what it left.
+// Records that a run is under way.
 pub fn Recorder.begin(edit self, edit results: Results) {
   results.drop_leftovers()
   progress = results.sync(has_ended: false)
@@ -25,6 +25,17 @@ pub fn Recorder.begin(edit self, edit results: Results) {
   // An earlier run's first save may have failed, and writing over that wouldn't make it last.
   if progress.count() == 0 { @record.clear() }
   @save(progress)
+}
+
+// The pool calls this before it adds each result. If it's then killed, the next run knows that what
+// it finds past the done lines may be this one's, and drops that.
+pub fn Recorder.expect_result(edit self, edit results: Results) {
+  if @saved_count > 0 or results.has_begun_writing { return }
+  results.begin_writing()
+  @save(results.sync(has_ended: false))
+
+  // Until an entry is done, the record would pass for any dictionary's.
+  @next_save = Clock.monotonic()
 }
 
 // The pool calls this at least once a tick, whatever it's waiting for.

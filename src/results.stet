@@ -41,6 +41,8 @@ pub type Results {
   // it's the line after the last one that has.
   pub readonly first_unwritten: Size = 1,
   last_added: Size = 0,
+  // This goes into the record (see Progress).
+  pub readonly has_begun_writing: Bool = false,
 }
 
 // A file that's written a number of whole lines at a time.
@@ -104,10 +106,11 @@ pub fn Results.reopen(paths: Paths, progress: Progress) -> Results {
   claim never uses files except [files.read, io.open_to_write, io.File.lock]
 
   Results {
-    output: LineFile.reopen(paths.output, progress.output, progress.is_final),
-    rejects: LineFile.reopen(paths.rejects, progress.rejects, progress.is_final),
+    output: LineFile.reopen(paths.output, progress.output, progress),
+    rejects: LineFile.reopen(paths.rejects, progress.rejects, progress),
     added_fingerprint: progress.fingerprint,
     written_fingerprint: progress.fingerprint,
+    has_begun_writing: progress.has_begun_writing,
   }
 }
 
@@ -115,7 +118,10 @@ pub fn Results.reopen(paths: Paths, progress: Progress) -> Results {
 pub fn Results.drop_leftovers(edit self) {
   @output.drop_leftovers()
   @rejects.drop_leftovers()
+  @has_begun_writing = false
 }
+
+pub fn Results.begin_writing(edit self) { @has_begun_writing = true }
 
 fn open_locked(path: Path, others: [Path], may_overwrite: Bool) -> io.File {
   if others.any(other => io.is_same_file(path, other)) { fail Refusal.same_file }
@@ -137,6 +143,7 @@ fn Results.progress(self, has_ended: Bool) -> Progress {
     output: @output.done_lines(),
     rejects: @rejects.done_lines(),
     is_final: has_ended and not @output.has_leftovers and not @rejects.has_leftovers,
+    has_begun_writing: @has_begun_writing,
   }
 }
 
@@ -228,7 +235,7 @@ fn LineFile.emptied(take file: io.File, path: Path) -> LineFile {
   LineFile { file, path, name_checksum: name_checksum(path) }
 }
 
-fn LineFile.reopen(path: Path, done: DoneLines, is_final: Bool) -> LineFile {
+fn LineFile.reopen(path: Path, done: DoneLines, progress: Progress) -> LineFile {
   claim if succeeds { result.done_lines() == done and result.pending.size == 0 }
 
   file = io.open_to_write(path, create: false)
@@ -241,7 +248,8 @@ fn LineFile.reopen(path: Path, done: DoneLines, is_final: Bool) -> LineFile {
   if found.done_lines() != done { fail Unfit { name, flaw: :edited } }
 
   found.has_leftovers = found.file.size() > done.size
-  if found.has_leftovers and is_final { fail Unfit { name, flaw: :added_to } }
+  if found.has_leftovers and not progress.has_had_result() { fail Unfit { name, flaw: :not_empty } }
+  if found.has_leftovers and progress.is_final { fail Unfit { name, flaw: :added_to } }
   found
 }
 

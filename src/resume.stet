@@ -42,6 +42,7 @@ pub fn open(paths: Paths, record_path: Path, format: Format) -> (Dictionary, Res
   }
 
   dictionary = Dictionary.open(paths.entries, format)
+  if existing is not none { check_empty(paths) }
   results.check_unused(paths)
   record = existing else create_record(record_path)
   (dictionary, Results.open(paths, may_overwrite: false), Recorder.new(record))
@@ -75,6 +76,14 @@ fn will_be_same_file(first: Path, second: Path) -> Bool {
 fn saved_progress(record: Record, paths: Paths) -> Progress? {
   are_empty = [paths.output, paths.rejects].all(path => io.stat(path)?.size == 0)
   if are_empty and record.looks_unfinished() { none } else { record.progress() }
+}
+
+fn check_empty(paths: Paths) {
+  for path in [paths.output, paths.rejects] {
+    if io.stat(path) is some(stat) and stat.size > 0 {
+      fail Unfit { name: path.display(), flaw: :not_empty }
+    }
+  }
 }
 
 fn create_record(path: Path) -> Record {

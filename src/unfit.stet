@@ -10,6 +10,7 @@ pub table Flaw | message: LogLine {
   not_regular  | "isn't a regular file, which --resume needs"
   renamed      | "isn't the name that this result file had before"
   edited       | "has been cut or edited in the lines that are already done"
+  not_empty    | "isn't empty, though the record's run never had a result"
   added_to     | "has been added to since the last run ended"
 }
 
