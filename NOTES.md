@@ -57,8 +57,12 @@ None.
 - A child between vfork and exec runs in its parent's memory, so it adds nothing. Linux doesn't mark
   one, so it's recognized by having as many resident and touched pages as its parent, and at most
   256 page faults. Any other process that runs in another's memory counts as much again.
-- A worker that's at fault is killed at once. At the end, workers see their input close and have 5 s
-  to exit, within their memory limit, and their exit codes are ignored.
+- In the second after a tagger exits, its helpers are still held to the memory limit, and their
+  standard output still counts as its own. The timeout doesn't cut that second short.
+- A worker that's at fault while its tagger is running is killed at once, with its helpers, so a logger
+  may not get to pass on what was said just before.
+- At the end, workers see their input close and have 5 s to exit, within their memory limit, and their
+  exit codes are ignored.
 - Last words are the end of the worker's standard error, and then the end of any output that broke
   the protocol or was left unfinished. Each has half of the room, and whatever the other leaves.
   Tabs, line ends, backslashes and unprintable bytes are written as `\t`, `\n`, `\\` and `\xNN`.

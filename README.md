@@ -52,6 +52,10 @@ A worker that dies, hangs, babbles or grows too big is replaced, and its whole b
 singly. The entry that it had got to goes on trial, on a worker that has seen no other entry, and is
 rejected only if it brings that one down too.
 
+When a tagger exits or crashes by itself, what its helpers write to its standard error within the next
+second belongs to its last words, so a wrapper may pass those through a logger. After that second the
+helpers are ended. A tagger that leaves none is replaced at once.
+
 Many rejects in a row don't stop a run. So **choose a `--probe` that needs everything the tagger
 depends on,** such as its database. If that goes down in the night, new taggers then fail to start,
 and the run waits or stops. A tagger that still answered its probes would get every entry rejected.

@@ -9,7 +9,7 @@ import ./tagger { Tagger }
 
 pub type WorkerId = Int
 
-// Why the pool is killing a worker.
+// Why the pool has given up on a worker.
 pub type Fault = babbled(Babble) | closed_input | hung(limit: Duration) | too_big(limit_mib: Int)
 
 // Every reason is far shorter, but this keeps the limit on memory from resting on the system's
@@ -27,6 +27,7 @@ pub unique type Worker {
   // How many workers in a row failed to start in this one's place.
   pub readonly failed_starts: Size,
   pub readonly fault: Fault? = none,
+  is_killed: Bool = false,
   silence: Duration = 0s,
 }
   claim every method {
@@ -81,7 +82,7 @@ pub fn Worker.offer(
   probe: Probe,
 ) -> Bool {
   // Its own process is sent the batch's entries, once, each under its own number, and then a probe.
-  claim Children.send.calls.size == 1
+  claim Children.send.calls.size == if Worker.is_listening returned false { 0 } else { 1 }
   claim before Children<WorkerId>.send(_, key, bytes) {
     key == old @id and bytes == numbered(ledger.entries(batch)) + line_of(0, probe)
   }
@@ -98,6 +99,11 @@ pub fn Worker.offer(
     == if result { ledger.entries(batch).map(entry => entry.number) } else { old @session.numbers }
   proved require ledger.can_hand_over(batch)
 
+  if not @is_listening(processes) {
+    @kill(edit processes, :closed_input)
+    return false
+  }
+
   entries = List.filled_by(batch.count, i => ledger.entry(batch.first + i))
   match processes.send(@id, session.request(entries, probe)) {
     :queued => {
@@ -113,10 +119,22 @@ pub fn Worker.offer(
   false
 }
 
-// Its entries are dealt with once it has ended, since its last words may still be on their way.
+// A tagger that has exited looks idle while its helpers last. That's slow to find out, and only a
+// fresh worker's fall can get an entry blamed.
+fn Worker.is_listening(self, processes: Children<WorkerId>) -> Bool {
+  not (@session.is_fresh() and @has_exited(processes))
+}
+
+fn Worker.has_exited(self, processes: Children<WorkerId>) -> Bool {
+  processes.child(@id) is some(child) and tagger.has_exited(child)
+}
+
+// Its entries are dealt with once it has ended, since its last words may still be on their way. So
+// if the tagger has exited, its helpers get the rest of their time, unless they're too big.
 pub fn Worker.kill(edit self, edit processes: Children<WorkerId>, fault: Fault) {
-  if @fault is not none { return }
-  @fault = fault
+  if @fault is none { @fault = fault }
+  if @is_killed or (fault is not :too_big(_) and @has_exited(processes)) { return }
+  @is_killed = true
   processes.stop(@id)
 }
 
@@ -173,7 +191,13 @@ pub fn Worker.complaint(edit self, status: exec.ExitStatus) -> Complaint {
   claim result.last_words == @session.last_words.excerpt(last_words.max_bytes)
 
   @session.give_up_on_line()
-  reason = if @fault is some(fault) { describe_fault(fault) } else { describe_exit(status) }
+
+  // Silence or a closed input is no fault in a tagger that had already exited.
+  reason = match @fault {
+    some(fault) if @is_killed or fault is :babbled(_) => describe_fault(fault)
+    else => describe_exit(status)
+  }
+
   Complaint {
     reason: reason.first_bytes(max_reason_bytes),
     last_words: @session.last_words.excerpt(last_words.max_bytes),
