@@ -22,6 +22,7 @@ None.
 10. An entry's number is always its line number in the dictionary.
 11. After exit 0 or 1, every entry is exactly once in the files at the paths that were given, unless
     another program edited them in place.
+12. How fast the entries arrive never gets one rejected for a timeout.
 
 ## Other rules
 - A blank line is an entry. An entry needn't be UTF-8, and loses only its LF or CR LF, or the file's
@@ -33,9 +34,8 @@ None.
 - A run tags the dictionary as it was when the run began. Lines that are added to its end aren't
   read. If its text is changed in place while there's more to read, the run stops before it writes
   any entry from the new text. A change that keeps the file's size and time isn't noticed.
-- Work may wait while a pipe of entries is stalled, which stretches timeouts, and a run that's
-  interrupted then loses the answers that it hadn't collected. A pipe's end is the dictionary's end.
-  Work waits in the same way while a very long stretch of comments is read, even from a file.
+- Work goes on while a pipe of entries is stalled, but no worker is started while there's nothing to
+  tag. Work does wait while a very long stretch of comments is read from a file.
 - A tagger has to repeat each line's number, or one extra or missing line would shift every later
   answer onto the wrong entry. One that can't do that needs a small wrapper.
 - A batch's answers are used only if the worker then answers the probe that follows. So an entry that
@@ -46,8 +46,8 @@ None.
   even if a worker fell before it read what it was sent.
 - Many rejects in a row don't stop a run, since bad entries sit together in a sorted dictionary.
 - An entry that only does harm later, to other entries, is tagged, and so are they.
-- Only a finished answer resets the timeout. Time while the pool itself is suspended or blocked
-  doesn't count.
+- Only a finished answer resets the timeout. Only the time that the pool spends listening to its
+  workers counts, so timeouts stretch while it's busy, suspended or blocked.
 - Memory is measured after each tenth of a second of work, and can overshoot in between. On a machine
   with thousands of processes the measuring itself takes as long again, which stretches timeouts too.
 - A helper that starts or exits during a measurement is left out of it, with its share. But a worker

@@ -82,11 +82,9 @@ one long entry. A file is checked before any tagger starts or any result file is
 From a pipe, the earlier entries are tagged or rejected first, and then the run stops (exit 3). If
 your entries are long and the answers repeat them, raise `--max-answer` to match.
 
-The entries may come from a pipe, as with `-i /dev/stdin`, with two limits that a file doesn't have:
-- Work may wait while the pipe is stalled. Answers aren't collected or written until the next entry
-  comes, and timeouts stretch.
-- The pipe's end is the dictionary's end. If its writer dies, the run finishes as usual, and half a
-  last line is tagged as an entry.
+The entries may come from a pipe of any pace, as with `-i /dev/stdin`. The pipe's end is the
+dictionary's end. So if its writer dies, the run finishes as usual, and half a last line is tagged as
+an entry.
 
 The exit code is 0 if everything was tagged, 1 if the run finished with rejects, 2 if it couldn't
 begin, and 3 if it stopped early, as when the disk is full, the tagger won't start or the dictionary
@@ -162,8 +160,7 @@ the options, such as the prefix and the limits, are only tested.
 - **Blame.** An entry is rejected only if it was on trial, and was the only entry ever sent to the
   worker that fell. After any other fall, all that the worker held is put back to be retried. The pool
   can't see whether the tagger read the entry, or why it fell (see NOTES.md). A worker that the pool
-  kills for time or memory has fallen too, and it isn't proved that the worker was at fault. With a
-  slow pipe, an innocent entry can be rejected for a timeout (see REVIEWS.md).
+  kills for time or memory has fallen too, and it isn't proved that the worker was at fault.
 - **No entry is stranded.** An entry that has been handed out is with exactly one worker. A fallen
   worker's place is kept for a replacement, unless the tagger keeps failing to start there. Until a
   place is given up like that, every entry that needs a fresh worker has one coming. The pool stops

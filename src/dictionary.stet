@@ -64,6 +64,10 @@ type LineReader {
   // Whether a read was interrupted after a comment's prefix had been dropped.
   is_in_comment: Bool = false,
   has_input_ended: Bool = false,
+  // How much of an unfinished entry has been searched for its end, so that it's not searched again.
+  searched: Size = 0,
+  // Whether the last wait for more input was given up.
+  is_stalled: Bool = false,
 }
 
 // The file's text when it was opened, and how the file looked when it was last found to have that.
@@ -104,6 +108,15 @@ pub fn Dictionary.read_ahead(edit self) -> Lookahead {
 
   if next is :ready(entry) { @history = proof_only(@history + [entry]) }
   next
+}
+
+pub fn Dictionary.is_pipe(self) -> Bool { @original is none }
+
+// Waits for more input, and runs `meanwhile` beside that until one of them ends. Returns whether
+// it's worth reading ahead again.
+pub fn Dictionary.wait_for_more(edit self, meanwhile: fn()) -> Bool {
+  tasks.cancel_when_with(edit @lines, meanwhile, (edit lines) => lines.wait_for_more())
+  not @lines.is_stalled
 }
 
 // Passes over the entries that earlier runs have done, which had this fingerprint. Fails with
@@ -170,11 +183,12 @@ fn LineReader.read_entry(edit self, format: Format) -> Lookahead {
 
   @skip_to_entry(format)
   number = @count + 1
-  var end = @input.buffered().find_or_end('\n')
+  var end = @searched + @input.buffered()[@searched..].find_or_end('\n')
   while end == @input.buffered().size {
     invariant if format.comment_prefix is some(prefix) { @rules_out(prefix) }
 
     if least_entry_size(@input.buffered()) > format.max_entry_bytes { return :too_long(number) }
+    @searched = end
     if not @read_more() { break }
     end += @input.buffered()[end..].find_or_end('\n')
   }
@@ -185,6 +199,7 @@ fn LineReader.read_entry(edit self, format: Format) -> Lookahead {
   if text.size > format.max_entry_bytes { return :too_long(number) }
 
   @input.skip(line.size)
+  @searched = 0
   @count = number
   :ready(Entry { number, text })
 }
@@ -235,6 +250,15 @@ fn LineReader.read_more(edit self) -> Bool {
   size = @input.buffered().size
   @has_input_ended = @has_input_ended or @input.fill(size + 1) == size
   not @has_input_ended
+}
+
+// Any other failure comes again at the next read.
+fn LineReader.wait_for_more(edit self) {
+  @is_stalled = false
+  _ = @read_more() catch e {
+    @is_stalled = e.reason is :busy | :canceled
+    false
+  }
 }
 
 // How much of an unfinished line is sure to be entry. A last CR may begin its CR LF.

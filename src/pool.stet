@@ -49,6 +49,9 @@ const time_to_exit = 5s
 // How often the workers are looked over.
 const tick = 100ms
 
+// How long to wait for a pipe before going back to the workers.
+const pipe_patience = 1ms
+
 // How often to try to start a worker in one place. The pauses between add up to two minutes.
 const max_starts = 8
 
@@ -74,6 +77,8 @@ type Pool {
   has_ever_started: Bool = false,
   last_id: WorkerId = 0,
   next_tick: MonotonicTime,
+  // How long the pool has waited on its workers since it last looked them over.
+  listened: Duration = 0s,
 }
   claim every id, worker in @workers { worker.id == id and id <= @last_id }
   // The ledger and the workers agree on who holds what. So no entry is with two workers, and none
@@ -179,7 +184,8 @@ fn Pool.work(edit self, edit results: Results, edit recorder: Recorder?) {
   while not @is_finished() {
     invariant not @ledger.can_release() and results.has_written(@ledger.released)
 
-    @fill_vacancies()
+    // A tagger that exits when it's idle would use up its place's starts while a pipe is stalled.
+    if @next_entry is not :late or not @ledger.is_empty() { @fill_vacancies() }
     @hand_out()
     if @is_stuck() {
       proof stuck_only_if_abandoned(self)
@@ -195,33 +201,35 @@ fn Pool.work(edit self, edit results: Results, edit recorder: Recorder?) {
     @dictionary.check_unchanged()
     as_cleanup(() => @write_finished(edit results, edit recorder))
     if edit recorder is some(keeper) { keeper.save_if_due(results) }
-    @wait_for_entry(results, edit recorder)
   }
 
-  // The last wait may have read on through comments, into text that has been saved since.
+  // The first read may have gone on through comments, into text that has been saved since.
   @dictionary.check_unchanged()
   @announce_next(edit results)
   if @next_entry is :too_long(number) { fail EntryTooLong { number } }
 }
 
-// Returns sooner if there's an event. No wait may be longer, since a worker can grow at any time.
+// Returns sooner if there's an event, or more of a late entry. No wait may be longer, since a
+// worker can grow at any time.
 fn Pool.wait_until_tick(edit self) {
-  tasks.limit_waits(@next_tick - Clock.monotonic(), () => @processes.wait())
-}
-
-// Time spent waiting for the dictionary isn't counted against the workers, but they can still grow.
-fn Pool.wait_for_entry(edit self, results: Results, edit recorder: Recorder?) {
   claim identical(@ledger, old @ledger)
 
-  // Stating this makes the proof of `work` much quicker.
-  claim never fails Stopped.no_workers
+  began = Clock.monotonic()
+  has_more = tasks.limit_waits(@next_tick - began, () => {
+    if @next_entry is :late { return @dictionary.wait_for_more(() => @processes.wait()) }
+    @processes.wait()
+    false
+  })
 
-  while @next_entry is :late {
-    @next_entry = tasks.limit_waits(tick, () => @dictionary.read_ahead())
-    if tasks.is_canceled() { fail Stopped.interrupted }
-    @check_all_memory()
-    if edit recorder is some(keeper) { keeper.save_if_due(results) }
+  @listened += Clock.monotonic() - began
+  if has_more {
+    @next_entry = tasks.limit_waits(@time_to_read(), () => @dictionary.read_ahead())
   }
+}
+
+// No worker is listened to during a read.
+fn Pool.time_to_read(self) -> Duration {
+  if @dictionary.is_pipe() { pipe_patience } else { @next_tick - Clock.monotonic() }
 }
 
 fn Pool.write_finished(edit self, edit results: Results, edit recorder: Recorder?) {
@@ -371,7 +379,7 @@ fn Pool.read_batch(edit self) -> Batch? {
 
   proof leaves_room_for_a_batch(self)
   spec start = self
-  tasks.limit_waits(@next_tick - Clock.monotonic(), () => {
+  tasks.limit_waits(@time_to_read(), () => {
     while @ledger.unsent_count < @settings.batch_size and @ledger.has_room() {
       // Stating this makes the proof much quicker.
       invariant @ledger.unsent_count > 0 or identical(self, start)
@@ -415,7 +423,7 @@ fn Pool.hear_output(edit self, id: WorkerId, chunk: [u8]) {
   }
 }
 
-// Silence is counted in ticks and not by the clock. If the pool itself is held up, as by Ctrl-Z or
+// Silence counts only while the pool is listening. If it's busy or held up, as by the dictionary or
 // a slow disk, its workers may be blocked on their pipes, and that mustn't count against them.
 fn Pool.look_over_workers(edit self) {
   // However long measuring takes, as on a machine with thousands of processes, a whole tick is then
@@ -426,8 +434,11 @@ fn Pool.look_over_workers(edit self) {
 
   @check_all_memory()
   @next_tick = Clock.monotonic() + tick
+
+  // A wait takes longer than a tick only if the pool is suspended, as by Ctrl-Z.
+  listened = min(replace(edit @listened, 0s), tick)
   for id in @workers.keys() {
-    @workers[id].count_silence(edit @processes, @settings.timeouts, tick)
+    @workers[id].count_silence(edit @processes, @settings.timeouts, listened)
   }
 }
 

@@ -28,7 +28,8 @@ pub unique type Worker {
   pub readonly failed_starts: Size,
   pub readonly fault: Fault? = none,
   is_killed: Bool = false,
-  silence: Duration = 0s,
+  // It's none until the pool's next look, since the time before that may not have been silent.
+  silence: Duration? = none,
 }
   claim every method {
     @id == old @id and @session.max_line_bytes == old @session.max_line_bytes
@@ -108,7 +109,7 @@ pub fn Worker.offer(
   match processes.send(@id, session.request(entries, probe)) {
     :queued => {
       @session.begin(batch, entries.map(entry => entry.number))
-      @silence = 0s
+      @silence = none
       return true
     }
     // It has answered its last request before all of that was sent.
@@ -159,23 +160,24 @@ pub fn Worker.hear_output(edit self, edit processes: Children<WorkerId>, chunk: 
     return none
   }
 
-  if heard is not :part_of_a_line { @silence = 0s }
+  if heard is not :part_of_a_line { @silence = none }
   heard
 }
 
 pub fn Worker.hear_error(edit self, chunk: [u8]) { @session.hear_error(chunk) }
 
-// Counts one more tick of silence, and kills the worker if it has had its time.
+// Counts the time that the pool has listened since its last look, and kills the worker if it has
+// had its time.
 pub fn Worker.count_silence(
   edit self,
   edit processes: Children<WorkerId>,
   timeouts: Timeouts,
-  tick: Duration,
+  listened: Duration,
 ) {
-  // The tick is added after the test, since the first may come just after the silence began.
+  silence = if @silence is some(so_far) { so_far + listened } else { 0s }
+  @silence = silence
   limit = @patience(timeouts)
-  if @silence >= limit { @kill(edit processes, :hung(limit)) }
-  @silence += tick
+  if silence >= limit { @kill(edit processes, :hung(limit)) }
 }
 
 // How long the worker may go without finishing a line that it owes. Nothing else counts as a sign
