@@ -67,7 +67,7 @@ None.
   the protocol or was left unfinished. Each has half of the room, and whatever the other leaves.
   Tabs, line ends, backslashes and unprintable bytes are written as `\t`, `\n`, `\\` and `\xNN`.
 - A worker that can't be sent a batch, because it has closed its input or hasn't read the last one,
-  is killed. That doesn't count against the batch.
+  is replaced. That doesn't count against the batch.
 - A worker that falls before it's given an entry has failed to start, and gets nothing blamed. Its
   place is tried 8 times over about two minutes, and is then left empty. The run stops if no worker
   can go on, and at once if none has ever started and none is still trying.

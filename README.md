@@ -59,6 +59,8 @@ helpers are ended. A tagger that leaves none is replaced at once.
 Many rejects in a row don't stop a run. So **choose a `--probe` that needs everything the tagger
 depends on,** such as its database. If that goes down in the night, new taggers then fail to start,
 and the run waits or stops. A tagger that still answered its probes would get every entry rejected.
+One that closes its input before it has answered its first two has failed to start. But the pool can't
+tell if it does so later, or if its wrapper or a helper keeps that input open.
 
 A tagger's memory is the private, shared and swapped pages of all its processes, without mapped
 files. A page that they share counts once, or in part if other processes share it too. One that a

@@ -120,9 +120,11 @@ pub fn Worker.offer(
   false
 }
 
-// A tagger that has exited looks idle while its helpers last. That's slow to find out, and only a
-// fresh worker's fall can get an entry blamed.
 fn Worker.is_listening(self, processes: Children<WorkerId>) -> Bool {
+  if processes.child(@id) is some(child) and tagger.has_closed_input(child) { return false }
+
+  // A helper may have the input of a tagger that has exited. That's slower to find out, and only a
+  // fresh worker's fall can get an entry blamed.
   not (@session.is_fresh() and @has_exited(processes))
 }
 
