@@ -134,7 +134,9 @@ pub fn run(
   proved require results.has_written(dictionary.history.size)
 
   // Stating this here makes the proof of main's rule much quicker.
-  claim before record.Record.save(_, saved) { last Results.sync returned synced and saved == synced }
+  claim before record.Record.save(_, saved) {
+    last Results.sync returned synced and saved == synced
+  }
 
   ledger = Ledger.new(
     settings.capacity,

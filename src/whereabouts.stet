@@ -10,5 +10,8 @@ pub fn is_at(file: io.File, path: Path) -> Bool {
 
 // Whether messages go into the regular file at this path.
 pub fn is_standard_error(path: Path) -> Bool {
-  io.stat(path)?.kind == :file and io.is_same_file(path, "/dev/stderr")
+  if io.stat(path)?.kind != :file { return false }
+
+  // After sudo, standard error may be in a folder that this user can't look into.
+  io.is_same_file(path, "/dev/stderr") catch io.Error { reason: :denied, .. } { false }
 }
