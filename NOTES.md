@@ -7,13 +7,14 @@ None.
 1. Every entry ends up exactly once, in the output or in the reject file.
 2. Answers are written in the dictionary's order, and each belongs to its own entry.
 3. An entry is blamed only if it brings down a fresh worker by itself, so never for its length
-   alone. Its neighbors get tagged.
+   alone. Its neighbors get tagged. README.md gives the limits on measuring a worker's memory.
 4. A rejected entry has the tagger's last words beside it.
 5. The pool's memory stays bounded by its options, whatever bytes the dictionary holds, however much
    is already done and however much a worker babbles. When slow work holds up the line, no more is
    handed out.
 6. A worker that dies or hangs is replaced, and so is one whose processes together really stay over
-   its memory limit. None outlives the run.
+   its memory limit, unless that's explicitly shared memory of helpers that come and go. None outlives
+   the run.
 7. However and whenever runs are stopped and resumed, every entry ends up exactly once, in order, as
    a whole line in the output or the reject file.
 8. A resumed run never loses or changes a done entry's line, and never carries on from entries other
@@ -31,9 +32,9 @@ None.
 - A comment's prefix needn't be UTF-8. Comments take up no room in a batch or in the backlog.
 - A pipe's line is too long as soon as what has come of it can't fit and can't be a comment, without
   waiting for more.
-- A run tags the dictionary as it was when the run began. Lines that are added to its end aren't
-  read. If its text is changed in place while there's more to read, the run stops before it writes
-  any entry from the new text. A change that keeps the file's size and time isn't noticed.
+- A run tags the dictionary as it was when the run began. If its text is changed in place while there's
+  more to read, the run stops before it writes any entry from the new text. A change that keeps the
+  file's size and time isn't noticed.
 - Work goes on while a pipe of entries is stalled, but no worker is started while there's nothing to
   tag. Work does wait while a very long stretch of comments is read from a file.
 - A tagger has to repeat each line's number, or one extra or missing line would shift every later
@@ -53,7 +54,8 @@ None.
 - A helper that starts or exits during a measurement is left out of it, with its share. But a worker
   never counts for less than the private and swapped pages of any one of its processes, plus the
   pages that each of the others has to itself. If several of its processes lose helpers, the missing
-  shares are estimated, and it's killed if five estimates in a row are over its limit.
+  shares are estimated, and it's killed if five estimates in a row are over its limit. Explicitly
+  shared pages can be counted too high or too low all the same.
 - A child between vfork and exec runs in its parent's memory, so it adds nothing. Linux doesn't mark
   one, so it's recognized by having as many resident and touched pages as its parent, and at most
   256 page faults. Any other process that runs in another's memory counts as much again.

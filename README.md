@@ -63,8 +63,12 @@ One that closes its input before it has answered its first two has failed to sta
 tell if it does so later, or if its wrapper or a helper keeps that input open.
 
 A tagger's memory is the private, shared and swapped pages of all its processes, without mapped
-files. A page that they share counts once, or in part if other processes share it too. One that a
-helper changes becomes its own, and counts again.
+files on a disk. A page that they share counts once, or in part if other processes share it too. One
+that a helper changes becomes its own, and counts again.
+- A mapped file on a tmpfs does count, as in /dev/shm, and on many systems in /tmp.
+- Explicitly shared memory, such as `MAP_SHARED` or `memfd_create` gives, can be counted too high or too
+  low while helpers come and go. So it can get an innocent entry rejected, or let a tagger stay over
+  its limit.
 - Where Linux won't say what a process shares, all of that process's pages count in full. That's so
   for a setuid program or one that forbids tracing, and for every process before Linux 5.3.
 - Nor will it say what was shared with a helper that has already gone. If several of a tagger's
@@ -77,12 +81,16 @@ With `--comment '#'`, a line that begins with `#` isn't an entry. It isn't tagge
 and may have any length. The entries keep their line numbers, and a blank line is still one of them.
 PREFIX is matched byte for byte at the very start of the line, after the file's byte-order mark. It
 can't be empty or hold a CR or LF. Join one that begins with a dash to the option: `--comment=--`.
+Only the last `--comment` counts.
 
 An entry that's longer than `--max-entry` is never cut, split, sent to a tagger or rejected, and the
 message names the first one. Only LF or CR LF ends an entry, so a file whose lines end in CR alone is
 one long entry. A file is checked before any tagger starts or any result file is touched (exit 2).
 From a pipe, the earlier entries are tagged or rejected first, and then the run stops (exit 3). If
 your entries are long and the answers repeat them, raise `--max-answer` to match.
+
+Lines that are added to the dictionary during a run aren't read. Adding them to a large one slows the
+run, since it's checked again each time.
 
 The entries may come from a pipe of any pace, as with `-i /dev/stdin`. The pipe's end is the
 dictionary's end. So if its writer dies, the run finishes as usual, and half a last line is tagged as
@@ -140,8 +148,8 @@ the options, such as the prefix and the limits, are only tested.
 - **Once, and in order.** Each entry that the pool takes in is written once, in order, as its own line
   in the right file. A run that finishes has written them all, and so has one that stops at a pipe's
   long entry. The exit code and cleaning up after a failed write are only tested. The proof assumes
-  that nothing else writes to a result file or replaces it, which the pool doesn't always notice (see
-  REVIEWS.md).
+  that nothing else writes to a result file or replaces it. Noticing a new size or a replaced file, and
+  keeping standard error out, are only tested. An edit in place that keeps the size isn't noticed.
 - **Resuming.** A run carries on only if the entries that it skips, with their numbers, match the
   record's checksum. It writes and cuts a result file only past its done lines. The record is saved
   only after both result files have been synced. The rest is only tested: noticing that a result
@@ -156,9 +164,9 @@ the options, such as the prefix and the limits, are only tested.
   rejected. That no entry is cut, that a shorter one is never refused, and that a file is refused
   before the run begins are only tested.
 - **Each answer is its entry's own.** A worker is sent each entry's text under its number. The answer
-  is the line that came back under that number, and counts only once the probe after it is answered.
-  A worker's output is refused exactly when it breaks the protocol, or the worker is already being
-  killed. Telling which worker a piece of output came from is only tested.
+  is the line that came back under that number, and counts only once the probe after it is answered. A
+  worker's output is refused exactly when it breaks the protocol, or the pool has already given up on
+  it. Telling which worker a piece of output came from is only tested.
 - **Blame.** An entry is rejected only if it was on trial, and was the only entry ever sent to the
   worker that fell. After any other fall, all that the worker held is put back to be retried. The pool
   can't see whether the tagger read the entry, or why it fell (see NOTES.md). A worker that the pool
@@ -182,11 +190,12 @@ The proofs take the claims of Stet's own library as given. They say nothing of a
 **Checked at run time:** no two processes have the same id, each event is from a worker that the pool
 has, and a worker is given a batch only when it's idle.
 
-**Only tested,** besides the above: timeouts, the memory limit, signals, and that no worker outlives
-the run. Simulated runs are compared with a model, with workers that crash, hang, grow too big and
-babble without end. Others inject kills, delays and disk errors, and with `--resume` also power
-cuts, after which the same command has to finish the job. A worker's measured memory is compared
-with a model of its pages, while helpers come and go. The scripts in test/ use real processes,
-signals and a stalled pipe, and measure the pool's own memory, which peaks at about 5 MiB for a
-million entries, and at a few hundred for entries of 16 MiB. test/sharing.sh tries taggers that
-fork, and needs Python 3. slow/busy_machine.sh times the pool beside 10,000 other processes.
+**Only tested,** besides the above: timeouts, the memory limit, signals, the helpers' last second,
+noticing a closed input, and that no worker outlives the run. Simulated runs are compared with a
+model, with workers that crash, hang, grow too big and babble without end. Others inject kills, delays
+and disk errors, and with `--resume` also power cuts, after which the same command has to finish the
+job. A worker's measured memory is compared with a model of its pages, while helpers come and go. The
+scripts in test/ use real processes, signals and slow pipes, and measure the pool's own memory, which
+peaks at about 5 MiB for a million entries, and at a few hundred for entries of 16 MiB.
+test/sharing.sh tries taggers that fork, and needs Python 3. slow/busy_machine.sh times the pool
+beside 10,000 other processes.

@@ -201,7 +201,7 @@ fn read_share(pid: Int) -> Share? {
   none
 }
 
-// Mapped files are left out, since the workers share them and the kernel can drop them at will.
+// Mapped files on a disk are left out, since the workers share them and the kernel can drop them.
 // Swap is counted, or a worker could grow without limit on a machine that's short of memory.
 fn parse_status(status: [u8]) -> Usage? {
   var parent: Int? = none, private_bytes: i128 = 0, shared_bytes: i128 = 0, is_blocked = false
