@@ -524,6 +524,14 @@ test "a run succeeds only if every entry is at the paths that it was given" (
 
     if meddling.is_harmless {
       expect process.wait_for_exit(1m) == 1
+
+      // `read_file` follows no link, so this puts what the path leads to in its place.
+      main_host().run_function(() => {
+        text = io.read(path)
+        io.remove(path)
+        io.save(path, text)
+      })
+
       expect_files(entries, meddled_kinds)
     } else {
       expect process.wait_for_exit(1m) == 3
