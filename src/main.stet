@@ -30,8 +30,8 @@ claim never uses Ledger.reject except [pool.Pool.replace_worker]
 // A line is given up on only when it breaks the protocol, or when its worker has ended.
 claim never uses Session.give_up_on_line except [Session.hear_output, Worker.complaint]
 
-// The record never covers a line that hasn't been synced.
-claim before Record.save(_, saved) { last Results.sync returned synced and saved == synced }
+// The record never covers a line that hasn't been synced, as each of these three claims.
+claim never uses Record.save except [Recorder.begin, Recorder.catch_up, finish_files]
 
 // These are the only places where a result file or the record is written or cut.
 claim never uses io.File.write_at except [results.LineFile.flush, Record.save]
@@ -154,22 +154,8 @@ fn tag_dictionary(options: Options) -> Ending {
   }
 
   var ending = fill_files(options.pool_settings(), entries, edit files, edit recorder)
-  {
-    progress = as_cleanup(() => files.sync(has_ended: true))
-    if edit recorder is some(keeper) {
-      as_cleanup(() => keeper.save(progress)) catch e {
-        ending = report("the record couldn't be saved: {e}", :unrecorded)
-      }
-    }
-  } catch e {
-    match e {
-      results.Displaced(file) => if ending is not :displaced {
-        ending = report(file.message(), :displaced)
-      }
-      io.Error(error) => {
-        return report("{error}", if recorder is none { :stopped_early } else { :unrecorded })
-      }
-    }
+  ending = finish_files(files, edit recorder, ending) catch e {
+    return report("{e}", if recorder is none { :stopped_early } else { :unrecorded })
   }
 
   if ending is :stopped_early | :unrecorded | :displaced {
@@ -207,6 +193,23 @@ fn fill_files(
   }
 
   if files.rejected_count() == 0 { :all_tagged } else { :some_rejected }
+}
+
+// Syncs the results and saves the record, and returns how the run ends after that.
+fn finish_files(files: Results, edit recorder: Recorder?, ending: Ending) -> Ending {
+  claim before Record.save(_, saved) { last Results.sync returned synced and saved == synced }
+
+  progress = as_cleanup(() => files.sync(has_ended: true)) catch results.Displaced(file) {
+    return if ending is :displaced { ending } else { report(file.message(), :displaced) }
+  }
+
+  if edit recorder is some(keeper) {
+    as_cleanup(() => keeper.save(progress)) catch e {
+      return report("the record couldn't be saved: {e}", :unrecorded)
+    }
+  }
+
+  ending
 }
 
 fn tag_until_signal(options: Options) -> Ending {

@@ -8,7 +8,6 @@ import ./last_words { LastWords }
 import ./ledger { Capacity, Finished, Ledger, Overrun }
 import ./lines
 import ./memory { Snapshot }
-import ./record
 import ./recorder { Recorder }
 import ./results { Results }
 import ./session { Batch, Probe, Session }
@@ -132,11 +131,6 @@ pub fn run(
   edit recorder: Recorder?,
 ) {
   proved require results.has_written(dictionary.history.size)
-
-  // Stating this here makes the proof of main's rule much quicker.
-  claim before record.Record.save(_, saved) {
-    last Results.sync returned synced and saved == synced
-  }
 
   ledger = Ledger.new(
     settings.capacity,

@@ -19,6 +19,8 @@ pub fn Recorder.new(take record: Record) -> Recorder {
 
 // Records that a run is under way.
 pub fn Recorder.begin(edit self, edit results: Results) {
+  claim before Record.save(_, saved) { last Results.sync returned synced and saved == synced }
+
   results.drop_leftovers()
   progress = results.sync(has_ended: false)
 
@@ -32,7 +34,7 @@ pub fn Recorder.begin(edit self, edit results: Results) {
 pub fn Recorder.expect_result(edit self, edit results: Results) {
   if @saved_count > 0 or results.has_begun_writing { return }
   results.begin_writing()
-  @save(results.sync(has_ended: false))
+  @catch_up(results)
 
   // Until an entry is done, the record would pass for any dictionary's.
   @next_save = Clock.monotonic()
@@ -41,8 +43,14 @@ pub fn Recorder.expect_result(edit self, edit results: Results) {
 // The pool calls this at least once a tick, whatever it's waiting for.
 pub fn Recorder.save_if_due(edit self, results: Results) {
   if results.count() > @saved_count and Clock.monotonic() >= @next_save {
-    as_cleanup(() => @save(results.sync(has_ended: false)))
+    as_cleanup(() => @catch_up(results))
   }
+}
+
+fn Recorder.catch_up(edit self, results: Results) {
+  claim before Record.save(_, saved) { last Results.sync returned synced and saved == synced }
+
+  @save(results.sync(has_ended: false))
 }
 
 // Once a save has failed, so does every later one, and the run counts as killed.
