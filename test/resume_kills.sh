@@ -29,7 +29,7 @@ mkfifo in
 start_pool --batch 1 --backlog 1
 exec 3> in
 printf 'cat\ndog\nowl\n' >&3
-await_output 11
+await_output 22
 sleep 5
 
 echo "Meanwhile the same command is refused, without waiting on that pipe."
@@ -41,7 +41,7 @@ expect_exit 137
 exec 3>&-
 
 echo "A signal stops a run that's waiting for its done entries, which changes nothing."
-printf '3\tow' >> out
+printf '4\the' >> out
 before=$(cksum out bad night)
 start_pool
 exec 3> in
@@ -53,10 +53,10 @@ exec 3>&-
 [ "$(cksum out bad night)" = "$before" ] || fail "a file was changed"
 
 start_pool
-printf 'cat\ndog\n' > in
+printf 'cat\ndog\nowl\n' > in
 expect_exit 0
-grep -q 'resuming at entry 3' err || fail "it didn't keep both entries"
-printf '1\tcat/NOUN\n2\tdog/NOUN\n' | cmp - out
+grep -q 'resuming at entry 4' err || fail "it didn't keep all three entries"
+printf '1\tcat/NOUN\n2\tdog/NOUN\n3\towl/NOUN\n' | cmp - out
 
 echo "A run at full speed is stopped again and again."
 rm in out bad night
