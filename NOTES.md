@@ -69,7 +69,8 @@ None.
   the protocol or was left unfinished. Each has half of the room, and whatever the other leaves.
   Tabs, line ends, backslashes and unprintable bytes are written as `\t`, `\n`, `\\` and `\xNN`.
 - A worker that can't be sent a batch, because it has closed its input or hasn't read the last one,
-  is replaced. That doesn't count against the batch.
+  is replaced. That doesn't count against the batch. But if it closes its input after it has had an
+  entry, that may only show when the next batch times out, which is then retried.
 - A worker that falls before it's given an entry has failed to start, and gets nothing blamed. Its
   place is tried 8 times over about two minutes, and is then left empty. The run stops if no worker
   can go on, and at once if none has ever started and none is still trying.

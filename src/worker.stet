@@ -120,12 +120,13 @@ pub fn Worker.offer(
   false
 }
 
+// Asking takes time, and only a fresh worker's fall can get an entry blamed. So no other is asked.
 fn Worker.is_listening(self, processes: Children<WorkerId>) -> Bool {
-  if processes.child(@id) is some(child) and tagger.has_closed_input(child) { return false }
+  if not @session.is_fresh() { return true }
+  child = processes.child(@id) else return false
 
-  // A helper may have the input of a tagger that has exited. That's slower to find out, and only a
-  // fresh worker's fall can get an entry blamed.
-  not (@session.is_fresh() and @has_exited(processes))
+  // A helper may have the input of a tagger that has exited.
+  not tagger.has_closed_input(child) and not tagger.has_exited(child)
 }
 
 fn Worker.has_exited(self, processes: Children<WorkerId>) -> Bool {
