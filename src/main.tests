@@ -1242,3 +1242,83 @@ test "a dictionary that's saved with nothing but comments stops the run" with sc
     expect process.wait_for_exit(1m) == 3 and process.stderr().contains("changed")
   })
 }
+
+// Each of a record's two slots has these bytes, then zeros, and then this checksum.
+fn record_from_hex(start: Str, checksum: Str) -> List<u8> {
+  padding = "0".repeat(2 * 248 - start.size - checksum.size)
+  slot = codec.from_hex("{start}{padding}{checksum}") else panic("it's hex")
+  concat(["tagpool record:\n", slot, slot])
+}
+
+test "a record keeps its bytes, with no result, with a first one and after resuming"
+    with scenarios {
+  heading = "3d854434ad36123ff47df7fe0184bb4c87ab45e4fcfa1fa9910f0639fcadd71f"
+  no_rejects = "84bb4c87ab45e4fcfa1f9f0ded1201d4d4481f99e9d85137db46ef"
+  with_entries([], () => {
+    for (dictionary, output, fingerprint, checksum) in [
+      ("", "99e9d85137db46ef000000", "", "0a7176f311e183fd"),
+      ("cat\n", "2efc2b46da5e1546010b01", "00001f3b998537a51d3ab6", "62f05a92e64ff761"),
+      ("cat\ndog\n", "c5441d72cbe0a3f0021600", "00001f508f5a499fc2373d", "7ec6fc731af03096"),
+    ] {
+      write_file("in", dictionary)
+      expect run_resumably().exit_code == 0
+      expect read_file_bytes("night")
+        == record_from_hex("{heading}{output}{no_rejects}{fingerprint}", checksum)
+    }
+  })
+}
+
+// Checks that the run is refused with exactly this message.
+fn expect_message(options: Str, message: Str) {
+  expect run_command("run -i in {options} tagger")
+    == CommandResult { exit_code: 2, stderr: "tagpool: {message}\n" }
+}
+
+test "each refusal of a file has its own words" with scenarios {
+  with_entries(["cat", "!slow"], () => {
+    write_file("old", "1\tdog\n")
+    write_file("blank", "")
+    expect_message(
+      "-o out -r in",
+      "the entries, the output and the rejects have to be three different files",
+    )
+    expect_message(
+      "-o old -r bad {each("", "--resume night")}",
+      "the output or the reject file isn't empty (--overwrite replaces them)",
+    )
+    expect_message(
+      "-o out -r old --resume blank",
+      `"old" isn't empty, though the record's run never had a result`,
+    )
+    expect_message(
+      "-o out -r bad --resume night --overwrite",
+      "--resume can't go with --overwrite, since repeating that would wipe the results",
+    )
+
+    process = start_resumably()
+    wait(500ms)
+    in_use = "another run is writing to the output or the reject file"
+    expect_message("-o out -r other", in_use)
+    expect_message("-o out -r old --resume other_night", in_use)
+    expect_message("-o out -r bad --resume night", `"night" is being used by another run`)
+    write_file("copy", read_file_bytes("night") else [])
+    expect_message("-o out -r bad --resume copy", `"out" is being used by another run`)
+    expect process.wait_for_exit(1m) == 0
+  })
+}
+
+test "a save that fails is reported when it happens, and again at the end" with scenarios {
+  with_entries(["!slow"], () => {
+    process = start_resumably()
+    wait(500ms)
+    write_file("night", "")
+    expect process.wait_for_exit(1m) == 3
+    expect process.stderr() == """
+      tagpool: "night": it has changed since it was read
+      tagpool: the record couldn't be saved: "night": it has changed since it was read
+      tagpool: stopped early, so entries from 1 on are in neither file
+      tagpool: 0 tagged, 0 rejected
+
+      """
+  })
+}
