@@ -10,7 +10,7 @@ import ./ledger { Capacity, Ledger }
 import ./pool
 import ./practice
 import ./record { Record }
-import ./recorder { Recorder }
+import ./recorder { Recorder, SaveFailed }
 import ./results { Results }
 import ./resume
 import ./session { Probe, Session }
@@ -30,8 +30,8 @@ claim never uses Ledger.reject except [pool.Pool.replace_worker]
 // A line is given up on only when it breaks the protocol, or when its worker has ended.
 claim never uses Session.give_up_on_line except [Session.hear_output, Worker.complaint]
 
-// The record never covers a line that hasn't been synced, as each of these three claims.
-claim never uses Record.save except [Recorder.begin, Recorder.catch_up, finish_files]
+// The record never covers a line that hasn't been synced, as this function claims.
+claim never uses Record.save except [Recorder.sync_and_save]
 
 // These are the only places where a result file or the record is written or cut.
 claim never uses io.File.write_at except [results.LineFile.flush, Record.save]
@@ -90,13 +90,20 @@ fn is_prefix(text: Str) -> Bool {
 // Long entries or answers fill the backlog once they add up to this much.
 const backlog_bytes = 64 << 20
 
-table Ending    | exit_code: u8 {
-  all_tagged    | 0
-  some_rejected | 1
-  not_started   | 2
-  stopped_early | 3
-  unrecorded    | 3
-  displaced     | 3
+// Three endings have exit code 3:
+// - `stopped_early` is the orderly one. If there's a record, it covers all that was written.
+// - After `unrecorded`, the record may be behind the result files, since its last save failed.
+// - After `displaced`, a result file is no longer at its path, so the record can't be saved.
+//
+// A run that counts as killed keeps its exit code after a signal. Ending by the signal would tell
+// the user that all that was written is done.
+table Ending    | exit_code: u8 | is_cut_short: Bool | counts_as_killed: Bool {
+  all_tagged    | 0             | false              | false
+  some_rejected | 1             | false              | false
+  not_started   | 2             | false              | false
+  stopped_early | 3             | true               | false
+  unrecorded    | 3             | true               | true
+  displaced     | 3             | true               | true
 }
 
 fn Options.pool_settings(self) -> pool.Settings {
@@ -158,7 +165,7 @@ fn tag_dictionary(options: Options) -> Ending {
     return report("{e}", if recorder is none { :stopped_early } else { :unrecorded })
   }
 
-  if ending is :stopped_early | :unrecorded | :displaced {
+  if ending.is_cut_short {
     Log.line(
       "tagpool: stopped early, so entries from {files.first_unwritten} on are in neither file"
     )
@@ -188,6 +195,8 @@ fn fill_files(
         :stopped_early,
       )
       results.Displaced(file) => report(file.message(), :displaced)
+      // The last save will fail too, which makes this ending `unrecorded`.
+      SaveFailed(save) => report("{save.cause}", :stopped_early)
       io.Error(error) => report("{error}", :stopped_early)
     }
   }
@@ -195,17 +204,22 @@ fn fill_files(
   if files.rejected_count() == 0 { :all_tagged } else { :some_rejected }
 }
 
-// Syncs the results and saves the record, and returns how the run ends after that.
+// Syncs the results and saves any record, and returns how the run ends after that. Fails if the
+// results can't be synced.
 fn finish_files(files: Results, edit recorder: Recorder?, ending: Ending) -> Ending {
-  claim before Record.save(_, saved) { last Results.sync returned synced and saved == synced }
-
-  progress = as_cleanup(() => files.sync(has_ended: true)) catch results.Displaced(file) {
-    return if ending is :displaced { ending } else { report(file.message(), :displaced) }
-  }
-
-  if edit recorder is some(keeper) {
-    as_cleanup(() => keeper.save(progress)) catch e {
-      return report("the record couldn't be saved: {e}", :unrecorded)
+  as_cleanup(() => {
+    if edit recorder is some(keeper) {
+      keeper.finish(files)
+    } else {
+      _ = files.sync(has_ended: true)
+    }
+  }) catch e {
+    return match e {
+      // If this is what stopped the run, it has been reported.
+      results.Displaced(_) if ending is :displaced => ending
+      results.Displaced(file) => report(file.message(), :displaced)
+      SaveFailed(save) => report("the record couldn't be saved: {save.cause}", :unrecorded)
+      io.Error(error) => fail error
     }
   }
 
@@ -215,11 +229,7 @@ fn finish_files(files: Results, edit recorder: Recorder?, ending: Ending) -> End
 fn tag_until_signal(options: Options) -> Ending {
   (ending, received) = sockets.until_signal([:int, :term, :hup], 5s, () => tag_dictionary(options))
 
-  // Ending by the signal would tell the user that all that was written is done.
-  if received is some(signal) and ending is not :unrecorded | :displaced {
-    Signals.exit_with_signal(signal)
-  }
-
+  if received is some(signal) and not ending.counts_as_killed { Signals.exit_with_signal(signal) }
   ending
 }
 

@@ -123,7 +123,7 @@ spec fn Pool.can_come_next(self, number: Int) -> Bool {
 }
 
 // Tags the remaining entries, or fails with Stopped, EntryTooLong, results.Spoiled,
-// results.Displaced or an io.Error.
+// results.Displaced, recorder.SaveFailed or an io.Error.
 pub fn run(
   settings: Settings,
   take dictionary: Dictionary,
@@ -245,7 +245,7 @@ fn Pool.write_finished(edit self, edit results: Results, edit recorder: Recorder
   while @release() is some(finished) {
     invariant results.has_reached(@ledger.released)
 
-    if edit recorder is some(keeper) { keeper.expect_result(edit results) }
+    if edit recorder is some(keeper) { keeper.expect_result(results) }
     results.add(finished)
   }
 

@@ -1,40 +1,59 @@
-// Keeps the record up to date with the result files, and never ahead of what's on their disks.
+// Decides when the record is saved and what it says. It's never ahead of what the result files have
+// on their disks.
 import io
-import ./record { Progress, Record }
+import ./dictionary { empty_fingerprint }
+import ./record { DoneLines, Progress, Record }
 import ./results { Results }
 
 // A kill may cost five seconds of work, which leaves three for a save on a slow disk.
 const interval = 2s
 
+// The results were synced, but the record couldn't be saved.
+pub data SaveFailed { cause: io.Error }
+
 pub type Recorder {
   record: Record,
-  saved_count: Size = 0,
+  // What the record says, or is about to say.
+  pub readonly progress: Progress,
   next_save: MonotonicTime,
-  failure: io.Error? = none,
+  // Once a save has failed, so does every later one, and the run counts as killed.
+  failure: SaveFailed? = none,
 }
 
-pub fn Recorder.new(take record: Record) -> Recorder {
-  Recorder { record, next_save: Clock.monotonic() }
+// The point in a run at which the record is saved.
+type Occasion = beginning | midway | ending
+
+const no_lines = DoneLines { name_checksum: 0, count: 0, size: 0, checksum: 0 }
+
+// A run that begins at the top has this until its first save.
+const no_progress = Progress {
+  fingerprint: empty_fingerprint,
+  output: no_lines,
+  rejects: no_lines,
+  is_final: false,
 }
 
-// Records that a run is under way.
+// `earlier` is what the record says, if a run has saved it.
+pub fn Recorder.new(take record: Record, earlier: Progress?) -> Recorder {
+  Recorder { record, progress: earlier else no_progress, next_save: Clock.monotonic() }
+}
+
+// Cuts off what a killed run left, and records that this one is under way.
 pub fn Recorder.begin(edit self, edit results: Results) {
-  claim before Record.save(_, saved) { last Results.sync returned synced and saved == synced }
-
   results.drop_leftovers()
-  progress = results.sync(has_ended: false)
 
-  // An earlier run's first save may have failed, and writing over that wouldn't make it last.
-  if progress.count() == 0 { @record.clear() }
-  @save(progress)
+  // Only now is all that the killed run had begun to write gone. Until this run has a result, any
+  // text past the done lines is someone else's, and the next run mustn't drop it.
+  @progress.has_begun_writing = false
+  @sync_and_save(results, :beginning)
 }
 
 // The pool calls this before it adds each result. If it's then killed, the next run knows that what
 // it finds past the done lines may be this one's, and drops that.
-pub fn Recorder.expect_result(edit self, edit results: Results) {
-  if @saved_count > 0 or results.has_begun_writing { return }
-  results.begin_writing()
-  @catch_up(results)
+pub fn Recorder.expect_result(edit self, results: Results) {
+  if @progress.has_had_result() { return }
+  @progress.has_begun_writing = true
+  @sync_and_save(results, :midway)
 
   // Until an entry is done, the record would pass for any dictionary's.
   @next_save = Clock.monotonic()
@@ -42,25 +61,33 @@ pub fn Recorder.expect_result(edit self, edit results: Results) {
 
 // The pool calls this at least once a tick, whatever it's waiting for.
 pub fn Recorder.save_if_due(edit self, results: Results) {
-  if results.count() > @saved_count and Clock.monotonic() >= @next_save {
-    as_cleanup(() => @catch_up(results))
+  if results.count() > @progress.count() and Clock.monotonic() >= @next_save {
+    as_cleanup(() => @sync_and_save(results, :midway))
   }
 }
 
-fn Recorder.catch_up(edit self, results: Results) {
-  claim before Record.save(_, saved) { last Results.sync returned synced and saved == synced }
+// Records that the run has ended in order.
+pub fn Recorder.finish(edit self, results: Results) { @sync_and_save(results, :ending) }
 
-  @save(results.sync(has_ended: false))
-}
+// Fails with SaveFailed, results.Displaced or an io.Error.
+fn Recorder.sync_and_save(edit self, results: Results, occasion: Occasion) {
+  // All that the record says of the entries and their lines comes from the latest sync.
+  claim before Record.save(_, saved) {
+    last Results.sync returned synced
+      and saved == Progress { ..synced, has_begun_writing: saved.has_begun_writing }
+  }
 
-// Once a save has failed, so does every later one, and the run counts as killed.
-pub fn Recorder.save(edit self, progress: Progress) {
+  synced = results.sync(has_ended: occasion is :ending)
+  @progress = Progress { ..synced, has_begun_writing: @progress.has_begun_writing }
+
+  // An earlier run's first save may have failed, and writing over that wouldn't make it last.
+  if occasion is :beginning and synced.count() == 0 { @record.clear() }
+
   if @failure is some(failure) { fail failure }
-  @record.save(progress) catch e {
-    @failure = e
-    fail e
+  @record.save(@progress) catch cause {
+    @failure = SaveFailed { cause }
+    fail SaveFailed { cause }
   }
 
-  @saved_count = progress.count()
   @next_save = Clock.monotonic() + interval
 }

@@ -41,8 +41,6 @@ pub type Results {
   // it's the line after the last one that has.
   pub readonly first_unwritten: Size = 1,
   last_added: Size = 0,
-  // This goes into the record (see Progress).
-  pub readonly has_begun_writing: Bool = false,
 }
 
 // A file that's written a number of whole lines at a time.
@@ -102,7 +100,11 @@ pub fn check_unused(paths: Paths) {
 // Opens the files of an earlier run, to add to them. Fails with Unfit or an io.Error.
 pub fn Results.reopen(paths: Paths, progress: Progress) -> Results {
   claim if succeeds { result.has_written(progress.count()) }
-  claim if succeeds { result.progress(has_ended: progress.is_final) == progress }
+  claim if succeeds {
+    result.progress(has_ended: progress.is_final)
+      == Progress { ..progress, has_begun_writing: false }
+  }
+
   claim never uses files except [files.read, io.open_to_write, io.File.lock]
 
   Results {
@@ -110,7 +112,6 @@ pub fn Results.reopen(paths: Paths, progress: Progress) -> Results {
     rejects: LineFile.reopen(paths.rejects, progress.rejects, progress),
     added_fingerprint: progress.fingerprint,
     written_fingerprint: progress.fingerprint,
-    has_begun_writing: progress.has_begun_writing,
   }
 }
 
@@ -118,10 +119,7 @@ pub fn Results.reopen(paths: Paths, progress: Progress) -> Results {
 pub fn Results.drop_leftovers(edit self) {
   @output.drop_leftovers()
   @rejects.drop_leftovers()
-  @has_begun_writing = false
 }
-
-pub fn Results.begin_writing(edit self) { @has_begun_writing = true }
 
 fn open_locked(path: Path, others: [Path], may_overwrite: Bool) -> io.File {
   if others.any(other => io.is_same_file(path, other)) { fail Refusal.same_file }
@@ -136,14 +134,13 @@ pub fn Results.tagged_count(self) -> Size { @output.line_count }
 pub fn Results.rejected_count(self) -> Size { @rejects.line_count }
 pub fn Results.count(self) -> Size { @tagged_count() + @rejected_count() }
 
-// Describes what has reached the files.
+// Describes what has reached the files. The recorder fills in `has_begun_writing`.
 fn Results.progress(self, has_ended: Bool) -> Progress {
   Progress {
     fingerprint: @written_fingerprint,
     output: @output.done_lines(),
     rejects: @rejects.done_lines(),
     is_final: has_ended and not @output.has_leftovers and not @rejects.has_leftovers,
-    has_begun_writing: @has_begun_writing,
   }
 }
 

@@ -17,6 +17,7 @@ pub fn open(paths: Paths, record_path: Path, format: Format) -> (Dictionary, Res
     if succeeds and found is some(progress) {
       fingerprint_of(result.0.history) == progress.fingerprint
         and result.0.history.size == progress.count()
+        and result.2?.progress == progress
     }
   }
 
@@ -38,14 +39,14 @@ pub fn open(paths: Paths, record_path: Path, format: Format) -> (Dictionary, Res
     dictionary.skip_done(progress.count(), progress.fingerprint)
     files.expect_next(dictionary.find_next_number())
     Log.line("tagpool: resuming at entry {files.first_unwritten}")
-    return (dictionary, files, Recorder.new(record))
+    return (dictionary, files, Recorder.new(record, earlier: progress))
   }
 
   dictionary = Dictionary.open(paths.entries, format)
   if existing is not none { check_empty(paths) }
   results.check_unused(paths)
   record = existing else create_record(record_path)
-  (dictionary, Results.open(paths, may_overwrite: false), Recorder.new(record))
+  (dictionary, Results.open(paths, may_overwrite: false), Recorder.new(record, earlier: none))
 }
 
 fn check_paths(paths: Paths, record_path: Path) {
