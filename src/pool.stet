@@ -209,8 +209,8 @@ fn Pool.work(edit self, edit results: Results, edit recorder: Recorder?) {
   if @next_entry is :too_long(number) { fail EntryTooLong { number } }
 }
 
-// Returns sooner if there's an event, or more of a late entry. No wait may be longer, since a
-// worker can grow at any time.
+// Listens to the workers. Returns sooner if there's an event, or more of a late entry. No wait may
+// be longer, since a worker can grow at any time.
 fn Pool.wait_until_tick(edit self) {
   claim identical(@ledger, old @ledger)
 
@@ -221,6 +221,8 @@ fn Pool.wait_until_tick(edit self) {
     false
   })
 
+  // Only this time counts as a worker's silence. While the pool is busy or held up, as by the
+  // dictionary or a slow disk, its workers may be blocked on their pipes.
   @listened += Clock.monotonic() - began
   if has_more {
     @next_entry = tasks.limit_waits(@time_to_read(), () => @dictionary.read_ahead())
@@ -423,8 +425,7 @@ fn Pool.hear_output(edit self, id: WorkerId, chunk: [u8]) {
   }
 }
 
-// Silence counts only while the pool is listening. If it's busy or held up, as by the dictionary or
-// a slow disk, its workers may be blocked on their pipes, and that mustn't count against them.
+// Gives up on the workers that are too big or have been silent too long, and sets the next tick.
 fn Pool.look_over_workers(edit self) {
   // However long measuring takes, as on a machine with thousands of processes, a whole tick is then
   // left for the work.
@@ -450,7 +451,7 @@ fn Pool.check_all_memory(edit self) {
 fn Pool.check_memory(edit self, id: WorkerId, snapshot: Snapshot) {
   child = @processes.child(id) else return
   if snapshot.exceeds(Exec.pid(child), @settings.memory_mib << 20) {
-    @workers[id].kill(edit @processes, :too_big(@settings.memory_mib))
+    @workers[id].give_up(edit @processes, :too_big(@settings.memory_mib))
   }
 }
 

@@ -12,6 +12,10 @@ pub type WorkerId = Int
 // Why the pool has given up on a worker.
 pub type Fault = babbled(Babble) | closed_input | hung(limit: Duration) | too_big(limit_mib: Int)
 
+// Giving up on a worker kills it, unless its tagger has already exited. It's then left to end by
+// itself, so that its helpers can pass on the last words. Either way it keeps its first fault.
+pub type Standing = trusted | killed(Fault) | left_to_end(Fault)
+
 // Every reason is far shorter, but this keeps the limit on memory from resting on the system's
 // words.
 const max_reason_bytes = 200
@@ -26,8 +30,7 @@ pub unique type Worker {
   pub readonly session: Session,
   // How many workers in a row failed to start in this one's place.
   pub readonly failed_starts: Size,
-  pub readonly fault: Fault? = none,
-  is_killed: Bool = false,
+  pub readonly standing: Standing = :trusted,
   // It's none until the pool's next look, since the time before that may not have been silent.
   silence: Duration? = none,
 }
@@ -64,7 +67,7 @@ pub spec fn Worker.holds(self, position: Int) -> Bool {
   @session.batch is some(batch) and batch.first <= position < batch.end()
 }
 
-pub fn Worker.is_free(self) -> Bool { @fault is none and @session.is_idle() }
+pub fn Worker.is_free(self) -> Bool { @standing is :trusted and @session.is_idle() }
 
 pub spec fn Worker.held_count(self) -> Int { @session.batch?.count else 0 }
 
@@ -74,7 +77,7 @@ pub fn Worker.is_available(self, processes: Children<WorkerId>) -> Bool {
 }
 
 // Sends a batch of the ledger's entries, and returns true. If the worker can't take it, it's
-// killed.
+// given up on.
 pub fn Worker.offer(
   edit self,
   edit processes: Children<WorkerId>,
@@ -83,7 +86,7 @@ pub fn Worker.offer(
   probe: Probe,
 ) -> Bool {
   // Its own process is sent the batch's entries, once, each under its own number, and then a probe.
-  claim Children.send.calls.size == if Worker.is_listening returned false { 0 } else { 1 }
+  claim Children.send.calls.size == if Worker.can_read_input returned false { 0 } else { 1 }
   claim before Children<WorkerId>.send(_, key, bytes) {
     key == old @id and bytes == numbered(ledger.entries(batch)) + line_of(0, probe)
   }
@@ -100,8 +103,10 @@ pub fn Worker.offer(
     == if result { ledger.entries(batch).map(entry => entry.number) } else { old @session.numbers }
   proved require ledger.can_hand_over(batch)
 
-  if not @is_listening(processes) {
-    @kill(edit processes, :closed_input)
+  // Asking takes time, and only a fresh worker's fall can get an entry blamed. So no other is
+  // asked.
+  if @session.is_fresh() and not @can_read_input(processes) {
+    @give_up(edit processes, :closed_input)
     return false
   }
 
@@ -113,16 +118,15 @@ pub fn Worker.offer(
       return true
     }
     // It has answered its last request before all of that was sent.
-    :full => @kill(edit processes, :babbled(:out_of_turn))
-    :closed => @kill(edit processes, :closed_input)
+    :full => @give_up(edit processes, :babbled(:out_of_turn))
+    :closed => @give_up(edit processes, :closed_input)
   }
 
   false
 }
 
-// Asking takes time, and only a fresh worker's fall can get an entry blamed. So no other is asked.
-fn Worker.is_listening(self, processes: Children<WorkerId>) -> Bool {
-  if not @session.is_fresh() { return true }
+// Whether the tagger is still running, with its input open.
+fn Worker.can_read_input(self, processes: Children<WorkerId>) -> Bool {
   child = processes.child(@id) else return false
 
   // A helper may have the input of a tagger that has exited.
@@ -133,13 +137,22 @@ fn Worker.has_exited(self, processes: Children<WorkerId>) -> Bool {
   processes.child(@id) is some(child) and tagger.has_exited(child)
 }
 
-// Its entries are dealt with once it has ended, since its last words may still be on their way. So
-// if the tagger has exited, its helpers get the rest of their time, unless they're too big.
-pub fn Worker.kill(edit self, edit processes: Children<WorkerId>, fault: Fault) {
-  if @fault is none { @fault = fault }
-  if @is_killed or (fault is not :too_big(_) and @has_exited(processes)) { return }
-  @is_killed = true
-  processes.stop(@id)
+// The worker stays in the pool until its process has ended, since its last words may still be on
+// their way. Its entries are dealt with then.
+pub fn Worker.give_up(edit self, edit processes: Children<WorkerId>, fault: Fault) {
+  first_fault = match @standing {
+    :trusted => fault
+    :left_to_end(earlier) => earlier
+    :killed(_) => return
+  }
+
+  // Helpers that are too big don't get the rest of their time.
+  if fault is not :too_big(_) and @has_exited(processes) {
+    @standing = :left_to_end(first_fault)
+  } else {
+    @standing = :killed(first_fault)
+    processes.stop(@id)
+  }
 }
 
 // Returns none if the worker is at fault, whether for this output or already.
@@ -154,12 +167,12 @@ pub fn Worker.hear_output(edit self, edit processes: Children<WorkerId>, chunk: 
   }
 
   // Output that the session accepts is passed on, and isn't held against the worker.
-  claim (result is none) == (old @fault is not none or Session.hear_output failed _)
-  claim result is none or @fault is none
+  claim (result is none) == (old @standing is not :trusted or Session.hear_output failed _)
+  claim result is none or @standing is :trusted
 
-  if @fault is not none { return none }
+  if @standing is not :trusted { return none }
   heard = @session.hear_output(chunk) catch babble {
-    @kill(edit processes, :babbled(babble))
+    @give_up(edit processes, :babbled(babble))
     return none
   }
 
@@ -169,8 +182,8 @@ pub fn Worker.hear_output(edit self, edit processes: Children<WorkerId>, chunk: 
 
 pub fn Worker.hear_error(edit self, chunk: [u8]) { @session.hear_error(chunk) }
 
-// Counts the time that the pool has listened since its last look, and kills the worker if it has
-// had its time.
+// Counts the time that the pool has listened since its last look, and gives up on the worker if it
+// has had its time.
 pub fn Worker.count_silence(
   edit self,
   edit processes: Children<WorkerId>,
@@ -180,7 +193,7 @@ pub fn Worker.count_silence(
   silence = if @silence is some(so_far) { so_far + listened } else { 0s }
   @silence = silence
   limit = @patience(timeouts)
-  if silence >= limit { @kill(edit processes, :hung(limit)) }
+  if silence >= limit { @give_up(edit processes, :hung(limit)) }
 }
 
 // How long the worker may go without finishing a line that it owes. Nothing else counts as a sign
@@ -197,15 +210,18 @@ pub fn Worker.complaint(edit self, status: exec.ExitStatus) -> Complaint {
 
   @session.give_up_on_line()
 
-  // Silence or a closed input is no fault in a tagger that had already exited.
-  reason = match @fault {
-    some(fault) if @is_killed or fault is :babbled(_) => describe_fault(fault)
-    else => describe_exit(status)
-  }
-
   Complaint {
-    reason: reason.first_bytes(max_reason_bytes),
+    reason: describe_end(@standing, status).first_bytes(max_reason_bytes),
     last_words: @session.last_words.excerpt(last_words.max_bytes),
+  }
+}
+
+// Silence or a closed input is no fault in a tagger that had already exited.
+fn describe_end(standing: Standing, status: exec.ExitStatus) -> Text {
+  match standing {
+    :killed(fault) => describe_fault(fault)
+    :left_to_end(:babbled(babble)) => describe_fault(:babbled(babble))
+    :left_to_end(_) | :trusted => describe_exit(status)
   }
 }
 
@@ -233,5 +249,8 @@ fn signal_name(number: Int) -> Text {
   "SIG{signal.name.upper_ascii()}"
 }
 
+expect describe_end(:killed(:hung(1s)), :killed(9)) == "gave no answer for 1s"
+expect describe_end(:left_to_end(:hung(1s)), :exited(7)) == "exited with code 7"
+expect describe_end(:left_to_end(:babbled(:too_long)), :exited(7)) == "wrote too long a line"
 expect describe_exit(:killed(11)) == "was killed by SIGSEGV"
 expect describe_exit(:killed(32)) == "was killed by signal 32"
