@@ -87,6 +87,10 @@ fn is_prefix(text: Str) -> Bool {
   not text.is_empty() and not text.has('\r') and not text.has('\n')
 }
 
+table OptionClash | message: LogLine {
+  would_wipe      | "--resume can't go with --overwrite, since repeating that would wipe the results"
+}
+
 // Long entries or answers fill the backlog once they add up to this much.
 const backlog_bytes = 64 << 20
 
@@ -137,7 +141,7 @@ fn Options.open_files(self) -> (Dictionary, Results, Recorder?) {
 
   if @resume is some(file) {
     check_not_standard_error(file.path())
-    if @overwrite { fail results.Refusal.would_wipe }
+    if @overwrite { fail OptionClash.would_wipe }
     return resume.open(paths, file.path(), format)
   }
 
@@ -154,7 +158,7 @@ fn tag_dictionary(options: Options) -> Ending {
     return match e {
       EntryTooLong(entry) => report(entry.message(), :not_started)
       dictionary.Mismatch(mismatch) => report(mismatch.message, :not_started)
-      results.Refusal(refusal) => report(refusal.message, :not_started)
+      OptionClash(clash) => report(clash.message, :not_started)
       Unfit(file) => report(file.message(), :not_started)
       io.Error(error) => report("{error}", :not_started)
     }
@@ -190,11 +194,8 @@ fn fill_files(
     return match e {
       pool.Stopped(stopped) => report(stopped.message, :stopped_early)
       EntryTooLong(entry) => report(entry.message(), :stopped_early)
-      results.Spoiled(file) => report(
-        "{file.name} was changed by another program, so don't rely on what's in it",
-        :stopped_early,
-      )
-      results.Displaced(file) => report(file.message(), :displaced)
+      Unfit(file) if file.flaw is :displaced => report(file.message(), :displaced)
+      Unfit(file) => report(file.message(), :stopped_early)
       // The last save will fail too, which makes this ending `unrecorded`.
       SaveFailed(save) => report("{save.cause}", :stopped_early)
       io.Error(error) => report("{error}", :stopped_early)
@@ -216,8 +217,8 @@ fn finish_files(files: Results, edit recorder: Recorder?, ending: Ending) -> End
   }) catch e {
     return match e {
       // If this is what stopped the run, it has been reported.
-      results.Displaced(_) if ending is :displaced => ending
-      results.Displaced(file) => report(file.message(), :displaced)
+      Unfit(_) if ending is :displaced => ending
+      Unfit(file) => report(file.message(), :displaced)
       SaveFailed(save) => report("the record couldn't be saved: {save.cause}", :unrecorded)
       io.Error(error) => fail error
     }

@@ -122,8 +122,8 @@ spec fn Pool.can_come_next(self, number: Int) -> Bool {
   @dictionary.format.can_follow(number_before(@ledger.history, @ledger.history.size), number)
 }
 
-// Tags the remaining entries, or fails with Stopped, EntryTooLong, results.Spoiled,
-// results.Displaced, recorder.SaveFailed or an io.Error.
+// Tags the remaining entries, or fails with Stopped, EntryTooLong, Unfit, SaveFailed or an
+// io.Error.
 pub fn run(
   settings: Settings,
   take dictionary: Dictionary,

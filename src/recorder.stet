@@ -69,7 +69,7 @@ pub fn Recorder.save_if_due(edit self, results: Results) {
 // Records that the run has ended in order.
 pub fn Recorder.finish(edit self, results: Results) { @sync_and_save(results, :ending) }
 
-// Fails with SaveFailed, results.Displaced or an io.Error.
+// Fails with SaveFailed, Unfit (`displaced`) or an io.Error.
 fn Recorder.sync_and_save(edit self, results: Results, occasion: Occasion) {
   // All that the record says of the entries and their lines comes from the latest sync.
   claim before Record.save(_, saved) {

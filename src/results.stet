@@ -6,27 +6,10 @@ import ./dictionary { empty_fingerprint, extend_fingerprint }
 import ./ledger { Finished }
 import ./lines
 import ./record { DoneLines, Progress }
-import ./unfit { Unfit }
+import ./unfit { Flaw, Unfit }
 import ./whereabouts
 
 pub data Paths { entries: Path, output: Path, rejects: Path }
-
-pub table Refusal | message: LogLine {
-  same_file       | "the entries, the output and the rejects have to be three different files"
-  in_use          | "another run is writing to the output or the reject file"
-  would_overwrite | "the output or the reject file isn't empty (--overwrite replaces them)"
-  would_wipe      | "--resume can't go with --overwrite, since repeating that would wipe the results"
-}
-
-// Another program has changed this file during the run, which the lock doesn't prevent.
-pub data Spoiled { name: Text }
-
-// This file's path no longer leads to the file that's being written.
-pub data Displaced { name: Text }
-
-pub fn Displaced.message(self) -> LogLine {
-  "{@name} was moved, removed or replaced, so don't rely on what's there"
-}
 
 // A whole backlog can be released at once, and shouldn't be copied into one buffer.
 const flush_bytes = 64 << 10
@@ -78,7 +61,7 @@ pub spec fn Results.has_written(self, count: Int) -> Bool {
   @has_reached(count) and @output.pending.size == 0
 }
 
-// Fails with a Refusal or an io.Error. Neither file is emptied until both are known to be usable.
+// Fails with Unfit or an io.Error. Neither file is emptied until both are known to be usable.
 pub fn Results.open(paths: Paths, may_overwrite: Bool) -> Results {
   claim if succeeds { result.has_written(0) }
 
@@ -122,10 +105,14 @@ pub fn Results.drop_leftovers(edit self) {
 }
 
 fn open_locked(path: Path, others: [Path], may_overwrite: Bool) -> io.File {
-  if others.any(other => io.is_same_file(path, other)) { fail Refusal.same_file }
+  name = path.display()
+  if others.any(other => io.is_same_file(path, other)) { fail Unfit { name, flaw: :same_file } }
   file = io.open_to_write(path)
-  file.lock(wait: 0s) catch io.Error { reason: :busy, .. } { fail Refusal.in_use }
-  if file.size() > 0 and not may_overwrite { fail Refusal.would_overwrite }
+  file.lock(wait: 0s) catch io.Error { reason: :busy, .. } {
+    fail Unfit { name, flaw: :being_written }
+  }
+
+  if file.size() > 0 and not may_overwrite { fail Unfit { name, flaw: :would_overwrite } }
   file
 }
 
@@ -205,14 +192,14 @@ fn Results.note_all_written(edit self) {
   @first_unwritten = max(@first_unwritten, @last_added + 1)
 }
 
-// Fails with Spoiled or an io.Error. A flush checks only the file that it writes to.
+// Fails with Unfit (`spoiled`) or an io.Error. A flush checks only the file that it writes to.
 pub fn Results.check_unspoiled(self) {
   @output.check_unspoiled()
   @rejects.check_unspoiled()
 }
 
 // Makes what has been flushed survive a power cut, after which it's safe to record. Fails with
-// Displaced or an io.Error.
+// Unfit (`displaced`) or an io.Error.
 pub fn Results.sync(self, has_ended: Bool) -> Progress {
   claim if succeeds { io.File.sync(@output.file) returned _ }
   claim if succeeds { io.File.sync(@rejects.file) returned _ }
@@ -289,19 +276,21 @@ fn LineFile.add(edit self, line: [u8]) {
   @pending_count += 1
 }
 
+fn LineFile.unfit(self, flaw: Flaw) -> Unfit { Unfit { name: @file.name, flaw } }
+
 // A device such as /dev/null has no size to go by.
 fn LineFile.check_unspoiled(self) {
   stat = @file.stat()
-  if stat.kind is :file and stat.size != @size { fail Spoiled { name: @file.name } }
+  if stat.kind is :file and stat.size != @size { fail @unfit(:spoiled) }
 }
 
 // A file that has no name left can't be synced.
 fn LineFile.sync(self) {
-  @file.sync() catch io.Error { reason: :missing, .. } { fail Displaced { name: @file.name } }
+  @file.sync() catch io.Error { reason: :missing, .. } { fail @unfit(:displaced) }
 }
 
 fn LineFile.check_in_place(self) {
-  if not whereabouts.is_at(@file, @path) { fail Displaced { name: @file.name } }
+  if not whereabouts.is_at(@file, @path) { fail @unfit(:displaced) }
 }
 
 fn LineFile.flush(edit self) {

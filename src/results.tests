@@ -44,8 +44,8 @@ test "a reject is written only after the answers before it" {
 }
 
 test "earlier results are replaced only on request" {
-  expect open("old", "bad") fails Refusal.would_overwrite
-  expect open("out", "old") fails Refusal.would_overwrite
+  expect open("old", "bad") fails Unfit { name: "old", flaw: :would_overwrite }
+  expect open("out", "old") fails Unfit { name: "old", flaw: :would_overwrite }
   expect io.read_text("old") == "last night's work\n"
 
   _ = open("old", "bad", may_overwrite: true)
@@ -53,15 +53,15 @@ test "earlier results are replaced only on request" {
 }
 
 test "no file can serve twice, and a refusal empties nothing" {
-  expect open("in", "bad", may_overwrite: true) fails Refusal.same_file
-  expect open("old", "in", may_overwrite: true) fails Refusal.same_file
-  expect open("new", "./new") fails Refusal.same_file
+  expect open("in", "bad", may_overwrite: true) fails Unfit { name: "in", flaw: :same_file }
+  expect open("old", "in", may_overwrite: true) fails Unfit { name: "in", flaw: :same_file }
+  expect open("new", "./new") fails Unfit { name: "./new", flaw: :same_file }
   expect io.read_text("in") == "cat\n" and io.read_text("old") == "last night's work\n"
 }
 
 test "two runs can't share a file" {
   _first = open("out", "bad")
-  expect open("other", "bad", may_overwrite: true) fails Refusal.in_use
+  expect open("other", "bad", may_overwrite: true) fails Unfit { name: "bad", flaw: :being_written }
 }
 
 fn reopen(progress: Progress, output: Path = "out", rejects: Path = "bad") -> Results {
@@ -142,7 +142,7 @@ test "dropping leftovers doesn't hide that the file has been cut since it was ch
   var results = reopen(progress)
   Fs.write_file("out", "")
   results.drop_leftovers()
-  expect results.check_unspoiled() fails Spoiled { name: "out" }
+  expect results.check_unspoiled() fails Unfit { name: "out", flaw: :spoiled }
 }
 
 test "a result file may move to another folder, but has to keep its name" {

@@ -8,7 +8,7 @@ import ./results { Paths, Results }
 import ./unfit { Unfit }
 
 // Returns the dictionary and the results, both at the first entry that isn't done. Fails with
-// Unfit, dictionary.Mismatch, EntryTooLong, results.Refusal or an io.Error.
+// Unfit, dictionary.Mismatch, EntryTooLong or an io.Error.
 pub fn open(paths: Paths, record_path: Path, format: Format) -> (Dictionary, Results, Recorder?) {
   claim if succeeds { result.1.has_written(result.0.history.size) }
 
@@ -62,9 +62,12 @@ fn check_paths(paths: Paths, record_path: Path) {
     fail Unfit { name: record_path.display(), flaw: :serves_twice }
   }
 
-  if result_paths.any(path => io.is_same_file(path, paths.entries))
-      or will_be_same_file(paths.output, paths.rejects) {
-    fail results.Refusal.same_file
+  if result_paths.first_where(path => io.is_same_file(path, paths.entries)) is some(path) {
+    fail Unfit { name: path.display(), flaw: :same_file }
+  }
+
+  if will_be_same_file(paths.output, paths.rejects) {
+    fail Unfit { name: paths.rejects.display(), flaw: :same_file }
   }
 }
 
