@@ -137,7 +137,7 @@ fn Options.open_files(self) -> (Dictionary, Results, Recorder?) {
     comment_prefix: @comment?.setting().exact_bytes(),
   }
 
-  for path in [paths.output, paths.rejects] { check_not_standard_error(path) }
+  for path in paths.results() { check_not_standard_error(path) }
 
   if @resume is some(file) {
     check_not_standard_error(file.path())

@@ -11,6 +11,8 @@ import ./whereabouts
 
 pub data Paths { entries: Path, output: Path, rejects: Path }
 
+pub fn Paths.results(self) -> [Path; 2] { [@output, @rejects] }
+
 // A whole backlog can be released at once, and shouldn't be copied into one buffer.
 const flush_bytes = 64 << 10
 
@@ -73,12 +75,8 @@ pub fn Results.open(paths: Paths, may_overwrite: Bool) -> Results {
   }
 }
 
-// Fails as `open` would if either file is in use or isn't empty, but creates neither.
-pub fn check_unused(paths: Paths) {
-  for path in [paths.output, paths.rejects] {
-    if io.stat(path) is not none { _ = open_locked(path, [], may_overwrite: false) }
-  }
-}
+// Fails as `open` would for a file that exists, but doesn't change it.
+pub fn check_can_open(path: Path) { _ = open_locked(path, [], may_overwrite: false) }
 
 // Opens the files of an earlier run, to add to them. Fails with Unfit or an io.Error.
 pub fn Results.reopen(paths: Paths, progress: Progress) -> Results {

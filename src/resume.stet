@@ -43,8 +43,7 @@ pub fn open(paths: Paths, record_path: Path, format: Format) -> (Dictionary, Res
   }
 
   dictionary = Dictionary.open(paths.entries, format)
-  if existing is not none { check_empty(paths) }
-  results.check_unused(paths)
+  check_unused(paths, has_record: existing is not none)
   record = existing else create_record(record_path)
   (dictionary, Results.open(paths, may_overwrite: false), Recorder.new(record, earlier: none))
 }
@@ -56,7 +55,7 @@ fn check_paths(paths: Paths, record_path: Path) {
     }
   }
 
-  result_paths = [paths.output, paths.rejects]
+  result_paths = paths.results()
   if io.is_same_file(record_path, paths.entries)
       or result_paths.any(path => will_be_same_file(record_path, path)) {
     fail Unfit { name: record_path.display(), flaw: :serves_twice }
@@ -76,17 +75,31 @@ fn will_be_same_file(first: Path, second: Path) -> Bool {
   io.is_same_file(first, second) or io.is_within(resolve_link(first), resolve_link(second))
 }
 
-// Returns none if no run has got as far as saving the record.
+type Contents = missing | empty | not_empty
+
+fn contents_at(path: Path) -> Contents {
+  stat = io.stat(path) else return :missing
+  if stat.size == 0 { :empty } else { :not_empty }
+}
+
+// Returns none if no run has got as far as saving the record. A run creates both result files
+// before its first save, and writes to them only after it.
 fn saved_progress(record: Record, paths: Paths) -> Progress? {
-  are_empty = [paths.output, paths.rejects].all(path => io.stat(path)?.size == 0)
+  are_empty = paths.results().all(path => contents_at(path) is :empty)
   if are_empty and record.looks_unfinished() { none } else { record.progress() }
 }
 
-fn check_empty(paths: Paths) {
-  for path in [paths.output, paths.rejects] {
-    if io.stat(path) is some(stat) and stat.size > 0 {
+// Fails unless a run can begin at the top with these result files, but creates neither. If there's
+// a record, the refusal says that the text isn't from its run.
+fn check_unused(paths: Paths, has_record: Bool) {
+  for path in paths.results() {
+    if has_record and contents_at(path) is :not_empty {
       fail Unfit { name: path.display(), flaw: :not_empty }
     }
+  }
+
+  for path in paths.results() {
+    if contents_at(path) is not :missing { results.check_can_open(path) }
   }
 }
 
