@@ -1,7 +1,7 @@
 // Decides when the record is saved and what it says. It's never ahead of what the result files have
 // on their disks.
 import io
-import ./dictionary { empty_fingerprint }
+import ./fingerprints { empty_fingerprint }
 import ./record { DoneLines, Progress, Record }
 import ./results { Results }
 

@@ -2,7 +2,7 @@
 // stops, the two together hold the dictionary's first entries with no gap.
 import io
 import xxh { Xxh64 }
-import ./dictionary { empty_fingerprint, extend_fingerprint }
+import ./fingerprints { empty_fingerprint, extend_fingerprint }
 import ./ledger { Finished }
 import ./lines
 import ./record { DoneLines, Progress }

@@ -1,7 +1,8 @@
 // Opens the files of a run with --resume. None is created or changed until all have been checked.
 import file_details { resolve_link }
 import io
-import ./dictionary { Dictionary, Format, fingerprint_of }
+import ./dictionary { Dictionary, Format }
+import ./fingerprints { fingerprint_of }
 import ./record { Progress, Record }
 import ./recorder { Recorder }
 import ./results { Paths, Results }
