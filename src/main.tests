@@ -709,8 +709,8 @@ test "every kind of entry gets its due in one run" with scenarios {
 
 const one_crash: List<Kind> = [:plain, :crash, :plain, :plain]
 
-// Runs the pool with faults, and returns how many entries it wrote. Results are synced only at the
-// end, so a power cut in the middle of a run promises nothing.
+// Runs the pool with faults, and returns how many entries it wrote. Without --resume, results are
+// synced only at the end, so a power cut in the middle of this run promises nothing.
 fn run_with_faults(except: [sim.FaultKind]) -> Int {
   outcome = simulate(except: except + [:power_loss], () => {
     run_pool("-j 2 --batch 2 --timeout 2s --start-timeout 2s")

@@ -11,7 +11,7 @@ pub type Mischief =
   | skip     // doesn't answer, and goes on to the next line
   | spill    // answers with two lines
   | hang     // stops responding
-  | hog      // takes a gigabyte of memory, and then hangs
+  | hog      // grows to a gigabyte of memory, and then gives it back and hangs
   | babble   // writes one endless line
   | chatter  // writes lines without end
   | rant     // writes errors without end

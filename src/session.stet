@@ -23,7 +23,7 @@ pub type Attempt = first_try | retry | trial
 pub data Batch { first: Size, count: Size, attempt: Attempt = :first_try }
   where first > 0, count > 0, count == 1 or attempt is :first_try
 
-// The number after the batch's last.
+// The position after the batch's last entry.
 pub fn Batch.end(self) -> Int { @first + @count }
 
 // Evidence that this entry brought down a fresh worker by itself. Only `verdict` makes one, and the
