@@ -10,21 +10,30 @@ import server/scenarios {
 }
 import ./simulated_tagger
 
-// Runs the scene on a machine whose file `in` has these entries.
-fn with_entries(entries: [Str], tagger_mib: Int = 10, scene: fn()) {
+// Runs the scene on a machine whose file `in` has these entries, and where any other program that's
+// started is this tagger.
+fn with_tagger(entries: [Text], tagger: concurrent fn() -> u8, scene: fn()) {
   dictionary = entries.map(entry => "{entry}\n").join("")
   scenarios.run(
     main,
     autostart: false,
     files: [("in", dictionary.bytes), ("/proc/uptime", [])],
-    other_programs: _ => simulated_tagger.run(tagger_mib),
+    other_programs: _ => tagger(),
     scene,
   )
 }
 
-fn run_pool(options: Str) -> CommandResult {
-  run_command("run -i in -o out -r bad {options} tagger")
+// The same, with a practice tagger that takes this much memory from the start.
+fn with_entries(entries: [Text], tagger_mib: Int = 10, scene: fn()) {
+  with_tagger(entries, () => simulated_tagger.run(tagger_mib), scene)
 }
+
+const usual_files = "-i in -o out -r bad"
+const resumable_files = "{usual_files} --resume night"
+
+fn run_pool(options: Str) -> CommandResult { run_command("run {usual_files} {options} tagger") }
+
+fn start_pool(options: Str) -> HostProcess { start_command("run {usual_files} {options} tagger") }
 
 test "answers are written in order, though the first is the slowest" with scenarios {
   with_entries(["!slow", "quickly", "", "barked"], () => {
@@ -102,9 +111,7 @@ test "a long last entry leaves earlier results alone, even with --overwrite" wit
 }
 
 fn practice_on(input: Str, expected: CommandResult) {
-  scenarios.run(main, autostart: false, () => {
-    expect run_command("practice", input: input) == expected
-  })
+  with_entries([], () => { expect run_command("practice", input: input) == expected })
 }
 
 test "the practice tagger answers each line under its number" with scenarios {
@@ -154,7 +161,7 @@ test "an entry that only crashes a poisoned worker isn't blamed" with scenarios 
 
 test "a neighbor isn't blamed if its retry meets one mishap on a fresh worker" with scenarios {
   with_entries(["!slow", "!crash"], () => {
-    process = start_command("run -i in -o out -r bad -j 2 tagger")
+    process = start_pool("-j 2")
     wait(500ms)
     Exec.register_once("tagger", Script {
       steps: [:read_until("0\tword\n0\tword\n"), :stdout("0\tok\n0\tok\n"), :read_until("!slow")],
@@ -260,11 +267,9 @@ test "a worker that surges is killed at once, at any stage of a run" with scenar
 
   // Both take a second to start. Then one works and one is idle, and then both are slow to exit.
   surge_at = Clock.monotonic() + 250ms + 500ms * each(0..8)
-  scenarios.run(
-    main,
-    autostart: false,
-    files: [("in", "!slow\n".bytes), ("/proc/uptime", [])],
-    other_programs: _ => simulated_tagger.run_with_surge(surge_at),
+  with_tagger(
+    ["!slow"],
+    () => simulated_tagger.run_with_surge(surge_at),
     () => {
       _ = run_pool("-j 2 --memory 100")
       expect read_file("surged") is not none and read_file("survived") is none
@@ -289,8 +294,7 @@ test "the timeout is for each entry, and not for the batch or for time spent idl
 
 test "no more is handed out while slow work holds up the line" with scenarios {
   with_entries(["!hang"] + List.filled(50, "cat"), () => {
-    process =
-      start_command("run -i in -o out -r bad -j 2 --batch 1 --backlog 10 --timeout 5s tagger")
+    process = start_pool("-j 2 --batch 1 --backlog 10 --timeout 5s")
     wait(4s)
     sent = Exec.stdin_of(0) + Exec.stdin_of(1)
     expect sent.count("\tcat\n") == 9 and read_file("out") == ""
@@ -302,7 +306,7 @@ test "no more is handed out while slow work holds up the line" with scenarios {
 
 test "time that the pool spends frozen doesn't count against a worker" with scenarios {
   with_entries(["!hang"], () => {
-    process = start_command("run -i in -o out -r bad -j 1 --timeout 5s tagger")
+    process = start_pool("-j 1 --timeout 5s")
     wait(1s)
     main_host().pause(1m)
     wait(1s)
@@ -355,7 +359,7 @@ test "an entry isn't blamed for a worker that it was never sent to" with scenari
 
 test "a trial that a worker won't take waits for the next fresh one" with scenarios {
   with_entries(["!slow", "!poison", "cat"], () => {
-    process = start_command("run -i in -o out -r bad -j 1 --batch 1 {long_probe} tagger")
+    process = start_pool("-j 1 --batch 1 {long_probe}")
     wait(500ms)
     Exec.register_once("tagger", deaf)
     expect process.wait_for_exit(1m) == 0 and Exec.calls.size == 3
@@ -373,7 +377,7 @@ test "a worker that fails to start is tried again, while the others carry on" wi
 
 test "an outage in the night is waited out, and gets nothing blamed" with scenarios {
   with_entries(["!slow", "!poison", "cat"], () => {
-    process = start_command("run -i in -o out -r bad -j 1 --batch 1 tagger")
+    process = start_pool("-j 1 --batch 1")
     wait(500ms)
     for _ in 0..7 { Exec.register_once("tagger", no_model) }
     expect process.wait_for_exit(3m) == 0
@@ -383,7 +387,7 @@ test "an outage in the night is waited out, and gets nothing blamed" with scenar
 
 test "the run stops if an entry needs a fresh worker and none will start" with scenarios {
   with_entries(["!slow", "!crash", "cat"], () => {
-    process = start_command("run -i in -o out -r bad -j {each(1, 2)} --batch 2 tagger")
+    process = start_pool("-j {each(1, 2)} --batch 2")
     wait(500ms)
     Exec.register("tagger", no_model)
     expect process.wait_for_exit(3m) == 3
@@ -411,7 +415,7 @@ test "the others finish the run if a place is abandoned, even through a crash" w
   set_time_limit(120s)
   with_entries(List.filled(150, "!slow") + ["!crash", "cat"], () => {
     Exec.register_once("tagger", no_model)
-    process = start_command("run -i in -o out -r bad -j 2 --batch 1 tagger")
+    process = start_pool("-j 2 --batch 1")
     wait(500ms)
     for _ in 0..7 { Exec.register_once("tagger", no_model) }
     expect process.wait_for_exit(5m) == 1 and process.stderr().contains("giving up on that worker")
@@ -421,7 +425,7 @@ test "the others finish the run if a place is abandoned, even through a crash" w
 
 test "a signal stops the run, which keeps what it wrote and says how far it got" with scenarios {
   with_entries(["cat", "!crash", "!hang", "dog"], () => {
-    process = start_command("run -i in -o out -r bad -j 2 --batch 1 tagger")
+    process = start_pool("-j 2 --batch 1")
     wait(5s)
     process.signal(:term)
     expect process.wait_for_exit(1s) == 143
@@ -437,7 +441,7 @@ test "a signal stops the run, which keeps what it wrote and says how far it got"
 
 test "a full disk stops the run" with scenarios {
   with_entries(["cat", "!slow"], () => {
-    process = start_command("run -i in -o out -r bad -j 1 --batch 1 tagger")
+    process = start_pool("-j 1 --batch 1")
     wait(500ms)
     set_disk_fault(:full)
     expect process.wait_for_exit(5s) == 3
@@ -448,7 +452,7 @@ test "a full disk stops the run" with scenarios {
 
 test "an output that's emptied during the run stops it" with scenarios {
   with_entries(["cat", "!slow"], () => {
-    process = start_command("run -i in -o out -r bad -j 1 --batch 1 tagger")
+    process = start_pool("-j 1 --batch 1")
     wait(500ms)
     write_file("out", "")
     expect process.wait_for_exit(5s) == 3 and read_file("out") == ""
@@ -457,7 +461,7 @@ test "an output that's emptied during the run stops it" with scenarios {
 
 test "a run never reports success once either file has lost or gained text" with scenarios {
   with_entries(["cat", "!crash", "!slow", each("dog", "!crash")], () => {
-    process = start_command("run -i in -o out -r bad -j 1 --batch 1 tagger")
+    process = start_pool("-j 1 --batch 1")
     wait(700ms)
     path = each("out", "bad")
     text = read_file(path) else ""
@@ -514,9 +518,9 @@ test "a run succeeds only if every entry is at the paths that it was given" (
 ) with scenarios {
   set_time_limit(120s)
   entries = entries_of(meddled_kinds)
-  with_entries(entries.map(entry => entry[..]), () => {
+  with_entries(entries, () => {
     record = if has_record { "--resume night" } else { "" }
-    process = start_command("run -i in -o out -r bad {record} -j 1 --batch 1 tagger")
+    process = start_pool("{record} -j 1 --batch 1")
     wait(450ms * stage)
     path: Path = if is_output { "out" } else { "bad" }
     meddling.apply(path)
@@ -565,7 +569,7 @@ const long_entries = ["!slow"] + List.filled_by(20, i => "{i}{"x".repeat(1000)}"
 
 // Runs the pool on the long entries, and meanwhile saves the dictionary in place with this text.
 fn run_while_saving(dictionary: Str) -> CommandResult {
-  process = start_command("run -i in -o out -r bad -j 1 --batch 1 tagger")
+  process = start_pool("-j 1 --batch 1")
   wait(500ms)
   write_file("in", dictionary)
   exit_code = process.wait_for_exit(1m) else panic("the run ends")
@@ -573,15 +577,15 @@ fn run_while_saving(dictionary: Str) -> CommandResult {
 }
 
 test "a dictionary that's saved with a new first entry stops the run" with scenarios {
-  with_entries(long_entries.map(entry => entry[..]), () => {
+  with_entries(long_entries, () => {
     outcome = run_while_saving("aardvark\n" + (read_file("in") else ""))
     expect outcome.exit_code == 3 and outcome.stderr.contains("changed")
   })
 }
 
 test "a dictionary that's saved with a long entry stops the run as changed" with scenarios {
-  with_entries(long_entries.map(entry => entry[..]), () => {
-    process = start_command("run -i in -o out -r bad -j 1 --batch 1 --max-entry 1 tagger")
+  with_entries(long_entries, () => {
+    process = start_pool("-j 1 --batch 1 --max-entry 1")
     wait(500ms)
     write_file("in", (read_file("in") else "").replace("\n", "\r"))
     expect process.wait_for_exit(1m) == 3 and process.stderr().contains("changed")
@@ -597,7 +601,7 @@ test "however the dictionary is edited, the answers are those of the one that th
   added: Few?,
 ) with scenarios {
   set_time_limit(120s)
-  with_entries(long_entries.map(entry => entry[..]), () => {
+  with_entries(long_entries, () => {
     original = read_file("in") else ""
     cut = min(at, original.size)
     rest = original.last_bytes(max(original.size - cut - (removed else 0), 0))
@@ -688,7 +692,7 @@ test "the results are those of trying each entry alone, however the work is spre
 ) with scenarios {
   set_time_limit(120s)
   entries = entries_of(kinds)
-  with_entries(entries.map(entry => entry[..]), () => {
+  with_entries(entries, () => {
     outcome = run_pool("-j {workers} --batch {batch} --backlog {backlog * backlog} {kind_options}")
     expect outcome.exit_code == if kinds.any(kind => kind.is_guilty()) { 1 } else { 0 }
     expect_files(entries, kinds)
@@ -700,7 +704,7 @@ test "the results are those of trying each entry alone, however the work is spre
 test "every kind of entry gets its due in one run" with scenarios {
   set_time_limit(120s)
   entries = entries_of(Kind.all)
-  with_entries(entries.map(entry => entry[..]), () => {
+  with_entries(entries, () => {
     expect run_pool("-j {each(1, 3)} --batch {each(1, 4)} {kind_options}").exit_code == 1
     expect_files(entries, Kind.all)
     expect_complaints(Kind.all)
@@ -767,7 +771,7 @@ test "half a line that can't be taken back is reported" with scenarios {
 test "after kills and delays, the files hold the first entries with no gap" with scenarios {
   set_time_limit(120s)
   entries = entries_of(one_crash)
-  with_entries(entries.map(entry => entry[..]), () => {
+  with_entries(entries, () => {
     count = run_with_faults(except: [:error])
     expect_files(entries[..count], one_crash)
   })
@@ -777,7 +781,7 @@ test "whatever fails, no entry is lost or repeated, or blamed without a trial of
     with scenarios {
   set_time_limit(120s)
   entries = entries_of(one_crash)
-  with_entries(entries.map(entry => entry[..]), () => {
+  with_entries(entries, () => {
     count = run_with_faults(except: [])
     inputs = List.filled_by(Exec.calls.size, n => Exec.stdin_of(n))
     var kinds = copy one_crash
@@ -800,9 +804,7 @@ test "whatever fails, no entry is lost or repeated, or blamed without a trial of
 
 fn run_resumably(options: Str = "") -> CommandResult { run_pool("--resume night -j 1 {options}") }
 
-fn start_resumably() -> HostProcess {
-  start_command("run -i in -o out -r bad --resume night -j 1 --batch 1 tagger")
-}
+fn start_resumably() -> HostProcess { start_pool("--resume night -j 1 --batch 1") }
 
 test "a run that a signal stopped carries on, and repeats nothing" with scenarios {
   with_entries(["cat", "!crash", "!slow", "dog"], () => {
@@ -871,23 +873,21 @@ test "a first run that's refused creates no file" with scenarios {
     if each(false, true) { write_file("night", "") }
     expect_refusal("-i in -o old -r bad --resume night", "isn't empty")
     expect_refusal("-i in -o out -r old --resume night", "isn't empty")
-    expect_refusal("-i in -o out -r bad --resume night --overwrite", "--overwrite")
+    expect_refusal("{resumable_files} --overwrite", "--overwrite")
     expect_refusal("-i long -o out -r bad --resume night --max-entry 1", "--max-entry")
     expect_refusal("-i missing -o out -r bad --resume night", "missing")
     expect_refusal("-i in -o out -r ./out --resume night", "different files")
     expect_refusal("-i in -o out -r in --resume night", "different files")
     expect_refusal("-i in -o out -r /dev/null --resume night", "isn't a regular file")
-    expect_refusal("-i in -o out -r bad --resume /dev/null", "isn't a regular file")
-    expect_refusal("-i in -o out -r bad --resume old", `"old" is damaged`)
+    expect_refusal("{usual_files} --resume /dev/null", "isn't a regular file")
+    expect_refusal("{usual_files} --resume old", `"old" is damaged`)
     for name in ["in", "out", "bad"] {
-      expect_refusal("-i in -o out -r bad --resume ./{name}", "can't be the record")
+      expect_refusal("{usual_files} --resume ./{name}", "can't be the record")
     }
 
     expect Exec.calls.is_empty()
   })
 }
-
-const usual_files = "-i in -o out -r bad --resume night"
 
 test "a refusal after a kill leaves even the half lines alone" with scenarios {
   with_entries(["cat", "!crash"], () => {
@@ -896,7 +896,7 @@ test "a refusal after a kill leaves even the half lines alone" with scenarios {
     process = start_resumably()
     wait(500ms)
     started = Exec.calls.size
-    expect_refusal(usual_files, `"night" is being used`)
+    expect_refusal(resumable_files, `"night" is being used`)
     expect_refusal("-i in -o out2 -r bad2 --resume night", `"night" is being used`)
     process.signal(:kill)
     expect process.wait_for_exit(1s) == 137
@@ -911,7 +911,7 @@ test "a refusal after a kill leaves even the half lines alone" with scenarios {
     ] {
       good = read_file_bytes(path) else []
       write_file(path, text)
-      expect_refusal(usual_files, message)
+      expect_refusal(resumable_files, message)
       write_file(path, good)
     }
 
@@ -941,7 +941,7 @@ test "however a run with no result ends, its record drops nothing" with scenario
   set_time_limit(120s)
   with_entries(["!hang"], () => {
     simulate(() => {
-      process = start_command("run {usual_files} -j 1 tagger")
+      process = start_pool("--resume night -j 1")
       wait(300ms)
       process.signal(each(:kill, :term))
       _ = process.wait_for_exit(1m)
@@ -962,7 +962,7 @@ test "however a run with no result ends, its record drops nothing" with scenario
       }
 
       expect_refusal(
-        usual_files,
+        resumable_files,
         if is_unfinished { "is damaged" } else { "\"{path}\" isn't empty" },
       )
     }
@@ -977,13 +977,13 @@ test "a run that's killed just after its first result drops nothing else either"
     expect process.wait_for_exit(1s) == 137
 
     for path in ["out", "bad"] { write_file(path, "1\tmine\n") }
-    expect_refusal(usual_files, "has been cut or edited")
+    expect_refusal(resumable_files, "has been cut or edited")
   })
 }
 
 test "a first result isn't written unless the record can say so" with scenarios {
   with_entries([each("!slow", "!hang")], () => {
-    process = start_command("run {usual_files} -j 1 --timeout 2s tagger")
+    process = start_pool("--resume night -j 1 --timeout 2s")
     wait(500ms)
     write_file("night", "")
     expect process.wait_for_exit(1m) == 3 and result_texts() == ["", ""]
@@ -993,12 +993,12 @@ test "a first result isn't written unless the record can say so" with scenarios 
 test "a record of zeros counts as empty only if nothing has been written" with scenarios {
   with_entries(["cat"], () => {
     write_file("night", [0; 512])
-    expect_refusal(usual_files, `"night" is damaged`)
+    expect_refusal(resumable_files, `"night" is damaged`)
     for path in ["out", "bad"] { write_file(path, "") }
     expect run_resumably() == CommandResult { stderr: "tagpool: 1 tagged, 0 rejected\n" }
 
     write_file("night", [0; 512])
-    expect_refusal(usual_files, `"night" is damaged`)
+    expect_refusal(resumable_files, `"night" is damaged`)
   })
 }
 
@@ -1158,7 +1158,7 @@ test "a dictionary of only comments or a byte-order mark is empty" with scenario
 
 test "--max-entry applies to entries, and not to comments" with scenarios {
   with_entries(["# {"x".repeat(1100)}", "dog", "# a note", "y".repeat(1025)], () => {
-    expect_refusal("-i in -o out -r bad --comment # --max-entry 1", "entry 4 is longer")
+    expect_refusal("{usual_files} --comment # --max-entry 1", "entry 4 is longer")
   })
 }
 
@@ -1172,10 +1172,10 @@ test "without --comment, no line is a comment" with scenarios {
 test "comments may change between runs, unless that moves or changes a done entry" with scenarios {
   with_entries(["# a", "cat", "# b", "dog", "# c"], () => {
     expect run_resumably("--comment #").exit_code == 0
-    expect_refusal(usual_files, "dictionary has changed")
+    expect_refusal(resumable_files, "dictionary has changed")
     for text in ["cat\ndog\n", "#\n#\ncat\ndog\n", "#\ncat\n#\n#\ndog\n", "#\ncat\nhen\ndog\n"] {
       write_file("in", text)
-      expect_refusal("{usual_files} --comment #", "dictionary has changed")
+      expect_refusal("{resumable_files} --comment #", "dictionary has changed")
     }
 
     write_file("in", "; new\ncat\n;\ndog\nhen\n;\nowl\n")
@@ -1187,7 +1187,7 @@ test "comments may change between runs, unless that moves or changes a done entr
 
 test "a stopped run and the next both name the first entry that isn't written" with scenarios {
   with_entries(["#", "cat", "#", "#", "!slow", "#", "dog", "#"], () => {
-    process = start_command("run {usual_files} --comment # -j 1 --batch 1 tagger")
+    process = start_pool("--resume night --comment # -j 1 --batch 1")
     wait(500ms)
     process.signal(:term)
     expect process.wait_for_exit(1s) == 143
@@ -1206,7 +1206,7 @@ test "a stopped run and the next both name the first entry that isn't written" w
 
 test "a write that fails names its own entry, and not the comment above" with scenarios {
   with_entries(["cat", "#", each("!slow", "!hang"), "#", "dog"], () => {
-    process = start_command("run -i in -o out -r bad -j 2 --batch 1 {kind_options} tagger")
+    process = start_pool("-j 2 --batch 1 {kind_options}")
     wait(500ms)
     set_disk_fault(:full)
     expect process.wait_for_exit(10s) == 3 and result_texts() == ["1\tcat/NOUN\n", ""]
@@ -1215,13 +1215,13 @@ test "a write that fails names its own entry, and not the comment above" with sc
 }
 
 test "a run from before there was --comment can be carried on" with scenarios {
-  slot_hex = "3d844434ad36f47df7fe0184bb4c87ab45e4fcfa1fa9910f0639fcadd71fa7ab"
-    + "6696523d4fe8020c84bb4c87ab45e4fcfa1f9f0ded1201d4d4481f99e9d85137db46ef00001f508f5a499fc2373d"
-    + "00".repeat(162)
-    + "7950561be61e11da"
-  slot = codec.from_hex(slot_hex) else panic("it's hex")
+  record = record_from_hex(
+    "3d844434ad36f47df7fe0184bb4c87ab45e4fcfa1fa9910f0639fcadd71fa7ab"
+      + "6696523d4fe8020c84bb4c87ab45e4fcfa1f9f0ded1201d4d4481f99e9d85137db46ef00001f508f5a499fc2373d",
+    checksum: "7950561be61e11da",
+  )
   with_entries(["cat", "dog", "#", "owl"], () => {
-    write_file("night", concat(["tagpool record:\n", slot, slot]))
+    write_file("night", record)
     write_file("out", "1\tcat\n2\tdog\n")
     write_file("bad", "")
     expect run_resumably("--comment #").exit_code == 0
@@ -1235,7 +1235,7 @@ test "a dictionary that's saved with nothing but comments stops the run" with sc
     // This holds the run up once it has opened the dictionary.
     write_file("out", "")
     set_disk_fault(:stalled("out"))
-    process = start_command("run -i in -o out -r bad --comment # tagger")
+    process = start_pool("--comment #")
     wait(500ms)
     write_file("in", "{comment}\n#og\n")
     set_disk_fault(:ok)
