@@ -5,7 +5,7 @@ import exec { Script, ScriptStep }
 import file_details { make_hard_link, make_symlink }
 import sim
 import server/scenarios {
-  power_loss, CommandResult, HostProcess, main_host, read_file, read_file_bytes, run_command,
+  CommandResult, HostProcess, main_host, power_loss, read_file, read_file_bytes, run_command,
   set_disk_fault, start_command, wait, write_file,
 }
 import ./simulated_tagger
@@ -34,6 +34,90 @@ const resumable_files = "{usual_files} --resume night"
 fn run_pool(options: Str) -> CommandResult { run_command("run {usual_files} {options} tagger") }
 
 fn start_pool(options: Str) -> HostProcess { start_command("run {usual_files} {options} tagger") }
+
+fn run_resumably(options: Str = "") -> CommandResult { run_pool("--resume night -j 1 {options}") }
+
+fn start_resumably() -> HostProcess { start_pool("--resume night -j 1 --batch 1") }
+
+// A tagger's steps as far as reading its first batch.
+const takes_a_batch: List<ScriptStep> = [
+  :read_until("0\tword\n0\tword\n"),
+  :stdout("0\tok\n0\tok\n"),
+  :read_until("0\tword\n"),
+]
+
+const no_model = Script { steps: [:stderr("no model\n")], code: 1 }
+
+// This worker tags one entry, and then won't exit.
+const lingering = Script {
+  steps: takes_a_batch + [:stdout("1\tCAT\n0\tok\n"), :sleep(1h)],
+  ignores_signals: true,
+}
+
+fn written_lines(path: Str) -> List<Text> {
+  (read_file(path) else "").lines().map(line => copy line)
+}
+
+fn result_texts() -> List<Text> { ["out", "bad"].map(path => read_file(path) else "") }
+
+fn all_files() -> Map<Text, List<u8>> { main_host().edit_disk(disk => copy disk.files) }
+
+// Checks that the run is refused with this in its message, and creates or changes no file.
+fn expect_refusal(options: Str, message: Str) {
+  before = all_files()
+  outcome = run_command("run {options} tagger")
+  expect outcome.exit_code == 2 and outcome.stderr.contains(message)
+  expect all_files() == before and not outcome.stderr.contains("resuming")
+}
+
+// What the practice tagger does with each kind of entry when it's fresh and has nothing else.
+// A guilty one has the reason that it's rejected for, and a part of its last words. A comment
+// needs `--comment #`, and would crash a tagger that saw it.
+table Kind | entry: Str | reason: Str?                       | last_words: Str {
+  plain    | "cat"      | none                               | ""
+  comment  | "# !crash" | none                               | ""
+  blank    | ""         | none                               | ""
+  slow     | "!slow"    | none                               | ""
+  poison   | "!poison"  | none                               | ""
+  crash    | "!crash"   | "exited with code 70"              | "I can't make sense of !crash"
+  quit     | "!quit"    | "exited with code 0"               | ""
+  skip     | "!skip"    | out_of_turn                        | `0\tword/NOUN`
+  spill    | "!spill"   | out_of_turn                        | "and another thing"
+  hang     | "!hang"    | "gave no answer for 2s"            | "let me think about !hang"
+  hog      | "!hog"     | "used more than 500 MiB of memory" | "I need more memory"
+  babble   | "!babble"  | "wrote too long a line"            | "blah blah"
+  chatter  | "!chatter" | out_of_turn                        | "blah"
+  rant     | "!rant"    | "gave no answer for 2s"            | "grumble grumble"
+}
+
+const out_of_turn = "wrote something other than the next answer"
+
+fn Kind.is_guilty(self) -> Bool { @reason is not none }
+
+const kind_options = "--timeout 2s --memory 500 --max-answer 4 --comment #"
+
+// Each entry is different, so that an answer in the wrong place shows.
+fn entries_of(kinds: [Kind]) -> List<Text> {
+  List.filled_by(kinds.size, i => if kinds[i] is :blank { "" } else { "{kinds[i].entry} w{i}" })
+}
+
+// Checks that the two files have exactly these entries, each where its kind says that it belongs.
+fn expect_files(entries: [Text], kinds: [Kind]) {
+  var output = "", rejects = List<Text>()
+  for i, entry in entries {
+    if kinds[i].is_guilty() {
+      rejects.push("{i + 1} {entry}")
+    } else if kinds[i] is not :comment {
+      output.add("{i + 1}\t{entry.words().map(word => "{word}/NOUN").join(" ")}\n")
+    }
+  }
+
+  expect (read_file("out") else "") == output
+  expect written_lines("bad").map(line => "{line.cut('\t').0} {line.cut_last('\t').1 else "?"}")
+    == rejects
+}
+
+type Few = Int where 1 <= it <= 4
 
 test "answers are written in order, though the first is the slowest" with scenarios {
   with_entries(["!slow", "quickly", "", "barked"], () => {
@@ -182,13 +266,6 @@ test "half an answer isn't taken for a whole one" with scenarios {
   })
 }
 
-// A tagger's steps as far as reading its first batch.
-const takes_a_batch: List<ScriptStep> = [
-  :read_until("0\tword\n0\tword\n"),
-  :stdout("0\tok\n0\tok\n"),
-  :read_until("0\tword\n"),
-]
-
 test "half of a long answer doesn't push out the reason for a crash" with scenarios {
   set_time_limit(120s)
   with_entries(["cat"], () => {
@@ -315,8 +392,6 @@ test "time that the pool spends frozen doesn't count against a worker" with scen
   })
 }
 
-const no_model = Script { steps: [:stderr("no model\n")], code: 1 }
-
 test "a tagger that never starts stops the run at once, and nothing is blamed" with scenarios {
   with_entries(["cat"], () => {
     (script, message) = each(
@@ -393,12 +468,6 @@ test "the run stops if an entry needs a fresh worker and none will start" with s
     expect process.wait_for_exit(3m) == 3
     expect process.stderr().count("failed to start") == 8 and read_file("bad") == ""
   })
-}
-
-// This worker tags one entry, and then won't exit.
-const lingering = Script {
-  steps: takes_a_batch + [:stdout("1\tCAT\n0\tok\n"), :sleep(1h)],
-  ignores_signals: true,
 }
 
 test "a worker that ignores the end of its input is killed after 5 s" with scenarios {
@@ -620,53 +689,7 @@ test "however the dictionary is edited, the answers are those of the one that th
   })
 }
 
-// What the practice tagger does with each kind of entry when it's fresh and has nothing else.
-// A guilty one has the reason that it's rejected for, and a part of its last words. A comment
-// needs `--comment #`, and would crash a tagger that saw it.
-table Kind | entry: Str | reason: Str?                       | last_words: Str {
-  plain    | "cat"      | none                               | ""
-  comment  | "# !crash" | none                               | ""
-  blank    | ""         | none                               | ""
-  slow     | "!slow"    | none                               | ""
-  poison   | "!poison"  | none                               | ""
-  crash    | "!crash"   | "exited with code 70"              | "I can't make sense of !crash"
-  quit     | "!quit"    | "exited with code 0"               | ""
-  skip     | "!skip"    | out_of_turn                        | `0\tword/NOUN`
-  spill    | "!spill"   | out_of_turn                        | "and another thing"
-  hang     | "!hang"    | "gave no answer for 2s"            | "let me think about !hang"
-  hog      | "!hog"     | "used more than 500 MiB of memory" | "I need more memory"
-  babble   | "!babble"  | "wrote too long a line"            | "blah blah"
-  chatter  | "!chatter" | out_of_turn                        | "blah"
-  rant     | "!rant"    | "gave no answer for 2s"            | "grumble grumble"
-}
-
-const out_of_turn = "wrote something other than the next answer"
-
-fn Kind.is_guilty(self) -> Bool { @reason is not none }
-
 type Kinds = List<Kind> where it.size <= 10
-type Few = Int where 1 <= it <= 4
-
-// Each entry is different, so that an answer in the wrong place shows.
-fn entries_of(kinds: [Kind]) -> List<Text> {
-  List.filled_by(kinds.size, i => if kinds[i] is :blank { "" } else { "{kinds[i].entry} w{i}" })
-}
-
-// Checks that the two files have exactly these entries, each where its kind says that it belongs.
-fn expect_files(entries: [Text], kinds: [Kind]) {
-  var output = "", rejects = List<Text>()
-  for i, entry in entries {
-    if kinds[i].is_guilty() {
-      rejects.push("{i + 1} {entry}")
-    } else if kinds[i] is not :comment {
-      output.add("{i + 1}\t{entry.words().map(word => "{word}/NOUN").join(" ")}\n")
-    }
-  }
-
-  expect (read_file("out") else "") == output
-  expect written_lines("bad").map(line => "{line.cut('\t').0} {line.cut_last('\t').1 else "?"}")
-    == rejects
-}
 
 // Checks that each reject has its own reason and last words, and that a flood of those was cut.
 fn expect_complaints(kinds: [Kind]) {
@@ -676,12 +699,6 @@ fn expect_complaints(kinds: [Kind]) {
     expect guilty[i].reason == reason and last_words.contains(guilty[i].last_words)
     expect last_words.replace(`\n`, " ").size <= 2048
   }
-}
-
-const kind_options = "--timeout 2s --memory 500 --max-answer 4 --comment #"
-
-fn written_lines(path: Str) -> List<Text> {
-  (read_file(path) else "").lines().map(line => copy line)
 }
 
 test "the results are those of trying each entry alone, however the work is spread" (
@@ -802,10 +819,6 @@ test "whatever fails, no entry is lost or repeated, or blamed without a trial of
   })
 }
 
-fn run_resumably(options: Str = "") -> CommandResult { run_pool("--resume night -j 1 {options}") }
-
-fn start_resumably() -> HostProcess { start_pool("--resume night -j 1 --batch 1") }
-
 test "a run that a signal stopped carries on, and repeats nothing" with scenarios {
   with_entries(["cat", "!crash", "!slow", "dog"], () => {
     if each(false, true) { write_file("night", "") }
@@ -854,16 +867,6 @@ test "a last save that fails gives exit 3, even after a signal" with scenarios {
     power_loss()
     expect run_resumably().exit_code == 0 and read_file("out") == "1\tcat/NOUN\n2\t!slow/NOUN\n"
   })
-}
-
-fn all_files() -> Map<Text, List<u8>> { main_host().edit_disk(disk => copy disk.files) }
-
-// Checks that the run is refused with this in its message, and creates or changes no file.
-fn expect_refusal(options: Str, message: Str) {
-  before = all_files()
-  outcome = run_command("run {options} tagger")
-  expect outcome.exit_code == 2 and outcome.stderr.contains(message)
-  expect all_files() == before and not outcome.stderr.contains("resuming")
 }
 
 test "a first run that's refused creates no file" with scenarios {
@@ -1092,7 +1095,7 @@ fn expect_recovery(done_count: Int, except: [sim.FaultKind]) {
   expect run_first(entries.size).stderr.starts_with("tagpool: resuming at entry 10\n")
   for i, text in result_texts() { expect text.starts_with(done[i]) }
 
-  // Two errors in a row can get any entry rejected, which the tests above look into.
+  // Two errors in a row can get any entry rejected, which stopping.tests looks into.
   var kinds = copy long_night
   if not except.has(:error) {
     for line in written_lines("bad") {
@@ -1103,8 +1106,6 @@ fn expect_recovery(done_count: Int, except: [sim.FaultKind]) {
 
   expect_files(entries, kinds)
 }
-
-fn result_texts() -> List<Text> { ["out", "bad"].map(path => read_file(path) else "") }
 
 test "after a kill or a power cut at any moment, the same command carries on" with scenarios {
   set_time_limit(120s)
