@@ -12,7 +12,7 @@ import ./simulated_tagger
 
 // Runs the scene on a machine whose file `in` has these entries, and where any other program that's
 // started is this tagger.
-fn with_tagger(entries: [Text], tagger: concurrent fn() -> u8, scene: fn()) {
+pub fn with_tagger(entries: [Text], tagger: concurrent fn() -> u8, scene: fn()) {
   dictionary = entries.map(entry => "{entry}\n").join("")
   scenarios.run(
     main,
@@ -24,37 +24,39 @@ fn with_tagger(entries: [Text], tagger: concurrent fn() -> u8, scene: fn()) {
 }
 
 // The same, with a practice tagger that takes this much memory from the start.
-fn with_entries(entries: [Text], tagger_mib: Int = 10, scene: fn()) {
+pub fn with_entries(entries: [Text], tagger_mib: Int = 10, scene: fn()) {
   with_tagger(entries, () => simulated_tagger.run(tagger_mib), scene)
 }
 
 const usual_files = "-i in -o out -r bad"
 const resumable_files = "{usual_files} --resume night"
 
-fn run_pool(options: Str) -> CommandResult { run_command("run {usual_files} {options} tagger") }
+pub fn run_pool(options: Str) -> CommandResult { run_command("run {usual_files} {options} tagger") }
 
-fn start_pool(options: Str) -> HostProcess { start_command("run {usual_files} {options} tagger") }
+pub fn start_pool(options: Str) -> HostProcess {
+  start_command("run {usual_files} {options} tagger")
+}
 
 fn run_resumably(options: Str = "") -> CommandResult { run_pool("--resume night -j 1 {options}") }
 
 fn start_resumably() -> HostProcess { start_pool("--resume night -j 1 --batch 1") }
 
 // A tagger's steps as far as reading its first batch.
-const takes_a_batch: List<ScriptStep> = [
+pub const takes_a_batch: List<ScriptStep> = [
   :read_until("0\tword\n0\tword\n"),
   :stdout("0\tok\n0\tok\n"),
   :read_until("0\tword\n"),
 ]
 
-const no_model = Script { steps: [:stderr("no model\n")], code: 1 }
+pub const no_model = Script { steps: [:stderr("no model\n")], code: 1 }
 
 // This worker tags one entry, and then won't exit.
-const lingering = Script {
+pub const lingering = Script {
   steps: takes_a_batch + [:stdout("1\tCAT\n0\tok\n"), :sleep(1h)],
   ignores_signals: true,
 }
 
-fn written_lines(path: Str) -> List<Text> {
+pub fn written_lines(path: Str) -> List<Text> {
   (read_file(path) else "").lines().map(line => copy line)
 }
 
@@ -73,36 +75,36 @@ fn expect_refusal(options: Str, message: Str) {
 // What the practice tagger does with each kind of entry when it's fresh and has nothing else.
 // A guilty one has the reason that it's rejected for, and a part of its last words. A comment
 // needs `--comment #`, and would crash a tagger that saw it.
-table Kind | entry: Str | reason: Str?                       | last_words: Str {
-  plain    | "cat"      | none                               | ""
-  comment  | "# !crash" | none                               | ""
-  blank    | ""         | none                               | ""
-  slow     | "!slow"    | none                               | ""
-  poison   | "!poison"  | none                               | ""
-  crash    | "!crash"   | "exited with code 70"              | "I can't make sense of !crash"
-  quit     | "!quit"    | "exited with code 0"               | ""
-  skip     | "!skip"    | out_of_turn                        | `0\tword/NOUN`
-  spill    | "!spill"   | out_of_turn                        | "and another thing"
-  hang     | "!hang"    | "gave no answer for 2s"            | "let me think about !hang"
-  hog      | "!hog"     | "used more than 500 MiB of memory" | "I need more memory"
-  babble   | "!babble"  | "wrote too long a line"            | "blah blah"
-  chatter  | "!chatter" | out_of_turn                        | "blah"
-  rant     | "!rant"    | "gave no answer for 2s"            | "grumble grumble"
+pub table Kind | entry: Str | reason: Str?                       | last_words: Str {
+  plain        | "cat"      | none                               | ""
+  comment      | "# !crash" | none                               | ""
+  blank        | ""         | none                               | ""
+  slow         | "!slow"    | none                               | ""
+  poison       | "!poison"  | none                               | ""
+  crash        | "!crash"   | "exited with code 70"              | "I can't make sense of !crash"
+  quit         | "!quit"    | "exited with code 0"               | ""
+  skip         | "!skip"    | out_of_turn                        | `0\tword/NOUN`
+  spill        | "!spill"   | out_of_turn                        | "and another thing"
+  hang         | "!hang"    | "gave no answer for 2s"            | "let me think about !hang"
+  hog          | "!hog"     | "used more than 500 MiB of memory" | "I need more memory"
+  babble       | "!babble"  | "wrote too long a line"            | "blah blah"
+  chatter      | "!chatter" | out_of_turn                        | "blah"
+  rant         | "!rant"    | "gave no answer for 2s"            | "grumble grumble"
 }
 
 const out_of_turn = "wrote something other than the next answer"
 
-fn Kind.is_guilty(self) -> Bool { @reason is not none }
+pub fn Kind.is_guilty(self) -> Bool { @reason is not none }
 
-const kind_options = "--timeout 2s --memory 500 --max-answer 4 --comment #"
+pub const kind_options = "--timeout 2s --memory 500 --max-answer 4 --comment #"
 
 // Each entry is different, so that an answer in the wrong place shows.
-fn entries_of(kinds: [Kind]) -> List<Text> {
+pub fn entries_of(kinds: [Kind]) -> List<Text> {
   List.filled_by(kinds.size, i => if kinds[i] is :blank { "" } else { "{kinds[i].entry} w{i}" })
 }
 
 // Checks that the two files have exactly these entries, each where its kind says that it belongs.
-fn expect_files(entries: [Text], kinds: [Kind]) {
+pub fn expect_files(entries: [Text], kinds: [Kind]) {
   var output = "", rejects = List<Text>()
   for i, entry in entries {
     if kinds[i].is_guilty() {
@@ -117,30 +119,7 @@ fn expect_files(entries: [Text], kinds: [Kind]) {
     == rejects
 }
 
-type Few = Int where 1 <= it <= 4
-
-test "answers are written in order, though the first is the slowest" with scenarios {
-  with_entries(["!slow", "quickly", "", "barked"], () => {
-    expect run_pool("-j 3 --batch 1") == CommandResult { stderr: "tagpool: 4 tagged, 0 rejected\n" }
-    expect read_file("out") == "1\t!slow/NOUN\n2\tquickly/ADV\n3\t\n4\tbarked/VERB\n"
-    expect read_file("bad") == "" and Exec.calls.size == 3
-  })
-}
-
-test "workers run side by side" with scenarios {
-  with_entries(["!slow"; 8], () => {
-    began = Clock.monotonic()
-    expect run_pool("-j 4 --batch 2").exit_code == 0
-    expect 2s <= Clock.monotonic() - began < 3s
-  })
-}
-
-test "an empty dictionary gives empty results" with scenarios {
-  with_entries([], () => {
-    expect run_pool("") == CommandResult { stderr: "tagpool: 0 tagged, 0 rejected\n" }
-    expect read_file("out") == "" and read_file("bad") == ""
-  })
-}
+pub type Few = Int where 1 <= it <= 4
 
 test "a mistake in the command line touches no file" with scenarios {
   with_entries(["cat"], () => {
@@ -191,304 +170,6 @@ test "a long last entry leaves earlier results alone, even with --overwrite" wit
     expect read_file("out") == "1\ta\n2\tb\n3\tc\n4\td\n"
     expect run_command("run -i out -o out2 -r bad2 --max-entry 1 tagger")
       == CommandResult { stderr: "tagpool: 4 tagged, 0 rejected\n" }
-  })
-}
-
-fn practice_on(input: Str, expected: CommandResult) {
-  with_entries([], () => { expect run_command("practice", input: input) == expected })
-}
-
-test "the practice tagger answers each line under its number" with scenarios {
-  practice_on("7\tquickly\n8\t\n", CommandResult { stdout: "7\tquickly/ADV\n8\t\n" })
-}
-
-test "the practice tagger crashes on cue" with scenarios {
-  practice_on("1\t!crash\n2\tcat\n", CommandResult {
-    exit_code: 70,
-    stderr: "I can't make sense of !crash\n",
-  })
-}
-
-test "a poisoned practice tagger survives a probe, but not the next entry" with scenarios {
-  practice_on("1\t!poison\n0\tword\n2\tcat\n", CommandResult {
-    exit_code: 70,
-    stdout: "1\t!poison/NOUN\n0\tword/NOUN\n",
-    stderr: "an earlier entry left me confused\n",
-  })
-}
-
-test "a crash is blamed on its entry, and the neighbors are tagged" with scenarios {
-  with_entries(["cat", "!crash here", "dog"], () => {
-    stderr = """
-      tagpool: a worker exited with code 70 at entry 2, so its entries will be retried singly
-      tagpool: entry 2 is rejected: a fresh worker exited with code 70
-      tagpool: 2 tagged, 1 rejected
-
-      """
-    expect run_pool("-j 1") == CommandResult { exit_code: 1, stderr }
-    expect read_file("out") == "1\tcat/NOUN\n3\tdog/NOUN\n"
-    expect read_file("bad")
-      == "2\texited with code 70\tI can't make sense of !crash here\t!crash here\n"
-
-    // The second worker saw nothing but the culprit, and the third got the neighbors singly.
-    expect Exec.stdin_of(1) == "0\tword\n0\tword\n2\t!crash here\n0\tword\n"
-    expect Exec.stdin_of(2) == "0\tword\n0\tword\n1\tcat\n0\tword\n3\tdog\n0\tword\n"
-  })
-}
-
-test "an entry that only crashes a poisoned worker isn't blamed" with scenarios {
-  with_entries(["!poison", "cat", "dog"], () => {
-    expect run_pool("-j 1 --batch {each(1, 2, 3)}").exit_code == 0
-    expect read_file("out") == "1\t!poison/NOUN\n2\tcat/NOUN\n3\tdog/NOUN\n"
-  })
-}
-
-test "a neighbor isn't blamed if its retry meets one mishap on a fresh worker" with scenarios {
-  with_entries(["!slow", "!crash"], () => {
-    process = start_pool("-j 2")
-    wait(500ms)
-    Exec.register_once("tagger", Script {
-      steps: [:read_until("0\tword\n0\tword\n"), :stdout("0\tok\n0\tok\n"), :read_until("!slow")],
-      code: 9,
-    })
-
-    expect process.wait_for_exit(1m) == 1 and process.stderr().contains("exited with code 9")
-    expect read_file("out") == "1\t!slow/NOUN\n" and written_lines("bad").size == 1
-  })
-}
-
-test "half an answer isn't taken for a whole one" with scenarios {
-  with_entries(["!spill", "cat"], () => {
-    expect run_pool("-j 1 --batch {each(1, 2)}").exit_code == 1
-    expect read_file("out") == "2\tcat/NOUN\n"
-    expect read_file("bad")
-      == "1\twrote something other than the next answer\tand another thing\t!spill\n"
-  })
-}
-
-test "half of a long answer doesn't push out the reason for a crash" with scenarios {
-  set_time_limit(120s)
-  with_entries(["cat"], () => {
-    Exec.register("tagger", Script {
-      steps: takes_a_batch + [:stdout("1\t{"cat/NOUN ".repeat(400)}"), :stderr("no lemma\n")],
-      code: 1,
-    })
-
-    expect run_pool("-j 1").exit_code == 1
-    expect (read_file("bad") else "").contains("no lemma")
-  })
-}
-
-type WordCount = Int where 0 <= it <= 1000
-
-fn numbered_words(stem: Str, count: Int) -> Text {
-  List.filled_by(count, i => "{stem}{i},").join("")
-}
-
-test "the last words have the end of each stream, whatever is on the other" (
-  error_count: WordCount,
-  output_count: WordCount,
-  is_error_first: Bool,
-  is_line_finished: Bool,
-) with scenarios {
-  errors = numbered_words("e", error_count)
-  output = numbered_words("o", output_count)
-
-  // A finished line gets the worker killed, so nothing can be said after one.
-  ending: List<ScriptStep> = if is_error_first {
-    [:stderr(errors), :sleep(1s), :stdout(if is_line_finished { "{output}\n" } else { output })]
-  } else {
-    [:stdout(output), :sleep(1s), :stderr(errors)]
-  }
-
-  with_entries(["cat"], () => {
-    Exec.register("tagger", Script { steps: takes_a_batch + ending })
-    expect run_pool("-j 1").exit_code == 1
-    words = (read_file("bad") else "").split('\t').list()[2].trim()
-    expect words.contains(errors.last_bytes(1000)) and words.contains(output.last_bytes(1000))
-
-    // None of the 2 KiB is wasted, but for a line end.
-    expect min(errors.size + output.size, 2047) <= words.size <= 2048
-  })
-}
-
-test "a worker that hangs is replaced, at the cost of two timeouts" with scenarios {
-  with_entries(["cat", "!hang", "dog"], () => {
-    began = Clock.monotonic()
-    expect run_pool("-j 2 --timeout 5s").exit_code == 1
-    expect 10s <= Clock.monotonic() - began < 12s
-    expect read_file("out") == "1\tcat/NOUN\n3\tdog/NOUN\n"
-    expect read_file("bad") == "2\tgave no answer for 5s\tlet me think about !hang\t!hang\n"
-  })
-}
-
-test "a worker that grows too big is replaced within a tick" with scenarios {
-  with_entries(["cat", "!hog", "dog"], () => {
-    began = Clock.monotonic()
-    expect run_pool("-j 2 --memory 1000").exit_code == 1
-    expect 2s <= Clock.monotonic() - began < 2300ms
-    expect read_file("out") == "1\tcat/NOUN\n3\tdog/NOUN\n"
-    expect read_file("bad") == "2\tused more than 1000 MiB of memory\tI need more memory\t!hog\n"
-  })
-}
-
-test "the memory limit is for each worker, which may use all of it" with scenarios {
-  with_entries(["!slow"; 3], tagger_mib: 100, () => {
-    expect run_pool("-j 3 --batch 1 --memory 100")
-      == CommandResult { stderr: "tagpool: 3 tagged, 0 rejected\n" }
-  })
-}
-
-test "a worker that surges is killed at once, at any stage of a run" with scenarios {
-  set_time_limit(120s)
-
-  // Both take a second to start. Then one works and one is idle, and then both are slow to exit.
-  surge_at = Clock.monotonic() + 250ms + 500ms * each(0..8)
-  with_tagger(
-    ["!slow"],
-    () => simulated_tagger.run_with_surge(surge_at),
-    () => {
-      _ = run_pool("-j 2 --memory 100")
-      expect read_file("surged") is not none and read_file("survived") is none
-    },
-  )
-}
-
-test "a tagger that's too big from the start is given no entry" with scenarios {
-  with_entries(["cat"], tagger_mib: 101, () => {
-    outcome = run_pool("-j 1 --memory 100")
-    expect outcome.exit_code == 3 and outcome.stderr.contains("used more than 100 MiB")
-    expect Exec.stdin_of(0) == "0\tword\n0\tword\n" and read_file("bad") == ""
-  })
-}
-
-test "the timeout is for each entry, and not for the batch or for time spent idle" with scenarios {
-  with_entries(["!slow"; 5], () => {
-    expect run_pool("-j 2 --timeout 1500ms --start-timeout 1s")
-      == CommandResult { stderr: "tagpool: 5 tagged, 0 rejected\n" }
-  })
-}
-
-test "no more is handed out while slow work holds up the line" with scenarios {
-  with_entries(["!hang"] + List.filled(50, "cat"), () => {
-    process = start_pool("-j 2 --batch 1 --backlog 10 --timeout 5s")
-    wait(4s)
-    sent = Exec.stdin_of(0) + Exec.stdin_of(1)
-    expect sent.count("\tcat\n") == 9 and read_file("out") == ""
-
-    expect process.wait_for_exit(1m) == 1
-    expect read_file("out")?.lines().size == 50
-  })
-}
-
-test "time that the pool spends frozen doesn't count against a worker" with scenarios {
-  with_entries(["!hang"], () => {
-    process = start_pool("-j 1 --timeout 5s")
-    wait(1s)
-    main_host().pause(1m)
-    wait(1s)
-    expect process.stderr() == ""
-    expect process.wait_for_exit(2m) == 1
-  })
-}
-
-test "a tagger that never starts stops the run at once, and nothing is blamed" with scenarios {
-  with_entries(["cat"], () => {
-    (script, message) = each(
-      (no_model, "exited with code 1, saying: no model\n"),
-      (Script { runnable: false }, "isn't a program\n"),
-      (Script { steps: [:read_to_end] }, "gave no answer for 3s\n"),
-      (Script { steps: [:stdout("Welcome!\n"), :read_to_end] }, "next answer, saying: Welcome!\n"),
-      (Script { steps: [:read_until("\n"), :stdout("0\tok\n")] }, "exited with code 0\n"),
-    )
-    Exec.register("tagger", script)
-    outcome = run_pool("-j 2 --start-timeout 3s")
-    expect outcome.exit_code == 3 and outcome.stderr.count(message) == 2
-    expect read_file("out") == "" and read_file("bad") == ""
-  })
-}
-
-test "a tagger's page of usage doesn't push out why it won't start" with scenarios {
-  with_entries(["cat"], () => {
-    Exec.register("tagger", Script {
-      steps: [:stderr("unknown option\n"), :sleep(1s), :stdout("usage\n".repeat(100))],
-      code: 2,
-    })
-
-    expect run_pool("-j 1").stderr.contains("unknown option")
-  })
-}
-
-// This worker answers its probes without reading them. If they fill its pipe, it takes no more.
-const deaf = Script { steps: [:stdout("0\tok\n0\tok\n"), :sleep(1h)] }
-const long_probe = "--probe {"x".repeat(40_000)}"
-
-test "an entry isn't blamed for a worker that it was never sent to" with scenarios {
-  with_entries(["cat", "dog"], () => {
-    Exec.register("tagger", deaf)
-    outcome = run_pool("-j {each(1, 2)} --batch 1 {long_probe}")
-    expect outcome.exit_code == 3 and outcome.stderr.contains("failed to start")
-    expect read_file("out") == "" and read_file("bad") == ""
-  })
-}
-
-test "a trial that a worker won't take waits for the next fresh one" with scenarios {
-  with_entries(["!slow", "!poison", "cat"], () => {
-    process = start_pool("-j 1 --batch 1 {long_probe}")
-    wait(500ms)
-    Exec.register_once("tagger", deaf)
-    expect process.wait_for_exit(1m) == 0 and Exec.calls.size == 3
-    expect read_file("out") == "1\t!slow/NOUN\n2\t!poison/NOUN\n3\tcat/NOUN\n"
-  })
-}
-
-test "a worker that fails to start is tried again, while the others carry on" with scenarios {
-  with_entries(["!slow"; 4], () => {
-    Exec.register_once("tagger", no_model)
-    expect run_pool("-j 2 --batch 1").exit_code == 0
-    expect Exec.stdin_of(2).contains("!slow")
-  })
-}
-
-test "an outage in the night is waited out, and gets nothing blamed" with scenarios {
-  with_entries(["!slow", "!poison", "cat"], () => {
-    process = start_pool("-j 1 --batch 1")
-    wait(500ms)
-    for _ in 0..7 { Exec.register_once("tagger", no_model) }
-    expect process.wait_for_exit(3m) == 0
-    expect read_file("out") == "1\t!slow/NOUN\n2\t!poison/NOUN\n3\tcat/NOUN\n"
-  })
-}
-
-test "the run stops if an entry needs a fresh worker and none will start" with scenarios {
-  with_entries(["!slow", "!crash", "cat"], () => {
-    process = start_pool("-j {each(1, 2)} --batch 2")
-    wait(500ms)
-    Exec.register("tagger", no_model)
-    expect process.wait_for_exit(3m) == 3
-    expect process.stderr().count("failed to start") == 8 and read_file("bad") == ""
-  })
-}
-
-test "a worker that ignores the end of its input is killed after 5 s" with scenarios {
-  set_time_limit(120s)
-  with_entries(["cat"], () => {
-    Exec.register("tagger", lingering)
-    began = Clock.monotonic()
-    expect run_pool("-j 1").exit_code == 0 and read_file("out") == "1\tCAT\n"
-    expect 5s <= Clock.monotonic() - began < 6s
-  })
-}
-
-test "the others finish the run if a place is abandoned, even through a crash" with scenarios {
-  set_time_limit(120s)
-  with_entries(List.filled(150, "!slow") + ["!crash", "cat"], () => {
-    Exec.register_once("tagger", no_model)
-    process = start_pool("-j 2 --batch 1")
-    wait(500ms)
-    for _ in 0..7 { Exec.register_once("tagger", no_model) }
-    expect process.wait_for_exit(5m) == 1 and process.stderr().contains("giving up on that worker")
-    expect written_lines("out").size == 151 and written_lines("bad").size == 1
   })
 }
 
@@ -686,45 +367,6 @@ test "however the dictionary is edited, the answers are those of the one that th
       expect outcome.exit_code == 3 and not edited.starts_with(original)
       expect outcome.stderr.contains("entries from {count + 1} on")
     }
-  })
-}
-
-type Kinds = List<Kind> where it.size <= 10
-
-// Checks that each reject has its own reason and last words, and that a flood of those was cut.
-fn expect_complaints(kinds: [Kind]) {
-  guilty = kinds.filter(kind => kind.is_guilty())
-  for i, line in written_lines("bad") {
-    [_, reason, last_words, _] = line.split('\t').list() else panic("a reject has four columns")
-    expect guilty[i].reason == reason and last_words.contains(guilty[i].last_words)
-    expect last_words.replace(`\n`, " ").size <= 2048
-  }
-}
-
-test "the results are those of trying each entry alone, however the work is spread" (
-  kinds: Kinds,
-  workers: Few,
-  batch: Few,
-  backlog: Few,
-) with scenarios {
-  set_time_limit(120s)
-  entries = entries_of(kinds)
-  with_entries(entries, () => {
-    outcome = run_pool("-j {workers} --batch {batch} --backlog {backlog * backlog} {kind_options}")
-    expect outcome.exit_code == if kinds.any(kind => kind.is_guilty()) { 1 } else { 0 }
-    expect_files(entries, kinds)
-    expect_complaints(kinds)
-    for n in 0..Exec.calls.size { expect not Exec.stdin_of(n).contains("#") }
-  })
-}
-
-test "every kind of entry gets its due in one run" with scenarios {
-  set_time_limit(120s)
-  entries = entries_of(Kind.all)
-  with_entries(entries, () => {
-    expect run_pool("-j {each(1, 3)} --batch {each(1, 4)} {kind_options}").exit_code == 1
-    expect_files(entries, Kind.all)
-    expect_complaints(Kind.all)
   })
 }
 
