@@ -2,7 +2,6 @@
 // which run the practice tagger.
 import codec
 import exec { Script, ScriptStep }
-import file_details { make_hard_link, make_symlink }
 import sim
 import server/scenarios {
   CommandResult, HostProcess, main_host, power_loss, read_file, read_file_bytes, run_command,
@@ -28,8 +27,8 @@ pub fn with_entries(entries: [Text], tagger_mib: Int = 10, scene: fn()) {
   with_tagger(entries, () => simulated_tagger.run(tagger_mib), scene)
 }
 
-const usual_files = "-i in -o out -r bad"
-const resumable_files = "{usual_files} --resume night"
+pub const usual_files = "-i in -o out -r bad"
+pub const resumable_files = "{usual_files} --resume night"
 
 pub fn run_pool(options: Str) -> CommandResult { run_command("run {usual_files} {options} tagger") }
 
@@ -37,9 +36,11 @@ pub fn start_pool(options: Str) -> HostProcess {
   start_command("run {usual_files} {options} tagger")
 }
 
-fn run_resumably(options: Str = "") -> CommandResult { run_pool("--resume night -j 1 {options}") }
+pub fn run_resumably(options: Str = "") -> CommandResult {
+  run_pool("--resume night -j 1 {options}")
+}
 
-fn start_resumably() -> HostProcess { start_pool("--resume night -j 1 --batch 1") }
+pub fn start_resumably() -> HostProcess { start_pool("--resume night -j 1 --batch 1") }
 
 // A tagger's steps as far as reading its first batch.
 pub const takes_a_batch: List<ScriptStep> = [
@@ -60,12 +61,12 @@ pub fn written_lines(path: Str) -> List<Text> {
   (read_file(path) else "").lines().map(line => copy line)
 }
 
-fn result_texts() -> List<Text> { ["out", "bad"].map(path => read_file(path) else "") }
+pub fn result_texts() -> List<Text> { ["out", "bad"].map(path => read_file(path) else "") }
 
 fn all_files() -> Map<Text, List<u8>> { main_host().edit_disk(disk => copy disk.files) }
 
 // Checks that the run is refused with this in its message, and creates or changes no file.
-fn expect_refusal(options: Str, message: Str) {
+pub fn expect_refusal(options: Str, message: Str) {
   before = all_files()
   outcome = run_command("run {options} tagger")
   expect outcome.exit_code == 2 and outcome.stderr.contains(message)
@@ -132,332 +133,6 @@ test "a mistake in the command line touches no file" with scenarios {
     }
 
     expect read_file("in") == "cat\n" and read_file("out") is none
-  })
-}
-
-// Checks that the run doesn't begin, because this entry of the dictionary is over 1 KiB.
-fn expect_too_long(dictionary: Str, number: Int) {
-  write_file("in", dictionary)
-  stderr = "tagpool: entry {number} is longer than --max-entry allows"
-    + " (only LF or CR LF ends an entry)\n"
-  expect run_pool("--overwrite --max-entry 1") == CommandResult { exit_code: 2, stderr }
-  expect read_file("bad") is none
-}
-
-test "a file whose lines end in CR alone is one long entry" with scenarios {
-  with_entries([], () => {
-    expect_too_long(List.filled_by(100, i => "headword{i}\r").join(""), 1)
-    expect read_file("out") is none and Exec.calls.is_empty()
-  })
-}
-
-test "an entry's length is in bytes, without its line end or a byte-order mark" with scenarios {
-  with_entries([], () => {
-    kib = "é".repeat(512)
-    expect_too_long("\u{feff}{kib}\r\n{kib}\r\n{kib}s\r\n{kib}s\r\n", 3)
-    expect read_file("out") is none and Exec.calls.is_empty()
-
-    write_file("in", "\u{feff}{kib}\r\n{kib}\n{kib}")
-    expect run_pool("--max-entry 1").exit_code == 0
-    expect read_file("out") == "1\t{kib}/NOUN\n2\t{kib}/NOUN\n3\t{kib}/NOUN\n"
-  })
-}
-
-test "a long last entry leaves earlier results alone, even with --overwrite" with scenarios {
-  with_entries([], () => {
-    write_file("out", "1\ta\n2\tb\n3\tc\n4\td\n")
-    expect_too_long("dog\n{"x".repeat(1025)}", 2)
-    expect read_file("out") == "1\ta\n2\tb\n3\tc\n4\td\n"
-    expect run_command("run -i out -o out2 -r bad2 --max-entry 1 tagger")
-      == CommandResult { stderr: "tagpool: 4 tagged, 0 rejected\n" }
-  })
-}
-
-test "a signal stops the run, which keeps what it wrote and says how far it got" with scenarios {
-  with_entries(["cat", "!crash", "!hang", "dog"], () => {
-    process = start_pool("-j 2 --batch 1")
-    wait(5s)
-    process.signal(:term)
-    expect process.wait_for_exit(1s) == 143
-    expect process.stderr().ends_with("""
-      tagpool: interrupted
-      tagpool: stopped early, so entries from 3 on are in neither file
-      tagpool: 1 tagged, 1 rejected
-
-      """)
-    expect read_file("out") == "1\tcat/NOUN\n"
-  })
-}
-
-test "a full disk stops the run" with scenarios {
-  with_entries(["cat", "!slow"], () => {
-    process = start_pool("-j 1 --batch 1")
-    wait(500ms)
-    set_disk_fault(:full)
-    expect process.wait_for_exit(5s) == 3
-    expect process.stderr().contains("entries from 2 on are in neither file")
-    expect read_file("out") == "1\tcat/NOUN\n"
-  })
-}
-
-test "an output that's emptied during the run stops it" with scenarios {
-  with_entries(["cat", "!slow"], () => {
-    process = start_pool("-j 1 --batch 1")
-    wait(500ms)
-    write_file("out", "")
-    expect process.wait_for_exit(5s) == 3 and read_file("out") == ""
-  })
-}
-
-test "a run never reports success once either file has lost or gained text" with scenarios {
-  with_entries(["cat", "!crash", "!slow", each("dog", "!crash")], () => {
-    process = start_pool("-j 1 --batch 1")
-    wait(700ms)
-    path = each("out", "bad")
-    text = read_file(path) else ""
-    meddled = each("", text.first_bytes(3), "a note\n{text}")
-    expect not text.is_empty()
-    write_file(path, meddled)
-
-    expect process.wait_for_exit(5s) == 3 and read_file(path) == meddled
-    expect process.stderr().contains("\"{path}\" was changed by another program")
-  })
-}
-
-// What another program can do to a file's name, and whether that then leads to the same file.
-table Meddling      | is_harmless: Bool {
-  copy_it           | true
-  link_to_it        | true
-  move_and_link     | true
-  move_and_put_back | true
-  move              | false
-  remove            | false
-  replace           | false
-  replace_keeping   | false
-  link_to_a_copy    | false
-}
-
-fn Meddling.apply(self, path: Path) {
-  main_host().run_function(() => {
-    text = io.read(path)
-    if self is not :copy_it | :link_to_it | :remove | :replace { io.rename(path, "backup") }
-    match self {
-      :copy_it => io.save("backup", text)
-      :link_to_it => make_hard_link(path, "backup")
-      :move_and_link => make_symlink("backup", path)
-      :move_and_put_back => io.rename("backup", path)
-      :move => {}
-      :remove => io.remove(path)
-      :replace | :replace_keeping => io.save(path, text)
-      :link_to_a_copy => {
-        io.save("other", text)
-        make_symlink("other", path)
-      }
-    }
-  })
-}
-
-const meddled_kinds: List<Kind> = [:slow, :crash, :slow]
-
-test "a run succeeds only if every entry is at the paths that it was given" (
-  meddling: Meddling,
-  is_output: Bool,
-  has_record: Bool,
-  is_interrupted: Bool,
-  stage: Few,
-) with scenarios {
-  set_time_limit(120s)
-  entries = entries_of(meddled_kinds)
-  with_entries(entries, () => {
-    record = if has_record { "--resume night" } else { "" }
-    process = start_pool("{record} -j 1 --batch 1")
-    wait(450ms * stage)
-    path: Path = if is_output { "out" } else { "bad" }
-    meddling.apply(path)
-    if is_interrupted and not meddling.is_harmless { process.signal(:term) }
-
-    if meddling.is_harmless {
-      expect process.wait_for_exit(1m) == 1
-
-      // `read_file` follows no link, so this puts what the path leads to in its place.
-      main_host().run_function(() => {
-        text = io.read(path)
-        io.remove(path)
-        io.save(path, text)
-      })
-
-      expect_files(entries, meddled_kinds)
-    } else {
-      expect process.wait_for_exit(1m) == 3
-      expect process.stderr().count("\"{path.display()}\" was moved, removed or replaced") == 1
-    }
-  })
-}
-
-test "a run whose output is replaced stops at its next save, and can be resumed" with scenarios {
-  with_entries(["!slow"; 6], () => {
-    process = start_resumably()
-    wait(1500ms)
-    each(Meddling.replace, :replace_keeping).apply("out")
-    expect process.wait_for_exit(2s) == 3 and run_resumably().exit_code == 0
-    expect_files(["!slow"; 6], [Kind.slow; 6])
-  })
-}
-
-test "a run succeeds only if its record is at the path that it was given" with scenarios {
-  with_entries(["!slow"], () => {
-    process = start_resumably()
-    wait(500ms)
-    meddling = each(Meddling.all)
-    meddling.apply("night")
-    expect process.wait_for_exit(1m) == if meddling.is_harmless { 0 } else { 3 }
-  })
-}
-
-// These take several reads, and the first one holds up the rest for a second.
-const long_entries = ["!slow"] + List.filled_by(20, i => "{i}{"x".repeat(1000)}")
-
-// Runs the pool on the long entries, and meanwhile saves the dictionary in place with this text.
-fn run_while_saving(dictionary: Str) -> CommandResult {
-  process = start_pool("-j 1 --batch 1")
-  wait(500ms)
-  write_file("in", dictionary)
-  exit_code = process.wait_for_exit(1m) else panic("the run ends")
-  CommandResult { exit_code, stderr: process.stderr() }
-}
-
-test "a dictionary that's saved with a new first entry stops the run" with scenarios {
-  with_entries(long_entries, () => {
-    outcome = run_while_saving("aardvark\n" + (read_file("in") else ""))
-    expect outcome.exit_code == 3 and outcome.stderr.contains("changed")
-  })
-}
-
-test "a dictionary that's saved with a long entry stops the run as changed" with scenarios {
-  with_entries(long_entries, () => {
-    process = start_pool("-j 1 --batch 1 --max-entry 1")
-    wait(500ms)
-    write_file("in", (read_file("in") else "").replace("\n", "\r"))
-    expect process.wait_for_exit(1m) == 3 and process.stderr().contains("changed")
-    expect read_file("bad") == ""
-  })
-}
-
-type Offset = Int where 0 <= it <= 21_000
-
-test "however the dictionary is edited, the answers are those of the one that the run began with" (
-  at: Offset,
-  removed: Few?,
-  added: Few?,
-) with scenarios {
-  set_time_limit(120s)
-  with_entries(long_entries, () => {
-    original = read_file("in") else ""
-    cut = min(at, original.size)
-    rest = original.last_bytes(max(original.size - cut - (removed else 0), 0))
-    edited = original.first_bytes(cut) + "y\n".repeat(added else 0) + rest
-    outcome = run_while_saving(edited)
-
-    count = written_lines("out").size
-    expect_files(long_entries[..count], List.filled(count, Kind.plain))
-    if outcome.exit_code == 0 {
-      expect count == long_entries.size
-    } else {
-      // Saving the same text, or adding to its end, is no reason to stop.
-      expect outcome.exit_code == 3 and not edited.starts_with(original)
-      expect outcome.stderr.contains("entries from {count + 1} on")
-    }
-  })
-}
-
-const one_crash: List<Kind> = [:plain, :crash, :plain, :plain]
-
-// Runs the pool with faults, and returns how many entries it wrote. Without --resume, results are
-// synced only at the end, so a power cut in the middle of this run promises nothing.
-fn run_with_faults(except: [sim.FaultKind]) -> Int {
-  outcome = simulate(except: except + [:power_loss], () => {
-    run_pool("-j 2 --batch 2 --timeout 2s --start-timeout 2s")
-  })
-
-  for path in ["out", "bad"] {
-    cut_as_told(path, outcome.stderr)
-
-    // The pool was killed as it took back half a write.
-    if outcome.exit_code == 137 and Disk.resize called { drop_unfinished_line(path) }
-  }
-
-  count = written_lines("out").size + written_lines("bad").size
-  if outcome.stderr.contains("in neither file") {
-    expect outcome.stderr.contains("entries from {count + 1} on")
-  }
-
-  if outcome.exit_code is 0 | 1 {
-    expect count == one_crash.size and outcome.exit_code == 1
-    power_loss()
-  }
-
-  count
-}
-
-// If half a write can't be taken back, all that the pool can do is to say which lines to keep.
-fn cut_as_told(path: Str, stderr: Str) {
-  for message in stderr.lines() {
-    (cause, some(advice)) = message.cut_text(", so use only its first ") else continue
-    if not cause.starts_with("tagpool: \"{path}\"") { continue }
-    count = advice.cut(' ').0.to_int() else panic("the advice begins with a number")
-    write_file(path, written_lines(path)[..count].map(line => "{line}\n").join(""))
-  }
-}
-
-fn drop_unfinished_line(path: Str) {
-  text = read_file(path) else return
-  write_file(path, text.first_bytes((text.find_last('\n') else -1) + 1))
-}
-
-test "half a line that can't be taken back is reported" with scenarios {
-  with_entries(["cat"], () => {
-    faults = "cut_short(file_write, 1), error(Disk.resize, 1, failed(other))"
-    outcome = simulate(replay: faults, () => run_pool("-j 1"))
-    expect outcome.exit_code == 3 and read_file("out") == "1\tcat"
-    expect outcome.stderr.contains(
-      `"out": the system reported an error, so use only its first 0 lines`
-    )
-  })
-}
-
-// Errors are left to the next test. One that hits a worker, and then another that hits the fresh
-// worker that retries its entry, look just like a guilty entry.
-test "after kills and delays, the files hold the first entries with no gap" with scenarios {
-  set_time_limit(120s)
-  entries = entries_of(one_crash)
-  with_entries(entries, () => {
-    count = run_with_faults(except: [:error])
-    expect_files(entries[..count], one_crash)
-  })
-}
-
-test "whatever fails, no entry is lost or repeated, or blamed without a trial of its own"
-    with scenarios {
-  set_time_limit(120s)
-  entries = entries_of(one_crash)
-  with_entries(entries, () => {
-    count = run_with_faults(except: [])
-    inputs = List.filled_by(Exec.calls.size, n => Exec.stdin_of(n))
-    var kinds = copy one_crash
-    for line in written_lines("bad") {
-      number = line.cut('\t').0.to_int() else panic("a line begins with its number")
-      greeting = "0\tword\n0\tword\n"
-      trial = "{greeting}{number}\t{entries[number - 1]}\n0\tword\n"
-      deliveries = inputs.count(input => input.contains("\n{number}\t"))
-
-      // A fault may end the worker just as its trial is on the way, which the pool can't see.
-      is_mishap = line.contains("standard input") or line.contains("SIGKILL")
-      expect (inputs.has(trial) and deliveries >= 2)
-        or (is_mishap and inputs.has(greeting) and deliveries >= 1)
-      kinds[number - 1] = :crash
-    }
-
-    expect_files(entries[..count], kinds)
   })
 }
 
@@ -767,96 +442,6 @@ test "half a first record doesn't get the next run refused" with scenarios {
   })
 }
 
-test "comments reach no tagger, and take no room in a batch or the backlog" with scenarios {
-  with_entries(["# Animals", "dog", "# check the plural", "#", "cat"], () => {
-    expect run_pool("--comment # -j 1 --batch 2 --backlog 2")
-      == CommandResult { stderr: "tagpool: 2 tagged, 0 rejected\n" }
-    expect Exec.stdin_of(0) == "0\tword\n0\tword\n2\tdog\n5\tcat\n0\tword\n"
-    expect result_texts() == ["2\tdog/NOUN\n5\tcat/NOUN\n", ""]
-  })
-}
-
-test "a reject among comments has its line number, in its file and in messages" with scenarios {
-  with_entries([";;; !crash header", "dog", ";;; !crash note", "!crash", "owl"], () => {
-    stderr = """
-      tagpool: a worker exited with code 70 at entry 4, so its entries will be retried singly
-      tagpool: entry 4 is rejected: a fresh worker exited with code 70
-      tagpool: 2 tagged, 1 rejected
-
-      """
-    expect run_pool("--comment ;;; -j 1") == CommandResult { exit_code: 1, stderr }
-    expect read_file("out") == "2\tdog/NOUN\n5\towl/NOUN\n"
-    expect read_file("bad") == "4\texited with code 70\tI can't make sense of !crash\t!crash\n"
-  })
-}
-
-test "a dictionary of only comments or a byte-order mark is empty" with scenarios {
-  with_entries([], () => {
-    (text, options) = each(("§ Letter Q\n§ nothing yet\n", "--comment §"), ("\u{feff}", ""))
-    write_file("in", text)
-    expect run_pool(options) == CommandResult { stderr: "tagpool: 0 tagged, 0 rejected\n" }
-    expect read_file("out") == "" and read_file("bad") == "" and Exec.calls.is_empty()
-  })
-}
-
-test "--max-entry applies to entries, and not to comments" with scenarios {
-  with_entries(["# {"x".repeat(1100)}", "dog", "# a note", "y".repeat(1025)], () => {
-    expect_refusal("{usual_files} --comment # --max-entry 1", "entry 4 is longer")
-  })
-}
-
-test "without --comment, no line is a comment" with scenarios {
-  with_entries(["# Animals", "dog"], () => {
-    expect run_pool("") == CommandResult { stderr: "tagpool: 2 tagged, 0 rejected\n" }
-    expect read_file("out") == "1\t#/NOUN Animals/NOUN\n2\tdog/NOUN\n"
-  })
-}
-
-test "comments may change between runs, unless that moves or changes a done entry" with scenarios {
-  with_entries(["# a", "cat", "# b", "dog", "# c"], () => {
-    expect run_resumably("--comment #").exit_code == 0
-    expect_refusal(resumable_files, "dictionary has changed")
-    for text in ["cat\ndog\n", "#\n#\ncat\ndog\n", "#\ncat\n#\n#\ndog\n", "#\ncat\nhen\ndog\n"] {
-      write_file("in", text)
-      expect_refusal("{resumable_files} --comment #", "dictionary has changed")
-    }
-
-    write_file("in", "; new\ncat\n;\ndog\nhen\n;\nowl\n")
-    expect run_resumably("--comment ;")
-      == CommandResult { stderr: "tagpool: resuming at entry 5\ntagpool: 4 tagged, 0 rejected\n" }
-    expect read_file("out") == "2\tcat/NOUN\n4\tdog/NOUN\n5\then/NOUN\n7\towl/NOUN\n"
-  })
-}
-
-test "a stopped run and the next both name the first entry that isn't written" with scenarios {
-  with_entries(["#", "cat", "#", "#", "!slow", "#", "dog", "#"], () => {
-    process = start_pool("--resume night --comment # -j 1 --batch 1")
-    wait(500ms)
-    process.signal(:term)
-    expect process.wait_for_exit(1s) == 143
-    expect process.stderr().contains("entries from 5 on are in neither file")
-
-    Exec.register_once("tagger", no_model)
-    expect run_resumably("--comment #").stderr.contains("entries from 5 on are in neither file")
-    for number in [5, 8] {
-      stderr = "tagpool: resuming at entry {number}\ntagpool: 3 tagged, 0 rejected\n"
-      expect run_resumably("--comment #") == CommandResult { stderr }
-    }
-
-    expect read_file("out") == "2\tcat/NOUN\n5\t!slow/NOUN\n7\tdog/NOUN\n"
-  })
-}
-
-test "a write that fails names its own entry, and not the comment above" with scenarios {
-  with_entries(["cat", "#", each("!slow", "!hang"), "#", "dog"], () => {
-    process = start_pool("-j 2 --batch 1 {kind_options}")
-    wait(500ms)
-    set_disk_fault(:full)
-    expect process.wait_for_exit(10s) == 3 and result_texts() == ["1\tcat/NOUN\n", ""]
-    expect process.stderr().contains("entries from 3 on are in neither file")
-  })
-}
-
 test "a run from before there was --comment can be carried on" with scenarios {
   record = record_from_hex(
     "3d844434ad36f47df7fe0184bb4c87ab45e4fcfa1fa9910f0639fcadd71fa7ab"
@@ -869,20 +454,6 @@ test "a run from before there was --comment can be carried on" with scenarios {
     write_file("bad", "")
     expect run_resumably("--comment #").exit_code == 0
     expect read_file("out") == "1\tcat\n2\tdog\n4\towl/NOUN\n"
-  })
-}
-
-test "a dictionary that's saved with nothing but comments stops the run" with scenarios {
-  comment = "#".repeat(10_000)
-  with_entries([comment, "dog"], () => {
-    // This holds the run up once it has opened the dictionary.
-    write_file("out", "")
-    set_disk_fault(:stalled("out"))
-    process = start_pool("--comment #")
-    wait(500ms)
-    write_file("in", "{comment}\n#og\n")
-    set_disk_fault(:ok)
-    expect process.wait_for_exit(1m) == 3 and process.stderr().contains("changed")
   })
 }
 
