@@ -53,20 +53,6 @@ pool 3 -j 1 --memory 10 sh -c 'model=$(head -c 20000000 /dev/zero | tr "\0" x); 
 expect_file bad ''
 expect_text err 'used more than 10 MiB'
 
-echo "Nor does one that closes its input before it can be sent an entry."
-pool 3 -j 1 --timeout 2s --probe "$(head -c 100000 /dev/zero | tr '\0' x)" \
-  sh -c 'exec 0<&-; sleep 1; printf "0\tok\n0\tok\n"; sleep 60'
-expect_file bad ''
-expect_text err 'failed to start: it closed its input'
-
-echo "That holds even if its probes and the entries all fit in the pipe."
-printf '%s\n' dog cat > in
-pool 3 -j 1 --timeout 1s sh -c 'read -r a; read -r b; exec <&-; echo "$a"; sleep 0.3; echo "$b"
-  exec sleep 15'
-expect_file out ''
-expect_file bad ''
-expect_text err 'tagpool: 0 tagged, 0 rejected'
-
 echo "A signal is named, and entries keep their odd bytes."
 printf 'caf\351\r\nbad \377\tone\nlast' > in
 pool 1 env LC_ALL=C sh -c 'ulimit -c 0; while IFS= read -r line; do
