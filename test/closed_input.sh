@@ -1,25 +1,11 @@
 #!/bin/sh
 # Runs the built program, $PROGRAM, on taggers that close their input. A simulated one can't.
 set -eu
-
-fail() { echo "$1"; cat err; exit 1; }
-
-# Tags the file `in`, and checks the exit code. The other arguments are options and the tagger.
-pool() {
-  expected_code=$1
-  shift
-  code=0
-  "$PROGRAM" run -i in -o out -r bad --overwrite "$@" 2> err || code=$?
-  [ "$code" = "$expected_code" ] || fail "$*: expected exit code $expected_code, but got $code"
-}
-
-expect_file() { printf "$2" | cmp -s - "$1" || fail "$1 has: $(cut -c1-200 "$1")"; }
-
-expect_text() { grep -qF -- "$2" "$1" || fail "expected '$2' in $1: $(cut -c1-200 "$1")"; }
+. "$(dirname "$0")/common.sh"
 
 echo "A tagger that closes its input before it can be sent an entry gets no entry blamed."
 echo cat > in
-pool 3 -j 1 --timeout 2s --probe "$(head -c 100000 /dev/zero | tr '\0' x)" \
+pool 3 -j 1 --timeout 2s --probe "$(letters 100000)" \
   sh -c 'exec 0<&-; sleep 1; printf "0\tok\n0\tok\n"; sleep 60'
 expect_file bad ''
 expect_text err 'failed to start: it closed its input'
@@ -56,7 +42,7 @@ expect_file out '1\tdog\n2\tcat\n'
 
 echo "An entry that makes the tagger close its input is, however much of it was read."
 for size in 0 1000000; do
-  { echo dog; printf bad; head -c "$size" /dev/zero | tr '\0' x; printf '\ncat\n'; } > in
+  { echo dog; printf bad; letters "$size"; printf '\ncat\n'; } > in
   pool 1 -j 1 --timeout 1s bash -c 'while IFS= read -r -n 20 line; do
     case $line in *bad*) exec sleep 15 <&-;; esac
     printf "%s\n" "$line"

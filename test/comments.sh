@@ -1,52 +1,48 @@
 #!/bin/sh
 # Gives the built program, $PROGRAM, the prefixes and pipes that a simulation can't.
 set -eu
-
-fail() { echo "$1"; cat err; exit 1; }
+. "$(dirname "$0")/common.sh"
 
 # Tags standard input, and checks the exit code and a part of what the pool says.
-pool() {
+tag_input() {
   expected_code=$1
   message=$2
   shift 2
   rm -f out bad
-  code=0
-  "$PROGRAM" run -i /dev/stdin -o out -r bad "$@" cat 2> err || code=$?
-  [ "$code" = "$expected_code" ] || fail "$*: expected exit code $expected_code, but got $code"
-  grep -qF -- "$message" err || fail "$*: expected it to say '$message'"
+  expect_run "$expected_code" -i /dev/stdin -o out -r bad "$@" cat
+  expect_text err "$message"
 }
-
-expect_output() { printf "$1" | cmp -s - out || fail "the output has: $(cat out)"; }
 
 echo "A prefix that's empty, or holds a line end, is refused."
 for prefix in '' "$(printf '#\r')" "$(printf '#\n#')"; do
-  pool 2 --comment --comment "$prefix" --resume night < /dev/null
+  tag_input 2 --comment --comment "$prefix" --resume night < /dev/null
   [ ! -e out ] && [ ! -e bad ] && [ ! -e night ] || fail "a file was created"
 done
 
 echo "A prefix is matched exactly, at the very start of a line."
 printf '\357\273\277rem one\r\n rem two\r\nREM three\r\nre\r\n\r\ntheorem\r\nremedy' |
-  pool 0 'tagpool: 5 tagged, 0 rejected' --comment rem
-expect_output '2\t rem two\n3\tREM three\n4\tre\n5\t\n6\ttheorem\n'
+  tag_input 0 'tagpool: 5 tagged, 0 rejected' --comment rem
+expect_file out '2\t rem two\n3\tREM three\n4\tre\n5\t\n6\ttheorem\n'
 
 echo "It needn't be UTF-8, and may look like an option."
 for prefix in "$(printf '\247')" -- ' '; do
-  printf '%s a note\ndog\n' "$prefix" | pool 0 '1 tagged' --comment="$prefix"
-  expect_output '2\tdog\n'
+  printf '%s a note\ndog\n' "$prefix" | tag_input 0 '1 tagged' --comment="$prefix"
+  expect_file out '2\tdog\n'
 done
 
 echo "A pipe may stall within a comment, or within a prefix that's longer than any entry."
-long=$(head -c 1025 /dev/zero | tr '\0' x)
+long=$(letters 1025)
 for piece in '\357\273' "\277$long" '# a' ' note' "\ndog\n$long" '#' 'cat' '\r' '\nx' '\n'; do
   printf "$piece"
   sleep 0.3
-done | pool 0 '2 tagged' --comment "$long#" --max-entry 1
-expect_output '2\tdog\n4\tx\n'
+done | tag_input 0 '2 tagged' --comment "$long#" --max-entry 1
+expect_file out '2\tdog\n4\tx\n'
 
 echo "A pipe's long entry is named by its line."
-printf 'dog\n#%s\n%s\n' "$long" "$long" | pool 3 'entry 3 is longer' --comment '#' --max-entry 1
+printf 'dog\n#%s\n%s\n' "$long" "$long" |
+  tag_input 3 'entry 3 is longer' --comment '#' --max-entry 1
 grep -q 'entries from 3 on' err || fail "it didn't say where it stopped"
-expect_output '1\tdog\n'
+expect_file out '1\tdog\n'
 
 echo "A signal stops a pool whose comments never end."
 for end in '\n' x; do
@@ -55,7 +51,6 @@ for end in '\n' x; do
     timeout -s KILL 20 "$PROGRAM" run -i /dev/stdin -o out -r bad --comment '#' cat 2> err &
   sleep 2
   kill -TERM $!
-  code=0
-  wait $! || code=$?
-  [ "$code" = 143 ] && grep -q 'tagpool: interrupted' err || fail "it didn't stop cleanly"
+  expect_exit 143 wait $!
+  expect_text err 'tagpool: interrupted'
 done

@@ -1,8 +1,7 @@
 #!/bin/sh
 # Checks that the memory of the built program, $PROGRAM, doesn't grow with its work.
 set -eu
-
-fail() { echo "$1"; cat err; exit 1; }
+. "$(dirname "$0")/common.sh"
 
 mode=--overwrite
 
@@ -11,18 +10,15 @@ pool_within() {
   expected_code=$1
   limit=$2
   shift 2
-  "$PROGRAM" run -i in -o out -r bad "$mode" "$@" 2> err &
-  pid=$!
+  start_pool "$mode" "$@"
   peak=0
-  while kib=$(grep -s VmHWM "/proc/$pid/status"); do
+  while kib=$(grep -s VmHWM "/proc/$pool_pid/status"); do
     peak=$(($(echo "$kib" | tr -dc 0-9) / 1024))
     sleep 0.05
   done
 
-  code=0
-  wait "$pid" || code=$?
   echo "  peak: $peak MiB"
-  [ "$code" = "$expected_code" ] || fail "expected exit code $expected_code, but got $code"
+  await_pool "$expected_code"
   [ "$peak" -le "$limit" ] || fail "that's over $limit MiB"
 }
 
@@ -41,7 +37,7 @@ pool_within 1 20 -j 4 --batch 1 --timeout 4s "$PROGRAM" practice
 
 echo "300 MB of long answers, behind an entry that hangs."
 seq 600 > in
-head -c 500000 /dev/zero | tr '\0' x > long
+letters 500000 > long
 echo >> long
 pool_within 1 100 -j 4 --batch 2 --timeout 4s sh -c 'while read -r number entry; do
   if [ "$number" = 1 ]; then sleep 60; fi
@@ -61,7 +57,7 @@ pool_within 3 80 cat
 rm in
 
 echo "Twelve entries of the longest length, and then with one more byte."
-head -c 16777216 /dev/zero | tr '\0' x > long
+letters 16777216 > long
 for _ in $(seq 12); do cat long; printf '\r\n'; done > in
 pool_within 0 400 -j 4 stdbuf -oL cut -b-20
 [ "$(wc -l < out)" = 12 ] || fail "expected 12 answers"

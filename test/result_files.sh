@@ -1,12 +1,7 @@
 #!/bin/sh
 # Moves, copies and redirects the files of the built program, $PROGRAM, with real tools.
 set -eu
-
-fail() { echo "$1"; cat err; exit 1; }
-
-expect_text() { grep -qF -- "$2" "$1" || fail "expected '$2' in $1: $(cut -c1-200 "$1")"; }
-
-expect_file() { printf "$2" | cmp -s - "$1" || fail "$1 has: $(cut -c1-200 "$1")"; }
+. "$(dirname "$0")/common.sh"
 
 printf '%s\n' dog edit cat > words
 all_three='1\tdog\n2\tedit\n3\tcat\n'
@@ -23,10 +18,8 @@ meddle() {
   command=$2
   shift 2
   rm -f tagged.tsv rejects.tsv night
-  code=0
-  "$PROGRAM" run -i words -o tagged.tsv -r rejects.tsv -j 1 --batch 1 "$@" \
-    sh tagger.sh "$command" 2> err || code=$?
-  [ "$code" = "$expected_code" ] || fail "$command: expected exit code $expected_code, but got $code"
+  expect_run "$expected_code" -i words -o tagged.tsv -r rejects.tsv -j 1 --batch 1 "$@" \
+    sh tagger.sh "$command"
 }
 
 echo "A result file that's moved, removed or replaced fails the run."
@@ -49,16 +42,13 @@ done
 echo "Standard error can't go to the output, where the closing message would overwrite answers."
 seq 100 > words
 expect_refused() {
-  [ "$code" = 2 ] || fail "expected exit code 2, but got $code"
   expect_text "$1" 'standard error'
   [ "$(wc -l < "$1")" = 1 ] && [ ! -e bad ] || fail "more than the message was written"
 }
 
-code=0
-"$PROGRAM" run -i words -o /dev/stdout -r bad cat > out 2>&1 || code=$?
+expect_exit 2 eval '"$PROGRAM" run -i words -o /dev/stdout -r bad cat > out 2>&1'
 expect_refused out
-code=0
-"$PROGRAM" run -i words -o out -r bad cat 2> out || code=$?
+expect_exit 2 "$PROGRAM" run -i words -o out -r bad cat 2> out
 expect_refused out
 
 echo "Nor to any file that the run writes, by any name, however it's opened, and nothing changes."
@@ -71,11 +61,9 @@ for file in out bad night; do
           rm -f out bad night log
           printf '%s' "$earlier" > "$file"
           $link "$file" log
-          code=0
-          eval "\"\$PROGRAM\" run -i words -o out -r bad $options touch started $redirection log" ||
-            code=$?
+          expect_exit 2 \
+            eval "\"\$PROGRAM\" run -i words -o out -r bad $options touch started $redirection log"
           cp log err
-          [ "$code" = 2 ] || fail "$file $redirection $options: expected exit code 2, but got $code"
           expect_text err 'standard error'
           [ "$(wc -l < err)" = 1 ] || fail "more than the message was written"
           [ "$redirection" != '2>>' ] || expect_text err "${earlier}tagpool: "

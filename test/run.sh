@@ -1,22 +1,7 @@
 #!/bin/sh
-# Tests the built program, $PROGRAM, with real processes. It runs in an empty folder.
+# Tests the built program, $PROGRAM, with real processes.
 set -eu
-
-fail() { echo "$1"; cat err; exit 1; }
-
-# Tags the file `in`, and checks the exit code. The other arguments are options and the tagger.
-pool() {
-  expected_code=$1
-  shift
-  code=0
-  "$PROGRAM" run -i in -o out -r bad --overwrite "$@" 2> err || code=$?
-  [ "$code" = "$expected_code" ] || fail "$*: expected exit code $expected_code, but got $code"
-}
-
-# Checks a file's contents, which are given as a format for printf.
-expect_file() { printf "$2" | cmp -s - "$1" || fail "$1 has: $(cut -c1-200 "$1")"; }
-
-expect_text() { grep -qF -- "$2" "$1" || fail "expected '$2' in $1: $(cut -c1-200 "$1")"; }
+. "$(dirname "$0")/common.sh"
 
 echo "Every kind of mischief is blamed on its own entry."
 printf '%s\n' cat '!crash' '!quit' '!skip' dog '!spill' '!hang' '!poison' eel '!babble' \
@@ -63,15 +48,13 @@ expect_file out '1\tcaf\351\n3\tlast\n'
 expect_file bad '2\twas killed by SIGSEGV\toh\\tno\tbad \377\tone\n'
 
 echo "Entries that are larger than a pipe don't jam it."
-for _ in 1 2 3 4 5 6; do head -c 900000 /dev/zero | tr '\0' x; echo; done > in
+for _ in 1 2 3 4 5 6; do letters 900000; echo; done > in
 pool 0 -j 2 cat
 cut -f2- out | cmp - in
 
 echo "The rejects can be thrown away."
 printf '%s\n' '!crash' '!crash' cat > in
-code=0
-"$PROGRAM" run -i in -o out -r /dev/null --overwrite "$PROGRAM" practice 2> err || code=$?
-[ "$code" = 1 ] || fail "expected exit code 1, but got $code"
+expect_run 1 -i in -o out -r /dev/null --overwrite "$PROGRAM" practice
 
 echo "A dictionary that's saved in place during a run stops it, before any mixed-up entry is written."
 { echo '!slow'; seq 2 100000; } > in

@@ -1,8 +1,7 @@
 #!/bin/sh
 # Tests the memory limit of the built program, $PROGRAM, on taggers that fork.
 set -eu
-
-fail() { echo "$1"; cat err; exit 1; }
+. "$(dirname "$0")/common.sh"
 
 # This tagger takes its model's size in MiB, and some code to run for a compound word.
 cat > tagger.py << 'END'
@@ -54,22 +53,14 @@ END
 printf '%s\n' dog compound cat > in
 
 # These take the memory limit and the model's size, in MiB, and what to do for the compound.
-pool() {
-  code=0
-  "$PROGRAM" run -i in -o out -r bad --overwrite -j 1 --memory "$1" python3 tagger.py "$2" "$3" \
-    2> err || code=$?
-}
-
 expect_tagged() {
-  pool "$@"
-  [ "$code" = 0 ] || fail "expected exit code 0, but got $code"
+  pool 0 -j 1 --memory "$1" python3 tagger.py "$2" "$3"
   printf '1\tdog\n2\tcompound\n3\tcat\n' | cmp - out
   [ "$(grep '^tagpool' err)" = "tagpool: 3 tagged, 0 rejected" ] || fail "a worker was replaced"
 }
 
 expect_rejected() {
-  pool "$@"
-  [ "$code" = 1 ] || fail "expected exit code 1, but got $code"
+  pool 1 -j 1 --memory "$1" python3 tagger.py "$2" "$3"
   printf '1\tdog\n3\tcat\n' | cmp - out
   printf '2\tused more than %s MiB of memory\t\tcompound\n' "$1" | cmp - bad
 }

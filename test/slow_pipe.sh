@@ -1,18 +1,14 @@
 #!/bin/sh
 # Feeds the built program, $PROGRAM, through pipes of various paces.
 set -eu
-
-fail() { echo "$1"; cut -c1-200 err; exit 1; }
-
-letters() { head -c "$1" /dev/zero | tr '\0' a; }
+. "$(dirname "$0")/common.sh"
 
 # Writes this line this many times, this far apart.
 trickle() { for _ in $(seq "$2"); do sleep "$3"; echo "$1"; done; }
 
 echo "A long entry isn't blamed for the slow ones that follow it."
 { letters 4000000; echo; trickle word 60 0.15; } |
-  "$PROGRAM" run -i /dev/stdin -o out -r bad -j 4 --timeout 2s stdbuf -oL cut -c1-20 2> err ||
-  fail "it gave $?"
+  expect_run 0 -i /dev/stdin -o out -r bad -j 4 --timeout 2s stdbuf -oL cut -c1-20
 [ "$(cat err)" = "tagpool: 61 tagged, 0 rejected" ] || fail "a worker was replaced"
 
 # This tagger writes a lot at the entry that asks for it, and hangs or rants at others.
@@ -38,9 +34,10 @@ long_entry() { letters 8000000; echo; }
 long_answer() { echo answer; }
 long_errors() { echo stderr; }
 
-pool() {
-  "$PROGRAM" run -i /dev/stdin -o out -r bad --overwrite -j 4 --timeout 1s --max-answer 10000 \
-    --comment '#' python3 ../tagger.py 2> err
+# Tags standard input with that tagger, and checks the exit code.
+tag_paced() {
+  expect_run "$1" -i /dev/stdin -o out -r bad --overwrite -j 4 --timeout 1s --max-answer 10000 \
+    --comment '#' python3 ../tagger.py
 }
 
 echo "No worker times out, whatever is long and whatever the pace."
@@ -50,7 +47,7 @@ for pace in fast steady slow bytewise comments flood; do
     (
       mkdir "$first-$pace"
       cd "$first-$pace"
-      { "$first"; "$pace"; } | pool || fail "$first, $pace: it gave $?"
+      { "$first"; "$pace"; } | tag_paced 0 || fail "that was $first, $pace"
       [ "$(wc -l < err)" = 1 ] || fail "$first, $pace: a worker was replaced"
     ) &
     tries="$tries $!"
@@ -69,7 +66,7 @@ for entry in hang rant; do
       echo "$entry"
       until [ -s bad ] || [ "$(date +%s)" -gt "$deadline" ]; do trickle word 1 "$pause"; done
       [ -s bad ] || touch too_late
-    } | pool && fail "$entry was tagged"
+    } | tag_paced 1
     [ ! -e too_late ] || fail "$entry wasn't rejected until the pipe ended"
     [ "$(cut -f1,2 bad)" = "$(printf '1\tgave no answer for 1s')" ] || fail "the rejects are wrong"
   done

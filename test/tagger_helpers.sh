@@ -1,21 +1,10 @@
 #!/bin/sh
 # Runs the built program, $PROGRAM, on taggers that leave helpers behind. A simulation has none.
 set -eu
+. "$(dirname "$0")/common.sh"
 
-fail() { echo "$1"; cat err; exit 1; }
-
-# Tags the file `words`, and checks the exit code. The other arguments are options and the tagger.
-pool() {
-  expected_code=$1
-  shift
-  code=0
-  "$PROGRAM" run -i words -o out -r bad --overwrite -j 1 --batch 1 "$@" 2> err || code=$?
-  [ "$code" = "$expected_code" ] || fail "$*: expected exit code $expected_code, but got $code"
-}
-
-expect_file() { printf "$2" | cmp -s - "$1" || fail "$1 has: $(cut -c1-200 "$1")"; }
-
-printf '%s\n' dog 'bad egg' cat > words
+singly='-j 1 --batch 1'
+printf '%s\n' dog 'bad egg' cat > in
 
 # This tagger runs its argument at the bad entry.
 cat > tagger.sh <<'END'
@@ -30,7 +19,7 @@ cat > wrapper.sh <<'END'
 exec 2> >(while read -r line; do sleep 0.2; echo "log: $line"; done >&2)
 sh tagger.sh "$1"
 END
-pool 1 bash wrapper.sh 'echo "no good" >&2; exit 7'
+pool 1 $singly bash wrapper.sh 'echo "no good" >&2; exit 7'
 expect_file out '1\tdog\n3\tcat\n'
 expect_file bad '2\texited with code 7\tlog: no good\tbad egg\n'
 
@@ -38,12 +27,6 @@ echo "They can be read back from the reject file."
 "$PROGRAM" run -i bad -o out2 -r bad2 -j 1 sh -c 'while IFS= read -r line; do
   case $line in 0*|*"log: no good"*) printf "%s\n" "$line";; *) exit 9;; esac
 done' 2> err || fail "the last words weren't found"
-
-expect_helpers_gone() {
-  for pid in $(cat pids); do
-    ! grep -qs '^State:.[^Z]' "/proc/$pid/status" || fail "a helper outlived the run"
-  done
-}
 
 # This helper writes to standard error within the second, and again well after it.
 cat > helper.sh <<'END'
@@ -57,11 +40,11 @@ END
 # so that many can be tried at once.
 expect_reject() (
   cd "$(mktemp -d -p .)"
-  cp ../words ../tagger.sh ../helper.sh .
-  pool 1 --timeout 10s sh tagger.sh "$1"
+  cp ../in ../tagger.sh ../helper.sh .
+  pool 1 $singly --timeout 10s sh tagger.sh "$1"
   expect_file out '1\tdog\n3\tcat\n'
   expect_file bad "2\t$2\t$3\tbad egg\n"
-  expect_helpers_gone
+  all_gone || fail "a helper outlived the run"
 )
 
 echo "However a tagger ends, whatever helper it leaves has a second to speak, and is then ended."
@@ -77,25 +60,25 @@ for helper in 'sh helper.sh &' 'setsid sh helper.sh &' '(sh helper.sh > /dev/nul
 done
 
 echo "Neither the timeout nor a helper's stray output cuts that second short."
-pool 1 --timeout 400ms sh tagger.sh '(sleep 0.65; echo soon >&2) & exit 7'
+pool 1 $singly --timeout 400ms sh tagger.sh '(sleep 0.65; echo soon >&2) & exit 7'
 expect_file bad '2\texited with code 7\tsoon\tbad egg\n'
 expect_reject '(sleep 0.1; echo stray; sh helper.sh) & exit 7' \
   'wrote something other than the next answer' 'soon\\nstray'
 
 echo "The memory limit does."
-pool 1 --memory 100 sh tagger.sh \
+pool 1 $singly --memory 100 sh tagger.sh \
   "(printf '1\t!hog\n' | '$PROGRAM' practice) & (sleep 0.9; touch survived) & exit 7"
 [ ! -e survived ] || fail "a helper that was too big was left running"
 
 echo "A tagger that's killed for a fault gets no such second, and nor does one with no helper."
-pool 1 --timeout 500ms sh tagger.sh 'setsid sh -c "sleep 1.3; touch survived" & sleep 60'
+pool 1 $singly --timeout 500ms sh tagger.sh 'setsid sh -c "sleep 1.3; touch survived" & sleep 60'
 [ ! -e survived ] || fail "a hung tagger's helper was left running"
-seq 10 | sed 's/^/bad/' > words
+seq 10 | sed 's/^/bad/' > in
 began=$(date +%s)
-pool 1 sh tagger.sh 'exit 7'
+pool 1 $singly sh tagger.sh 'exit 7'
 [ $(($(date +%s) - began)) -lt 10 ] || fail "twenty falls were slow"
 
 echo "A tagger that has exited is given no entry, though its helper could take one."
-pool 3 sh -c 'exec 3<&0; (sleep 0.3; exec sh tagger.sh "sleep 60") <&3 & exit 5'
+pool 3 $singly sh -c 'exec 3<&0; (sleep 0.3; exec sh tagger.sh "sleep 60") <&3 & exit 5'
 expect_file bad ''
 grep -q 'failed to start: it exited with code 5' err || fail "it didn't say why"
