@@ -24,3 +24,11 @@ test "a poisoned practice tagger survives a probe, but not the next entry" with 
     stderr: "an earlier entry left me confused\n",
   })
 }
+
+test "the practice tagger keeps the answers that it gave before a crash" with scenarios {
+  practice_on("1\tjoyful dogs barked furiously\n0\tword\n2\t!crash here\n3\tcat\n", CommandResult {
+    exit_code: 70,
+    stdout: "1\tjoyful/ADJ dogs/NOUN barked/VERB furiously/ADV\n0\tword/NOUN\n",
+    stderr: "I can't make sense of !crash here\n",
+  })
+}
