@@ -52,7 +52,8 @@ This tagger puts each entry in capitals:
 
 A worker **falls** if it dies, hangs, breaks the protocol or grows too big. It's then replaced, and its
 whole batch is retried singly. The entry that it had got to goes on **trial** on a **fresh** worker,
-which has seen no other entry. That entry is rejected only if it brings the fresh worker down too.
+which has seen no other entry. That entry is rejected only if it brings the fresh worker down too. So
+the tagger may see an entry more than once.
 
 Many rejects in a row don't stop a run. So **choose a `--probe` that needs everything the tagger
 depends on,** such as its database. If that goes down in the night, new workers then fail to start,
